@@ -1,0 +1,58 @@
+// A batch is the cakes with their hidden beans, and the ledger of the search for them. The only
+// way from the beans to the ledger is a weight on a scale.
+import ./cakes { Group, Number, bean_grams, cake_grams, weight_of }
+import ./ledger { Ledger, explains, is_right }
+
+pub type Batch { pub readonly hiding: List<Bool>, pub readonly ledger: Ledger }
+  // Every recorded weight is the true one.
+  claim @hiding.size == @ledger.total and explains(@hiding, @ledger.findings)
+  // No bean is ever poured away, and no plain cake is ever called lucky.
+  claim every gone in @ledger.departures { is_right(gone, @hiding) }
+
+// It starts with no beans.
+pub fn Batch.new(total: Number) -> Batch {
+  Batch { hiding: List.filled(total, false), ledger: Ledger(total) }
+}
+
+// A bean can only go in a cake that's still waiting, and that hasn't got one. Says whether it did.
+pub fn Batch.hide_bean(edit self, cake: Int) -> Bool {
+  claim result == (@ledger.loaded <= cake < @ledger.total and not (old @hiding)[cake])
+  claim every other in 0..@hiding.size {
+    @hiding[other] == ((old @hiding)[other] or (result and other == cake))
+  }
+
+  claim identical(@ledger, old @ledger)
+
+  if cake < @ledger.loaded or cake >= @ledger.total or @hiding[cake] { return false }
+  @hiding[cake] = true
+  true
+}
+
+pub fn Batch.load(edit self, size: Size) -> Group? {
+  require size > 0
+
+  @ledger.load(size)
+}
+
+pub fn Batch.divide(edit self, id: Int) { @ledger.divide(id) }
+
+// Weighs a new tray, or the first half of a halved one. A heavy tray is left as it is.
+pub fn Batch.weigh(edit self, id: Int) {
+  claim @hiding == old @hiding
+  claim (old @ledger.departures).is_prefix_of(@ledger.departures)
+
+  on_pan = @ledger.trays.get(id)?.to_weigh() else return
+  @ledger.record(id, read_scale(@hiding, on_pan))
+}
+
+fn read_scale(hiding: [Bool], group: Group) -> Size {
+  require group.to <= hiding.size
+  claim result == weight_of(hiding, group)
+
+  var grams = 0
+  for has_bean in hiding[group.from..group.to] {
+    grams += if has_bean { cake_grams + bean_grams } else { cake_grams }
+  }
+
+  grams
+}
