@@ -1,0 +1,153 @@
+// The machines that the player has set out, and the belts between them.
+import shading { Vec2, vec2 }
+import ./arc { Arc }
+
+// Machines stand with their centers inside this rectangle, and at least this far from each other.
+pub const top_left = vec2(68, 28)
+pub const bottom_right = vec2(190, 80)
+pub const elbow_room: F32 = 16
+
+pub const machine_radius: F32 = 5.5
+pub const belt_half_width: F32 = 2.2
+
+// `supply` is how many of them the bakery owns.
+pub table Kind | title: Str | noun: Str | supply: Int {
+  loader       | "Loader"   | "loader"  | 3
+  scale        | "Scale"    | "scale"   | 6
+  divider      | "Divider"  | "divider" | 4
+}
+
+// The only kind of machine that has any use for this one's trays.
+pub table feeds(kind: Kind) -> Kind {
+  :loader  => :scale
+  :scale   => :divider
+  :divider => :scale
+}
+
+pub type MachineId = Int
+pub data Machine { kind: Kind, at: Vec2 }
+pub data Belt { from: MachineId, to: MachineId }
+
+pub type Refusal = none_left | no_room | no_such_machine | wrong_way(from: Kind) | already_joined
+
+pub type Layout {
+  pub readonly machines: Map<MachineId, Machine> = Map(),
+  pub readonly belts: List<Belt> = [],
+  next_id: MachineId = 0,
+}
+  // Every belt joins two machines that are on the floor, and the second has a use for its trays.
+  claim every belt in @belts { is_useful(belt, @machines) }
+  // No more machines are set out than the bakery owns.
+  claim every kind: Kind {
+    @machines.values().count(machine => machine.kind == kind) <= kind.supply
+  }
+  claim every id, _ in @machines { id < @next_id }
+
+spec fn is_useful(belt: Belt, machines: Map<MachineId, Machine>) -> Bool {
+  machines.get(belt.from) is some(from)
+    and machines.get(belt.to) is some(to)
+    and feeds(from.kind) == to.kind
+}
+
+pub fn Layout.new() -> Layout { Layout {} }
+
+// A bakery that works, and that leaves room and spare machines to make it quicker.
+pub fn starter() -> Layout {
+  var layout = Layout()
+  {
+    upper_loader = layout.place(:loader, vec2(72, 38))
+    lower_loader = layout.place(:loader, vec2(72, 66))
+    top_scale = layout.place(:scale, vec2(104, 32))
+    middle_scale = layout.place(:scale, vec2(134, 54))
+    bottom_scale = layout.place(:scale, vec2(102, 74))
+    upper_divider = layout.place(:divider, vec2(160, 32))
+    lower_divider = layout.place(:divider, vec2(166, 74))
+    layout.connect(upper_loader, top_scale)
+    layout.connect(lower_loader, middle_scale)
+    layout.connect(lower_loader, bottom_scale)
+    layout.connect(top_scale, upper_divider)
+    layout.connect(middle_scale, lower_divider)
+    layout.connect(bottom_scale, lower_divider)
+    layout.connect(upper_divider, top_scale)
+    layout.connect(upper_divider, middle_scale)
+    layout.connect(lower_divider, middle_scale)
+    layout.connect(lower_divider, bottom_scale)
+  } catch _ {
+    panic("the starter's layout was refused")
+  }
+
+  layout
+}
+
+// ## Changing it
+
+pub fn Layout.place(edit self, kind: Kind, at: Vec2) -> MachineId {
+  if @spare(kind) <= 0 { fail Refusal.none_left }
+  if not @has_room(at) { fail Refusal.no_room }
+  @machines[@next_id] = Machine { kind, at }
+  @next_id += 1
+  @next_id - 1
+}
+
+// A machine stops at the edge of the floor, and stays where it is if another is in the way.
+pub fn Layout.move(edit self, id: MachineId, toward: Vec2) {
+  machine = @machines.get(id) else return
+  at = toward.max(top_left).min(bottom_right)
+  if @has_room(at, ignoring: id) { @machines[id] = Machine { kind: machine.kind, at } }
+}
+
+// Its belts go with it.
+pub fn Layout.remove(edit self, id: MachineId) {
+  @belts.retain(belt => belt.from != id and belt.to != id)
+  _ = @machines.swap_remove(id)
+}
+
+pub fn Layout.connect(edit self, from: MachineId, to: MachineId) {
+  source = @machines.get(from) else fail Refusal.no_such_machine
+  target = @machines.get(to) else fail Refusal.no_such_machine
+  if feeds(source.kind) != target.kind { fail Refusal.wrong_way(source.kind) }
+  if @belts.has(Belt { from, to }) { fail Refusal.already_joined }
+  @belts.push(Belt { from, to })
+}
+
+pub fn Layout.disconnect(edit self, belt: Belt) { @belts.retain(other => other != belt) }
+
+// ## Asking about it
+
+pub fn Layout.spare(self, kind: Kind) -> Int {
+  kind.supply - @machines.values().count(machine => machine.kind == kind)
+}
+
+pub fn Layout.has_room(self, at: Vec2, ignoring: MachineId? = none) -> Bool {
+  top_left.x <= at.x <= bottom_right.x
+    and top_left.y <= at.y <= bottom_right.y
+    and @machines.all((id, other) => id == ignoring or (other.at - at).length() >= elbow_room)
+}
+
+// Every belt bends clockwise, so one that goes out and one that returns make a loop.
+pub fn bend_from(kind: Kind) -> F32 {
+  match kind {
+    :loader => 0.5
+    :scale => 0.9
+    :divider => 1.3
+  }
+}
+
+pub fn Layout.arc_of(self, belt: Belt) -> Arc {
+  (from, to) = (@machines[belt.from], @machines[belt.to])
+  Arc.between(from.at, to.at, bend_from(from.kind))
+}
+
+pub fn Layout.machine_at(self, point: Vec2) -> MachineId? {
+  @machines.keys().first_where(id => (@machines[id].at - point).length() <= machine_radius + 1)
+}
+
+// Where belts cross, it's the one on top.
+pub fn Layout.belt_at(self, point: Vec2) -> Belt? {
+  @belts.last_where(belt => @arc_of(belt).distance_to(point) <= belt_half_width)
+}
+
+pub fn Layout.nearest(self, kind: Kind, point: Vec2) -> MachineId? {
+  candidates = @machines.keys().filter(id => @machines[id].kind == kind)
+  candidates.min_by(id => (@machines[id].at - point).length_squared().to_int_clamped())
+}
