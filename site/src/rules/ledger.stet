@@ -164,6 +164,14 @@ pub fn Ledger.record(edit self, id: Int, grams: Size) {
       and @findings[next + 1].evidence == :subtracted
   }
 
+  // The parts that are still in doubt take the tray's place, and the other trays stay.
+  claim every other: Int {
+    @trays.has(other)
+      == ((other != id and (old @trays).has(other))
+        or is_kept_as(@findings[next], other)
+        or (@findings.size == next + 2 and is_kept_as(@findings[next + 1], other)))
+  }
+
   claim (old @departures).is_prefix_of(@departures)
   claim @total == old @total and @loaded == old @loaded
 
@@ -180,6 +188,10 @@ pub fn Ledger.record(edit self, id: Int, grams: Size) {
 
     settle(rest, edit @findings, edit @trays, edit @departures)
   }
+}
+
+spec fn is_kept_as(found: Finding, id: Int) -> Bool {
+  found.cakes.from == id and 0 < found.beans < found.cakes.size()
 }
 
 // A group that has been counted either leaves, or stays on the floor as a heavy tray.

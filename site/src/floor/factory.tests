@@ -1,0 +1,156 @@
+import shading { vec2 }
+import ../rules/cakes { Number }
+import ../rules/recipes { Recipe }
+
+fn run_for(edit factory: Factory, seconds: Int) {
+  for _ in 0..seconds * ticks_per_second { _ = factory.step() }
+}
+
+// Returns how many seconds it took, counting from the start of the batch.
+fn run_to_end(edit factory: Factory) -> Int {
+  while not factory.is_finished() {
+    expect factory.now < 900 * ticks_per_second
+    _ = factory.step()
+  }
+
+  factory.now / ticks_per_second
+}
+
+fn expect_each_cake_left_once_and_rightly(factory: Factory) {
+  batch = factory.traffic.batch
+  var times_left = List.filled(batch.hiding.size, 0)
+  for gone in batch.ledger.departures {
+    for cake in gone.cakes.from..gone.cakes.to {
+      times_left[cake] += 1
+      expect batch.hiding[cake] == (gone.verdict == :lucky)
+    }
+  }
+
+  expect times_left.all(times => times == 1)
+}
+
+test "the starter finds every bean among 100,000 cakes, with under 1,400 weighings" {
+  set_time_limit(120s)
+  var factory = Factory(layout.starter(), Recipe.of_batch(each(1..=4)).bake(100_000, 1))
+  seconds = run_to_end(edit factory)
+  expect_each_cake_left_once_and_rightly(factory)
+  weighings = factory.traffic.batch.ledger.findings.count(found => found.evidence is :weighed(_))
+  expect seconds < 450 and weighings < 1400
+}
+
+test "loaders use small trays while beans are common, and large ones while they're rare" {
+  var batch = Batch(12_000)
+  for cake in 0..1000 by 25 { expect batch.hide_bean(cake) }
+  var factory = Factory(layout.starter(), batch), loaded = List<(Int, Int)>()
+  while not factory.is_finished() {
+    for reading in factory.step() {
+      cakes = reading.tray.cakes
+      if reading.tray.stage is :unweighed { loaded.push((cakes.from, cakes.size())) }
+    }
+  }
+
+  expect loaded.all(((from, size)) => from >= 1000 or size <= 32)
+  expect loaded.any(((_, size)) => size == 1024)
+}
+
+test "with no scale, trays wait on the floor until there's one again" {
+  var factory = Factory(layout.starter(), Recipe.even.bake(5000, 1))
+  run_for(edit factory, 25)
+  while factory.layout.nearest(:scale, vec2(0, 0)) is some(scale) { factory.remove_machine(scale) }
+  left = factory.traffic.batch.ledger.departures.size
+  run_for(edit factory, 20)
+  expect factory.traffic.batch.ledger.departures.size == left
+  expect not factory.traffic.carts.is_empty()
+
+  repair(edit factory)
+  _ = run_to_end(edit factory)
+  expect_each_cake_left_once_and_rightly(factory)
+}
+
+// Adds a machine of each kind that's missing, and every belt that can be laid.
+fn repair(edit factory: Factory) {
+  for kind in Kind.all {
+    for spot in 0..32 {
+      if factory.layout.spare(kind) < kind.supply { break }
+      _ = factory.place(kind, spot_at(spot)) catch _ { continue }
+    }
+  }
+
+  ids = factory.layout.machines.keys()
+  for from in ids {
+    for to in ids {
+      factory.connect(from, to) catch _ { continue }
+    }
+  }
+}
+
+// The spots are as close together as machines may stand.
+fn spot_at(spot: Int) -> Vec2 {
+  layout.top_left + vec2(F32(spot % 8), F32(spot / 8 % 4)) * layout.elbow_room
+}
+
+type Meddling =
+  | place(Kind, spot: u8)
+  | move(machine: u8, spot: u8)
+  | connect(from: u8, to: u8)
+  | remove_machine(u8)
+  | remove_belt(u8)
+  | hide_bean(u8)
+
+fn meddle(edit factory: Factory, meddling: Meddling) {
+  (ids, belts) = (factory.layout.machines.keys(), copy factory.layout.belts)
+  match meddling {
+    :place(kind, spot) => _ = factory.place(kind, spot_at(spot))
+    :hide_bean(ahead) => _ = factory.hide_bean(factory.traffic.batch.ledger.loaded + Int(ahead))
+    :remove_belt(k) => if not belts.is_empty() { factory.remove_belt(belts[Int(k) % belts.size]) }
+    _ if ids.is_empty() => {}
+    :move(k, spot) => factory.move(ids[Int(k) % ids.size], spot_at(spot))
+    :connect(from, to) => factory.connect(ids[Int(from) % ids.size], ids[Int(to) % ids.size])
+    :remove_machine(k) => factory.remove_machine(ids[Int(k) % ids.size])
+  }
+}
+
+test "whatever the player does, the batch can still be finished" (meddlings: [Meddling; 12]) {
+  set_time_limit(120s)
+  var batch = Batch(200)
+  for cake in [3, 4, 20, 41, 90, 199] { expect batch.hide_bean(cake) }
+  var factory = Factory(layout.starter(), batch)
+  for meddling in meddlings {
+    run_for(edit factory, 1)
+    meddle(edit factory, meddling) catch _ { continue }
+  }
+
+  repair(edit factory)
+  _ = run_to_end(edit factory)
+  expect_each_cake_left_once_and_rightly(factory)
+}
+
+test "belts that are full in a loop don't lock up" {
+  var plan = Layout(), batch = Batch(120)
+  loader = plan.place(:loader, spot_at(0))
+  scale = plan.place(:scale, spot_at(1))
+  divider = plan.place(:divider, spot_at(2))
+  plan.connect(loader, scale)
+  plan.connect(scale, divider)
+  plan.connect(divider, scale)
+  for cake in 0..120 by 2 { expect batch.hide_bean(cake) }
+
+  var factory = Factory(plan, batch)
+  _ = run_to_end(edit factory)
+  expect_each_cake_left_once_and_rightly(factory)
+}
+
+test "more machines finish a batch sooner" {
+  set_time_limit(120s)
+  recipe = Recipe.of_batch(each(1..=4))
+  var modest = Factory(layout.starter(), recipe.bake(100_000, 1))
+  var lavish = Factory(Layout(), recipe.bake(100_000, 1))
+  for k in 0..3 { _ = lavish.place(:loader, vec2(70, 32 + 22 * F32(k))) }
+  for k in 0..6 {
+    _ = lavish.place(:scale, vec2(105 + 60 * F32(k / 3), 32 + 22 * F32(k % 3)))
+  }
+
+  for k in 0..4 { _ = lavish.place(:divider, vec2(135, 28 + 17 * F32(k))) }
+  repair(edit lavish)
+  expect run_to_end(edit lavish) * 3 < run_to_end(edit modest) * 2
+}
