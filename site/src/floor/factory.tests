@@ -1,5 +1,4 @@
 import shading { vec2 }
-import ../rules/cakes { Number }
 import ../rules/recipes { Recipe }
 
 fn run_for(edit factory: Factory, seconds: Int) {

@@ -1,0 +1,82 @@
+// Which part of the courtyard the window shows. The courtyard is measured in its own units, with y
+// running down, and the window in CSS pixels.
+import shading { Camera2d, Vec2, vec2 }
+import extra/gestures { Motion, Placement }
+
+const courtyard_width = 202.0
+const courtyard_height = 108.0
+
+// The toolbar covers this many pixels at the bottom of the window.
+const toolbar_height = 44.0
+
+// This is near enough for one cake on the platter to be 18 pixels across.
+const most_pixels_per_unit = 120.0
+
+pub type Camera { width: F64 = 1.0, height: F64 = 1.0, placement: Placement = Placement {} }
+
+pub fn Camera.new(width: F64, height: F64) -> Camera {
+  var camera = Camera { width: max(width, 1.0), height: max(height, 1.0) }
+  camera.reset()
+  camera
+}
+
+pub fn Camera.has_size(self, width: F64, height: F64) -> Bool {
+  @width == max(width, 1.0) and @height == max(height, 1.0)
+}
+
+fn Camera.scale_to_fit(self) -> F64 {
+  min(@width / courtyard_width, max(@height - toolbar_height, 1.0) / courtyard_height)
+}
+
+// It shows the whole courtyard, unless the window is so narrow that the trays would be specks.
+pub fn Camera.reset(edit self) {
+  is_upright = @height > @width
+  scale = if is_upright { max(@scale_to_fit(), @height / 200.0) } else { @scale_to_fit() }
+  middle = if scale > @scale_to_fit() { 118.0 } else { courtyard_width / 2.0 }
+  x = @width / 2.0 - middle * scale
+  @placement = Placement {
+    x,
+    y: (@height - toolbar_height - courtyard_height * scale) / 2.0,
+    scale,
+  }
+}
+
+// The middle of the window stays over the courtyard, so that it can't be lost.
+pub fn Camera.follow(edit self, motion: Motion) {
+  least = @scale_to_fit()
+  @placement.follow(motion, min_scale: least, max_scale: max(least, most_pixels_per_unit))
+  (x, y, scale) = (@width / 2.0, @height / 2.0, @placement.scale)
+  @placement.x = @placement.x.clamp(x - courtyard_width * scale, x)
+  @placement.y = @placement.y.clamp(y - courtyard_height * scale, y)
+}
+
+pub fn Camera.point_under(self, x: F64, y: F64) -> Vec2 {
+  (across, down) = @placement.point_under(x, y)
+  vec2(F32(across), F32(down))
+}
+
+pub fn Camera.pixel_of(self, point: Vec2) -> (F64, F64) {
+  (@placement.x + F64(point.x) * @placement.scale, @placement.y + F64(point.y) * @placement.scale)
+}
+
+pub fn Camera.view(self) -> Camera2d {
+  top_left = @point_under(0.0, 0.0)
+  Camera2d { top_left, size: @point_under(@width, @height) - top_left }
+}
+
+test "at first a wide window shows the whole courtyard, unstretched" {
+  view = Camera(1600.0, 700.0).view()
+  expect view.top_left.x <= 0 and view.top_left.y <= 0.01
+  expect view.top_left.x + view.size.x >= 202 and view.top_left.y + view.size.y >= 108
+  expect (view.size.x / view.size.y - 1600 / 700.0).abs() < 0.001
+}
+
+test "zooming keeps the place under the pointer, and dragging can't lose the courtyard" {
+  var camera = Camera(1010.0, 584.0)
+  camera.follow(Motion { x: 150.0, y: 250.0, scale: 4.0 })
+  expect camera.point_under(150.0, 250.0) == vec2(30, 50)
+  expect camera.pixel_of(vec2(31, 50)) == (170.0, 250.0)
+
+  camera.follow(Motion { x: 0.0, y: 0.0, dx: 90_000.0, dy: -90_000.0 })
+  expect camera.point_under(505.0, 292.0) == vec2(0, 108)
+}

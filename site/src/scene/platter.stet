@@ -1,0 +1,106 @@
+// The cakes that are still waiting. They lie in one long spiral on a great platter, and are loaded
+// from its outer end. Every one of them is drawn, though it takes the lens to tell them apart.
+import math { pi, tau }
+import shading {
+  Quad, Rgb, Rgba, Vec2, cos, direction, fract, random, rgb, round, sin, smoothstep, sqrt, vec2,
+}
+import ../rules/recipes { cakes_in_batch }
+import ./paint { Brush, biscuit, brass, cream, over, polished, shadow, toward_light, turn_of }
+
+pub const center = vec2(31, 55)
+pub const radius: F32 = 28
+
+// The distance between neighbors, both along the spiral and across it.
+const pitch: F32 = 0.147
+pub const cake_radius: F32 = pitch * 0.47
+
+const lens_radius: F32 = 6.5
+const lens_power: F32 = 9
+
+// `lens` is where the magnifying glass is held.
+pub data Platter { waiting: i32, lens: Vec2 }
+
+pub fn place_of(cake: i32) -> Vec2 { center + on_spiral(F32(cakes_in_batch - 1) - F32(cake)) }
+
+// Here cakes are counted from the middle of the spiral outward.
+fn on_spiral(count: F32) -> Vec2 {
+  turns = sqrt(max(count + 0.5, 0) / pi)
+  direction(fract(turns) * tau) * (turns * pitch)
+}
+
+fn count_at(offset: Vec2) -> F32 {
+  turn = turn_of(offset)
+  turns = max(round(offset.length() / pitch - turn), 0) + turn
+  max(round(pi * turns * turns - 0.5), 0)
+}
+
+// The cake whose place is nearest to this point. It's none beyond the rim of a full batch.
+pub fn cake_at(point: Vec2) -> Int? {
+  count = count_at(point - center).to_int_clamped()
+  if count < cakes_in_batch { cakes_in_batch - 1 - count } else { none }
+}
+
+// Left to itself, the lens wanders along the edge of the cakes.
+pub fn wandering_lens(waiting: i32, time: F32) -> Vec2 {
+  edge = sqrt(F32(waiting) / pi) * pitch
+  center + direction(2.4 + time * 0.004) * min(edge - 0.3, radius - lens_radius - 2)
+}
+
+pub fn Platter.quad(self) -> Quad { Quad.square(center, radius + lens_radius + 3) }
+
+pub fn Platter.color_at(self, at: Vec2, brush: Brush) -> Rgba {
+  offset = at - center
+  from_rim = offset.length() - radius
+  var layers = shadow((offset + toward_light * 1.5).length() - radius, 2.5)
+
+  from_lens = (at - @lens).length() - lens_radius
+  if from_lens < 0 {
+    closer = Brush { ..brush, pixel: brush.pixel / lens_power }
+    layers = @top_at(@lens + (at - @lens) / lens_power - center, closer).opaque()
+  } else {
+    layers = over(layers, @top_at(offset, brush), brush.cover(from_rim))
+    layers =
+      over(layers, shading.black, shadow((at - @lens + toward_light).length() - lens_radius, 1).a)
+  }
+
+  over(layers, polished(brass, at - @lens) * 1.2, brush.line(from_lens, 0.55))
+}
+
+fn Platter.top_at(self, offset: Vec2, brush: Brush) -> Rgb {
+  from_rim = offset.length() - radius
+  beads = 0.8 + 0.25 * cos(turn_of(offset) * tau * 96)
+  pewter = polished(rgb(0.05, 0.055, 0.085), offset)
+    * (1 + brush.line(fract(offset.length() / 4) * 4 - 2, 0.12))
+  dish = pewter.mix(polished(brass, offset) * beads, brush.cover(-1.1 - from_rim))
+
+  count = count_at(offset)
+  if count >= F32(@waiting) { return dish }
+
+  // Cakes that are smaller than a pixel blend into a grain.
+  within = (offset - on_spiral(count)) / cake_radius
+  detail = smoothstep(pitch * 0.7, pitch * 0.25, brush.pixel)
+  baked = icing(on_spiral(count)) * (0.72 + 0.5 * random(count.to_int_clamped(0, cakes_in_batch)))
+  close_up = (biscuit * 0.06).mix(
+    paint.cake(baked, within),
+    brush.cover((within.length() - 1) * cake_radius),
+  )
+  (baked * 0.72).mix(close_up, detail)
+}
+
+// The cakes are glazed so that together they make the scored rosette of a kings' cake.
+fn icing(offset: Vec2) -> Rgb {
+  (turn, out) = (turn_of(offset), offset.length() / radius)
+  score = min(fract(turn * 14 + out * 3), fract(turn * 14 - out * 3 + 10))
+  golden = (biscuit * 0.55).mix(biscuit * 1.35, smoothstep(0, 0.6, score))
+  scored = golden.mix(cream * 0.9, smoothstep(0.075, 0.035, score))
+  crown = smoothstep(0.012, 0, out - 0.15 - 0.02 * sin(turn * tau * 14))
+  scored.mix(rgb(0.62, 0.08, 0.07), crown) * (1 + offset.dot(toward_light) * 0.012)
+}
+
+test "each cake is found at its own place on the platter" {
+  cake = each(0, 1, 977, 50_000, 99_900)
+  expect cake_at(place_of(i32(cake))) == cake
+  expect (place_of(i32(cake)) - center).length() < radius - 1.1
+}
+
+expect cake_at(center + vec2(radius, 0)) is none
