@@ -1,6 +1,10 @@
 import shading { Vec2, vec2 }
 import test_tabs { BrowserTab, TestColor, css, open_blank_tab, wait }
+import ./floor/arc { Arc }
+import ./floor/layout { Kind }
 import ./scene/platter
+import ./scene/rivers
+import ./world { World }
 
 with test_tabs
 
@@ -25,6 +29,13 @@ fn draw(tab: BrowserTab) {
   tab.set_gpu_drawing(false)
 }
 
+// A world that has taken the same steps as the page's, and so says where things should be drawn.
+fn twin_after(time: Duration) -> World {
+  var twin = world.under_way()
+  for _ in 0..time.ms() * 60 / 1000 { twin.step() }
+  twin
+}
+
 fn color_at(tab: BrowserTab, at: Vec2) -> TestColor {
   tab.color_at(css("canvas"), F64(at.x) * pixels_per_unit, F64(at.y) * pixels_per_unit)
 }
@@ -36,14 +47,110 @@ fn is_baked(color: TestColor) -> Bool { color.r > 130 and color.r > color.g > co
 test "the cakes on the platter are used up from the rim inward" {
   set_time_limit(3m)
   tab = open_bakery()
-  (outer, inner) = (platter.center + vec2(0, -23.5), platter.center + vec2(0, -10))
+  (outer, inner) = (platter.center + vec2(0, -18.5), platter.center + vec2(0, -10))
   draw(tab)
   expect is_baked(color_at(tab, outer)) and is_baked(color_at(tab, inner))
-  expect is_dark(color_at(tab, vec2(188, 54)))
+  expect is_dark(color_at(tab, vec2(188, 78)))
 
   wait(100s)
   draw(tab)
   expect is_dark(color_at(tab, outer)) and is_baked(color_at(tab, inner))
+}
+
+// Each kind of machine, and each belt that leaves one, has its own color.
+fn kind_of(color: TestColor) -> Kind? {
+  if color.g > color.r + 15 and color.g >= color.b { return :loader }
+  if color.r > color.b + 15 and color.g > color.b { return :scale }
+  if color.r > color.g + 15 and color.b > color.g { return :divider }
+  none
+}
+
+fn on_rail(arc: Arc, share: F32) -> Vec2 {
+  arc.point_at(arc.length * share) + arc.heading_at(arc.length * share).perpendicular() * 2
+}
+
+test "every machine and belt is drawn where it stands, in its own color" {
+  set_time_limit(3m)
+  tab = open_bakery()
+  draw(tab)
+  plan = layout.starter()
+  for _, machine in plan.machines {
+    on_case = match machine.kind {
+      :loader => vec2(-5.2, -2.8)
+      :scale => vec2(-2.4, -5.5)
+      :divider => vec2(-3, 4.6)
+    }
+
+    // A tray may be in the way on one side.
+    sides = [on_case, on_case * vec2(-1, 1)]
+    expect sides.any(side => kind_of(color_at(tab, machine.at + side)) == machine.kind)
+  }
+
+  for belt in plan.belts {
+    arc = plan.arc_of(belt)
+    seen = List.filled_by(9, k => kind_of(color_at(tab, on_rail(arc, F32(k + 3) / 14))))
+    expect seen.has(plan.machines[belt.from].kind)
+  }
+}
+
+test "trays are drawn where they are, and those that have made more trips are brighter" {
+  set_time_limit(3m)
+  tab = open_bakery()
+  draw(tab)
+  settled = twin_after(1s).plates.by_first.values().filter(plate => plate.age > 0.5)
+  var fresh = List<TestColor>(), early = List<TestColor>(), late = List<TestColor>()
+  for plate in settled {
+    color = color_at(tab, plate.cake(0).at)
+    if plate.trips < 0.1 and plate.age > 3 { fresh.push(color) }
+    if 0.9 < plate.trips < 3.1 { early.push(color) }
+    if plate.trips > 6.9 { late.push(color) }
+  }
+
+  expect not fresh.is_empty() and fresh.all(color => is_baked(color) and color.r < 215)
+  expect not early.is_empty() and early.all(color => color.r > color.g + 50 and color.g < 170)
+  expect not late.is_empty() and late.all(color => color.r > 245 and color.g > 200)
+}
+
+fn is_cream(color: TestColor) -> Bool {
+  color.r > 190 and color.g > 160 and color.r > color.g > color.b > 100
+}
+
+fn is_golden(color: TestColor) -> Bool {
+  color.r > 230 and color.g > 170 and color.b < color.g - 30
+}
+
+test "a stream of cream runs from each scale to the river, with the cleared cakes afloat in it" {
+  set_time_limit(3m)
+  tab = open_bakery()
+  draw(tab)
+  twin = twin_after(1s)
+  for id, machine in twin.factory.layout.machines {
+    if machine.kind != :scale { continue }
+    course = rivers.course_from(id, twin.factory.layout)
+    expect is_cream(color_at(tab, course.point_after(0.7)))
+    expect is_cream(color_at(tab, course.point_after(9)))
+  }
+
+  // Only a cake is paler than the cream itself.
+  afloat = twin.rivers.pours.map(pour => pour.afloat(0).at).filter(at => at.y > 88 and at.x > 1)
+  expect afloat.size > 10
+  expect afloat.count(at => color_at(tab, at).r > 228) * 4 > afloat.size * 3
+}
+
+test "a lantern hangs on the garland for each lucky cake, and the other hooks are empty" {
+  set_time_limit(3m)
+  tab = open_bakery()
+  draw(tab)
+  hung = twin_after(1s).garland.lanterns.filter(lantern => lantern.age > 2)
+  expect hung.size > 5
+  for lantern in hung {
+    expect [vec2(0.6, 0), vec2(0, 0.6)].any(side => is_golden(color_at(tab, lantern.hook + side)))
+    expect color_at(tab, platter.place_of(lantern.cake)).r > 150
+  }
+
+  for later in twin_after(60s).garland.lanterns[hung.size + 3..] {
+    expect not is_golden(color_at(tab, later.hook + vec2(0.6, 0)))
+  }
 }
 
 test "a browser without WebGPU is told so" {

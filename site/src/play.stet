@@ -6,12 +6,12 @@ import extra/gestures { Motion }
 import ./camera { Camera }
 import ./floor/factory { ticks_per_second }
 import ./picture
-import ./world { World }
+import ./world
 
 // A hidden tab gets no frames, and the bakery shouldn't race to catch up afterward.
 const longest_frame_ms = 250.0
 
-pub var bakery = World(Random.below(1_000_000))
+pub var bakery = world.under_way()
 pub var eye = Camera(1.0, 1.0)
 pub var has_gpu: Bool? = none
 

@@ -14,15 +14,15 @@ const carrying_speed: F32 = 0.2
 
 // Trays get on and off a belt this far from the centers of its machines.
 const belt_margin: F32 = machine_radius + 4
-const tray_spacing: F32 = 9
+const tray_spacing: F32 = 10.5
 
 // A loader keeps few trays on a belt, so that their size goes by fresh news.
 const most_new_trays_on_belt = 2
 
 pub table ticks_to_work(kind: Kind) -> Int {
-  :loader  => 72
-  :scale   => 48
-  :divider => 27
+  :loader  => 165
+  :scale   => 42
+  :divider => 24
 }
 
 pub table next_stop(stage: Stage) -> Kind {
@@ -163,10 +163,11 @@ fn Factory.start_work(edit self, machine: MachineId) {
     return
   }
 
-  waiting = @trays_where(place => @is_at_door(place, machine))
-    .filter(id => next_stop(@traffic.tray(id).stage) == kind)
-  returning = waiting.first_where(id => @traffic.tray(id).stage is :halved(_))
-  id = returning else (if is_backed_up { none } else { waiting.first() }) else return
+  id = @trays_where(place => @is_at_door(place, machine)).first_where(waiting => {
+    stage = @traffic.tray(waiting).stage
+    next_stop(stage) == kind and (stage is :halved(_) or not is_backed_up)
+  }) else return
+
   @traffic.put(id, :working(machine), @now)
   if kind == :divider { @traffic.divide(id) }
 }

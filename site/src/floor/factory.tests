@@ -144,12 +144,12 @@ test "more machines finish a batch sooner" {
   recipe = Recipe.of_batch(each(1..=4))
   var modest = Factory(layout.starter(), recipe.bake(100_000, 1))
   var lavish = Factory(Layout(), recipe.bake(100_000, 1))
-  for k in 0..3 { _ = lavish.place(:loader, vec2(70, 32 + 22 * F32(k))) }
+  for k in 0..4 { _ = lavish.place(:loader, vec2(70, 30 + 16 * F32(k))) }
   for k in 0..6 {
     _ = lavish.place(:scale, vec2(105 + 60 * F32(k / 3), 32 + 22 * F32(k % 3)))
   }
 
-  for k in 0..4 { _ = lavish.place(:divider, vec2(135, 28 + 17 * F32(k))) }
+  for k in 0..4 { _ = lavish.place(:divider, vec2(135, 30 + 16 * F32(k))) }
   repair(edit lavish)
   expect run_to_end(edit lavish) * 3 < run_to_end(edit modest) * 2
 }

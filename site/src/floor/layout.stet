@@ -3,7 +3,7 @@ import shading { Vec2, vec2 }
 import ./arc { Arc }
 
 // Machines stand with their centers inside this rectangle, and at least this far from each other.
-pub const top_left = vec2(68, 28)
+pub const top_left = vec2(68, 30)
 pub const bottom_right = vec2(190, 80)
 pub const elbow_room: F32 = 16
 
@@ -12,7 +12,7 @@ pub const belt_half_width: F32 = 2.2
 
 // `supply` is how many of them the bakery owns.
 pub table Kind | title: Str | noun: Str | supply: Int {
-  loader       | "Loader"   | "loader"  | 3
+  loader       | "Loader"   | "loader"  | 4
   scale        | "Scale"    | "scale"   | 6
   divider      | "Divider"  | "divider" | 4
 }
@@ -55,22 +55,21 @@ pub fn Layout.new() -> Layout { Layout {} }
 pub fn starter() -> Layout {
   var layout = Layout()
   {
-    upper_loader = layout.place(:loader, vec2(72, 38))
-    lower_loader = layout.place(:loader, vec2(72, 66))
-    top_scale = layout.place(:scale, vec2(104, 32))
-    middle_scale = layout.place(:scale, vec2(134, 54))
-    bottom_scale = layout.place(:scale, vec2(102, 74))
-    upper_divider = layout.place(:divider, vec2(160, 32))
-    lower_divider = layout.place(:divider, vec2(166, 74))
+    upper_loader = layout.place(:loader, vec2(72, 41))
+    lower_loader = layout.place(:loader, vec2(72, 68))
+    top_scale = layout.place(:scale, vec2(100, 35))
+    far_scale = layout.place(:scale, vec2(178, 52))
+    bottom_scale = layout.place(:scale, vec2(108, 74))
+    upper_divider = layout.place(:divider, vec2(152, 34))
+    lower_divider = layout.place(:divider, vec2(152, 73))
     layout.connect(upper_loader, top_scale)
-    layout.connect(lower_loader, middle_scale)
+    layout.connect(lower_loader, far_scale)
     layout.connect(lower_loader, bottom_scale)
     layout.connect(top_scale, upper_divider)
-    layout.connect(middle_scale, lower_divider)
+    layout.connect(far_scale, lower_divider)
     layout.connect(bottom_scale, lower_divider)
     layout.connect(upper_divider, top_scale)
-    layout.connect(upper_divider, middle_scale)
-    layout.connect(lower_divider, middle_scale)
+    layout.connect(lower_divider, far_scale)
     layout.connect(lower_divider, bottom_scale)
   } catch _ {
     panic("the starter's layout was refused")
@@ -128,8 +127,8 @@ pub fn Layout.has_room(self, at: Vec2, ignoring: MachineId? = none) -> Bool {
 pub fn bend_from(kind: Kind) -> F32 {
   match kind {
     :loader => 0.5
-    :scale => 0.9
-    :divider => 1.3
+    :scale => 1.1
+    :divider => 1.4
   }
 }
 

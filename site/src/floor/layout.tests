@@ -19,7 +19,7 @@ test "a belt is refused unless its trays are of use at the far end" {
 
 test "a machine needs clear floor, and a spare in the cupboard" {
   var layout = Layout()
-  for k in 0..3 { _ = layout.place(:loader, vec2(70 + 20 * F32(k), 40)) }
+  for k in 0..4 { _ = layout.place(:loader, vec2(70 + 20 * F32(k), 40)) }
   expect layout.place(:loader, vec2(150, 40)) fails Refusal.none_left
   expect layout.place(:scale, vec2(75, 50)) fails Refusal.no_room
   expect layout.place(:scale, vec2(150, 95)) fails Refusal.no_room
@@ -33,9 +33,9 @@ test "a machine that's moved stops at the edge, and doesn't land on another" {
   moved = layout.place(:scale, vec2(100, 40))
   _ = layout.place(:scale, vec2(130, 40))
   layout.move(moved, vec2(101, 0))
-  expect layout.machines[moved].at == vec2(101, 28)
+  expect layout.machines[moved].at == vec2(101, 30)
   layout.move(moved, vec2(125, 40))
-  expect layout.machines[moved].at == vec2(101, 28)
+  expect layout.machines[moved].at == vec2(101, 30)
 }
 
 test "a point picks the machine or the belt that's under it" {

@@ -7,9 +7,9 @@ pub const cakes_in_batch = 100_000
 pub const cakes_per_bean = 1000
 
 pub table Recipe | title: Str {
+  even           | "Well stirred"
   streaks        | "Barely stirred"
   sunken         | "Sunk to the bottom"
-  even           | "Well stirred"
   lump           | "One great lump"
 }
 

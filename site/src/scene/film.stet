@@ -29,10 +29,12 @@ pub fn develop(take frame: Frame, scene: Texture) {
 }
 
 // Only what's brighter than cream has a halo.
-fn glare(light: Rgb) -> Rgb { light * smoothstep(1, 2.2, max(light.r, light.g)) }
+fn glare(light: Rgb) -> Rgb { light * smoothstep(1.2, 2.4, max(light.r, light.g)) }
 
 // Bright colors fade gently to white.
-fn expose(light: F32) -> F32 { 1 - exp(-1.6 * light) }
+fn expose(light: F32) -> F32 {
+  1.4 * light / (1 + (1.4 * max(light, 0)).powi(3) + 0.3 * light).pow(1 / 3.0)
+}
 
 fn blur(edit frame: Frame, source: Texture, step: Vec2) -> Texture {
   frame.render_to_texture(source.width, source.height, transparent, (edit pass) => {

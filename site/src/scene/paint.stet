@@ -2,12 +2,21 @@
 // edge, which is negative inside it.
 import math { tau }
 import shading { Rgb, Rgba, Vec2, black, exp, fract, rgb, saturate, smoothstep, vec2 }
+import ../floor/layout { Kind }
 
 pub const brass = rgb(0.62, 0.36, 0.1)
 pub const steel = rgb(0.36, 0.42, 0.5)
 pub const biscuit = rgb(0.55, 0.27, 0.08)
-pub const cream = rgb(0.86, 0.72, 0.48)
+pub const cream = rgb(0.9, 0.64, 0.33)
 pub const gold = rgb(1, 0.56, 0.1)
+
+pub fn enamel(kind: Kind) -> Rgb {
+  match kind {
+    :loader => rgb(0.03, 0.36, 0.33)
+    :scale => rgb(0.6, 0.27, 0.04)
+    :divider => rgb(0.55, 0.06, 0.2)
+  }
+}
 
 // The light comes from the top left.
 pub const toward_light = vec2(-0.6, -0.8)

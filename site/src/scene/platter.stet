@@ -69,7 +69,7 @@ pub fn Platter.color_at(self, at: Vec2, brush: Brush) -> Rgba {
 fn Platter.top_at(self, offset: Vec2, brush: Brush) -> Rgb {
   from_rim = offset.length() - radius
   beads = 0.8 + 0.25 * cos(turn_of(offset) * tau * 96)
-  pewter = polished(rgb(0.05, 0.055, 0.085), offset)
+  pewter = polished(rgb(0.022, 0.024, 0.05), offset)
     * (1 + brush.line(fract(offset.length() / 4) * 4 - 2, 0.12))
   dish = pewter.mix(polished(brass, offset) * beads, brush.cover(-1.1 - from_rim))
 

@@ -1,0 +1,122 @@
+// Each lucky cake flies up from its scale, and is hung on the garland like a lantern.
+import gpu
+import graphics { RenderPass }
+import math { pi, tau }
+import shading { Quad, Rgba, Vec2, cos, fract, rgb, saturate, sin, smoothstep, transparent, vec2 }
+import ../floor/factory { ticks_per_second }
+import ./paint { Brush, bell, brass, gold, over, shine }
+import ./platter
+
+const hooks_per_string = 50
+const string_count = 4
+pub const hook_count = hooks_per_string * string_count
+
+const left: F32 = 63
+const width: F32 = 134
+const lantern_radius: F32 = 0.95
+pub const flying_seconds: F32 = 1.7
+
+// `age` is the time in seconds since it was found, at `from`.
+pub data Lantern { cake: i32, from: Vec2, hook: Vec2, age: F32 = 0 }
+
+pub type Garland { pub readonly lanterns: List<Lantern> = [] }
+
+pub fn Garland.new() -> Garland { Garland {} }
+
+// Each string hangs in swags, below those of the string above.
+fn string_height(string: i32, x: F32) -> F32 {
+  swag = fract((x - left) / width * 3)
+  4.5 + F32(string) * 2.7 + 4 * swag * (1 - swag) * (4.6 + F32(string) * 0.5)
+}
+
+// The first hundred lanterns fill the top two strings, in an order that keeps them spread out.
+fn hook(number: Int) -> Vec2 {
+  string = number / (2 * hooks_per_string) * 2 + number % 2
+  x = left
+    + width * (F32((number / 2 * 19 + string * 23) % hooks_per_string) + 0.5)
+      / F32(hooks_per_string)
+  vec2(x, string_height(i32(string), x) + lantern_radius)
+}
+
+pub fn Garland.hang(edit self, cake: Int, from: Vec2) {
+  @lanterns.push(Lantern { cake: i32(cake), from, hook: hook(@lanterns.size) })
+}
+
+pub fn Garland.step(edit self) {
+  for edit lantern in @lanterns { lantern.age += 1 / F32(ticks_per_second) }
+}
+
+pub fn Garland.lantern_at(self, point: Vec2) -> Lantern? {
+  near = @lanterns.filter(lantern => (lantern.hook - point).length() < 2.5)
+  near.min_by(lantern => ((lantern.hook - point).length() * 100).to_int_clamped())
+}
+
+// It lingers over the scale for a moment, and then swoops up to its hook.
+pub fn Lantern.position(self, age: F32) -> Vec2 {
+  flown = smoothstep(0.25, flying_seconds, age)
+  @from.mix(@hook, flown) + vec2(0, sin(flown * pi) * (@from.y - @hook.y) * -0.25)
+}
+
+// ## Drawing
+
+pub fn Garland.draw(self, edit pass: RenderPass, brush: Brush) {
+  strings = if @lanterns.size > 2 * hooks_per_string { string_count } else { 2 }
+  pass.draw_quads(
+    gpu.Buffer.of(List.filled_by(strings, string => i32(string))),
+    :premultiplied,
+    string => Quad.rectangle(vec2(left + width / 2, 8 + F32(string) * 3), vec2(width, 10), 0),
+    (pixel, string) => string_at(string, pixel.position_2d(), brush),
+  )
+  pass.draw_quads(
+    gpu.Buffer.of(@lanterns),
+    :premultiplied,
+    lantern => Quad.square(lantern.position(lantern.age), 4.5 * lantern.swell()),
+    (pixel, lantern) => lantern.color_at(pixel.position_2d(), brush),
+  )
+
+  // A spark marks where each one lay on the platter, which shows how the beans were stirred in.
+  pass.draw_quads(
+    gpu.Buffer.of(@lanterns),
+    :add,
+    lantern => Quad.square(platter.place_of(lantern.cake), 0.9),
+    (pixel, _) => (gold * 1.6).with_alpha(bell((pixel.uv - vec2(0.5, 0.5)).length(), 0.15)),
+  )
+}
+
+// The hooks that are still empty show how many beans there are left to find.
+fn string_at(string: i32, at: Vec2, brush: Brush) -> Rgba {
+  spacing = width / F32(hooks_per_string)
+  x = left + (shading.floor((at.x - left) / spacing) + 0.5) * spacing
+  from_hook = (at - vec2(x, string_height(string, x) + 0.45)).length()
+  wire =
+    max(brush.line(at.y - string_height(string, at.x), 0.14), brush.line(from_hook - 0.42, 0.12))
+  over(transparent, brass * 0.3, wire)
+}
+
+// It's drawn larger while it's in the air.
+fn Lantern.swell(self) -> F32 {
+  1 + 1.3 * smoothstep(0, 0.25, @age) * smoothstep(flying_seconds, 0.5, @age)
+}
+
+// A golden cake, with its bean showing.
+fn Lantern.color_at(self, point: Vec2, brush: Brush) -> Rgba {
+  at = (point - @position(@age)) / @swell()
+  twinkle = 1
+    + 0.2 * sin(brush.time * 1.9 + @hook.x * 0.35)
+    + 2.5 * smoothstep(flying_seconds + 1.5, 0, @age)
+  rays = 1 + cos(paint.turn_of(at) * tau * 8 + @age * 3) * saturate(@swell() - 1) * 0.7
+  halo = (bell(at.length(), 1.5) * 0.16 + smoothstep(4.5, 0, at.length()).powi(2) * 0.02) * rays
+
+  glaze = paint.cake(gold * (1.7 * twinkle), at / lantern_radius)
+  tilted = at.rotate(shading.direction(@hook.x))
+  bean = vec2(tilted.x * 0.62, tilted.y + tilted.x * tilted.x * 0.7 - 0.04).length() - 0.27
+  var layers = shine(transparent, gold * (halo * twinkle))
+  layers = over(layers, glaze, brush.cover(at.length() - lantern_radius))
+  over(layers, rgb(0.3, 0.01, 0.02), brush.cover(bean))
+}
+
+test "every hook has a place of its own" {
+  for a in 0..hook_count {
+    for b in 0..a { expect (hook(a) - hook(b)).length() > 2 * lantern_radius }
+  }
+}

@@ -1,0 +1,33 @@
+import ../floor/layout
+import ../rules/recipes { Recipe }
+
+test "a suspect glows brighter with each trip, up to the most that a tray can make" {
+  trips = F32(each(1..10))
+  (before, after) = (glow_after(trips), glow_after(trips + 1))
+  expect after.r > before.r and after.g > before.g and after.b > before.b
+}
+
+test "every cake has a seat on its plate, clear of the others" {
+  count = i32(each(1..=40))
+  for a in 0..count {
+    expect seat(a, count).length() + seat_radius(count) <= 1.1
+    for b in 0..a {
+      expect (seat(a, count) - seat(b, count)).length() > seat_radius(count) * 1.6
+    }
+  }
+}
+
+test "the plates hold just the cakes that are on the floor, and keep up with their trays" {
+  var works = Factory(layout.starter(), Recipe.even.bake(6000, 1)), plates = Plates()
+  for _ in 0..40 * ticks_per_second {
+    _ = works.step()
+    plates.follow(works)
+    trays = works.traffic.batch.ledger.trays
+    expect plates.by_first.values().sum(plate => Int(plate.count))
+      == trays.values().sum(tray => tray.cakes.size())
+    for id, cart in works.traffic.carts {
+      if works.now - cart.since < 20 or cart.place is :racked(_) { continue }
+      expect (plates.by_first[id].at - works.position_of(cart.place)).length() < 5
+    }
+  }
+}
