@@ -41,14 +41,14 @@ pub fn draw(canvas: HTMLCanvasElement, shown: World, view: Camera2d) {
     machines.draw(edit pass, machines.standing_in(shown.factory), brush)
     sprites.draw(edit pass, shown.rivers.cakes_tipping(), brush)
     shown.plates.draw(edit pass, brush)
-    shown.garland.draw(edit pass, brush)
+    shown.garland.draw(edit pass, brush, shown.refilling())
   })
 
   film.develop(frame, scene)
 }
 
 fn draw_platter(edit pass: RenderPass, shown: World, brush: Brush) {
-  waiting = i32(shown.ledger().total - shown.ledger().loaded)
+  waiting = i32(shown.cakes_on_platter())
   pass.draw_quads(
     gpu.Buffer.of([Platter { waiting, lens: platter.wandering_lens(waiting, brush.time) }]),
     :premultiplied,

@@ -1,23 +1,34 @@
 // The world is the factory, and all that's shown of its work.
+import shading { smoothstep }
 import ./floor/factory { Factory, ticks_per_second }
 import ./floor/layout { MachineId }
+import ./rules/batch { Batch }
 import ./rules/ledger { Finding, Ledger }
 import ./rules/recipes { Recipe, cakes_in_batch }
 import ./scene/garland { Garland }
 import ./scene/plates { Plates }
 import ./scene/rivers { Rivers }
 
+// The pause between two batches, which ends with the platter being filled again.
+const interval_seconds: F32 = 11
+const refill_seconds: F32 = 3
+
+// `batch_ticks` stops counting when the last cake leaves, and `interval` starts, in seconds.
 pub type World {
   pub factory: Factory,
   pub readonly plates: Plates = Plates(),
   pub readonly rivers: Rivers = Rivers(),
   pub readonly garland: Garland = Garland(),
+  pub readonly batch_number: Int = 1,
+  pub readonly batch_ticks: Int = 0,
+  pub readonly best_ticks: Int? = none,
+  pub readonly interval: F32 = 0,
 }
 
+pub fn World.new() -> World { World { factory: Factory(layout.starter(), bake(1)) } }
+
 // Every visitor gets the same batches, so their times can be compared.
-pub fn World.new() -> World {
-  World { factory: Factory(layout.starter(), Recipe.of_batch(1).bake(cakes_in_batch, 1)) }
-}
+fn bake(number: Int) -> Batch { Recipe.of_batch(number).bake(cakes_in_batch, number) }
 
 // The bakery has been at work for a while when the page opens, so there's something to see.
 pub fn under_way() -> World {
@@ -33,7 +44,18 @@ pub fn World.time(self) -> F32 {
   F32(@factory.now % (3600 * ticks_per_second)) / F32(ticks_per_second)
 }
 
+// This runs from 0.0 to 1.0 at the end of an interval, and is 0.0 at any other time.
+pub fn World.refilling(self) -> F32 {
+  smoothstep(interval_seconds - refill_seconds, interval_seconds, @interval)
+}
+
+pub fn World.cakes_on_platter(self) -> Int {
+  arrived = (@refilling() * F32(cakes_in_batch)).to_int_clamped()
+  @ledger().total - @ledger().loaded + arrived
+}
+
 pub fn World.step(edit self) {
+  if @factory.is_finished() { @wait_for_next_batch() } else { @batch_ticks += 1 }
   for reading in @factory.step() {
     @see_off(reading.weighed, reading.scale)
     if reading.subtracted is some(found) { @see_off(found, reading.scale) }
@@ -42,6 +64,16 @@ pub fn World.step(edit self) {
   @plates.follow(@factory)
   @rivers.step(@factory.layout)
   @garland.step()
+}
+
+fn World.wait_for_next_batch(edit self) {
+  @best_ticks = min(@best_ticks else @batch_ticks, @batch_ticks)
+  @interval += 1 / F32(ticks_per_second)
+  if @interval < interval_seconds { return }
+
+  @batch_number += 1
+  @factory.start_batch(bake(@batch_number))
+  (@garland, @batch_ticks, @interval) = (Garland(), 0, 0)
 }
 
 // Shows a group leaving, if its count has settled it.

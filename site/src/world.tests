@@ -19,3 +19,21 @@ test "each cake that leaves is shown leaving once, in a river if it's plain and 
 
   expect times_shown.all(times => times == 1)
 }
+
+test "after a batch the platter is filled again, and the next one starts with a bare garland" {
+  set_time_limit(120s)
+  var shown = World()
+  while not shown.factory.is_finished() { shown.step() }
+  took = shown.factory.now
+  for _ in 0..5 * ticks_per_second { shown.step() }
+  expect shown.batch_ticks == took and shown.best_ticks == took
+  expect shown.cakes_on_platter() == 0 and shown.garland.lanterns.size == 100
+
+  for _ in 0..7 * ticks_per_second { shown.step() }
+  expect shown.batch_number == 2 and shown.garland.lanterns.is_empty()
+  expect shown.cakes_on_platter() > 97_000 and shown.batch_ticks <= ticks_per_second
+
+  while not shown.factory.is_finished() { shown.step() }
+  shown.step()
+  expect shown.batch_ticks != took and shown.best_ticks == min(took, shown.batch_ticks)
+}

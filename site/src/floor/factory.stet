@@ -41,6 +41,13 @@ pub fn Factory.new(take plan: Layout, take batch: Batch) -> Factory {
   Factory { layout: plan, traffic: Traffic(batch) }
 }
 
+// The loaders remember how common beans were in the last batch.
+pub fn Factory.start_batch(edit self, take batch: Batch) {
+  require @is_finished()
+
+  @traffic = Traffic(batch)
+}
+
 pub fn Factory.is_finished(self) -> Bool { @traffic.batch.ledger.is_finished() }
 
 pub fn Factory.position_of(self, place: Place) -> Vec2 {

@@ -57,9 +57,15 @@ pub fn Lantern.position(self, age: F32) -> Vec2 {
   @from.mix(@hook, flown) + vec2(0, sin(flown * pi) * (@from.y - @hook.y) * -0.25)
 }
 
+fn Lantern.released(self, release: F32) -> Lantern {
+  drift = vec2(sin(@hook.x) * 5, -14 - 20 * shading.random(@cake))
+  Lantern { ..self, hook: @hook + drift * release }
+}
+
 // ## Drawing
 
-pub fn Garland.draw(self, edit pass: RenderPass, brush: Brush) {
+// As `release` goes from 0.0 to 1.0, the lanterns float off into the night.
+pub fn Garland.draw(self, edit pass: RenderPass, brush: Brush, release: F32) {
   strings = if @lanterns.size > 2 * hooks_per_string { string_count } else { 2 }
   pass.draw_quads(
     gpu.Buffer.of(List.filled_by(strings, string => i32(string))),
@@ -68,10 +74,10 @@ pub fn Garland.draw(self, edit pass: RenderPass, brush: Brush) {
     (pixel, string) => string_at(string, pixel.position_2d(), brush),
   )
   pass.draw_quads(
-    gpu.Buffer.of(@lanterns),
+    gpu.Buffer.of(@lanterns.map(lantern => lantern.released(release))),
     :premultiplied,
     lantern => Quad.square(lantern.position(lantern.age), 4.5 * lantern.swell()),
-    (pixel, lantern) => lantern.color_at(pixel.position_2d(), brush),
+    (pixel, lantern) => lantern.color_at(pixel.position_2d(), brush) * (1 - release.powi(4)),
   )
 
   // A spark marks where each one lay on the platter, which shows how the beans were stirred in.
@@ -79,7 +85,7 @@ pub fn Garland.draw(self, edit pass: RenderPass, brush: Brush) {
     gpu.Buffer.of(@lanterns),
     :add,
     lantern => Quad.square(platter.place_of(lantern.cake), 0.9),
-    (pixel, _) => (gold * 1.6).with_alpha(bell((pixel.uv - vec2(0.5, 0.5)).length(), 0.15)),
+    (pixel, _) => (gold * (1.6 * (1 - release))).with_alpha(bell((pixel.uv - vec2(0.5, 0.5)).length(), 0.15)),
   )
 }
 
