@@ -2,6 +2,7 @@ import shading { Vec2, vec2 }
 import test_tabs { BrowserTab, TestColor, css, open_blank_tab, wait }
 import ./floor/arc { Arc }
 import ./floor/layout { Kind }
+import ./hud/figures
 import ./scene/platter
 import ./scene/rivers
 import ./world { World }
@@ -151,6 +152,48 @@ test "a lantern hangs on the garland for each lucky cake, and the other hooks ar
   for later in twin_after(60s).garland.lanterns[hung.size + 3..] {
     expect not is_golden(color_at(tab, later.hook + vec2(0.6, 0)))
   }
+}
+
+test "the page shows the ledger's figures, and what each machine has read" {
+  set_time_limit(3m)
+  tab = open_bakery()
+  twin = twin_after(500ms)
+  weighings = twin.ledger().findings.count(found => found.evidence is :weighed(_))
+  on_floor = twin.ledger().trays.values().sum(tray => tray.cakes.size())
+  lucky = twin.garland.lanterns.size
+  expect tab.texts(css(".batch")) == ["Batch 1 · Well stirred · 1:40"]
+  expect tab.texts(css(".scoreboard dt")) == ["lucky", "cleared", "weighings", "subtractions"]
+  expect tab.texts(css(".scoreboard dd")) == [
+    "{lucky}",
+    (twin.ledger().loaded - on_floor - lucky).with_commas(),
+    "{weighings}",
+    "{twin.ledger().findings.size - weighings}",
+  ]
+
+  expect tab.texts(css(".tag span"))
+    == ["Loader", "Loader", "Scale", "Scale", "Scale", "Divider", "Divider"]
+  expect tab.texts(css(".tag b"))
+    == figures.tags_in(twin).map(tag => tag.text).filter(text => text != "")
+  expect tab.texts(css("figcaption")) == [figures.outlook(twin.factory.forecast.lately())]
+  expect tab.count(css(".chart .heavy")) == twin.latest_trays.count(tray => tray.beans > 0)
+
+  // The first loader stands at (72, 41), and its tag is just below it.
+  box = tab.bounding_boxes(css(".tag"))[0]
+  expect (box.x + box.width / 2.0 - 360.0).abs() < 1.0 and 230.0 < box.y < 250.0
+}
+
+test "the end of a batch is announced, and then the next one starts" {
+  set_time_limit(3m)
+  tab = test_tabs.open_tab("/")
+  tab.set_frame_rate(4)
+  expect test_tabs.becomes_true(6m, () => tab.is_visible("All 100 beans are found"))
+  expect tab.texts(css(".scoreboard dd"))[..2] == ["100", "99,900"]
+  expect tab.has_text(css(".finale p"), "100,000 cakes took")
+
+  wait(12s)
+  expect not tab.is_visible("All 100 beans are found")
+  expect tab.has_text(css(".batch"), "Batch 2 · Barely stirred · 0:0")
+    and tab.has_text(css(".batch"), "Best 5:")
 }
 
 test "a browser without WebGPU is told so" {

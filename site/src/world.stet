@@ -2,6 +2,7 @@
 import shading { smoothstep }
 import ./floor/factory { Factory, ticks_per_second }
 import ./floor/layout { MachineId }
+import ./floor/traffic { Reading }
 import ./rules/batch { Batch }
 import ./rules/ledger { Finding, Ledger }
 import ./rules/recipes { Recipe, cakes_in_batch }
@@ -13,12 +14,17 @@ import ./scene/rivers { Rivers }
 const interval_seconds: F32 = 11
 const refill_seconds: F32 = 3
 
-// `batch_ticks` stops counting when the last cake leaves, and `interval` starts, in seconds.
+pub const trays_charted = 48
+
+// `latest_trays` has the first weighing of each, with the oldest first. `batch_ticks` stops
+// counting when the last cake leaves, and `interval` starts, in seconds.
 pub type World {
   pub factory: Factory,
   pub readonly plates: Plates = Plates(),
   pub readonly rivers: Rivers = Rivers(),
   pub readonly garland: Garland = Garland(),
+  pub readonly last_readings: Map<MachineId, Reading> = Map(),
+  pub readonly latest_trays: List<Finding> = [],
   pub readonly batch_number: Int = 1,
   pub readonly batch_ticks: Int = 0,
   pub readonly best_ticks: Int? = none,
@@ -56,11 +62,7 @@ pub fn World.cakes_on_platter(self) -> Int {
 
 pub fn World.step(edit self) {
   if @factory.is_finished() { @wait_for_next_batch() } else { @batch_ticks += 1 }
-  for reading in @factory.step() {
-    @see_off(reading.weighed, reading.scale)
-    if reading.subtracted is some(found) { @see_off(found, reading.scale) }
-  }
-
+  for reading in @factory.step() { @show(reading) }
   @plates.follow(@factory)
   @rivers.step(@factory.layout)
   @garland.step()
@@ -74,6 +76,17 @@ fn World.wait_for_next_batch(edit self) {
   @batch_number += 1
   @factory.start_batch(bake(@batch_number))
   (@garland, @batch_ticks, @interval) = (Garland(), 0, 0)
+}
+
+fn World.show(edit self, reading: Reading) {
+  @last_readings[reading.scale] = reading
+  if reading.tray.stage is :unweighed {
+    if @latest_trays.size == trays_charted { _ = @latest_trays.remove(0) }
+    @latest_trays.push(reading.weighed)
+  }
+
+  @see_off(reading.weighed, reading.scale)
+  if reading.subtracted is some(found) { @see_off(found, reading.scale) }
 }
 
 // Shows a group leaving, if its count has settled it.

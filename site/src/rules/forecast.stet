@@ -5,7 +5,7 @@ pub const smallest_tray = 8
 pub const largest_tray = 1024
 
 // A shorter memory would follow a streak of beans sooner, but would jump at every stray one.
-const trays_remembered = 12
+pub const trays_remembered = 12
 
 pub type TraySize = Int where smallest_tray <= it <= largest_tray
 

@@ -85,7 +85,9 @@ pub fn Garland.draw(self, edit pass: RenderPass, brush: Brush, release: F32) {
     gpu.Buffer.of(@lanterns),
     :add,
     lantern => Quad.square(platter.place_of(lantern.cake), 0.9),
-    (pixel, _) => (gold * (1.6 * (1 - release))).with_alpha(bell((pixel.uv - vec2(0.5, 0.5)).length(), 0.15)),
+    (pixel, _) => (gold * (1.6 * (1 - release))).with_alpha(
+      bell((pixel.uv - vec2(0.5, 0.5)).length(), 0.15)
+    ),
   )
 }
 

@@ -1,0 +1,97 @@
+// The numbers and words that the page shows about the world.
+import shading { Vec2, vec2 }
+import ../floor/factory { ticks_per_second }
+import ../floor/layout { Kind, Layout, MachineId, feeds }
+import ../floor/traffic { Reading }
+import ../rules/cakes { bean_grams }
+import ../rules/forecast { Sample, tray_size }
+import ../rules/ledger { Ledger, Verdict }
+import ../scene/machines { ledge }
+import ../world { World }
+
+pub data Tally { lucky: Int, plain: Int, weighings: Int, subtractions: Int }
+
+pub fn tally_of(book: Ledger) -> Tally {
+  subtractions = book.findings.count(found => found.evidence is :subtracted)
+  Tally {
+    lucky: declared(book, :lucky),
+    plain: declared(book, :plain),
+    weighings: book.findings.size - subtractions,
+    subtractions,
+  }
+}
+
+fn declared(book: Ledger, verdict: Verdict) -> Int {
+  book.departures.sum(gone => if gone.verdict == verdict { gone.cakes.size() } else { 0 })
+}
+
+pub fn clock(ticks: Int) -> Text {
+  seconds = ticks / ticks_per_second
+  "{seconds / 60}:{(seconds % 60).zero_pad(2)}"
+}
+
+pub fn outlook(lately: Sample) -> Text {
+  rate = if lately.beans == 0 {
+    "No beans lately"
+  } else {
+    "Lately 1 bean in {(lately.cakes / lately.beans).with_commas()}"
+  }
+
+  "{rate}, so trays of {tray_size(lately).with_commas()}"
+}
+
+// A note that's pinned to the floor. It has no title if it's the sum beside a scale's ledge.
+pub data Tag { key id: Int, at: Vec2, title: Text = "", text: Text, is_warning: Bool = false }
+
+pub fn tags_in(shown: World) -> List<Tag> {
+  var tags = List<Tag>()
+  for id, machine in shown.factory.layout.machines {
+    warning = missing_belt(shown.factory.layout, id)
+    tags.push(Tag {
+      id: 2 * id,
+      at: machine.at + vec2(0, 8.2),
+      title: machine.kind.title,
+      text: warning else display_of(shown, id),
+      is_warning: warning is not none,
+    })
+
+    if shown.last_readings.get(id) is some(reading) and subtraction_in(reading) is some(text) {
+      tags.push(Tag { id: 2 * id + 1, at: machine.at + ledge + vec2(0, -5.2), text })
+    }
+  }
+
+  tags
+}
+
+// A loader shows how many cakes it's loading, and a scale how much too heavy its last load was.
+fn display_of(shown: World, id: MachineId) -> Text {
+  if shown.last_readings.get(id) is some(reading) {
+    return "+{reading.weighed.beans * bean_grams} g"
+  }
+
+  if shown.factory.layout.machines[id].kind != :loader { return "" }
+  tray = shown.factory.tray_in(id) else return ""
+  shown.factory.traffic.tray(tray).cakes.size().with_commas()
+}
+
+fn subtraction_in(reading: Reading) -> Text? {
+  :halved(beans) = reading.tray.stage else return none
+  "{beans} − {reading.weighed.beans} = {(try reading.subtracted).beans}"
+}
+
+fn missing_belt(plan: Layout, id: MachineId) -> Text? {
+  kind = plan.machines[id].kind
+  if kind != :loader and not plan.belts.any(belt => belt.to == id) {
+    return "needs a belt from {suppliers_of(kind)}"
+  }
+
+  if plan.belts.any(belt => belt.from == id) {
+    none
+  } else {
+    "needs a belt to a {feeds(kind).noun}"
+  }
+}
+
+fn suppliers_of(kind: Kind) -> Text {
+  Kind.all.filter(other => feeds(other) == kind).map(other => "a {other.noun}").join(" or ")
+}

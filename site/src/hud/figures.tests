@@ -1,0 +1,44 @@
+import ../rules/batch { Batch }
+
+expect clock(0) == "0:00" and clock(125 * 60 + 59) == "2:05"
+expect outlook(Sample { cakes: 6000, beans: 4 }) == "Lately 1 bean in 1,500, so trays of 840"
+expect outlook(Sample { cakes: 6000, beans: 0 }) == "No beans lately, so trays of 1,024"
+
+test "the tally counts cakes, and not trays" {
+  var batch = Batch(8)
+  expect batch.hide_bean(6) and batch.hide_bean(7)
+  _ = batch.load(8)
+  batch.weigh(0)
+  for id in [0, 4] {
+    batch.divide(id)
+    batch.weigh(id)
+  }
+
+  expect tally_of(batch.ledger) == Tally { lucky: 2, plain: 6, weighings: 3, subtractions: 2 }
+}
+
+test "a machine says which belt it lacks" {
+  var plan = Layout()
+  loader = plan.place(:loader, vec2(70, 40))
+  scale = plan.place(:scale, vec2(100, 40))
+  divider = plan.place(:divider, vec2(130, 40))
+  expect missing_belt(plan, loader) == "needs a belt to a scale"
+  expect missing_belt(plan, scale) == "needs a belt from a loader or a divider"
+  expect missing_belt(plan, divider) == "needs a belt from a scale"
+
+  plan.connect(loader, scale)
+  expect missing_belt(plan, loader) is none
+  expect missing_belt(plan, scale) == "needs a belt to a divider"
+}
+
+test "a scale shows the weight of the first half, and the subtraction for the second" {
+  var shown = World()
+  while not shown.last_readings.any(
+    (_, reading) => reading.subtracted?.beans == 1 and reading.weighed.beans == 2
+  ) {
+    shown.step()
+  }
+
+  texts = tags_in(shown).map(tag => tag.text)
+  expect texts.has("+2 g") and texts.has("3 − 2 = 1")
+}

@@ -1,0 +1,84 @@
+// The text and the chart that lie over the picture.
+import ../play
+import ../rules/forecast { largest_tray, trays_remembered }
+import ../rules/recipes { Recipe }
+import ../world { trays_charted }
+import ./figures { clock, outlook }
+
+pub view Scoreboard() {
+  live tally = figures.tally_of(play.bakery.ledger())
+  live number = play.bakery.batch_number
+
+  <header class="scoreboard">
+    <h1>"Find the Lucky Beans"</h1>
+    <p class="batch">
+      "Batch {@number} · {Recipe.of_batch(@number).title} · {clock(play.bakery.batch_ticks)}"
+      if play.bakery.best_ticks is some(best) { " · Best {clock(best)}" }
+    </p>
+    <dl>
+      <div class="lucky"><dt>"lucky"</dt><dd>{@tally.lucky.with_commas()}</dd></div>
+      <div><dt>"cleared"</dt><dd>{@tally.plain.with_commas()}</dd></div>
+      <div><dt>"weighings"</dt><dd>{@tally.weighings.with_commas()}</dd></div>
+      <div><dt>"subtractions"</dt><dd>{@tally.subtractions.with_commas()}</dd></div>
+    </dl>
+  </header>
+}
+
+// A bar for each of the latest trays. Those that the loaders have forgotten are faint.
+pub view TrayChart() {
+  live trays = play.bakery.latest_trays
+
+  <figure class="chart">
+    <svg
+      viewBox="0 0 {trays_charted} 1"
+      preserveAspectRatio="none"
+      role="img"
+      aria-label="The sizes of the latest trays, with the heavy ones in red"
+    >
+      for k, tray in @trays key k {
+        height = max(F64(tray.cakes.size()) / F64(largest_tray), 0.04)
+        <rect
+          x={trays_charted - @trays.size + k}
+          y={1.0 - height}
+          width="0.72"
+          height={height}
+          class.heavy={tray.beans > 0}
+          class.forgotten={k < @trays.size - trays_remembered}
+        />
+      }
+    </svg>
+    <figcaption>{outlook(play.bakery.factory.forecast.lately())}</figcaption>
+  </figure>
+}
+
+pub view Tags() {
+  live tags = figures.tags_in(play.bakery)
+
+  <div class="tags">
+    for tag in @tags {
+      (x, y) = play.eye.pixel_of(tag.at)
+      <p
+        class="tag"
+        class.lacking={tag.is_warning}
+        class.sum={tag.title == ""}
+        style.left="{x.round_to(1)}px"
+        style.top="{y.round_to(1)}px"
+      >
+        if tag.title != "" { <span>{tag.title}</span> }
+        if tag.text != "" { <b>{tag.text}</b> }
+      </p>
+    }
+  </div>
+}
+
+pub view Finale() {
+  if play.bakery.factory.is_finished() {
+    tally = figures.tally_of(play.bakery.ledger())
+    <section class="finale" role="status">
+      <h2>"All {tally.lucky} beans are found"</h2>
+      <p>
+        "{(tally.lucky + tally.plain).with_commas()} cakes took {tally.weighings.with_commas()} weighings, and {clock(play.bakery.batch_ticks)} on the clock."
+      </p>
+    </section>
+  }
+}
