@@ -82,8 +82,46 @@ main > footer {
 .chart .forgotten { opacity: 0.4; }
 .chart figcaption { margin-top: 2px; color: var(--faint); font-size: 12px; white-space: nowrap; }
 
+.tools { position: relative; }
+.hint {
+  position: absolute;
+  bottom: calc(100% + 4px);
+  left: 50%;
+  width: max-content;
+  max-width: 94vw;
+  margin: 0;
+  padding: 1px 12px;
+  border-radius: 12px;
+  background: var(--panel);
+  font-size: 12.5px;
+  text-align: center;
+  translate: -50%;
+}
+.bar {
+  display: flex;
+  gap: 2px;
+  padding: 3px;
+  border: 1px solid var(--edge);
+  border-radius: 13px;
+  background: var(--panel);
+  pointer-events: auto;
+}
+.bar button { min-height: 32px; padding: 0 8px; gap: 5px; color: var(--cream); }
+.bar button[aria-pressed="true"] { background: var(--gold); color: #24160a; }
+.spare { padding: 0 5px; border: 1px solid; border-radius: 1em; color: inherit; font-size: 11px; opacity: 0.75; }
+
+@media (max-width: 1180px) {
+  .bar button[aria-pressed="false"] .name { display: none; }
+}
+
+@media (max-width: 880px) {
+  main > footer { justify-content: center; }
+  .chart { display: none; }
+}
+
 /* Notices */
 
+.toasts { --toasts-inset: auto 12px 64px auto; }
 .finale {
   position: fixed;
   top: 46%;

@@ -1,29 +1,38 @@
-// The page: a canvas that fills the window.
+// The page: a canvas that fills the window, with the figures and the toolbar over it.
 import browser
-import extra/gestures
+import widgets/shortcuts
+import widgets/toasts
+import widgets/tooltips
 import ./hud/panels { Finale, Scoreboard, Tags, TrayChart }
+import ./hud/toolbar { Controls, Tools, commands, obey }
 import ./play
 
-var pointers = gestures.Pointers.new()
+var listener = shortcuts.Listener()
 
 view Page() {
-  <main class="dark">
+  <main
+    class="dark"
+    on.keydown={if @listener.press(event, commands) is some(order) { obey(order) }}
+  >
     <canvas
       role="img"
       aria-label="A bakery's courtyard at night, where trays of cakes ride belts between scales and dividers."
       on.mount={await play.run(element)}
-      on.pointerdown={@pointers.press(event)}
-      on.pointermove={if @pointers.move(event) is some(motion) { play.look_around(motion) }}
-      on.pointerup={@pointers.lift(event)}
-      on.pointercancel={@pointers.cancel(event)}
-      on.wheel.prevent={play.look_around(gestures.wheel(event, always_zooms: true))}
+      on.pointerdown={play.press(event)}
+      on.pointermove={play.move(event)}
+      on.pointerup={play.lift(event)}
+      on.pointercancel={play.cancel(event)}
+      on.pointerleave={play.leave()}
+      on.wheel.prevent={play.zoom(event)}
     ></canvas>
     <Tags/>
     <Scoreboard/>
     <Finale/>
-    <footer><TrayChart/></footer>
+    <footer><TrayChart/><Tools/><Controls/></footer>
     if play.has_gpu == false {
       <p class="finale" role="alert">"This page needs a browser with WebGPU."</p>
     }
+    <toasts.ToastList/>
+    <tooltips.Tooltips/>
   </main>
 }

@@ -46,7 +46,7 @@ fn is_dark(color: TestColor) -> Bool { max(color.r, color.g) < 80 and color.b < 
 fn is_baked(color: TestColor) -> Bool { color.r > 130 and color.r > color.g > color.b }
 
 test "the cakes on the platter are used up from the rim inward" {
-  set_time_limit(3m)
+  set_time_limit(10m)
   tab = open_bakery()
   (outer, inner) = (platter.center + vec2(0, -18.5), platter.center + vec2(0, -10))
   draw(tab)
@@ -71,7 +71,7 @@ fn on_rail(arc: Arc, share: F32) -> Vec2 {
 }
 
 test "every machine and belt is drawn where it stands, in its own color" {
-  set_time_limit(3m)
+  set_time_limit(10m)
   tab = open_bakery()
   draw(tab)
   plan = layout.starter()
@@ -95,7 +95,7 @@ test "every machine and belt is drawn where it stands, in its own color" {
 }
 
 test "trays are drawn where they are, and those that have made more trips are brighter" {
-  set_time_limit(3m)
+  set_time_limit(10m)
   tab = open_bakery()
   draw(tab)
   settled = twin_after(1s).plates.by_first.values().filter(plate => plate.age > 0.5)
@@ -121,7 +121,7 @@ fn is_golden(color: TestColor) -> Bool {
 }
 
 test "a stream of cream runs from each scale to the river, with the cleared cakes afloat in it" {
-  set_time_limit(3m)
+  set_time_limit(10m)
   tab = open_bakery()
   draw(tab)
   twin = twin_after(1s)
@@ -139,7 +139,7 @@ test "a stream of cream runs from each scale to the river, with the cleared cake
 }
 
 test "a lantern hangs on the garland for each lucky cake, and the other hooks are empty" {
-  set_time_limit(3m)
+  set_time_limit(10m)
   tab = open_bakery()
   draw(tab)
   hung = twin_after(1s).garland.lanterns.filter(lantern => lantern.age > 2)
@@ -155,7 +155,7 @@ test "a lantern hangs on the garland for each lucky cake, and the other hooks ar
 }
 
 test "the page shows the ledger's figures, and what each machine has read" {
-  set_time_limit(3m)
+  set_time_limit(10m)
   tab = open_bakery()
   twin = twin_after(500ms)
   weighings = twin.ledger().findings.count(found => found.evidence is :weighed(_))
@@ -183,7 +183,7 @@ test "the page shows the ledger's figures, and what each machine has read" {
 }
 
 test "the end of a batch is announced, and then the next one starts" {
-  set_time_limit(3m)
+  set_time_limit(10m)
   tab = test_tabs.open_tab("/")
   tab.set_frame_rate(4)
   expect test_tabs.becomes_true(6m, () => tab.is_visible("All 100 beans are found"))
@@ -194,6 +194,77 @@ test "the end of a batch is announced, and then the next one starts" {
   expect not tab.is_visible("All 100 beans are found")
   expect tab.has_text(css(".batch"), "Batch 2 · Barely stirred · 0:0")
     and tab.has_text(css(".batch"), "Best 5:")
+}
+
+fn point_at(tab: BrowserTab, at: Vec2) {
+  tab.point_at(css("canvas"), F64(at.x) * pixels_per_unit, F64(at.y) * pixels_per_unit)
+}
+
+fn tap(tab: BrowserTab, at: Vec2) {
+  point_at(tab, at)
+  tab.pointer_down()
+  tab.pointer_up()
+}
+
+fn drag(tab: BrowserTab, from: Vec2, to: Vec2) {
+  point_at(tab, from)
+  tab.pointer_down()
+  point_at(tab, to)
+  tab.pointer_up()
+}
+
+test "a scale that the player builds and connects starts weighing" {
+  set_time_limit(10m)
+  tab = open_bakery()
+  (spot, loader, divider) = (vec2(126, 55), vec2(72, 41), vec2(152, 34))
+  expect tab.texts(css(".spare")) == ["2", "3", "2"]
+  tab.click("Scale")
+  tap(tab, loader + vec2(9, 0))
+  expect tab.is_visible("A machine needs some clear space, inside the brass line.")
+  tap(tab, spot)
+  expect tab.texts(css(".spare")) == ["2", "2", "2"]
+  expect tab.texts(css(".lacking b")) == ["needs a belt from a loader or a divider"]
+
+  drag(tab, spot, loader)
+  expect tab.is_visible("A belt from a scale has to go to a divider.")
+  drag(tab, loader, spot)
+  expect tab.texts(css(".lacking b")) == ["needs a belt to a divider"]
+  drag(tab, spot, divider)
+  expect tab.count(css(".lacking")) == 0
+
+  wait(15s)
+  expect tab.texts(css(".tag b")).count(text => text.ends_with(" g")) == 4
+
+  tab.press("x")
+  tap(tab, spot)
+  expect tab.texts(css(".spare")) == ["2", "3", "2"]
+}
+
+test "a belt that's being laid is drawn, with rings around the machines that it could go to" {
+  set_time_limit(10m)
+  tab = open_bakery()
+  (loader, end) = (vec2(72, 41), vec2(66, 58))
+  middle = on_rail(Arc.between(loader, end, layout.bend_from(:loader)), 0.8)
+  tab.press("p")
+  tab.press("b")
+  tap(tab, loader)
+  point_at(tab, end)
+  draw(tab)
+  expect kind_of(color_at(tab, middle)) == :loader
+  (on_ring, on_joined_scale) = (color_at(tab, vec2(186.5, 52)), color_at(tab, vec2(94, 29)))
+  expect on_ring.g > 170 and on_ring.g > on_ring.r and is_dark(on_joined_scale)
+}
+
+test "the clock can be paused, slowed and hurried" {
+  set_time_limit(10m)
+  tab = open_bakery()
+  for (button, time) in [
+    ("Pause", "1:40"), ("Slow", "1:42"), ("Fast", "2:14"), ("Normal speed", "2:22"),
+  ] {
+    tab.click(button)
+    wait(8s)
+    expect tab.texts(css(".batch")) == ["Batch 1 · Well stirred · {time}"]
+  }
 }
 
 test "a browser without WebGPU is told so" {

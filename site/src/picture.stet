@@ -3,8 +3,10 @@ import browser
 import gpu
 import graphics { Frame, RenderPass }
 import shading { Camera2d, transparent, vec2 }
+import ./hand { Hand }
 import ./scene/belts
 import ./scene/courtyard
+import ./scene/guides
 import ./scene/machines
 import ./scene/film
 import ./scene/paint { Brush }
@@ -13,7 +15,7 @@ import ./scene/rivers
 import ./scene/sprites
 import ./world { World }
 
-pub fn draw(canvas: HTMLCanvasElement, shown: World, view: Camera2d) {
+pub fn draw(canvas: HTMLCanvasElement, shown: World, holder: Hand, view: Camera2d) {
   var frame = Frame.new(canvas)
   brush = Brush { time: shown.time(), pixel: view.size.y / F32(frame.height) }
   afloat = shown.rivers.cakes_afloat()
@@ -42,6 +44,7 @@ pub fn draw(canvas: HTMLCanvasElement, shown: World, view: Camera2d) {
     sprites.draw(edit pass, shown.rivers.cakes_tipping(), brush)
     shown.plates.draw(edit pass, brush)
     shown.garland.draw(edit pass, brush, shown.refilling())
+    guides.draw(edit pass, holder, shown.factory.layout, brush)
   })
 
   film.develop(frame, scene)

@@ -1,19 +1,31 @@
-// The page's state, and the loop that steps the world and draws it.
+// The page's state, the loop that steps the world and draws it, and what the player's input does.
 import browser
 import gpu
 import graphics
-import extra/gestures { Motion }
+import extra/gestures
+import widgets/toasts
 import ./camera { Camera }
 import ./floor/factory { ticks_per_second }
+import ./hand { Hand, Tool }
 import ./picture
 import ./world
 
 // A hidden tab gets no frames, and the bakery shouldn't race to catch up afterward.
 const longest_frame_ms = 250.0
 
+pub table Pace | speed: F64 {
+  slow         | 0.25
+  normal       | 1.0
+  fast         | 4.0
+}
+
 pub var bakery = world.under_way()
 pub var eye = Camera(1.0, 1.0)
+pub var holder = Hand()
 pub var has_gpu: Bool? = none
+pub var is_paused = false
+var pace = Pace.normal
+var pointers = gestures.Pointers.new()
 
 // A browser may take its GPU away, as after a long sleep, and then have none for a while. The world
 // keeps nothing on the GPU, so it loses nothing.
@@ -33,7 +45,8 @@ pub fn run(canvas: HTMLCanvasElement) {
   var last_frame = await Window.next_frame(), ticks_due = 0.5
   loop {
     now = await Window.next_frame()
-    ticks_due += min(now - last_frame, longest_frame_ms) / 1000.0 * F64(ticks_per_second)
+    seconds = min(now - last_frame, longest_frame_ms) / 1000.0
+    if not @is_paused { ticks_due += seconds * @pace.speed * F64(ticks_per_second) }
     last_frame = now
     while ticks_due >= 1.0 {
       @bakery.step()
@@ -44,9 +57,64 @@ pub fn run(canvas: HTMLCanvasElement) {
     if not @eye.has_size(width, height) { @eye = Camera(width, height) }
     if @has_gpu == true {
       graphics.resize_to_display(canvas)
-      picture.draw(canvas, @bakery, @eye.view())
+      picture.draw(canvas, @bakery, @holder, @eye.view())
     }
   }
 }
 
-pub fn look_around(motion: Motion) { @eye.follow(motion) }
+// ## The toolbar
+
+pub fn choose(tool: Tool) { @holder.choose(tool) }
+
+pub fn set_pace(chosen: Pace) { (@pace, @is_paused) = (chosen, false) }
+
+pub fn runs_at(asked: Pace) -> Bool { @pace == asked and not @is_paused }
+
+pub fn toggle_pause() { @is_paused = not @is_paused }
+
+pub fn reset_view() { @eye.reset() }
+
+// ## The pointer
+
+pub fn press(event: PointerEvent) {
+  @pointers.press(event)
+
+  // A second finger turns whatever the first was doing into a pinch.
+  if @pointers.count() > 1 {
+    @holder.let_go()
+    return
+  }
+
+  @holder.press(@bakery.factory, @eye.point_under(event.x, event.y))
+}
+
+// A drag that isn't holding a machine moves the view.
+pub fn move(event: PointerEvent) {
+  at = @eye.point_under(event.x, event.y)
+  @holder.hover(at)
+  motion = @pointers.move(event) else return
+  if @holder.is_holding() { @holder.drag(edit @bakery.factory, at) } else { @eye.follow(motion) }
+}
+
+pub fn lift(event: PointerEvent) {
+  at = @eye.point_under(event.x, event.y)
+  is_tap = @pointers.lift(event)
+  {
+    if is_tap {
+      @holder.tap(edit @bakery.factory, at)
+    } else {
+      @holder.drop(edit @bakery.factory, at)
+    }
+  } catch refusal {
+    toasts.show(hand.explain(refusal), kind: :warning)
+  }
+}
+
+pub fn cancel(event: PointerEvent) {
+  @pointers.cancel(event)
+  @holder.let_go()
+}
+
+pub fn leave() { @holder.hover(none) }
+
+pub fn zoom(event: PointerEvent) { @eye.follow(gestures.wheel(event, always_zooms: true)) }

@@ -35,6 +35,7 @@ pub type Factory {
   pub readonly traffic: Traffic,
   pub readonly forecast: Forecast = Forecast(),
   pub readonly now: Int = 0,
+  last_used: Map<Belt, Int> = Map(),
 }
 
 pub fn Factory.new(take plan: Layout, take batch: Batch) -> Factory {
@@ -100,7 +101,7 @@ fn Factory.run_belt(edit self, belt: Belt) {
   }
 }
 
-// The emptiest belt from this machine that has room at its start.
+// The emptiest belt from this machine that has room at its start. Those that tie take turns.
 fn Factory.way_out(self, machine: MachineId) -> Belt? {
   is_loader = @layout.machines[machine].kind == :loader
   open = @layout.belts.filter(belt => {
@@ -110,13 +111,14 @@ fn Factory.way_out(self, machine: MachineId) -> Belt? {
       and not (is_loader and riders.size >= most_new_trays_on_belt)
   })
 
-  open.min_by(belt => @riders(belt).size)
+  open.min_by(belt => (@riders(belt).size, @last_used.get(belt) else 0))
 }
 
 fn Factory.send_on(edit self, machine: MachineId) {
   id = @rack_of(machine).first() else return
   belt = @way_out(machine) else return
   @traffic.put(id, :riding(belt, min(belt_margin, @end_of(belt))), @now)
+  @last_used[belt] = @now
 }
 
 fn Factory.carry_strays(edit self) {

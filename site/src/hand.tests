@@ -1,0 +1,72 @@
+import shading { vec2 }
+import ./floor/layout { Belt, Layout }
+import ./rules/batch { Batch }
+
+const left = vec2(80, 50)
+const right = vec2(120, 50)
+
+// Machine 0 is a loader on the left, and machine 1 is a scale on the right.
+fn two_machines() -> Factory {
+  var works = Factory(Layout(), Batch(100))
+  _ = works.place(:loader, left)
+  _ = works.place(:scale, right)
+  works
+}
+
+fn tap_at(edit hand: Hand, edit works: Factory, at: Vec2) {
+  hand.press(works, at)
+  hand.tap(edit works, at)
+}
+
+fn drag_between(edit hand: Hand, edit works: Factory, from: Vec2, to: Vec2) {
+  hand.press(works, from)
+  hand.drag(edit works, to)
+  hand.drop(edit works, to)
+}
+
+test "a machine is dragged by the part that was pressed" {
+  var works = two_machines(), hand = Hand()
+  drag_between(edit hand, edit works, left + vec2(2, 1), vec2(92, 71))
+  expect works.layout.machines[0].at == vec2(90, 70) and not hand.is_holding()
+}
+
+test "a belt is laid by a drag, or by two taps" {
+  var works = two_machines(), hand = Hand()
+  hand.choose(:belt)
+  if each(true, false) {
+    drag_between(edit hand, edit works, left, right)
+  } else {
+    tap_at(edit hand, edit works, left)
+    tap_at(edit hand, edit works, right)
+  }
+
+  expect works.layout.belts == [Belt { from: 0, to: 1 }] and hand.belt_start is none
+  expect works.layout.machines[0].at == left
+}
+
+test "a belt that goes the wrong way is refused, and one that goes nowhere is put down" {
+  var works = two_machines(), hand = Hand()
+  hand.choose(:belt)
+  expect drag_between(edit hand, edit works, right, left) fails Refusal.wrong_way(:scale)
+  drag_between(edit hand, edit works, left, vec2(100, 70))
+  expect works.layout.belts.is_empty() and hand.belt_start is none
+}
+
+test "building a machine leaves the belt tool in hand" {
+  var works = two_machines(), hand = Hand()
+  hand.choose(:build(:divider))
+  expect tap_at(edit hand, edit works, right + vec2(8, 0)) fails Refusal.no_room
+  expect hand.tool == :build(:divider)
+  tap_at(edit hand, edit works, vec2(150, 50))
+  expect works.layout.machines[2].kind == :divider and hand.tool == :belt
+}
+
+test "a tap removes the belt or the machine that's under it" {
+  var works = two_machines(), hand = Hand()
+  works.connect(0, 1)
+  hand.choose(:remove)
+  tap_at(edit hand, edit works, vec2(100, 48))
+  expect works.layout.belts.is_empty() and works.layout.machines.size == 2
+  tap_at(edit hand, edit works, left)
+  expect works.layout.machines.keys() == [1]
+}

@@ -1,0 +1,106 @@
+// The buttons along the bottom of the page, and the keys that do the same.
+import icons { Icon }
+import widgets/shortcuts { Command }
+import ../floor/layout { Kind }
+import ../hand { Tool }
+import ../play { Pace }
+
+pub type Order = choose(Tool) | set_pace(Pace) | pause | reset_view
+
+pub const commands: List<Command<Order>> = [
+  Command { id: :choose(:move), label: "Move", keys: "escape" },
+  Command { id: :choose(:build(:loader)), label: "Loader", keys: "l" },
+  Command { id: :choose(:build(:scale)), label: "Scale", keys: "s" },
+  Command { id: :choose(:build(:divider)), label: "Divider", keys: "d" },
+  Command { id: :choose(:belt), label: "Belt", keys: "b" },
+  Command { id: :choose(:remove), label: "Remove", keys: "x" },
+  Command { id: :pause, label: "Pause", keys: "p" },
+  Command { id: :set_pace(:slow), label: "Slow", keys: "1" },
+  Command { id: :set_pace(:normal), label: "Normal speed", keys: "2" },
+  Command { id: :set_pace(:fast), label: "Fast", keys: "3" },
+  Command { id: :reset_view, label: "Reset the view", keys: "0" },
+]
+
+pub fn obey(order: Order) {
+  match order {
+    :choose(tool) => play.choose(tool)
+    :set_pace(pace) => play.set_pace(pace)
+    :pause => play.toggle_pause()
+    :reset_view => play.reset_view()
+  }
+}
+
+fn hint_for(tool: Tool) -> Text {
+  match tool {
+    :move => "Add machines and belts to finish the batch sooner. Drag a machine to move it."
+    :build(kind) => "Tap the floor to set down a {kind.noun}."
+    :belt =>
+      "Drag from one machine to the next: loader to scale, scale to divider, and back to a scale."
+    :remove => "Tap a machine or a belt to take it away. Its trays are carried to another."
+  }
+}
+
+fn icon_for(kind: Kind) -> icons.Drawing {
+  match kind {
+    :loader => icons.layout_grid
+    :scale => icons.scale
+    :divider => icons.slice
+  }
+}
+
+pub view Tools() {
+  live tool = play.holder.tool
+
+  <div class="tools">
+    <p class="hint">{hint_for(@tool)}</p>
+    <div class="bar" role="group" aria-label="Tools">
+      <ToolButton tool={:move} icon={icons.hand}/>
+      for kind in Kind.all {
+        <ToolButton
+          tool={:build(kind)}
+          icon={icon_for(kind)}
+          spare={play.bakery.factory.layout.spare(kind)}
+        />
+      }
+      <ToolButton tool={:belt} icon={icons.spline}/>
+      <ToolButton tool={:remove} icon={icons.eraser}/>
+    </div>
+  </div>
+}
+
+pub view Controls() {
+  <div class="bar" role="group" aria-label="Controls">
+    <IconButton order={:pause} icon={icons.pause} is_on={play.is_paused}/>
+    <IconButton order={:set_pace(:slow)} icon={icons.turtle} is_on={play.runs_at(:slow)}/>
+    <IconButton order={:set_pace(:normal)} icon={icons.play} is_on={play.runs_at(:normal)}/>
+    <IconButton order={:set_pace(:fast)} icon={icons.rabbit} is_on={play.runs_at(:fast)}/>
+    <IconButton order={:reset_view} icon={icons.maximize}/>
+  </div>
+}
+
+fn command_for(order: Order) -> Command<Order> {
+  commands.first_where(command => command.id == order) else panic("every button has a command")
+}
+
+view ToolButton(tool: Tool, icon: icons.Drawing, spare: Int? = none) {
+  <IconButton order={:choose(tool)} icon={icon} is_on={play.holder.tool == tool}>
+    <span class="name">{command_for(:choose(tool)).label}</span>
+    if spare is some(count) { <small class="spare">"{count}"</small> }
+  </IconButton>
+}
+
+view IconButton(order: Order, icon: icons.Drawing, is_on: Bool? = none, children: view()) {
+  command = command_for(order)
+
+  <button
+    class="ghost"
+    aria-label={command.label}
+    aria-pressed={is_on}
+    data-tip={command.label}
+    data-tip-keys={command.keys}
+    on.click={obey(order)}
+  >
+    <Icon name={icon}/>
+    children()
+  </button>
+}
