@@ -108,6 +108,7 @@ main > footer {
 }
 .bar button { min-height: 32px; padding: 0 8px; gap: 5px; color: var(--cream); }
 .bar button[aria-pressed="true"] { background: var(--gold); color: #24160a; }
+.bar hr { height: auto; margin: 4px 3px; border: 0; border-left: 1px solid var(--edge); }
 .spare { padding: 0 5px; border: 1px solid; border-radius: 1em; color: inherit; font-size: 11px; opacity: 0.75; }
 
 @media (max-width: 1180px) {

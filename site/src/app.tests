@@ -3,7 +3,7 @@ import test_tabs { BrowserTab, TestColor, css, open_blank_tab, wait }
 import ./floor/arc { Arc }
 import ./floor/layout { Kind }
 import ./hud/figures
-import ./scene/platter
+import ./scene/platter { Platter }
 import ./scene/rivers
 import ./world { World }
 
@@ -35,6 +35,11 @@ fn twin_after(time: Duration) -> World {
   var twin = world.under_way()
   for _ in 0..time.ms() * 60 / 1000 { twin.step() }
   twin
+}
+
+fn dish_in(twin: World) -> Platter {
+  waiting = i32(twin.cakes_on_platter())
+  Platter { waiting, lens: platter.lens_for(waiting, none, twin.time()) }
 }
 
 fn color_at(tab: BrowserTab, at: Vec2) -> TestColor {
@@ -142,11 +147,12 @@ test "a lantern hangs on the garland for each lucky cake, and the other hooks ar
   set_time_limit(10m)
   tab = open_bakery()
   draw(tab)
-  hung = twin_after(1s).garland.lanterns.filter(lantern => lantern.age > 2)
+  twin = twin_after(1s)
+  hung = twin.garland.lanterns.filter(lantern => lantern.age > 2)
   expect hung.size > 5
   for lantern in hung {
     expect [vec2(0.6, 0), vec2(0, 0.6)].any(side => is_golden(color_at(tab, lantern.hook + side)))
-    expect color_at(tab, platter.place_of(lantern.cake)).r > 150
+    if dish_in(twin).sight_of(lantern.cake) is some(at) { expect color_at(tab, at).r > 150 }
   }
 
   for later in twin_after(60s).garland.lanterns[hung.size + 3..] {
@@ -217,12 +223,12 @@ test "a scale that the player builds and connects starts weighing" {
   set_time_limit(10m)
   tab = open_bakery()
   (spot, loader, divider) = (vec2(126, 55), vec2(72, 41), vec2(152, 34))
-  expect tab.texts(css(".spare")) == ["2", "3", "2"]
+  expect tab.texts(css(".spare")) == ["2", "3", "2", "100"]
   tab.click("Scale")
   tap(tab, loader + vec2(9, 0))
   expect tab.is_visible("A machine needs some clear space, inside the brass line.")
   tap(tab, spot)
-  expect tab.texts(css(".spare")) == ["2", "2", "2"]
+  expect tab.texts(css(".spare")) == ["2", "2", "2", "100"]
   expect tab.texts(css(".lacking b")) == ["needs a belt from a loader or a divider"]
 
   drag(tab, spot, loader)
@@ -237,7 +243,7 @@ test "a scale that the player builds and connects starts weighing" {
 
   tab.press("x")
   tap(tab, spot)
-  expect tab.texts(css(".spare")) == ["2", "3", "2"]
+  expect tab.texts(css(".spare")) == ["2", "3", "2", "100"]
 }
 
 test "a belt that's being laid is drawn, with rings around the machines that it could go to" {
@@ -253,6 +259,31 @@ test "a belt that's being laid is drawn, with rings around the machines that it 
   expect kind_of(color_at(tab, middle)) == :loader
   (on_ring, on_joined_scale) = (color_at(tab, vec2(186.5, 52)), color_at(tab, vec2(94, 29)))
   expect on_ring.g > 170 and on_ring.g > on_ring.r and is_dark(on_joined_scale)
+}
+
+fn is_green(color: TestColor) -> Bool { color.g > color.r + 40 and color.g > color.b + 40 }
+
+test "tossed beans are marked on the platter, and peeking marks the rest" {
+  set_time_limit(10m)
+  tab = open_bakery()
+  tab.press("p")
+  var twin = twin_after(500ms)
+  aim = platter.center + vec2(10, -6)
+  tap(tab, aim)
+  point_at(tab, vec2(195, 100))
+  expect twin.toss_beans(platter.cake_at(aim) else 0) == 20
+  expect tab.texts(css(".beans")) == ["80"]
+
+  dish = dish_in(twin)
+  tossed = twin.known_beans(false).filter_map(cake => dish.sight_of_waiting(i32(cake)))
+  every_one = twin.known_beans(true).filter_map(cake => dish.sight_of_waiting(i32(cake)))
+  draw(tab)
+  expect tossed.count(at => is_green(color_at(tab, at))) >= 14
+  expect every_one.count(at => is_green(color_at(tab, at))) <= 22
+
+  tab.click("Peek at the beans")
+  draw(tab)
+  expect every_one.size > 60 and every_one.count(at => not is_green(color_at(tab, at))) < 12
 }
 
 test "the clock can be paused, slowed and hurried" {

@@ -7,7 +7,8 @@ import widgets/toasts
 import ./camera { Camera }
 import ./floor/factory { ticks_per_second }
 import ./hand { Hand, Tool }
-import ./picture
+import ./picture { Onlooker }
+import ./scene/platter
 import ./world
 
 // A hidden tab gets no frames, and the bakery shouldn't race to catch up afterward.
@@ -24,6 +25,7 @@ pub var eye = Camera(1.0, 1.0)
 pub var holder = Hand()
 pub var has_gpu: Bool? = none
 pub var is_paused = false
+pub var is_peeking = false
 var pace = Pace.normal
 var pointers = gestures.Pointers.new()
 
@@ -57,7 +59,11 @@ pub fn run(canvas: HTMLCanvasElement) {
     if not @eye.has_size(width, height) { @eye = Camera(width, height) }
     if @has_gpu == true {
       graphics.resize_to_display(canvas)
-      picture.draw(canvas, @bakery, @holder, @eye.view())
+      picture.draw(canvas, @bakery, Onlooker {
+        view: @eye.view(),
+        holder: @holder,
+        is_peeking: @is_peeking,
+      })
     }
   }
 }
@@ -73,6 +79,19 @@ pub fn runs_at(asked: Pace) -> Bool { @pace == asked and not @is_paused }
 pub fn toggle_pause() { @is_paused = not @is_paused }
 
 pub fn reset_view() { @eye.reset() }
+
+pub fn toggle_peeking() { @is_peeking = not @is_peeking }
+
+pub fn toss_beans(aim: Int) {
+  if @bakery.toss_beans(aim) > 0 { return }
+  lack = if @bakery.spare_beans.beans_left() == 0 {
+    "The jar is empty"
+  } else {
+    "There's no cake to hide them in"
+  }
+
+  toasts.show("{lack} until the next batch.", kind: :warning)
+}
 
 // ## The pointer
 
@@ -99,6 +118,11 @@ pub fn move(event: PointerEvent) {
 pub fn lift(event: PointerEvent) {
   at = @eye.point_under(event.x, event.y)
   is_tap = @pointers.lift(event)
+  if is_tap and platter.cake_at(at) is some(cake) {
+    toss_beans(cake)
+    return
+  }
+
   {
     if is_tap {
       @holder.tap(edit @bakery.factory, at)

@@ -3,6 +3,7 @@ import shading { smoothstep }
 import ./floor/factory { Factory, ticks_per_second }
 import ./floor/layout { MachineId }
 import ./floor/traffic { Reading }
+import ./jar { Jar }
 import ./rules/batch { Batch }
 import ./rules/ledger { Finding, Ledger }
 import ./rules/recipes { Recipe, cakes_in_batch }
@@ -20,6 +21,8 @@ pub const trays_charted = 48
 // counting when the last cake leaves, and `interval` starts, in seconds.
 pub type World {
   pub factory: Factory,
+  baked_beans: List<Int>,
+  pub readonly spare_beans: Jar = Jar(),
   pub readonly plates: Plates = Plates(),
   pub readonly rivers: Rivers = Rivers(),
   pub readonly garland: Garland = Garland(),
@@ -31,10 +34,22 @@ pub type World {
   pub readonly interval: F32 = 0,
 }
 
-pub fn World.new() -> World { World { factory: Factory(layout.starter(), bake(1)) } }
+pub fn World.new() -> World {
+  first = bake(1)
+  World { baked_beans: beans_in(first), factory: Factory(layout.starter(), first) }
+}
 
 // Every visitor gets the same batches, so their times can be compared.
 fn bake(number: Int) -> Batch { Recipe.of_batch(number).bake(cakes_in_batch, number) }
+
+fn beans_in(batch: Batch) -> List<Int> {
+  var cakes = List<Int>()
+  for cake, has_bean in batch.hiding {
+    if has_bean { cakes.push(cake) }
+  }
+
+  cakes
+}
 
 // The bakery has been at work for a while when the page opens, so there's something to see.
 pub fn under_way() -> World {
@@ -60,6 +75,14 @@ pub fn World.cakes_on_platter(self) -> Int {
   @ledger().total - @ledger().loaded + arrived
 }
 
+// The player always knows where the tossed beans are, and can peek at the rest.
+pub fn World.known_beans(self, is_peeking: Bool) -> List<Int> {
+  if @factory.is_finished() { return [] }
+  if is_peeking { @baked_beans + @spare_beans.tossed } else { @spare_beans.tossed }
+}
+
+pub fn World.toss_beans(edit self, aim: Int) -> Int { @spare_beans.toss(edit @factory, aim) }
+
 pub fn World.step(edit self) {
   if @factory.is_finished() { @wait_for_next_batch() } else { @batch_ticks += 1 }
   for reading in @factory.step() { @show(reading) }
@@ -75,7 +98,8 @@ fn World.wait_for_next_batch(edit self) {
 
   @batch_number += 1
   @factory.start_batch(bake(@batch_number))
-  (@garland, @batch_ticks, @interval) = (Garland(), 0, 0)
+  @baked_beans = beans_in(@factory.traffic.batch)
+  (@garland, @spare_beans, @batch_ticks, @interval) = (Garland(), Jar(), 0, 0)
 }
 
 fn World.show(edit self, reading: Reading) {

@@ -157,7 +157,10 @@ test "more machines finish a batch sooner" {
 test "a loader shares its trays between belts, even if one could carry them all" {
   var factory = Factory(Layout(), Batch(5000)), weighed_by = [0, 0, 0]
   loader = factory.place(:loader, spot_at(8))
-  for spot in [2, 18] { factory.connect(loader, factory.place(:scale, spot_at(spot))) }
+  for spot in [2, 18] {
+    factory.connect(loader, factory.place(:scale, spot_at(spot)))
+  }
+
   for _ in 0..30 * ticks_per_second {
     for reading in factory.step() { weighed_by[reading.scale] += 1 }
   }

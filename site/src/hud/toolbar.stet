@@ -5,7 +5,7 @@ import ../floor/layout { Kind }
 import ../hand { Tool }
 import ../play { Pace }
 
-pub type Order = choose(Tool) | set_pace(Pace) | pause | reset_view
+pub type Order = choose(Tool) | set_pace(Pace) | pause | reset_view | toss_beans | peek
 
 pub const commands: List<Command<Order>> = [
   Command { id: :choose(:move), label: "Move", keys: "escape" },
@@ -14,6 +14,8 @@ pub const commands: List<Command<Order>> = [
   Command { id: :choose(:build(:divider)), label: "Divider", keys: "d" },
   Command { id: :choose(:belt), label: "Belt", keys: "b" },
   Command { id: :choose(:remove), label: "Remove", keys: "x" },
+  Command { id: :toss_beans, label: "Toss in beans", keys: "t" },
+  Command { id: :peek, label: "Peek at the beans", keys: "k" },
   Command { id: :pause, label: "Pause", keys: "p" },
   Command { id: :set_pace(:slow), label: "Slow", keys: "1" },
   Command { id: :set_pace(:normal), label: "Normal speed", keys: "2" },
@@ -25,6 +27,8 @@ pub fn obey(order: Order) {
   match order {
     :choose(tool) => play.choose(tool)
     :set_pace(pace) => play.set_pace(pace)
+    :toss_beans => play.toss_beans(0)
+    :peek => play.toggle_peeking()
     :pause => play.toggle_pause()
     :reset_view => play.reset_view()
   }
@@ -64,6 +68,11 @@ pub view Tools() {
       }
       <ToolButton tool={:belt} icon={icons.spline}/>
       <ToolButton tool={:remove} icon={icons.eraser}/>
+      <hr/>
+      <IconButton order={:toss_beans} icon={icons.bean}>
+        <small class="beans spare">"{play.bakery.spare_beans.beans_left()}"</small>
+      </IconButton>
+      <IconButton order={:peek} icon={icons.eye} is_on={play.is_peeking}/>
     </div>
   </div>
 }

@@ -5,7 +5,6 @@ import math { pi, tau }
 import shading { Quad, Rgba, Vec2, cos, fract, rgb, saturate, sin, smoothstep, transparent, vec2 }
 import ../floor/factory { ticks_per_second }
 import ./paint { Brush, bell, brass, gold, over, shine }
-import ./platter
 
 const hooks_per_string = 50
 const string_count = 4
@@ -79,16 +78,6 @@ pub fn Garland.draw(self, edit pass: RenderPass, brush: Brush, release: F32) {
     lantern => Quad.square(lantern.position(lantern.age), 4.5 * lantern.swell()),
     (pixel, lantern) => lantern.color_at(pixel.position_2d(), brush) * (1 - release.powi(4)),
   )
-
-  // A spark marks where each one lay on the platter, which shows how the beans were stirred in.
-  pass.draw_quads(
-    gpu.Buffer.of(@lanterns),
-    :add,
-    lantern => Quad.square(platter.place_of(lantern.cake), 0.9),
-    (pixel, _) => (gold * (1.6 * (1 - release))).with_alpha(
-      bell((pixel.uv - vec2(0.5, 0.5)).length(), 0.15)
-    ),
-  )
 }
 
 // The hooks that are still empty show how many beans there are left to find.
@@ -116,11 +105,10 @@ fn Lantern.color_at(self, point: Vec2, brush: Brush) -> Rgba {
   halo = (bell(at.length(), 1.5) * 0.16 + smoothstep(4.5, 0, at.length()).powi(2) * 0.02) * rays
 
   glaze = paint.cake(gold * (1.7 * twinkle), at / lantern_radius)
-  tilted = at.rotate(shading.direction(@hook.x))
-  bean = vec2(tilted.x * 0.62, tilted.y + tilted.x * tilted.x * 0.7 - 0.04).length() - 0.27
+  bean = paint.bean(at.rotate(shading.direction(@hook.x)))
   var layers = shine(transparent, gold * (halo * twinkle))
   layers = over(layers, glaze, brush.cover(at.length() - lantern_radius))
-  over(layers, rgb(0.3, 0.01, 0.02), brush.cover(bean))
+  over(layers, rgb(0.01, 0.16, 0.02), brush.cover(bean))
 }
 
 test "every hook has a place of its own" {

@@ -65,3 +65,8 @@ pub fn cake(glaze: Rgb, within: Vec2) -> Rgb {
   crust = glaze * rgb(0.72, 0.52, 0.36)
   glaze.mix(crust, smoothstep(0.6, 0.74, out + flutes)) * (1 + within.dot(toward_light) * 0.3)
 }
+
+// The distance to the edge of a kidney shape, which is a little under one unit long.
+pub fn bean(at: Vec2) -> F32 {
+  vec2(at.x * 0.62, at.y + at.x * at.x * 0.7 - 0.04).length() - 0.27
+}

@@ -29,6 +29,14 @@ pub type Plates { pub readonly by_first: Map<Int, Plate> = Map() }
 
 pub fn Plates.new() -> Plates { Plates {} }
 
+pub fn Plates.holding(self, cake: Int) -> Plate? {
+  for _, plate in @by_first {
+    if plate.first <= cake < plate.first + plate.count { return plate }
+  }
+
+  none
+}
+
 // ## Moving
 
 pub fn Plates.follow(edit self, works: Factory) {

@@ -1,5 +1,7 @@
 // The cakes that are still waiting. They lie in one long spiral on a great platter, and are loaded
 // from its outer end. Every one of them is drawn, though it takes the lens to tell them apart.
+import gpu
+import graphics { RenderPass }
 import math { pi, tau }
 import shading {
   Quad, Rgb, Rgba, Vec2, cos, direction, fract, random, rgb, round, sin, smoothstep, sqrt, vec2,
@@ -40,15 +42,34 @@ pub fn cake_at(point: Vec2) -> Int? {
   if count < cakes_in_batch { cakes_in_batch - 1 - count } else { none }
 }
 
-// Left to itself, the lens wanders along the edge of the cakes.
-pub fn wandering_lens(waiting: i32, time: F32) -> Vec2 {
+// The lens follows a pointer that's over the platter, and else wanders along the edge of the cakes.
+pub fn lens_for(waiting: i32, pointer: Vec2?, time: F32) -> Vec2 {
+  if pointer is some(at) and cake_at(at) is not none { return at }
   edge = sqrt(F32(waiting) / pi) * pitch
   center + direction(2.4 + time * 0.004) * min(edge - 0.3, radius - lens_radius - 2)
 }
 
-pub fn Platter.quad(self) -> Quad { Quad.square(center, radius + lens_radius + 3) }
+// Where a cake's place is seen, which the lens may change. It's none if the lens hides it.
+pub fn Platter.sight_of(self, cake: i32) -> Vec2? {
+  from_lens = place_of(cake) - @lens
+  if from_lens.length() >= lens_radius { return place_of(cake) }
+  if from_lens.length() * lens_power < lens_radius { @lens + from_lens * lens_power } else { none }
+}
 
-pub fn Platter.color_at(self, at: Vec2, brush: Brush) -> Rgba {
+pub fn Platter.sight_of_waiting(self, cake: i32) -> Vec2? {
+  if cake >= cakes_in_batch - @waiting { @sight_of(cake) } else { none }
+}
+
+pub fn Platter.draw(self, edit pass: RenderPass, brush: Brush) {
+  pass.draw_quads(
+    gpu.Buffer.of([self]),
+    :premultiplied,
+    _ => Quad.square(center, radius + lens_radius + 3),
+    (pixel, dish) => dish.color_at(pixel.position_2d(), brush),
+  )
+}
+
+fn Platter.color_at(self, at: Vec2, brush: Brush) -> Rgba {
   offset = at - center
   from_rim = offset.length() - radius
   var layers = shadow((offset + toward_light * 1.5).length() - radius, 2.5)

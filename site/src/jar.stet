@@ -1,0 +1,37 @@
+// The player's jar of spare beans, which can be tossed among the cakes that are still waiting.
+import random
+import shading { direction }
+import ./floor/factory { Factory }
+import ./scene/platter
+
+pub const beans_in_jar = 100
+const beans_in_handful = 20
+
+// `tossed` has the cakes that they've landed in.
+pub type Jar { pub readonly tossed: List<Int> = [] }
+  claim @tossed.size <= beans_in_jar
+
+pub fn Jar.new() -> Jar { Jar {} }
+
+pub fn Jar.beans_left(self) -> Int { beans_in_jar - @tossed.size }
+
+// Scatters a handful along the spiral around one cake, or around the next to be loaded if that one
+// has gone. Returns how many landed, which is fewer if the jar or the platter is nearly empty.
+pub fn Jar.toss(edit self, edit works: Factory, aim: Int) -> Int {
+  (loaded, total) = (works.traffic.batch.ledger.loaded, works.traffic.batch.ledger.total)
+  target = platter.place_of(i32(min(max(aim, loaded + 1500), total - 1))) - platter.center
+  var rng = random.new(works.now + @tossed.size), landed = 0
+  for _ in 0..10 * beans_in_handful {
+    if landed == beans_in_handful or @tossed.size == beans_in_jar { break }
+    (along, across) = rng.normal32_pair()
+    outward = target.normalize_or_zero().rotate(direction(along * 3 / max(target.length(), 1)))
+    cake =
+      platter.cake_at(platter.center + outward * (target.length() + across * 0.2)) else continue
+    if works.hide_bean(cake) {
+      @tossed.push(cake)
+      landed += 1
+    }
+  }
+
+  landed
+}
