@@ -63,6 +63,26 @@ canvas { position: fixed; inset: 0; width: 100%; height: 100%; touch-action: non
 .tag.lacking { background: #8c2418; }
 .tag.lacking span { color: inherit; }
 
+/* The trail of the cake that's being followed */
+
+.trail {
+  position: fixed;
+  top: calc(var(--unit) * 17 + 22px);
+  left: 12px;
+  width: 300px;
+  padding: 6px 8px 10px 14px;
+  border: 1px solid rgb(120 210 255 / 0.6);
+  border-radius: 14px;
+  background: rgb(17 13 34 / 0.94);
+  font-size: 12.5px;
+}
+.trail header { display: flex; align-items: center; justify-content: space-between; }
+.trail h2 { margin: 0; font-size: 17px; }
+.trail ol { margin: 0; padding: 0 6px 0 0; list-style: none; }
+.trail li { display: flex; justify-content: space-between; margin: 0; padding: 1px 0; }
+.trail li span { color: var(--faint); }
+.trail .subtracted span { color: var(--gold); }
+
 /* The bar along the bottom */
 
 main > footer {
@@ -122,6 +142,9 @@ main > footer {
 
 /* Notices */
 
+.help { width: 34rem; border-color: var(--edge); background: #1a1533; color: var(--cream); }
+.help h2 { color: var(--gold); font: 600 24px var(--font-heading); }
+.help b { color: var(--gold); }
 .toasts { --toasts-inset: auto 12px 64px auto; }
 .finale {
   position: fixed;

@@ -3,7 +3,8 @@ import browser
 import widgets/shortcuts
 import widgets/toasts
 import widgets/tooltips
-import ./hud/panels { Finale, Scoreboard, Tags, TrayChart }
+import ./hud/help { Help }
+import ./hud/panels { Finale, Scoreboard, Tags, TrailCard, TrayChart }
 import ./hud/toolbar { Controls, Tools, commands, obey }
 import ./play
 
@@ -27,11 +28,13 @@ view Page() {
     ></canvas>
     <Tags/>
     <Scoreboard/>
+    if play.bakery.followed_cake is some(cake) { <TrailCard cake={cake}/> }
     <Finale/>
     <footer><TrayChart/><Tools/><Controls/></footer>
     if play.has_gpu == false {
       <p class="finale" role="alert">"This page needs a browser with WebGPU."</p>
     }
+    if play.shows_help { <Help on.close={play.show_help(false)}/> }
     <toasts.ToastList/>
     <tooltips.Tooltips/>
   </main>

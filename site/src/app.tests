@@ -3,6 +3,7 @@ import test_tabs { BrowserTab, TestColor, css, open_blank_tab, wait }
 import ./floor/arc { Arc }
 import ./floor/layout { Kind }
 import ./hud/figures
+import ./hud/trail
 import ./scene/platter { Platter }
 import ./scene/rivers
 import ./world { World }
@@ -284,6 +285,44 @@ test "tossed beans are marked on the platter, and peeking marks the rest" {
   tab.click("Peek at the beans")
   draw(tab)
   expect every_one.size > 60 and every_one.count(at => not is_green(color_at(tab, at))) < 12
+}
+
+test "a tray that's tapped is ringed, and followed until its lucky cake is found" {
+  set_time_limit(10m)
+  tab = open_bakery()
+  tab.press("p")
+  twin = twin_after(500ms)
+  plate =
+    twin.plates.by_first.values().first_where(one => 1.9 < one.trips < 6) else panic("no suspects")
+  cake = twin.cake_under(plate.at) else panic("no cake")
+  tap(tab, plate.at)
+  draw(tab)
+  on_ring = color_at(tab, plate.at + vec2(0, -plate.radius - 1))
+  expect on_ring.b > 200 and on_ring.b > on_ring.r
+  so_far = trail.trail_of(twin.ledger(), cake)
+  expect tab.texts(css(".trail h2")) == [so_far.title]
+  expect tab.texts(css(".trail li b")) == so_far.clues.map(clue => clue.count)
+  expect tab.texts(css(".trail li span")) == so_far.clues.map(clue => clue.source)
+
+  tab.click("Fast")
+  expect test_tabs.becomes_true(
+    40s,
+    () => tab.is_visible("Cake {(cake + 1).with_commas()} is lucky"),
+  )
+  expect tab.texts(css(".trail li b")).last() == "1 bean in 1"
+  tab.click("Stop following")
+  expect tab.count(css(".trail")) == 0
+
+  tap(tab, twin.garland.lanterns[0].hook)
+  expect tab.is_visible("Cake {(Int(twin.garland.lanterns[0].cake) + 1).with_commas()} is lucky")
+}
+
+test "the help opens and closes" {
+  tab = test_tabs.open_tab("/")
+  tab.click("How it works")
+  expect tab.has_text(css("dialog"), "A cake weighs 60 g, and a bean adds 1 g")
+  tab.click("Back to the bakery")
+  expect tab.count(css("dialog")) == 0
 }
 
 test "the clock can be paused, slowed and hurried" {

@@ -56,5 +56,9 @@ fn draw_bakery(edit pass: RenderPass, shown: World, onlooker: Onlooker, brush: B
   beans.draw_known(edit pass, shown.known_beans(onlooker.is_peeking), dish, shown.plates, brush)
 
   shown.garland.draw(edit pass, brush, shown.refilling())
+  if shown.followed_circle() is some((at, radius)) {
+    guides.draw_following(edit pass, at, radius, brush)
+  }
+
   guides.draw(edit pass, onlooker.holder, shown.factory.layout, brush)
 }

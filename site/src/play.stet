@@ -2,6 +2,7 @@
 import browser
 import gpu
 import graphics
+import shading { Vec2 }
 import extra/gestures
 import widgets/toasts
 import ./camera { Camera }
@@ -26,6 +27,7 @@ pub var holder = Hand()
 pub var has_gpu: Bool? = none
 pub var is_paused = false
 pub var is_peeking = false
+pub var shows_help = false
 var pace = Pace.normal
 var pointers = gestures.Pointers.new()
 
@@ -82,6 +84,10 @@ pub fn reset_view() { @eye.reset() }
 
 pub fn toggle_peeking() { @is_peeking = not @is_peeking }
 
+pub fn show_help(is_shown: Bool) { @shows_help = is_shown }
+
+pub fn stop_following() { @bakery.followed_cake = none }
+
 pub fn toss_beans(aim: Int) {
   if @bakery.toss_beans(aim) > 0 { return }
   lack = if @bakery.spare_beans.beans_left() == 0 {
@@ -117,21 +123,21 @@ pub fn move(event: PointerEvent) {
 
 pub fn lift(event: PointerEvent) {
   at = @eye.point_under(event.x, event.y)
-  is_tap = @pointers.lift(event)
-  if is_tap and platter.cake_at(at) is some(cake) {
+  {
+    if @pointers.lift(event) { tap(at) } else { @holder.drop(edit @bakery.factory, at) }
+  } catch refusal {
+    toasts.show(hand.explain(refusal), kind: :warning)
+  }
+}
+
+fn tap(at: Vec2) {
+  if platter.cake_at(at) is some(cake) {
     toss_beans(cake)
     return
   }
 
-  {
-    if is_tap {
-      @holder.tap(edit @bakery.factory, at)
-    } else {
-      @holder.drop(edit @bakery.factory, at)
-    }
-  } catch refusal {
-    toasts.show(hand.explain(refusal), kind: :warning)
-  }
+  if @holder.tool == :move { @bakery.followed_cake = @bakery.cake_under(at) }
+  @holder.tap(edit @bakery.factory, at)
 }
 
 pub fn cancel(event: PointerEvent) {

@@ -1,5 +1,5 @@
 // The world is the factory, and all that's shown of its work.
-import shading { smoothstep }
+import shading { Vec2, smoothstep }
 import ./floor/factory { Factory, ticks_per_second }
 import ./floor/layout { MachineId }
 import ./floor/traffic { Reading }
@@ -32,6 +32,7 @@ pub type World {
   pub readonly batch_ticks: Int = 0,
   pub readonly best_ticks: Int? = none,
   pub readonly interval: F32 = 0,
+  pub followed_cake: Int? = none,
 }
 
 pub fn World.new() -> World {
@@ -81,6 +82,23 @@ pub fn World.known_beans(self, is_peeking: Bool) -> List<Int> {
   if is_peeking { @baked_beans + @spare_beans.tossed } else { @spare_beans.tossed }
 }
 
+// The cake to follow after a tap on a lantern or a tray. On a tray it's one with a bean, if any has
+// one, since that has the longest way to go.
+pub fn World.cake_under(self, point: Vec2) -> Int? {
+  if @garland.lantern_at(point) is some(lantern) { return Int(lantern.cake) }
+  plate = try @plates.nearest(point)
+  on_plate = @factory.traffic.batch.hiding[plate.first..plate.first + plate.count]
+  Int(plate.first) + (on_plate.find(true) else 0)
+}
+
+// The center and the radius of the tray or the lantern that's being followed.
+pub fn World.followed_circle(self) -> (Vec2, F32)? {
+  cake = try @followed_cake
+  if @plates.holding(cake) is some(plate) { return (plate.at, plate.radius) }
+  lantern = try @garland.lanterns.first_where(hung => hung.cake == cake)
+  (lantern.position(lantern.age), garland.lantern_radius)
+}
+
 pub fn World.toss_beans(edit self, aim: Int) -> Int { @spare_beans.toss(edit @factory, aim) }
 
 pub fn World.step(edit self) {
@@ -98,6 +116,7 @@ fn World.wait_for_next_batch(edit self) {
 
   @batch_number += 1
   @factory.start_batch(bake(@batch_number))
+  @followed_cake = none
   @baked_beans = beans_in(@factory.traffic.batch)
   (@garland, @spare_beans, @batch_ticks, @interval) = (Garland(), Jar(), 0, 0)
 }

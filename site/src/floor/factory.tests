@@ -151,6 +151,9 @@ test "more machines finish a batch sooner" {
 
   for k in 0..4 { _ = lavish.place(:divider, vec2(135, 30 + 16 * F32(k))) }
   repair(edit lavish)
+
+  // The help dares the player to do it in four minutes.
+  expect run_to_end(edit lavish) < 240
   expect run_to_end(edit lavish) * 3 < run_to_end(edit modest) * 2
 }
 

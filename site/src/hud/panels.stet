@@ -1,9 +1,11 @@
 // The text and the chart that lie over the picture.
+import icons { Icon }
 import ../play
 import ../rules/forecast { largest_tray, trays_remembered }
 import ../rules/recipes { Recipe }
 import ../world { trays_charted }
 import ./figures { clock, outlook }
+import ./trail { trail_of }
 
 pub view Scoreboard() {
   live tally = figures.tally_of(play.bakery.ledger())
@@ -69,6 +71,26 @@ pub view Tags() {
       </p>
     }
   </div>
+}
+
+pub view TrailCard(cake: Int) {
+  live followed = trail_of(play.bakery.ledger(), cake)
+
+  <aside class="trail" aria-label="The weights behind this cake">
+    <header>
+      <h2>{@followed.title}</h2>
+      <button class="ghost icon small" aria-label="Stop following" on.click={play.stop_following()}>
+        <Icon name={icons.x}/>
+      </button>
+    </header>
+    <ol>
+      for clue in @followed.clues {
+        <li class.subtracted={clue.is_subtraction}>
+          <b>{clue.count}</b><span>{clue.source}</span>
+        </li>
+      }
+    </ol>
+  </aside>
 }
 
 pub view Finale() {

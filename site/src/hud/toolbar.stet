@@ -5,7 +5,7 @@ import ../floor/layout { Kind }
 import ../hand { Tool }
 import ../play { Pace }
 
-pub type Order = choose(Tool) | set_pace(Pace) | pause | reset_view | toss_beans | peek
+pub type Order = choose(Tool) | set_pace(Pace) | pause | reset_view | toss_beans | peek | help
 
 pub const commands: List<Command<Order>> = [
   Command { id: :choose(:move), label: "Move", keys: "escape" },
@@ -21,6 +21,7 @@ pub const commands: List<Command<Order>> = [
   Command { id: :set_pace(:normal), label: "Normal speed", keys: "2" },
   Command { id: :set_pace(:fast), label: "Fast", keys: "3" },
   Command { id: :reset_view, label: "Reset the view", keys: "0" },
+  Command { id: :help, label: "How it works", keys: "?" },
 ]
 
 pub fn obey(order: Order) {
@@ -31,12 +32,13 @@ pub fn obey(order: Order) {
     :peek => play.toggle_peeking()
     :pause => play.toggle_pause()
     :reset_view => play.reset_view()
+    :help => play.show_help(true)
   }
 }
 
 fn hint_for(tool: Tool) -> Text {
   match tool {
-    :move => "Add machines and belts to finish the batch sooner. Drag a machine to move it."
+    :move => "Add machines and belts to finish sooner. Drag a machine to move it, or tap a tray to follow it."
     :build(kind) => "Tap the floor to set down a {kind.noun}."
     :belt =>
       "Drag from one machine to the next: loader to scale, scale to divider, and back to a scale."
@@ -84,6 +86,7 @@ pub view Controls() {
     <IconButton order={:set_pace(:normal)} icon={icons.play} is_on={play.runs_at(:normal)}/>
     <IconButton order={:set_pace(:fast)} icon={icons.rabbit} is_on={play.runs_at(:fast)}/>
     <IconButton order={:reset_view} icon={icons.maximize}/>
+    <IconButton order={:help} icon={icons.circle_question_mark}/>
   </div>
 }
 

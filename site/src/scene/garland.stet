@@ -12,7 +12,7 @@ pub const hook_count = hooks_per_string * string_count
 
 const left: F32 = 63
 const width: F32 = 134
-const lantern_radius: F32 = 0.95
+pub const lantern_radius: F32 = 0.95
 pub const flying_seconds: F32 = 1.7
 
 // `age` is the time in seconds since it was found, at `from`.

@@ -13,9 +13,10 @@ import ./paint { Brush, enamel, turn_of }
 
 const allowed = rgb(0.45, 1.1, 0.55)
 const forbidden = rgb(1.2, 0.04, 0.03)
+const followed = rgb(0.15, 0.8, 1.5)
 const pointed_at = rgb(0.8, 0.75, 0.7)
 
-pub data Ring { at: Vec2, radius: F32 = machine_radius + 3, color: Rgb }
+data Ring { at: Vec2, radius: F32 = machine_radius + 3, color: Rgb }
 
 pub fn draw(edit pass: RenderPass, holder: Hand, plan: Layout, brush: Brush) {
   // A finger that has tapped the start of a belt has left the screen since.
@@ -72,7 +73,11 @@ fn targets_of(plan: Layout, from: MachineId) -> List<Ring> {
   rings
 }
 
-pub fn draw_rings(edit pass: RenderPass, rings: [Ring], brush: Brush) {
+pub fn draw_following(edit pass: RenderPass, at: Vec2, radius: F32, brush: Brush) {
+  draw_rings(edit pass, [Ring { at, radius: radius + 1, color: followed }], brush)
+}
+
+fn draw_rings(edit pass: RenderPass, rings: [Ring], brush: Brush) {
   pass.draw_quads(
     gpu.Buffer.of(rings),
     :alpha,

@@ -37,6 +37,12 @@ pub fn Plates.holding(self, cake: Int) -> Plate? {
   none
 }
 
+// Trays are small and quick, so a near miss counts.
+pub fn Plates.nearest(self, point: Vec2) -> Plate? {
+  near = @by_first.values().filter(plate => (plate.at - point).length() < plate.radius + 2)
+  near.min_by(plate => ((plate.at - point).length() * 100).to_int_clamped())
+}
+
 // ## Moving
 
 pub fn Plates.follow(edit self, works: Factory) {
