@@ -96,11 +96,11 @@ main > footer {
   padding: 8px 12px;
   pointer-events: none;
 }
-.chart { width: 236px; margin: 0; }
-.chart svg { display: block; width: 100%; height: calc(var(--unit) * 4); fill: var(--cream); }
+.chart { margin: 0; padding: 5px 10px 2px; border: 1px solid var(--edge); border-radius: 13px; background: var(--panel); }
+.chart svg { display: block; width: 236px; height: calc(var(--unit) * 2.8); fill: var(--cream); }
 .chart .heavy { fill: var(--ember); }
 .chart .forgotten { opacity: 0.4; }
-.chart figcaption { margin-top: 2px; color: var(--faint); font-size: 12px; white-space: nowrap; }
+.chart figcaption { margin: 0; color: var(--faint); font-size: 12px; white-space: nowrap; }
 
 .tools { position: relative; }
 .hint {
@@ -138,6 +138,11 @@ main > footer {
 @media (max-width: 880px) {
   main > footer { justify-content: center; }
   .chart { display: none; }
+}
+
+@media (max-width: 480px) {
+  .bar button .name { display: none; }
+  .bar button { padding: 0 6px; gap: 3px; }
 }
 
 /* Notices */

@@ -4,6 +4,8 @@ import ./floor/arc { Arc }
 import ./floor/layout { Kind }
 import ./hud/figures
 import ./hud/trail
+import ./scene/crowd
+import ./scene/fireworks
 import ./scene/platter { Platter }
 import ./scene/rivers
 import ./world { World }
@@ -59,7 +61,8 @@ test "the cakes on the platter are used up from the rim inward" {
   expect is_baked(color_at(tab, outer)) and is_baked(color_at(tab, inner))
   expect is_dark(color_at(tab, vec2(188, 78)))
 
-  wait(100s)
+  tab.click("Fast")
+  wait(25s)
   draw(tab)
   expect is_dark(color_at(tab, outer)) and is_baked(color_at(tab, inner))
 }
@@ -315,6 +318,52 @@ test "a tray that's tapped is ringed, and followed until its lucky cake is found
 
   tap(tab, twin.garland.lanterns[0].hook)
   expect tab.is_visible("Cake {(Int(twin.garland.lanterns[0].cake) + 1).with_commas()} is lucky")
+}
+
+test "guests are crowned as beans are found, and a finished batch gets fireworks" {
+  set_time_limit(10m)
+  tab = open_bakery()
+  var twin = twin_after(500ms)
+  tab.click("Fast")
+  while twin.interval < 1.5 {
+    wait(250ms)
+    for _ in 0..60 { twin.step() }
+  }
+
+  tab.click("Pause")
+  draw(tab)
+  guests = crowd.guests(twin.garland.lanterns, true, twin.time())
+  front_row = guests.filter(guest => guest.seed < 100 and 2 < guest.at.x < 200)
+  expect front_row.count(guest => color_at(tab, guest.at + vec2(0, -0.9)).r > 200) > 40
+
+  rockets = fireworks.rockets_after(twin.interval).filter(rocket => rocket.age < 1.2)
+  expect not rockets.is_empty()
+  for rocket in rockets {
+    stars = List.filled_by(8, k => color_at(tab, rocket.spark(i32(k * 120)).at))
+    expect stars.count(color => max(color.r, max(color.g, color.b)) > 220) >= 6
+  }
+}
+
+test "the picture comes back after the GPU is lost, with the player's machines still there" {
+  set_time_limit(10m)
+  tab = open_bakery()
+  drag(tab, vec2(72, 41), vec2(72, 50))
+  tab.lose_gpu()
+  wait(10s)
+  draw(tab)
+  expect kind_of(color_at(tab, vec2(66.8, 52.8))) == :loader
+    and is_dark(color_at(tab, vec2(66.8, 38.2)))
+  expect tab.texts(css(".batch")) == ["Batch 1 · Well stirred · 1:51"]
+}
+
+test "the toolbar fits on a phone" {
+  set_time_limit(10m)
+  tab = open_bakery()
+  tab.resize(390, 780)
+  wait(500ms)
+  for box in tab.bounding_boxes(css("footer button, .hint, .scoreboard")) {
+    expect box.x >= 0.0 and box.x + box.width <= 390.0 and box.y + box.height <= 780.0
+  }
 }
 
 test "the help opens and closes" {

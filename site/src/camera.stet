@@ -28,11 +28,15 @@ fn Camera.scale_to_fit(self) -> F64 {
   min(@width / courtyard_width, max(@height - toolbar_height, 1.0) / courtyard_height)
 }
 
-// It shows the whole courtyard, unless the window is so narrow that the trays would be specks.
+// It shows the whole courtyard. In an upright window that would make the trays specks, so there it
+// shows just the machines' floor.
 pub fn Camera.reset(edit self) {
-  is_upright = @height > @width
-  scale = if is_upright { max(@scale_to_fit(), @height / 200.0) } else { @scale_to_fit() }
-  middle = if scale > @scale_to_fit() { 118.0 } else { courtyard_width / 2.0 }
+  (scale, middle) = if @height > @width {
+    (@width / 140.0, 129.0)
+  } else {
+    (@scale_to_fit(), courtyard_width / 2.0)
+  }
+
   x = @width / 2.0 - middle * scale
   @placement = Placement {
     x,

@@ -6,7 +6,9 @@ import ./hand { Hand }
 import ./scene/beans
 import ./scene/belts
 import ./scene/courtyard
+import ./scene/crowd
 import ./scene/film
+import ./scene/fireworks
 import ./scene/guides
 import ./scene/machines
 import ./scene/paint { Brush }
@@ -38,6 +40,8 @@ pub fn draw(canvas: HTMLCanvasElement, shown: World, onlooker: Onlooker) {
 
     sprites.draw(edit pass, afloat, brush)
     draw_bakery(edit pass, shown, onlooker, brush)
+    draw_festival(edit pass, shown, brush)
+    draw_guides(edit pass, shown, onlooker.holder, brush)
   })
 
   film.develop(frame, scene)
@@ -54,11 +58,20 @@ fn draw_bakery(edit pass: RenderPass, shown: World, onlooker: Onlooker, brush: B
   sprites.draw(edit pass, shown.rivers.cakes_tipping(), brush)
   shown.plates.draw(edit pass, brush)
   beans.draw_known(edit pass, shown.known_beans(onlooker.is_peeking), dish, shown.plates, brush)
+}
 
+fn draw_festival(edit pass: RenderPass, shown: World, brush: Brush) {
+  found = shown.garland.lanterns
+  crowd.draw(edit pass, crowd.guests(found, shown.factory.is_finished(), brush.time), brush)
+  fireworks.draw_trails(edit pass, found)
   shown.garland.draw(edit pass, brush, shown.refilling())
+  fireworks.draw_rockets(edit pass, fireworks.rockets_after(shown.interval))
+}
+
+fn draw_guides(edit pass: RenderPass, shown: World, holder: Hand, brush: Brush) {
   if shown.followed_circle() is some((at, radius)) {
     guides.draw_following(edit pass, at, radius, brush)
   }
 
-  guides.draw(edit pass, onlooker.holder, shown.factory.layout, brush)
+  guides.draw(edit pass, holder, shown.factory.layout, brush)
 }

@@ -65,6 +65,13 @@ fn Lantern.released(self, release: F32) -> Lantern {
 
 // As `release` goes from 0.0 to 1.0, the lanterns float off into the night.
 pub fn Garland.draw(self, edit pass: RenderPass, brush: Brush, release: F32) {
+  pass.draw_quads(
+    gpu.Buffer.of([vec2(left + width / 2, 4)]),
+    :premultiplied,
+    middle => Quad.rectangle(middle, vec2(width, 8), 0),
+    (pixel, _) => bunting_at(pixel.position_2d(), brush),
+  )
+
   strings = if @lanterns.size > 2 * hooks_per_string { string_count } else { 2 }
   pass.draw_quads(
     gpu.Buffer.of(List.filled_by(strings, string => i32(string))),
@@ -78,6 +85,18 @@ pub fn Garland.draw(self, edit pass: RenderPass, brush: Brush, release: F32) {
     lantern => Quad.square(lantern.position(lantern.age), 4.5 * lantern.swell()),
     (pixel, lantern) => lantern.color_at(pixel.position_2d(), brush) * (1 - release.powi(4)),
   )
+}
+
+// A line of pennants runs along the top, and flutters.
+fn bunting_at(at: Vec2, brush: Brush) -> Rgba {
+  pennants = (at.x - left) / width * 48
+  below = at.y - string_height(-1, at.x) + 0.6
+  across = (fract(pennants) - 0.5) * width / 48
+    + sin(brush.time * 2.2 + shading.floor(pennants)) * below * 0.09
+  cloth = brush.cover(max(-below, across.abs() - 1.1 + below * 0.45))
+  flags =
+    over(transparent, paint.dye(shading.floor(pennants) * 0.382) * (0.3 - below * 0.05), cloth)
+  over(flags, brass * 0.3, brush.line(below, 0.14))
 }
 
 // The hooks that are still empty show how many beans there are left to find.
@@ -102,9 +121,9 @@ fn Lantern.color_at(self, point: Vec2, brush: Brush) -> Rgba {
     + 0.2 * sin(brush.time * 1.9 + @hook.x * 0.35)
     + 2.5 * smoothstep(flying_seconds + 1.5, 0, @age)
   rays = 1 + cos(paint.turn_of(at) * tau * 8 + @age * 3) * saturate(@swell() - 1) * 0.7
-  halo = (bell(at.length(), 1.5) * 0.16 + smoothstep(4.5, 0, at.length()).powi(2) * 0.02) * rays
+  halo = (bell(at.length(), 1.3) * 0.12 + smoothstep(4.5, 0, at.length()).powi(2) * 0.012) * rays
 
-  glaze = paint.cake(gold * (1.7 * twinkle), at / lantern_radius)
+  glaze = paint.cake(gold * (1.4 * twinkle), at / lantern_radius)
   bean = paint.bean(at.rotate(shading.direction(@hook.x)))
   var layers = shine(transparent, gold * (halo * twinkle))
   layers = over(layers, glaze, brush.cover(at.length() - lantern_radius))

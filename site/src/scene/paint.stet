@@ -1,7 +1,7 @@
 // The colors and the brushwork that the shaders share. A shape is given by the distance to its
 // edge, which is negative inside it.
 import math { tau }
-import shading { Rgb, Rgba, Vec2, black, exp, fract, rgb, saturate, smoothstep, vec2 }
+import shading { Rgb, Rgba, Vec2, black, cos, exp, fract, rgb, saturate, smoothstep, vec2 }
 import ../floor/layout { Kind }
 
 pub const brass = rgb(0.62, 0.36, 0.1)
@@ -16,6 +16,12 @@ pub fn enamel(kind: Kind) -> Rgb {
     :scale => rgb(0.6, 0.27, 0.04)
     :divider => rgb(0.55, 0.06, 0.2)
   }
+}
+
+// A festive color. They go once around the rainbow as `hue` goes from 0.0 to 1.0.
+pub fn dye(hue: F32) -> Rgb {
+  angle = hue * tau
+  rgb(cos(angle), cos(angle - 2.1), cos(angle + 2.1)).map(wave => (0.55 + wave * 0.45).powi(2))
 }
 
 // The light comes from the top left.

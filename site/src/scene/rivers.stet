@@ -59,7 +59,7 @@ pub fn Rivers.step(edit self, plan: Layout) {
     }
   }
 
-  for _, edit stream in @streams { stream.flow -= seconds * 0.1 }
+  for _, edit stream in @streams { stream.flow -= seconds * 0.035 }
   @streams.retain((_, stream) => stream.flow > 0)
 }
 
