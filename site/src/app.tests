@@ -6,6 +6,7 @@ import ./hud/figures
 import ./hud/trail
 import ./scene/crowd
 import ./scene/fireworks
+import ./scene/garland { Lantern }
 import ./scene/platter { Platter }
 import ./scene/rivers
 import ./world { World }
@@ -31,6 +32,9 @@ fn draw(tab: BrowserTab) {
   tab.set_gpu_drawing(true)
   wait(500ms)
   tab.set_gpu_drawing(false)
+
+  // A shader warns here if it meets a NaN.
+  expect tab.browser_messages() == []
 }
 
 // A world that has taken the same steps as the page's, and so says where things should be drawn.
@@ -354,6 +358,55 @@ test "the picture comes back after the GPU is lost, with the player's machines s
   expect kind_of(color_at(tab, vec2(66.8, 52.8))) == :loader
     and is_dark(color_at(tab, vec2(66.8, 38.2)))
   expect tab.texts(css(".batch")) == ["Batch 1 · Well stirred · 1:51"]
+}
+
+test "a machine that's moved during a pause takes its tray along, and the floor can be cleared" {
+  set_time_limit(10m)
+  tab = open_bakery()
+  tab.press("p")
+  works = twin_after(500ms).factory
+  busy = works.layout.machines.keys()
+      .first_where(id => works.layout.machines[id].kind == :scale and works.tray_in(id) is not none)
+    else panic("no scale is busy")
+  drag(tab, works.layout.machines[busy].at, vec2(188, 78))
+  draw(tab)
+  expect [vec2(0.6, 0.3), vec2(-0.6, -0.3)].any(side => color_at(tab, vec2(188, 78) + side).r > 150)
+
+  tab.press("x")
+  tap(tab, vec2(188, 78))
+  for _, machine in works.layout.machines { tap(tab, machine.at) }
+  tab.click("Fast")
+  wait(8s)
+  draw(tab)
+  expect tab.count(css(".tag")) == 0 and tab.texts(css(".spare")) == ["4", "6", "4", "100"]
+  expect is_dark(color_at(tab, vec2(30, 95)))
+}
+
+test "cakes are seen flying from the platter to a loader, and a lucky one up to the garland" {
+  set_time_limit(10m)
+  tab = open_bakery()
+  var twin = twin_after(500ms)
+  while cakes_in_the_gap(twin).size < 20 or not twin.garland.lanterns.any(is_in_midair) {
+    wait(250ms)
+    for _ in 0..15 { twin.step() }
+  }
+
+  tab.press("p")
+  draw(tab)
+  flying = cakes_in_the_gap(twin)[..20]
+  expect flying.count(at => color_at(tab, at).r > 130) >= 16
+  for lantern in twin.garland.lanterns.filter(is_in_midair) {
+    expect color_at(tab, lantern.position(lantern.age) + vec2(1.3, 0)).g > 220
+  }
+}
+
+fn is_in_midair(lantern: Lantern) -> Bool { 0.6 < lantern.age < 1 }
+
+// Where there are cakes over the bare tiles between the platter and the loaders.
+fn cakes_in_the_gap(twin: World) -> List<Vec2> {
+  places = twin.plates.by_first.values()
+    .flat_map(plate => List.filled_by(plate.count, k => plate.cake(i32(k)).at))
+  places.filter(at => 60 < at.x < 65)
 }
 
 test "the toolbar fits on a phone" {

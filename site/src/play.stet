@@ -118,7 +118,13 @@ pub fn move(event: PointerEvent) {
   at = @eye.point_under(event.x, event.y)
   @holder.hover(at)
   motion = @pointers.move(event) else return
-  if @holder.is_holding() { @holder.drag(edit @bakery.factory, at) } else { @eye.follow(motion) }
+  if not @holder.is_holding() {
+    @eye.follow(motion)
+    return
+  }
+
+  @holder.drag(edit @bakery.factory, at)
+  if @is_paused { @bakery.catch_up() }
 }
 
 pub fn lift(event: PointerEvent) {

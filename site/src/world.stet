@@ -101,6 +101,8 @@ pub fn World.followed_circle(self) -> (Vec2, F32)? {
 
 pub fn World.toss_beans(edit self, aim: Int) -> Int { @spare_beans.toss(edit @factory, aim) }
 
+pub fn World.catch_up(edit self) { @plates.catch_up(@factory) }
+
 pub fn World.step(edit self) {
   if @factory.is_finished() { @wait_for_next_batch() } else { @batch_ticks += 1 }
   for reading in @factory.step() { @show(reading) }

@@ -58,6 +58,13 @@ pub fn Plates.follow(edit self, works: Factory) {
   @by_first = moved
 }
 
+// Puts every plate straight in its place, for when a machine is moved while time stands still.
+pub fn Plates.catch_up(edit self, works: Factory) {
+  for id, _ in works.traffic.carts {
+    for goal in goals_for(works, id) { @by_first[goal.first].at = goal.at }
+  }
+}
+
 fn Plate.toward(self, goal: Plate) -> Plate {
   eased = Plate {
     ..self,

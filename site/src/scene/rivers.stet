@@ -29,7 +29,8 @@ pub data Course { source: Vec2, phase: F32 }
 // The cakes of one plate, `age` seconds after they were cleared.
 pub data Pour { plate: Plate, course: Course, age: F32 = 0 }
 
-// `flow` swells toward 1.0 with each pour, and ebbs between them.
+// `flow` swells toward 1.0 with each pour, and ebbs between them, or quickly once its scale has
+// gone.
 data Stream { course: Course, flow: F32 }
 
 pub type Rivers { pub readonly pours: List<Pour> = [], streams: Map<MachineId, Stream> = Map() }
@@ -54,12 +55,15 @@ pub fn Rivers.step(edit self, plan: Layout) {
     course = course_from(id, plan)
     edit stream = @streams.get_or_insert(id, Stream { course, flow: 0 })
     stream.course = course
-    if @pours.any(pour => pour.age < 1 and pour.course.phase == course.phase) {
+    if @pours.any(pour => pour.age < 1 and pour.course == course) {
       stream.flow = min(stream.flow + seconds * 0.6, 1)
     }
   }
 
-  for _, edit stream in @streams { stream.flow -= seconds * 0.035 }
+  for id, edit stream in @streams {
+    stream.flow -= seconds * (if plan.machines.has(id) { 0.035 } else { 0.4 })
+  }
+
   @streams.retain((_, stream) => stream.flow > 0)
 }
 
