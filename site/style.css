@@ -29,8 +29,8 @@ canvas { position: fixed; inset: 0; width: 100%; height: 100%; touch-action: non
   left: 0;
   padding: calc(var(--unit) * 2.2) calc(var(--unit) * 3);
   border-bottom-right-radius: 18px;
-  background: rgb(21 17 42 / 0.7);
-  box-shadow: 0 0 24px 12px rgb(21 17 42 / 0.7);
+  background: rgb(21 17 42 / 0.85);
+  box-shadow: 0 0 24px 12px rgb(21 17 42 / 0.85);
   font-size: max(11px, var(--unit) * 1.8);
   pointer-events: none;
 }

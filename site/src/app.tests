@@ -151,7 +151,7 @@ test "a stream of cream runs from each scale to the river, with the cleared cake
   expect afloat.count(at => color_at(tab, at).r > 228) * 4 > afloat.size * 3
 }
 
-test "a lantern hangs on the garland for each lucky cake, and the other hooks are empty" {
+test "each lucky cake hangs on the garland and crowns a guest, and there are no others" {
   set_time_limit(10m)
   tab = open_bakery()
   draw(tab)
@@ -161,6 +161,12 @@ test "a lantern hangs on the garland for each lucky cake, and the other hooks ar
   for lantern in hung {
     expect [vec2(0.6, 0), vec2(0, 0.6)].any(side => is_golden(color_at(tab, lantern.hook + side)))
     if dish_in(twin).sight_of(lantern.cake) is some(at) { expect color_at(tab, at).r > 150 }
+  }
+
+  // Only the front row is looked at, since the toolbar covers the rest.
+  for guest in crowd.guests(twin.garland.lanterns, false, twin.time()) {
+    if guest.seed >= 100 or guest.at.x < 2 or guest.at.x > 200 { continue }
+    expect (color_at(tab, guest.at + vec2(0, -0.9)).r > 200) == (guest.crown == 1)
   }
 
   for later in twin_after(60s).garland.lanterns[hung.size + 3..] {

@@ -114,8 +114,10 @@ fn Factory.way_out(self, machine: MachineId) -> Belt? {
   open.min_by(belt => (@riders(belt).size, @last_used.get(belt) else 0))
 }
 
+// The tray that has made the most trips goes first. It's the nearest to leaving, so that keeps the
+// rack short when a tray with many beans keeps splitting in two.
 fn Factory.send_on(edit self, machine: MachineId) {
-  id = @rack_of(machine).first() else return
+  id = @rack_of(machine).min_by(racked => -@traffic.carts[racked].trips) else return
   belt = @way_out(machine) else return
   @traffic.put(id, :riding(belt, min(belt_margin, @end_of(belt))), @now)
   @last_used[belt] = @now

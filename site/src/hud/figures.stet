@@ -46,7 +46,7 @@ pub data Tag { key id: Int, at: Vec2, title: Text = "", text: Text, is_warning: 
 pub fn tags_in(shown: World) -> List<Tag> {
   var tags = List<Tag>()
   for id, machine in shown.factory.layout.machines {
-    warning = missing_belt(shown.factory.layout, id)
+    warning = missing_belt(shown.factory.layout, id) else backlog(shown.factory.rack_of(id).size)
     tags.push(Tag {
       id: 2 * id,
       at: machine.at + vec2(0, 8.2),
@@ -77,6 +77,11 @@ fn display_of(shown: World, id: MachineId) -> Text {
 fn subtraction_in(reading: Reading) -> Text? {
   :halved(beans) = reading.tray.stage else return none
   "{beans} − {reading.weighed.beans} = {(try reading.subtracted).beans}"
+}
+
+// A few trays wait at any busy machine, but more than that is a bottleneck.
+fn backlog(racked: Int) -> Text? {
+  if racked >= 6 { "has {racked} trays backed up" } else { none }
 }
 
 fn missing_belt(plan: Layout, id: MachineId) -> Text? {

@@ -42,3 +42,14 @@ test "a scale shows the weight of the first half, and the subtraction for the se
   texts = tags_in(shown).map(tag => tag.text)
   expect texts.has("+2 g") and texts.has("3 − 2 = 1")
 }
+
+test "a scale that a heap of beans has swamped says so, until it has caught up" {
+  var shown = world.under_way()
+  for _ in 0..5 { _ = shown.toss_beans(0) }
+  for _ in 0..70 * ticks_per_second { shown.step() }
+  expect tags_in(shown).any(tag => tag.title == "Scale" and tag.text.ends_with("trays backed up"))
+  expect shown.garland.lanterns.count(lantern => shown.spare_beans.tossed.has(lantern.cake)) > 15
+
+  for _ in 0..50 * ticks_per_second { shown.step() }
+  expect not tags_in(shown).any(tag => tag.is_warning)
+}

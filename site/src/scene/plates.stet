@@ -173,10 +173,14 @@ fn Plate.color_at(self, at: Vec2, brush: Brush) -> Rgba {
   over(layers, polished(steel + glow * 0.22, at), brush.line(from_rim, 0.22))
 }
 
-// The light that suspects cast on whatever is around them.
+// The light that suspects cast on whatever is around them. The small plates of a rack cast less, or
+// a crowd of them would be one glare.
 fn Plate.light_at(self, at: Vec2) -> Rgba {
   falloff = bell(at.length(), @radius + 2) + 0.2 * smoothstep(11, 0, at.length()).powi(2)
-  shine(shading.transparent, glow_after(@trips) * (saturate(@trips) * 0.07 * falloff))
+  shine(
+    shading.transparent,
+    glow_after(@trips) * (saturate(@trips) * 0.018 * min(@radius, 2).powi(2) * falloff),
+  )
 }
 
 pub fn Plates.draw(self, edit pass: RenderPass, brush: Brush) {
