@@ -1,5 +1,7 @@
 // A batch is the cakes with their hidden beans, and the ledger of the search for them. The only
 // way from the beans to the ledger is a weight on a scale.
+must only panic explicitly
+
 import ./cakes { Group, Number, bean_grams, cake_grams, weight_of }
 import ./ledger { Ledger, explains, is_right }
 
@@ -8,6 +10,9 @@ pub type Batch { pub readonly hiding: List<Bool>, pub readonly ledger: Ledger }
   claim @hiding.size == @ledger.total and explains(@hiding, @ledger.findings)
   // No bean is ever poured away, and no plain cake is ever called lucky.
   claim every gone in @ledger.departures { is_right(gone, @hiding) }
+  // What has left stays gone, and no bean is ever taken out or moved.
+  claim every method { (old @ledger.departures).is_prefix_of(@ledger.departures) }
+  claim every method except [hide_bean] { @hiding == old @hiding }
 
 // It starts with no beans.
 pub fn Batch.new(total: Number) -> Batch {
@@ -38,8 +43,15 @@ pub fn Batch.divide(edit self, id: Int) { @ledger.divide(id) }
 
 // Weighs a new tray, or the first half of a halved one. A heavy tray is left as it is.
 pub fn Batch.weigh(edit self, id: Int) {
-  claim @hiding == old @hiding
-  claim (old @ledger.departures).is_prefix_of(@ledger.departures)
+  spec next = old @ledger.findings.size
+
+  claim if (old @ledger.trays).get(id)?.to_weigh() is some(on_pan) {
+    @ledger.findings.get(next) is some(found)
+      and found.cakes == on_pan
+      and found.evidence is :weighed(_)
+  } else {
+    identical(self, old self)
+  }
 
   on_pan = @ledger.trays.get(id)?.to_weigh() else return
   @ledger.record(id, read_scale(@hiding, on_pan))

@@ -1,4 +1,5 @@
 // Cakes are numbered in the order that they're loaded, so any group of them is a run of numbers.
+must only panic explicitly
 
 pub const cake_grams = 60
 pub const bean_grams = 1
@@ -8,7 +9,11 @@ pub type Number = Int where 0 <= it <= 100_000
 // The cakes from `from` up to `to`, which isn't one of them. A group is never empty.
 pub data Group { from: Number, to: Number } where from < to
 
-pub fn Group.size(self) -> Int { @to - @from }
+pub fn Group.size(self) -> Int {
+  claim result >= 1 and @from + result == @to
+
+  @to - @from
+}
 
 pub fn Group.has(self, cake: Int) -> Bool { @from <= cake < @to }
 

@@ -1,11 +1,13 @@
 // The ledger holds all that the bakery knows: which cakes are on which tray, what the scales have
 // read, and which cakes have left. It never sees the beans, so it can only go by the weights.
+must only panic explicitly
+
 import ./cakes { Group, Number, beans_among, weight_of }
 
 // A heavy tray is known to have both lucky and plain cakes. A halved one is a heavy one that has
 // been divided, so its beans have been counted, but not those of either half.
 pub type Stage = unweighed | heavy(beans: Int) | halved(beans: Int)
-pub data Tray { cakes: Group, stage: Stage }
+pub data Tray { cakes: Group, stage: Stage } where stage is :unweighed or cakes.size() >= 2
 
 pub type Evidence = weighed(grams: Size) | subtracted
 pub data Finding { cakes: Group, beans: Int, evidence: Evidence }
@@ -54,6 +56,13 @@ pub type Ledger {
   }
   // A tray stays on the floor only while its cakes are in doubt.
   claim every _, tray in @trays { is_in_doubt(tray) }
+  // No weight is struck out, and no cake comes back once it has been loaded or has left.
+  claim every method {
+    (old @findings).is_prefix_of(@findings)
+      and (old @departures).is_prefix_of(@departures)
+      and old @loaded <= @loaded
+      and old @total == @total
+  }
 
 // Whether beans that were hidden like this would give every weight that has been recorded.
 pub spec fn explains(hiding: [Bool], findings: [Finding]) -> Bool {
@@ -94,17 +103,28 @@ pub fn Ledger.new(total: Number) -> Ledger {
 }
 
 pub fn Ledger.is_finished(self) -> Bool {
-  // Once it's finished, every cake has left exactly once.
-  claim if result {
-    every cake in 0..@total { @departures.count(gone => gone.cakes.has(cake)) == 1 }
-  }
+  // It's finished just when every cake has left exactly once.
+  claim result == every cake in 0..@total { @departures.count(gone => gone.cakes.has(cake)) == 1 }
 
+  // Until then, the next cake on the platter hasn't left, or else the first cake of some tray.
+  prove @departures.count(gone => gone.cakes.has(@loaded)) == 0
+  prove every id, _ in @trays { @departures.count(gone => gone.cakes.has(id)) == 0 }
+  prove @trays.is_empty() or @trays.has(@trays.keys()[0])
   @loaded == @total and @trays.is_empty()
 }
 
 // The cakes that go on the pan when this tray reaches a scale. It's none for a heavy tray, which
 // has nothing to tell until it has been divided.
 pub fn Tray.to_weigh(self) -> Group? {
+  claim never panics
+  claim (result is none) == (@stage is :heavy(_))
+  claim if @stage is :unweighed { result == @cakes }
+
+  // Of a halved tray, it's the first half and nothing of the second.
+  claim if @stage is :halved(_) {
+    result is some(half) and half.from == @cakes.from and half.size() == @cakes.size() / 2
+  }
+
   match @stage {
     :unweighed => @cakes
     :heavy(_) => none
@@ -123,7 +143,7 @@ pub fn Ledger.load(edit self, size: Size) -> Group? {
       and @trays.get(group.from) == Tray { cakes: group, stage: :unweighed }
   }
 
-  claim @total == old @total and @findings == old @findings and @departures == old @departures
+  claim @findings == old @findings and @departures == old @departures
 
   if @loaded == @total { return none }
   group = Group { from: @loaded, to: min(@loaded + size, @total) }
@@ -155,7 +175,6 @@ pub fn Ledger.record(edit self, id: Int, grams: Size) {
   spec next = old @findings.size
 
   // One weight is recorded, and the second half of a halved tray is had by subtraction.
-  claim (old @findings).is_prefix_of(@findings)
   claim @findings.size == next + (if tray_before.stage is :halved(_) { 2 } else { 1 })
   claim tray_before.to_weigh() == @findings[next].cakes
     and @findings[next].evidence == :weighed(grams)
@@ -172,8 +191,7 @@ pub fn Ledger.record(edit self, id: Int, grams: Size) {
         or (@findings.size == next + 2 and is_kept_as(@findings[next + 1], other)))
   }
 
-  claim (old @departures).is_prefix_of(@departures)
-  claim @total == old @total and @loaded == old @loaded
+  claim @loaded == old @loaded
 
   tray = @trays.swap_remove(id) else panic("the tray is required")
   on_pan = tray.to_weigh() else panic("a heavy tray is ruled out")
@@ -211,5 +229,14 @@ fn settle(
 
 // It's none while the group has cakes of both kinds.
 pub fn Finding.verdict(self) -> Verdict? {
+  claim (result is none) == (0 < @beans < @cakes.size())
+  claim every hiding: List<Bool> {
+    if result is some(verdict)
+        and @cakes.to <= hiding.size
+        and @beans == beans_among(hiding, @cakes) {
+      is_right(Departure { cakes: @cakes, verdict }, hiding)
+    }
+  }
+
   if @beans <= 0 { :plain } else if @beans >= @cakes.size() { :lucky } else { none }
 }
