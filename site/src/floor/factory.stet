@@ -1,10 +1,12 @@
 // The factory runs the machines and the belts, a tick at a time.
+must only panic explicitly
+
 import shading { Vec2 }
 import ../rules/batch { Batch }
 import ../rules/forecast { Forecast, tray_size }
 import ../rules/ledger { Stage }
 import ./layout { Belt, Kind, Layout, MachineId, machine_radius }
-import ./traffic { Place, Reading, Traffic }
+import ./traffic { Cart, Place, Reading, Traffic }
 
 pub const ticks_per_second = 60
 
@@ -34,17 +36,51 @@ pub type Factory {
   pub readonly layout: Layout,
   pub readonly traffic: Traffic,
   pub readonly forecast: Forecast = Forecast(),
-  pub readonly now: Int = 0,
+  pub readonly now: Size = 0,
   last_used: Map<Belt, Int> = Map(),
+}
+  // Whatever has been torn down, no tray is at a machine or on a belt that has gone.
+  claim every _, cart in @traffic.carts { is_there(cart.place, @layout) }
+  // Nor is one ever sent to a machine that can't take it, where it would block the belt for good.
+  claim every id, cart in @traffic.carts {
+    is_on_its_way(@traffic.batch.ledger.trays[id].stage, cart.place, @layout)
+  }
+  // Building and tearing down never weigh, divide or lose a tray, and only the player builds.
+  claim every pub method except [step, start_batch] {
+    identical(@traffic.batch.ledger, old @traffic.batch.ledger)
+  }
+  claim every method except [place, move, connect, remove_machine, remove_belt] {
+    identical(@layout, old @layout)
+  }
+
+pub spec fn is_there(place: Place, plan: Layout) -> Bool {
+  match place {
+    :working(machine) | :racked(machine) => plan.machines.has(machine)
+    :riding(belt, _) => plan.belts.has(belt)
+    :stray(_) => true
+  }
+}
+
+// A heavy tray goes to a divider and any other to a scale. It's halved as it enters the divider.
+spec fn is_on_its_way(stage: Stage, place: Place, plan: Layout) -> Bool {
+  match place {
+    :working(_) => stage is not :heavy(_)
+    :racked(machine) => (stage is :heavy(_)) == (plan.machines.get(machine)?.kind == Kind.scale)
+    :riding(belt, _) => (stage is :heavy(_)) == (plan.machines.get(belt.to)?.kind == Kind.divider)
+    :stray(_) => true
+  }
 }
 
 pub fn Factory.new(take plan: Layout, take batch: Batch) -> Factory {
+  proved require batch.ledger.trays.is_empty()
+
   Factory { layout: plan, traffic: Traffic(batch) }
 }
 
 // The loaders remember how common beans were in the last batch.
 pub fn Factory.start_batch(edit self, take batch: Batch) {
   require @is_finished()
+  proved require batch.ledger.trays.is_empty()
 
   @traffic = Traffic(batch)
 }
@@ -52,6 +88,8 @@ pub fn Factory.start_batch(edit self, take batch: Batch) {
 pub fn Factory.is_finished(self) -> Bool { @traffic.batch.ledger.is_finished() }
 
 pub fn Factory.position_of(self, place: Place) -> Vec2 {
+  proved require is_there(place, @layout)
+
   match place {
     :working(machine) | :racked(machine) => @layout.machines[machine].at
     :riding(belt, along) => @layout.arc_of(belt).point_at(along)
@@ -69,7 +107,8 @@ pub fn Factory.step(edit self) -> List<Reading> {
   for id in @layout.machines.keys() {
     if @finish_work(id) is some(reading) { readings.push(reading) }
     @send_on(id)
-    if @tray_in(id) is none { @start_work(id) }
+    if @tray_in(id) is not none { continue }
+    if @layout.machines[id].kind == :loader { @load_tray(id) } else { @take_in(id) }
   }
 
   readings
@@ -79,6 +118,8 @@ pub fn Factory.step(edit self) -> List<Reading> {
 
 // The trays on a belt and how far along each is, with the foremost first.
 fn Factory.riders(self, belt: Belt) -> List<(Int, F32)> {
+  claim every rider in result { is_riding(@traffic.carts.get(rider.0), belt) }
+
   var riders = List<(Int, F32)>()
   for id, cart in @traffic.carts {
     if cart.place is :riding(ridden, along) and ridden == belt { riders.push((id, along)) }
@@ -88,13 +129,27 @@ fn Factory.riders(self, belt: Belt) -> List<(Int, F32)> {
   riders
 }
 
-fn Factory.end_of(self, belt: Belt) -> F32 { @layout.arc_of(belt).length - belt_margin }
+spec fn is_riding(cart: Cart?, belt: Belt) -> Bool {
+  cart?.place is some(:riding(ridden, _)) and ridden == belt
+}
+
+fn Factory.end_of(self, belt: Belt) -> F32 {
+  proved require @layout.belts.has(belt)
+
+  @layout.arc_of(belt).length - belt_margin
+}
 
 // Each tray moves up until it meets the one ahead. If the belt has been shortened, they bunch up.
 fn Factory.run_belt(edit self, belt: Belt) {
+  proved require @layout.belts.has(belt)
+
   end = @end_of(belt)
   var limit = end
   for (id, along) in @riders(belt) {
+    invariant every other, cart in old @traffic.carts {
+      if is_riding(cart, belt) { is_riding(@traffic.carts.get(other), belt) }
+    }
+
     moved = min(max(min(along + belt_speed, limit), along), end)
     @traffic.nudge(id, :riding(belt, moved))
     limit = moved - tray_spacing
@@ -103,6 +158,9 @@ fn Factory.run_belt(edit self, belt: Belt) {
 
 // The emptiest belt from this machine that has room at its start. Those that tie take turns.
 fn Factory.way_out(self, machine: MachineId) -> Belt? {
+  proved require @layout.machines.has(machine)
+  claim if result is some(belt) { @layout.belts.has(belt) and belt.from == machine }
+
   is_loader = @layout.machines[machine].kind == :loader
   open = @layout.belts.filter(belt => {
     if belt.from != machine { return false }
@@ -117,6 +175,8 @@ fn Factory.way_out(self, machine: MachineId) -> Belt? {
 // The tray that has made the most trips goes first. It's the nearest to leaving, so that keeps the
 // rack short when a tray with many beans keeps splitting in two.
 fn Factory.send_on(edit self, machine: MachineId) {
+  proved require @layout.machines.has(machine)
+
   id = @rack_of(machine).min_by(racked => -@traffic.carts[racked].trips) else return
   belt = @way_out(machine) else return
   @traffic.put(id, :riding(belt, min(belt_margin, @end_of(belt))), @now)
@@ -146,6 +206,10 @@ pub fn Factory.rack_of(self, machine: MachineId) -> List<Int> {
 
 // Those that have been there longest come first.
 fn Factory.trays_where(self, is_wanted: fn(Place) -> Bool) -> List<Int> {
+  claim every id: Int {
+    result.has(id) == (@traffic.carts.get(id) is some(cart) and is_wanted(cart.place))
+  }
+
   var ids = List<Int>()
   for id, cart in @traffic.carts {
     if is_wanted(cart.place) { ids.push(id) }
@@ -162,36 +226,63 @@ pub fn Factory.progress_of(self, machine: MachineId) -> F32? {
 }
 
 // A machine with trays on its rack takes on no more, which is what slows the loaders when the
-// floor is full. But a scale always takes a returning tray, so a loop of belts can't lock up.
-fn Factory.start_work(edit self, machine: MachineId) {
-  kind = @layout.machines[machine].kind
-  is_backed_up = not @rack_of(machine).is_empty()
-  if kind == :loader {
-    if not is_backed_up and @way_out(machine) is not none {
-      @traffic.load(tray_size(@forecast.lately()), machine, @now)
-    }
+// floor is full.
+fn Factory.load_tray(edit self, loader: MachineId) {
+  proved require @layout.machines.has(loader)
 
-    return
+  if @rack_of(loader).is_empty() and @way_out(loader) is not none {
+    @traffic.load(tray_size(@forecast.lately()), loader, @now)
   }
-
-  id = @trays_where(place => @is_at_door(place, machine)).first_where(waiting => {
-    stage = @traffic.tray(waiting).stage
-    next_stop(stage) == kind and (stage is :halved(_) or not is_backed_up)
-  }) else return
-
-  @traffic.put(id, :working(machine), @now)
-  if kind == :divider { @traffic.divide(id) }
 }
 
-fn Factory.is_at_door(self, place: Place, machine: MachineId) -> Bool {
-  match place {
-    :riding(belt, along) => belt.to == machine and along >= @end_of(belt)
-    :stray(at) => (@layout.machines[machine].at - at).length() <= belt_margin
-    else => false
+fn Factory.take_in(edit self, machine: MachineId) {
+  proved require @layout.machines.has(machine)
+
+  id = @next_for(machine) else return
+  if @layout.machines[machine].kind == :divider { @traffic.divide(id) }
+  prove @traffic.batch.ledger.trays[id].stage is not :heavy(_)
+  @traffic.put(id, :working(machine), @now)
+}
+
+// Even a scale that's backed up takes a returning tray, so a loop of belts can't lock up.
+fn Factory.next_for(self, machine: MachineId) -> Int? {
+  proved require @layout.machines.has(machine)
+  claim if result is some(id) {
+    @traffic.batch.ledger.trays.get(id) is some(tray)
+      and next_stop(tray.stage) == @layout.machines[machine].kind
   }
+
+  kind = @layout.machines[machine].kind
+  is_backed_up = not @rack_of(machine).is_empty()
+  @trays_at_door(machine).first_where(waiting => {
+    stage = @traffic.batch.ledger.trays[waiting].stage
+    next_stop(stage) == kind and (stage is :halved(_) or not is_backed_up)
+  })
+}
+
+// Those that have waited longest come first.
+fn Factory.trays_at_door(self, machine: MachineId) -> List<Int> {
+  proved require @layout.machines.has(machine)
+  claim every id in result { @traffic.carts.has(id) }
+
+  var ids = List<Int>()
+  for id, cart in @traffic.carts {
+    is_at_door = match cart.place {
+      :riding(belt, along) => belt.to == machine and along >= @end_of(belt)
+      :stray(at) => (@layout.machines[machine].at - at).length() <= belt_margin
+      else => false
+    }
+
+    if is_at_door { ids.push(id) }
+  }
+
+  ids.sort_by(id => (@traffic.carts[id].since, id))
+  ids
 }
 
 fn Factory.finish_work(edit self, machine: MachineId) -> Reading? {
+  proved require @layout.machines.has(machine)
+
   if try @progress_of(machine) < 1 { return none }
   id = try @tray_in(machine)
   if @layout.machines[machine].kind != :scale {
@@ -230,7 +321,14 @@ pub fn Factory.remove_belt(edit self, belt: Belt) {
 }
 
 fn Factory.set_down(edit self, is_affected: fn(Place) -> Bool) {
-  for id in @trays_where(is_affected) {
+  claim every _, cart in @traffic.carts { cart.place is :stray(_) or not is_affected(cart.place) }
+
+  ids = @trays_where(is_affected)
+  for done, id in ids {
+    invariant every other, cart in @traffic.carts {
+      cart.place is :stray(_) or not is_affected(cart.place) or ids[done..].has(other)
+    }
+
     @traffic.put(id, :stray(@position_of(@traffic.carts[id].place)), @now)
   }
 }

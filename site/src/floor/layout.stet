@@ -1,4 +1,6 @@
 // The machines that the player has set out, and the belts between them.
+must only panic explicitly
+
 import shading { Vec2, vec2 }
 import ./arc { Arc }
 
@@ -46,7 +48,7 @@ pub type Layout {
 spec fn is_useful(belt: Belt, machines: Map<MachineId, Machine>) -> Bool {
   machines.get(belt.from) is some(from)
     and machines.get(belt.to) is some(to)
-    and feeds(from.kind) == to.kind
+    and (from.kind, to.kind) is (:loader, :scale) | (:scale, :divider) | (:divider, :scale)
 }
 
 pub fn Layout.new() -> Layout { Layout {} }
@@ -133,6 +135,8 @@ pub fn bend_from(kind: Kind) -> F32 {
 }
 
 pub fn Layout.arc_of(self, belt: Belt) -> Arc {
+  proved require @belts.has(belt)
+
   (from, to) = (@machines[belt.from], @machines[belt.to])
   Arc.between(from.at, to.at, bend_from(from.kind))
 }

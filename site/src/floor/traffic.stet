@@ -1,5 +1,7 @@
 // Where each tray of a batch is. The factory moves trays only through these methods, so whatever
 // the player builds or tears down, no tray can be dropped or be in two places.
+must only panic explicitly
+
 import shading { Vec2 }
 import ../rules/batch { Batch }
 import ../rules/ledger { Finding, Tray }
@@ -15,7 +17,7 @@ pub type Place =
 
 // `since` is the tick at which it came to its place, and `trips` is how often it has been to a
 // scale, counting the trips of the trays that it was divided from.
-pub data Cart { place: Place, since: Int, trips: Int = 0 }
+pub data Cart { place: Place, since: Size, trips: Size = 0 }
 
 // What one visit to a scale has shown.
 pub data Reading { scale: MachineId, tray: Tray, weighed: Finding, subtracted: Finding? }
@@ -30,18 +32,22 @@ pub fn Traffic.new(take batch: Batch) -> Traffic {
   Traffic { batch }
 }
 
-pub fn Traffic.tray(self, id: Int) -> Tray { @batch.ledger.trays[id] }
+pub fn Traffic.tray(self, id: Int) -> Tray {
+  proved require @carts.has(id)
+
+  @batch.ledger.trays[id]
+}
 
 pub fn Traffic.hide_bean(edit self, cake: Int) -> Bool { @batch.hide_bean(cake) }
 
-pub fn Traffic.load(edit self, size: Size, loader: MachineId, now: Int) {
+pub fn Traffic.load(edit self, size: Size, loader: MachineId, now: Size) {
   require size > 0
 
   group = @batch.load(size) else return
   @carts[group.from] = Cart { place: :working(loader), since: now }
 }
 
-pub fn Traffic.put(edit self, id: Int, place: Place, now: Int) {
+pub fn Traffic.put(edit self, id: Int, place: Place, now: Size) {
   if edit @carts.get(id) is some(cart) { (cart.place, cart.since) = (place, now) }
 }
 
@@ -53,14 +59,21 @@ pub fn Traffic.nudge(edit self, id: Int, place: Place) {
 pub fn Traffic.divide(edit self, id: Int) { @batch.divide(id) }
 
 // Whichever parts of the tray are still in doubt go on the scale's rack.
-pub fn Traffic.weigh(edit self, id: Int, scale: MachineId, now: Int) -> Reading {
+pub fn Traffic.weigh(edit self, id: Int, scale: MachineId, now: Size) -> Reading {
   require @batch.ledger.trays.get(id) is some(tray) and tray.stage is not :heavy(_)
+  claim every other, cart in @carts {
+    tray = @batch.ledger.trays[other]
+    (cart.place == :racked(scale) and tray.stage is :heavy(_))
+      or (identical((old @carts).get(other), some(cart))
+        and (old @batch.ledger.trays).get(other) == tray)
+  }
 
   (tray, next) = (@batch.ledger.trays[id], @batch.ledger.findings.size)
-  before = @carts.swap_remove(id) else panic("every tray has a cart")
+  before = @carts.swap_remove(id) else never
   @batch.weigh(id)
 
-  racked = Cart { place: :racked(scale), since: now, trips: before.trips + 1 }
+  var racked = Cart { place: :racked(scale), since: now, trips: before.trips }
+  racked.trips += 1
   weighed = @batch.ledger.findings[next]
   subtracted = @batch.ledger.findings.get(next + 1)
   if weighed.verdict() is none { @carts[weighed.cakes.from] = racked }

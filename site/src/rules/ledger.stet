@@ -160,6 +160,7 @@ pub fn Ledger.divide(edit self, id: Int) {
     identical(self, old self)
   }
 
+  claim every other: Int { other == id or @trays.get(other) == (old @trays).get(other) }
   claim identical(self, Ledger { ..old self, trays: @trays })
 
   tray = @trays.get(id) else return
@@ -191,10 +192,14 @@ pub fn Ledger.record(edit self, id: Int, grams: Size) {
         or (@findings.size == next + 2 and is_kept_as(@findings[next + 1], other)))
   }
 
+  claim every other, tray in @trays {
+    tray.stage is :heavy(_) or (other != id and (old @trays).get(other) == tray)
+  }
+
   claim @loaded == old @loaded
 
-  tray = @trays.swap_remove(id) else panic("the tray is required")
-  on_pan = tray.to_weigh() else panic("a heavy tray is ruled out")
+  tray = @trays.swap_remove(id) else never
+  on_pan = tray.to_weigh() else never
   weighed = Finding { cakes: on_pan, beans: on_pan.beans_at(grams), evidence: :weighed(grams) }
   settle(weighed, edit @findings, edit @trays, edit @departures)
   if tray.stage is :halved(beans) {

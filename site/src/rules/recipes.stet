@@ -17,6 +17,8 @@ pub table Recipe | title: Str {
 pub fn Recipe.of_batch(number: Int) -> Recipe { Recipe.all[(number - 1) % Recipe.all.size] }
 
 pub fn Recipe.bake(self, total: Number, seed: Int) -> Batch {
+  claim result.ledger.total == total and result.ledger.loaded == 0
+
   var batch = Batch(total), rng = random.new(seed), hidden = 0
   while hidden < total / cakes_per_bean {
     cake = (@place_for_bean(edit rng) * F64(total)).to_int_clamped()

@@ -86,6 +86,8 @@ fn Plate.toward(self, goal: Plate) -> Plate {
 }
 
 fn goals_for(works: Factory, id: Int) -> List<Plate> {
+  proved require works.traffic.carts.has(id)
+
   (tray, cart) = (works.traffic.tray(id), works.traffic.carts[id])
   at = works.position_of(cart.place) + rack_offset(works, id, cart.place)
   if tray.stage is not :halved(_) { return [plate_for(tray.cakes, at, cart)] }
