@@ -4,9 +4,9 @@ must only panic explicitly
 import shading { Vec2 }
 import ../rules/batch { Batch }
 import ../rules/forecast { Forecast, tray_size }
-import ../rules/ledger { Stage }
+import ../rules/ledger { Finding, Ledger, Stage }
 import ./layout { Belt, Kind, Layout, MachineId, machine_radius }
-import ./traffic { Cart, Place, Reading, Traffic }
+import ./traffic { Cart, Place, Reading, Traffic, findings_in }
 
 pub const ticks_per_second = 60
 
@@ -46,11 +46,17 @@ pub type Factory {
     is_on_its_way(@traffic.batch.ledger.trays[id].stage, cart.place, @layout)
   }
   // Building and tearing down never weigh, divide or lose a tray, and only the player builds.
-  claim every pub method except [step, start_batch] {
-    identical(@traffic.batch.ledger, old @traffic.batch.ledger)
-  }
+  claim every pub method except [step, start_batch] { identical(@ledger(), old @ledger()) }
   claim every method except [place, move, connect, remove_machine, remove_belt] {
     identical(@layout, old @layout)
+  }
+  // Only a scale adds to the figures, and only a loader takes cakes from the platter.
+  claim every method except [step, finish_work] { @forecast.noted == old @forecast.noted }
+  claim every method except [step, finish_work, start_batch] {
+    @ledger().findings == old @ledger().findings
+  }
+  claim every method except [step, load_tray, start_batch] {
+    @ledger().loaded == old @ledger().loaded
   }
 
 pub spec fn is_there(place: Place, plan: Layout) -> Bool {
@@ -85,7 +91,9 @@ pub fn Factory.start_batch(edit self, take batch: Batch) {
   @traffic = Traffic(batch)
 }
 
-pub fn Factory.is_finished(self) -> Bool { @traffic.batch.ledger.is_finished() }
+pub fn Factory.ledger(self) -> read Ledger { @traffic.batch.ledger }
+
+pub fn Factory.is_finished(self) -> Bool { @ledger().is_finished() }
 
 pub fn Factory.position_of(self, place: Place) -> Vec2 {
   proved require is_there(place, @layout)
@@ -99,6 +107,9 @@ pub fn Factory.position_of(self, place: Place) -> Vec2 {
 
 // Returns what the scales have read in this tick.
 pub fn Factory.step(edit self) -> List<Reading> {
+  claim @ledger().findings == old @ledger().findings + result.flat_map(findings_in)
+  claim @forecast.noted == old @forecast.noted + result.flat_map(news_in)
+
   @now += 1
   for belt in copy @layout.belts { @run_belt(belt) }
   @carry_strays()
@@ -112,6 +123,11 @@ pub fn Factory.step(edit self) -> List<Reading> {
   }
 
   readings
+}
+
+// The loaders go by each tray's first weighing. Its halves would count the same beans again.
+spec fn news_in(reading: Reading) -> [Finding] {
+  if reading.tray.stage is :unweighed { [reading.weighed] } else { [] }
 }
 
 // ## Belts
@@ -229,6 +245,12 @@ pub fn Factory.progress_of(self, machine: MachineId) -> F32? {
 // floor is full.
 fn Factory.load_tray(edit self, loader: MachineId) {
   proved require @layout.machines.has(loader)
+  spec before = old @ledger()
+
+  // A new tray has as many cakes as the latest figures call for, or else all that are left.
+  claim identical(@ledger(), before)
+    or (@ledger().loaded == min(before.loaded + tray_size(@forecast.lately()), before.total)
+      and @ledger().trays.get(before.loaded)?.cakes.to == @ledger().loaded)
 
   if @rack_of(loader).is_empty() and @way_out(loader) is not none {
     @traffic.load(tray_size(@forecast.lately()), loader, @now)
@@ -240,7 +262,7 @@ fn Factory.take_in(edit self, machine: MachineId) {
 
   id = @next_for(machine) else return
   if @layout.machines[machine].kind == :divider { @traffic.divide(id) }
-  prove @traffic.batch.ledger.trays[id].stage is not :heavy(_)
+  prove @ledger().trays[id].stage is not :heavy(_)
   @traffic.put(id, :working(machine), @now)
 }
 
@@ -248,14 +270,14 @@ fn Factory.take_in(edit self, machine: MachineId) {
 fn Factory.next_for(self, machine: MachineId) -> Int? {
   proved require @layout.machines.has(machine)
   claim if result is some(id) {
-    @traffic.batch.ledger.trays.get(id) is some(tray)
+    @ledger().trays.get(id) is some(tray)
       and next_stop(tray.stage) == @layout.machines[machine].kind
   }
 
   kind = @layout.machines[machine].kind
   is_backed_up = not @rack_of(machine).is_empty()
   @trays_at_door(machine).first_where(waiting => {
-    stage = @traffic.batch.ledger.trays[waiting].stage
+    stage = @ledger().trays[waiting].stage
     next_stop(stage) == kind and (stage is :halved(_) or not is_backed_up)
   })
 }
@@ -282,6 +304,12 @@ fn Factory.trays_at_door(self, machine: MachineId) -> List<Int> {
 
 fn Factory.finish_work(edit self, machine: MachineId) -> Reading? {
   proved require @layout.machines.has(machine)
+  claim if result is some(reading) {
+    @ledger().findings == old @ledger().findings + findings_in(reading)
+      and @forecast.noted == old @forecast.noted + news_in(reading)
+  } else {
+    @ledger().findings == old @ledger().findings and @forecast.noted == old @forecast.noted
+  }
 
   if try @progress_of(machine) < 1 { return none }
   id = try @tray_in(machine)

@@ -1,4 +1,5 @@
 import shading { vec2 }
+import ../rules/forecast { Sample }
 import ../rules/recipes { Recipe }
 
 fn run_for(edit factory: Factory, seconds: Int) {
@@ -50,6 +51,53 @@ test "loaders use small trays while beans are common, and large ones while they'
 
   expect loaded.all(((from, size)) => from >= 1000 or size <= 32)
   expect loaded.any(((_, size)) => size == 1024)
+}
+
+// What a loader should choose after these trays, worked out the slow way from the README's words.
+fn size_after(weighed: [Sample]) -> Int {
+  lately = weighed[max(weighed.size - 12, 0)..]
+  (cakes, beans) = (lately.sum(tray => tray.cakes), lately.sum(tray => tray.beans))
+  var size = 8
+  while size < 1024 and (size + 1) * (beans + 1) * 10 <= cakes * 7 { size += 1 }
+  size
+}
+
+// Machines take their turns in order, so a loader hears of an earlier scale's reading at once.
+fn expect_trays_sized_to_the_cake(edit factory: Factory, edit weighed: List<Sample>) {
+  var loaded = 0
+  while not factory.is_finished() {
+    expect factory.now < 1800 * ticks_per_second
+    readings = factory.step()
+    for id, machine in factory.layout.machines {
+      for reading in readings {
+        if reading.scale != id or reading.tray.stage is not :unweighed { continue }
+        on_tray = factory.traffic.batch.hiding[reading.tray.cakes.from..reading.tray.cakes.to]
+        weighed.push(Sample { cakes: on_tray.size, beans: on_tray.count(has_bean => has_bean) })
+      }
+
+      if machine.kind == :loader and factory.tray_in(id) == loaded {
+        size = factory.traffic.tray(loaded).cakes.size()
+        expect size == min(size_after(weighed), factory.ledger().total - loaded)
+        loaded += size
+      }
+    }
+
+    expect loaded == factory.ledger().loaded
+  }
+}
+
+test "each tray has just the size that the last twelve call for, in this batch and the next" {
+  set_time_limit(120s)
+  number = each(1..=4)
+  var factory = Factory(layout.starter(), Recipe.of_batch(number).bake(40_000, 1))
+  var weighed = List<Sample>()
+
+  // With this one, there's a loader before the scales and another after them.
+  factory.connect(factory.place(:loader, vec2(126, 55)), 3)
+  expect_trays_sized_to_the_cake(edit factory, edit weighed)
+  factory.start_batch(Recipe.of_batch(number + 1).bake(20_000, 2))
+  expect_trays_sized_to_the_cake(edit factory, edit weighed)
+  expect Set.of(weighed.map(tray => tray.cakes)).size > 30
 }
 
 test "with no scale, trays wait on the floor until there's one again" {

@@ -22,6 +22,10 @@ pub data Cart { place: Place, since: Size, trips: Size = 0 }
 // What one visit to a scale has shown.
 pub data Reading { scale: MachineId, tray: Tray, weighed: Finding, subtracted: Finding? }
 
+pub spec fn findings_in(reading: Reading) -> [Finding] {
+  if reading.subtracted is some(rest) { [reading.weighed, rest] } else { [reading.weighed] }
+}
+
 pub type Traffic { pub readonly batch: Batch, pub readonly carts: Map<Int, Cart> = Map() }
   // Every tray in the ledger has a place on the floor, and nothing else has.
   claim every id: Int { @carts.has(id) == @batch.ledger.trays.has(id) }
@@ -61,6 +65,12 @@ pub fn Traffic.divide(edit self, id: Int) { @batch.divide(id) }
 // Whichever parts of the tray are still in doubt go on the scale's rack.
 pub fn Traffic.weigh(edit self, id: Int, scale: MachineId, now: Size) -> Reading {
   require @batch.ledger.trays.get(id) is some(tray) and tray.stage is not :heavy(_)
+
+  // The reading is just what the ledger has recorded.
+  claim result.scale == scale and result.tray == (old @batch.ledger.trays)[id]
+  claim @batch.ledger.findings == old @batch.ledger.findings + findings_in(result)
+  claim 0 <= result.weighed.beans <= result.weighed.cakes.size()
+  claim @batch.ledger.loaded == old @batch.ledger.loaded
   claim every other, cart in @carts {
     tray = @batch.ledger.trays[other]
     (cart.place == :racked(scale) and tray.stage is :heavy(_))

@@ -2,12 +2,14 @@
 // way from the beans to the ledger is a weight on a scale.
 must only panic explicitly
 
-import ./cakes { Group, Number, bean_grams, cake_grams, weight_of }
+import ./cakes { Group, Number, bean_grams, beans_among, cake_grams, weight_of }
 import ./ledger { Ledger, explains, is_right }
 
 pub type Batch { pub readonly hiding: List<Bool>, pub readonly ledger: Ledger }
   // Every recorded weight is the true one.
   claim @hiding.size == @ledger.total and explains(@hiding, @ledger.findings)
+  // So is every count, whether it was weighed or had by subtraction.
+  claim every found in @ledger.findings { found.beans == beans_among(@hiding, found.cakes) }
   // No bean is ever poured away, and no plain cake is ever called lucky.
   claim every gone in @ledger.departures { is_right(gone, @hiding) }
   // What has left stays gone, and no bean is ever taken out or moved.
