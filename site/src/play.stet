@@ -123,14 +123,14 @@ pub fn move(event: PointerEvent) {
     return
   }
 
-  @holder.drag(edit @bakery.factory, at)
+  @bakery.drag(edit @holder, at)
   if @is_paused { @bakery.catch_up() }
 }
 
 pub fn lift(event: PointerEvent) {
   at = @eye.point_under(event.x, event.y)
   {
-    if @pointers.lift(event) { tap(at) } else { @holder.drop(edit @bakery.factory, at) }
+    if @pointers.lift(event) { tap(at) } else { @bakery.drop(edit @holder, at) }
   } catch refusal {
     toasts.show(hand.explain(refusal), kind: :warning)
   }
@@ -143,7 +143,7 @@ fn tap(at: Vec2) {
   }
 
   if @holder.tool == :move { @bakery.followed_cake = @bakery.cake_under(at) }
-  @holder.tap(edit @bakery.factory, at)
+  @bakery.tap(edit @holder, at)
 }
 
 pub fn cancel(event: PointerEvent) {

@@ -2,14 +2,15 @@
 import shading { Vec2, smoothstep }
 import ./floor/factory { Factory, ticks_per_second }
 import ./floor/layout { MachineId }
-import ./floor/traffic { Reading }
+import ./floor/traffic { Reading, findings_in }
+import ./hand { Hand }
 import ./jar { Jar }
 import ./rules/batch { Batch }
-import ./rules/ledger { Finding, Ledger }
+import ./rules/ledger { Departure, Finding, Ledger, departures_by, times_gone }
 import ./rules/recipes { Recipe, cakes_in_batch }
-import ./scene/garland { Garland }
+import ./scene/garland { Garland, times_hung }
 import ./scene/plates { Plates }
-import ./scene/rivers { Rivers }
+import ./scene/rivers { Course, Rivers, times_poured }
 
 // The pause between two batches, which ends with the platter being filled again.
 const interval_seconds: F32 = 11
@@ -20,7 +21,7 @@ pub const trays_charted = 48
 // `latest_trays` has the first weighing of each, with the oldest first. `batch_ticks` stops
 // counting when the last cake leaves, and `interval` starts, in seconds.
 pub type World {
-  pub factory: Factory,
+  pub readonly factory: Factory,
   baked_beans: List<Int>,
   pub readonly spare_beans: Jar = Jar(),
   pub readonly plates: Plates = Plates(),
@@ -33,6 +34,16 @@ pub type World {
   pub readonly best_ticks: Int? = none,
   pub readonly interval: F32 = 0,
   pub followed_cake: Int? = none,
+}
+  claim is_shown(@factory.ledger().departures, @rivers, @garland)
+
+// A cake is on the garland as often as it has left as lucky, and has been poured into a river as
+// often as it has left as plain.
+spec fn is_shown(gone: [Departure], cream: Rivers, string: Garland) -> Bool {
+  every cake: Int {
+    times_hung(string.lanterns, cake) == times_gone(gone, cake, :lucky)
+      and times_poured(cream.poured, cake) == times_gone(gone, cake, :plain)
+  }
 }
 
 pub fn World.new() -> World {
@@ -59,7 +70,7 @@ pub fn under_way() -> World {
   started
 }
 
-pub fn World.ledger(self) -> read Ledger { @factory.traffic.batch.ledger }
+pub fn World.ledger(self) -> read Ledger { @factory.ledger() }
 
 // The shaders' clock starts again every hour, since an F32 can't count finely for much longer.
 pub fn World.time(self) -> F32 {
@@ -99,13 +110,20 @@ pub fn World.followed_circle(self) -> (Vec2, F32)? {
   (lantern.position(lantern.age), garland.lantern_radius)
 }
 
+// The player changes the factory only through these, so it never runs unseen.
+pub fn World.drag(edit self, edit holder: Hand, to: Vec2) { holder.drag(edit @factory, to) }
+
+pub fn World.drop(edit self, edit holder: Hand, at: Vec2) { holder.drop(edit @factory, at) }
+
+pub fn World.tap(edit self, edit holder: Hand, at: Vec2) { holder.tap(edit @factory, at) }
+
 pub fn World.toss_beans(edit self, aim: Int) -> Int { @spare_beans.toss(edit @factory, aim) }
 
 pub fn World.catch_up(edit self) { @plates.catch_up(@factory) }
 
 pub fn World.step(edit self) {
   if @factory.is_finished() { @wait_for_next_batch() } else { @batch_ticks += 1 }
-  for reading in @factory.step() { @show(reading) }
+  for reading in @run_factory() { @note(reading) }
   @plates.follow(@factory)
   @rivers.step(@factory.layout)
   @garland.step()
@@ -118,28 +136,61 @@ fn World.wait_for_next_batch(edit self) {
 
   @batch_number += 1
   @factory.start_batch(bake(@batch_number))
+  @rivers.start_batch()
   @followed_cake = none
   @baked_beans = beans_in(@factory.traffic.batch)
   (@garland, @spare_beans, @batch_ticks, @interval) = (Garland(), Jar(), 0, 0)
 }
 
-fn World.show(edit self, reading: Reading) {
+fn World.note(edit self, reading: Reading) {
   @last_readings[reading.scale] = reading
   if reading.tray.stage is :unweighed {
     if @latest_trays.size == trays_charted { _ = @latest_trays.remove(0) }
     @latest_trays.push(reading.weighed)
   }
+}
 
-  @see_off(reading.weighed, reading.scale)
-  if reading.subtracted is some(found) { @see_off(found, reading.scale) }
+// Runs the factory for a tick, and shows each group that has left in it.
+fn World.run_factory(edit self) -> List<Reading> {
+  spec before = @ledger().findings
+  spec var seen = @ledger().departures
+  readings = @factory.step()
+  for done, reading in readings {
+    invariant seen == (before + readings[..done].flat_map(findings_in)).flat_map(departures_by)
+    invariant is_shown(seen, @rivers, @garland)
+
+    course = rivers.course_from(reading.scale, @factory.layout)
+    see_off(reading.weighed, @plates, course, edit @rivers, edit @garland)
+    spec seen += departures_by(reading.weighed)
+    prove is_shown(seen, @rivers, @garland)
+    if reading.subtracted is some(found) {
+      see_off(found, @plates, course, edit @rivers, edit @garland)
+      spec seen += departures_by(found)
+    }
+  }
+
+  readings
 }
 
 // Shows a group leaving, if its count has settled it.
-fn World.see_off(edit self, found: Finding, scale: MachineId) {
-  plate = @plates.by_first[found.cakes.from]
+fn see_off(
+  found: Finding,
+  dishes: Plates,
+  course: Course,
+  edit cream: Rivers,
+  edit string: Garland,
+) {
+  claim every cake: Int {
+    times_hung(string.lanterns, cake)
+        == times_hung(old string.lanterns, cake) + times_gone(departures_by(found), cake, :lucky)
+      and times_poured(cream.poured, cake)
+        == times_poured(old cream.poured, cake) + times_gone(departures_by(found), cake, :plain)
+  }
+
+  plate = dishes.by_first[found.cakes.from]
   verdict = found.verdict() else return
   match verdict {
-    :plain => @rivers.pour(plate, rivers.course_from(scale, @factory.layout))
-    :lucky => for cake in found.cakes.from..found.cakes.to { @garland.hang(cake, plate.at) }
+    :plain => cream.pour(found.cakes, plate, course)
+    :lucky => string.hang(found.cakes, plate.at)
   }
 }

@@ -49,6 +49,8 @@ pub type Ledger {
         + @departures.count(gone => gone.cakes.has(cake))
       == (if 0 <= cake < @loaded { 1 } else { 0 })
   }
+  // A group leaves as soon as its count settles it, and at no other time.
+  claim @departures == @findings.flat_map(departures_by)
   // No group is counted twice, so one that's had by subtraction is never weighed, before or after.
   // Nor do two weighings end at the same cake, as they would if one followed from the others.
   claim every later in 0..@findings.size {
@@ -75,6 +77,15 @@ pub spec fn explains(hiding: [Bool], findings: [Finding]) -> Bool {
 
 pub spec fn is_right(gone: Departure, hiding: [Bool]) -> Bool {
   every cake in gone.cakes.from..gone.cakes.to { hiding.get(cake) == some(gone.verdict is :lucky) }
+}
+
+pub spec fn departures_by(found: Finding) -> [Departure] {
+  if found.verdict() is some(verdict) { [Departure { cakes: found.cakes, verdict }] } else { [] }
+}
+
+// How many times a cake has left with this verdict.
+pub spec fn times_gone(departures: [Departure], cake: Int, verdict: Verdict) -> Int {
+  departures.count(gone => gone.verdict == verdict and gone.cakes.has(cake))
 }
 
 spec fn is_counted_right(tray: Tray, hiding: [Bool]) -> Bool {

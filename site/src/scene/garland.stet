@@ -4,6 +4,7 @@ import graphics { RenderPass }
 import math { pi, tau }
 import shading { Quad, Rgba, Vec2, cos, fract, rgb, saturate, sin, smoothstep, transparent, vec2 }
 import ../floor/factory { ticks_per_second }
+import ../rules/cakes { Group }
 import ./paint { Brush, bell, brass, gold, over, shine }
 
 const hooks_per_string = 50
@@ -22,6 +23,10 @@ pub type Garland { pub readonly lanterns: List<Lantern> = [] }
 
 pub fn Garland.new() -> Garland { Garland {} }
 
+pub spec fn times_hung(lanterns: [Lantern], cake: Int) -> Int {
+  lanterns.count(lantern => lantern.cake == cake)
+}
+
 // Each string hangs in swags, below those of the string above.
 fn string_height(string: i32, x: F32) -> F32 {
   swag = fract((x - left) / width * 3)
@@ -37,11 +42,26 @@ fn hook(number: Int) -> Vec2 {
   vec2(x, string_height(i32(string), x) + lantern_radius)
 }
 
-pub fn Garland.hang(edit self, cake: Int, from: Vec2) {
-  @lanterns.push(Lantern { cake: i32(cake), from, hook: hook(@lanterns.size) })
+pub fn Garland.hang(edit self, lucky: Group, from: Vec2) {
+  claim every cake: Int {
+    times_hung(@lanterns, cake) == times_hung(old @lanterns, cake) + Int(lucky.has(cake))
+  }
+
+  for next in lucky.from..lucky.to {
+    invariant every cake: Int {
+      times_hung(@lanterns, cake)
+        == times_hung(old @lanterns, cake) + Int(lucky.from <= cake < next)
+    }
+
+    @lanterns.push(Lantern { cake: i32(next), from, hook: hook(@lanterns.size) })
+  }
 }
 
 pub fn Garland.step(edit self) {
+  claim every cake: Int {
+    times_hung(@lanterns, cake) == times_hung(old @lanterns, cake)
+  }
+
   for edit lantern in @lanterns { lantern.age += 1 / F32(ticks_per_second) }
 }
 

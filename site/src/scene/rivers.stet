@@ -8,6 +8,7 @@ import shading {
 }
 import ../floor/factory { ticks_per_second }
 import ../floor/layout { Layout, MachineId }
+import ../rules/cakes { Group }
 import ./paint { Brush, bell, cream, toward_light }
 import ./plates { Plate }
 import ./sprites { Sprite }
@@ -33,9 +34,22 @@ pub data Pour { plate: Plate, course: Course, age: F32 = 0 }
 // gone.
 data Stream { course: Course, flow: F32 }
 
-pub type Rivers { pub readonly pours: List<Pour> = [], streams: Map<MachineId, Stream> = Map() }
+// `poured` has the plate of each pour in this batch, even after it has flowed away.
+pub type Rivers {
+  pub readonly pours: List<Pour> = [],
+  pub readonly poured: ProofOnly<List<Plate>> = proof_only([]),
+  streams: Map<MachineId, Stream> = Map(),
+}
+  claim every method except [pour, start_batch] { identical(@poured, old @poured) }
 
 pub fn Rivers.new() -> Rivers { Rivers {} }
+
+// The last batch's cakes flow on.
+pub fn Rivers.start_batch(edit self) { @poured = proof_only([]) }
+
+pub spec fn times_poured(poured: [Plate], cake: Int) -> Int {
+  poured.count(plate => plate.first <= cake < plate.first + plate.count)
+}
 
 // ## Moving
 
@@ -43,7 +57,21 @@ pub fn course_from(scale: MachineId, plan: Layout) -> Course {
   Course { source: plan.machines[scale].at, phase: F32(scale) * 2.1 }
 }
 
-pub fn Rivers.pour(edit self, plate: Plate, course: Course) { @pours.push(Pour { plate, course }) }
+// The cakes slide off from where their plate is.
+pub fn Rivers.pour(edit self, plain: Group, from: Plate, course: Course) {
+  claim every cake: Int {
+    times_poured(@poured, cake) == times_poured(old @poured, cake) + Int(plain.has(cake))
+  }
+
+  claim @pours.size == old @pours.size + 1
+  claim @pours.last() is some(last)
+    and last.plate.first == plain.from
+    and last.plate.count == plain.size()
+
+  plate = Plate { ..from, first: i32(plain.from), count: i32(plain.size()) }
+  @pours.push(Pour { plate, course })
+  @poured = proof_only(@poured + [plate])
+}
 
 pub fn Rivers.step(edit self, plan: Layout) {
   seconds = 1 / F32(ticks_per_second)
