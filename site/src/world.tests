@@ -1,23 +1,91 @@
-test "each cake that leaves is shown leaving once, in a river if it's plain and else on the garland" {
-  set_time_limit(120s)
-  var shown = World(), times_shown = List.filled(cakes_in_batch, 0)
-  while not shown.factory.is_finished() {
-    shown.step()
-    for pour in shown.rivers.pours {
-      if pour.age > 0.02 { continue }
-      for cake in pour.plate.first..pour.plate.first + pour.plate.count {
-        expect not shown.factory.traffic.batch.hiding[cake]
-        times_shown[cake] += 1
-      }
-    }
+import ./floor/helpers { Meddling, meddle, repair }
+
+// Takes a step, and counts the cakes that it has poured. Every cake has to be seen somewhere.
+fn watch_step(edit shown: World, edit poured: List<Int>) {
+  expect shown.batch_ticks < 1800 * ticks_per_second
+  shown.step()
+  for pour in shown.rivers.pours {
+    if pour.age > 0.02 { continue }
+    for cake in pour.plate.first..pour.plate.first + pour.plate.count { poured.push(cake) }
+
+    // It pours from a scale that has just counted it.
+    expect shown.factory.layout.machines.any((id, machine) => {
+      machine.at == pour.course.source
+        and shown.last_readings.get(id)?.tray.cakes.has(pour.plate.first) == true
+    })
+  }
+
+  on_plates = shown.plates.by_first.values().sum(plate => Int(plate.count))
+  expect shown.cakes_on_platter() + on_plates + poured.size + shown.garland.lanterns.size
+    == shown.ledger().total
+}
+
+fn watch_for(edit shown: World, edit poured: List<Int>, seconds: Int) {
+  for _ in 0..seconds * ticks_per_second {
+    if not shown.factory.is_finished() { watch_step(edit shown, edit poured) }
+  }
+}
+
+fn expect_each_cake_shown_once_by_the_end(edit shown: World, edit poured: List<Int>) {
+  while not shown.factory.is_finished() { watch_step(edit shown, edit poured) }
+  hiding = shown.factory.traffic.batch.hiding
+  var times_shown = List.filled(hiding.size, 0)
+  for cake in poured {
+    expect not hiding[cake]
+    times_shown[cake] += 1
   }
 
   for lantern in shown.garland.lanterns {
-    expect shown.factory.traffic.batch.hiding[lantern.cake]
+    expect hiding[lantern.cake]
     times_shown[lantern.cake] += 1
   }
 
   expect times_shown.all(times => times == 1)
+}
+
+test "each cake that leaves is shown leaving once, in a river if it's plain and else on the garland" {
+  set_time_limit(120s)
+  var shown = World(), poured = List<Int>()
+  expect_each_cake_shown_once_by_the_end(edit shown, edit poured)
+}
+
+data Turn { seconds: u8, meddling: Meddling, toss_at: u16? }
+
+test "each cake is shown leaving once, whatever is built, torn down or tossed in" (
+  turns: [Turn; 12],
+) {
+  set_time_limit(120s)
+  batch = Recipe.lump.bake(4000, 1)
+  var shown = World { baked_beans: beans_in(batch), factory: Factory(layout.starter(), batch) }
+  var poured = List<Int>()
+  for turn in turns {
+    watch_for(edit shown, edit poured, Int(turn.seconds) % 8)
+    if turn.toss_at is some(aim) { _ = shown.toss_beans(aim) }
+    meddle(edit shown.factory, turn.meddling) catch _ { continue }
+    shown.catch_up()
+  }
+
+  repair(edit shown.factory)
+  expect_each_cake_shown_once_by_the_end(edit shown, edit poured)
+}
+
+test "a later batch is shown in full, though its jar is emptied and each busy machine is replaced" {
+  set_time_limit(120s)
+  var shown = World(), poured = List<Int>()
+  while shown.batch_number == 1 { shown.step() }
+  for id, machine in layout.starter().machines {
+    watch_for(edit shown, edit poured, 20)
+    _ = shown.toss_beans(0)
+    while shown.factory.tray_in(id) is none { watch_step(edit shown, edit poured) }
+    shown.factory.remove_machine(id)
+    watch_for(edit shown, edit poured, 3)
+    _ = shown.factory.place(machine.kind, machine.at)
+    repair(edit shown.factory)
+  }
+
+  expect_each_cake_shown_once_by_the_end(edit shown, edit poured)
+  expect shown.batch_number == 2 and shown.spare_beans.beans_left() == 0
+  expect shown.garland.lanterns.size == 200
 }
 
 test "after a batch the platter is filled again, and the next one starts with a bare garland" {

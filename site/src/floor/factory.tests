@@ -1,6 +1,7 @@
 import shading { vec2 }
 import ../rules/forecast { Sample }
 import ../rules/recipes { Recipe }
+import ./helpers { Meddling, meddle, repair, spot_at }
 
 fn run_for(edit factory: Factory, seconds: Int) {
   for _ in 0..seconds * ticks_per_second { _ = factory.step() }
@@ -112,49 +113,6 @@ test "with no scale, trays wait on the floor until there's one again" {
   repair(edit factory)
   _ = run_to_end(edit factory)
   expect_each_cake_left_once_and_rightly(factory)
-}
-
-// Adds a machine of each kind that's missing, and every belt that can be laid.
-fn repair(edit factory: Factory) {
-  for kind in Kind.all {
-    for spot in 0..32 {
-      if factory.layout.spare(kind) < kind.supply { break }
-      _ = factory.place(kind, spot_at(spot)) catch _ { continue }
-    }
-  }
-
-  ids = factory.layout.machines.keys()
-  for from in ids {
-    for to in ids {
-      factory.connect(from, to) catch _ { continue }
-    }
-  }
-}
-
-// The spots are as close together as machines may stand.
-fn spot_at(spot: Int) -> Vec2 {
-  layout.top_left + vec2(F32(spot % 8), F32(spot / 8 % 4)) * layout.elbow_room
-}
-
-type Meddling =
-  | place(Kind, spot: u8)
-  | move(machine: u8, spot: u8)
-  | connect(from: u8, to: u8)
-  | remove_machine(u8)
-  | remove_belt(u8)
-  | hide_bean(u8)
-
-fn meddle(edit factory: Factory, meddling: Meddling) {
-  (ids, belts) = (factory.layout.machines.keys(), copy factory.layout.belts)
-  match meddling {
-    :place(kind, spot) => _ = factory.place(kind, spot_at(spot))
-    :hide_bean(ahead) => _ = factory.hide_bean(factory.traffic.batch.ledger.loaded + Int(ahead))
-    :remove_belt(k) => if not belts.is_empty() { factory.remove_belt(belts[Int(k) % belts.size]) }
-    _ if ids.is_empty() => {}
-    :move(k, spot) => factory.move(ids[Int(k) % ids.size], spot_at(spot))
-    :connect(from, to) => factory.connect(ids[Int(from) % ids.size], ids[Int(to) % ids.size])
-    :remove_machine(k) => factory.remove_machine(ids[Int(k) % ids.size])
-  }
 }
 
 test "whatever the player does, the batch can still be finished" (meddlings: [Meddling; 12]) {
