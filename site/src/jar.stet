@@ -18,6 +18,11 @@ pub fn Jar.beans_left(self) -> Int { beans_in_jar - @tossed.size }
 // Scatters a handful along the spiral around one cake, or around the next to be loaded if that one
 // has gone. Returns how many landed, which is fewer if the jar or the platter is nearly empty.
 pub fn Jar.toss(edit self, edit works: Factory, aim: Int) -> Int {
+  // Each bean that's added to the batch has come out of the jar.
+  claim @tossed.size == old @tossed.size + result
+  claim works.traffic.batch.bean_count() == old works.traffic.batch.bean_count() + result
+  claim identical(works.ledger(), old works.ledger())
+
   (loaded, total) = (works.traffic.batch.ledger.loaded, works.traffic.batch.ledger.total)
   target = platter.place_of(i32(min(max(aim, loaded + 1500), total - 1))) - platter.center
   var rng = random.new(works.now + @tossed.size), landed = 0

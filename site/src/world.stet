@@ -7,8 +7,8 @@ import ./hand { Hand }
 import ./jar { Jar }
 import ./rules/batch { Batch }
 import ./rules/ledger { Departure, Finding, Ledger, departures_by, times_gone }
-import ./rules/recipes { Recipe, cakes_in_batch }
-import ./scene/garland { Garland, times_hung }
+import ./rules/recipes { Recipe, cakes_in_batch, cakes_per_bean }
+import ./scene/garland { Garland, Lantern, times_hung }
 import ./scene/plates { Plates }
 import ./scene/rivers { Course, Rivers, times_poured }
 
@@ -36,6 +36,9 @@ pub type World {
   pub followed_cake: Int? = none,
 }
   claim is_shown(@factory.ledger().departures, @rivers, @garland)
+  // A batch has the beans that were baked in and those from the jar, and no others.
+  claim @factory.traffic.batch.bean_count()
+    == cakes_in_batch / cakes_per_bean + @spare_beans.tossed.size
 
 // A cake is on the garland as often as it has left as lucky, and has been poured into a river as
 // often as it has left as plain.
@@ -43,6 +46,31 @@ spec fn is_shown(gone: [Departure], cream: Rivers, string: Garland) -> Bool {
   every cake: Int {
     times_hung(string.lanterns, cake) == times_gone(gone, cake, :lucky)
       and times_poured(cream.poured, cake) == times_gone(gone, cake, :plain)
+  }
+}
+
+// No bean is found twice, so even with the jar emptied, the garland has a hook for every lantern.
+pub proof fn hooks_never_run_out(shown: World) {
+  claim shown.garland.lanterns.size <= garland.hook_count
+
+  batch = shown.factory.traffic.batch
+  prove every cake: Int {
+    times_gone(batch.ledger.departures, cake, :lucky) <= Int(batch.hiding.get(cake) == true)
+  }
+
+  no_more_lanterns_than_beans(shown.garland.lanterns, batch.hiding)
+}
+
+proof fn no_more_lanterns_than_beans(lanterns: [Lantern], hiding: [Bool]) {
+  require every cake: Int { times_hung(lanterns, cake) <= Int(hiding.get(cake) == true) }
+  claim lanterns.size <= hiding.count(has_bean => has_bean)
+
+  if lanterns.last() is some(last) {
+    prove times_hung(lanterns, last.cake) >= 1
+    no_more_lanterns_than_beans(
+      lanterns[..lanterns.size - 1],
+      hiding.with_item_at(last.cake, false),
+    )
   }
 }
 

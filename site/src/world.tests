@@ -1,4 +1,5 @@
 import ./floor/helpers { Meddling, meddle, repair }
+import ./scene/crowd
 
 // Takes a step, and counts the cakes that it has poured. Every cake has to be seen somewhere.
 fn watch_step(edit shown: World, edit poured: List<Int>) {
@@ -86,6 +87,28 @@ test "a later batch is shown in full, though its jar is emptied and each busy ma
   expect_each_cake_shown_once_by_the_end(edit shown, edit poured)
   expect shown.batch_number == 2 and shown.spare_beans.beans_left() == 0
   expect shown.garland.lanterns.size == 200
+}
+
+test "with the jar emptied, each of 200 lanterns has a hook of its own and crowns a guest" {
+  set_time_limit(120s)
+  batch = bake(each(1..=4))
+  var shown = World { baked_beans: beans_in(batch), factory: Factory(layout.starter(), batch) }
+  var poured = List<Int>()
+
+  // They go in one heap, or else all through the batch.
+  gap = each(0, 24_999)
+  for handful in 0..20 { _ = shown.toss_beans(handful * gap) }
+  expect shown.spare_beans.beans_left() == 0
+  expect_each_cake_shown_once_by_the_end(edit shown, edit poured)
+
+  for _ in 0..3 * ticks_per_second { shown.step() }
+  lanterns = copy shown.garland.lanterns
+  expect lanterns.size == 200
+  for lantern in lanterns { expect shown.cake_under(lantern.hook) == Int(lantern.cake) }
+  expect crowd.guests(lanterns, true, shown.time()).count(guest => guest.crown == 1) == 200
+
+  while shown.batch_number == 1 { shown.step() }
+  expect shown.spare_beans.beans_left() == 100 and shown.known_beans(true).size == 100
 }
 
 test "after a batch the platter is filled again, and the next one starts with a bare garland" {

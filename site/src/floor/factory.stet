@@ -50,6 +50,10 @@ pub type Factory {
   claim every method except [place, move, connect, remove_machine, remove_belt] {
     identical(@layout, old @layout)
   }
+  // The machines never add a bean or take one out.
+  claim every method except [hide_bean, start_batch] {
+    @traffic.batch.hiding == old @traffic.batch.hiding
+  }
   // Only a scale adds to the figures, and only a loader takes cakes from the platter.
   claim every method except [step, finish_work] { @forecast.noted == old @forecast.noted }
   claim every method except [step, finish_work, start_batch] {

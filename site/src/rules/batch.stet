@@ -16,8 +16,11 @@ pub type Batch { pub readonly hiding: List<Bool>, pub readonly ledger: Ledger }
   claim every method { (old @ledger.departures).is_prefix_of(@ledger.departures) }
   claim every method except [hide_bean] { @hiding == old @hiding }
 
-// It starts with no beans.
+pub spec fn Batch.bean_count(self) -> Int { @hiding.count(has_bean => has_bean) }
+
 pub fn Batch.new(total: Number) -> Batch {
+  claim result.bean_count() == 0 and result.ledger.total == total and result.ledger.loaded == 0
+
   Batch { hiding: List.filled(total, false), ledger: Ledger(total) }
 }
 
@@ -28,6 +31,7 @@ pub fn Batch.hide_bean(edit self, cake: Int) -> Bool {
     @hiding[other] == ((old @hiding)[other] or (result and other == cake))
   }
 
+  claim @bean_count() == old @bean_count() + Int(result)
   claim identical(@ledger, old @ledger)
 
   if cake < @ledger.loaded or cake >= @ledger.total or @hiding[cake] { return false }

@@ -18,9 +18,12 @@ pub fn Recipe.of_batch(number: Int) -> Recipe { Recipe.all[(number - 1) % Recipe
 
 pub fn Recipe.bake(self, total: Number, seed: Int) -> Batch {
   claim result.ledger.total == total and result.ledger.loaded == 0
+  claim result.bean_count() == total / cakes_per_bean
 
   var batch = Batch(total), rng = random.new(seed), hidden = 0
   while hidden < total / cakes_per_bean {
+    invariant batch.bean_count() == hidden and hidden <= total / cakes_per_bean
+
     cake = (@place_for_bean(edit rng) * F64(total)).to_int_clamped()
     if batch.hide_bean(cake) { hidden += 1 }
   }
