@@ -415,6 +415,92 @@ fn cakes_in_the_gap(twin: World) -> List<Vec2> {
   places.filter(at => 60 < at.x < 65)
 }
 
+// Puts two fingers down on a level line, slides them to two other places on it, and lifts them.
+fn pinch(tab: BrowserTab, y: F64, from: (F64, F64), to: (F64, F64)) {
+  tab.finger_down(css("canvas"), from.0, y, finger: 1)
+  tab.finger_down(css("canvas"), from.1, y, finger: 2)
+  tab.finger_move(css("canvas"), to.0, y, finger: 1)
+  tab.finger_move(css("canvas"), to.1, y, finger: 2)
+  tab.finger_up(finger: 1)
+  tab.finger_up(finger: 2)
+}
+
+// The pixel across the window at which each machine stands, going by its tag.
+fn machines_across(tab: BrowserTab) -> List<Int> {
+  tab.bounding_boxes(css(".tag:not(.sum)"))
+    .map(box => (box.x + box.width / 2.0).round().to_int_clamped())
+}
+
+const first_across: List<Int> = [360, 360, 500, 890, 540, 760, 760]
+
+test "a pinch zooms in on what's between the fingers, and back out to the whole courtyard" {
+  set_time_limit(10m)
+  tab = open_bakery()
+  tab.press("p")
+  expect machines_across(tab) == first_across
+
+  // What was under each finger stays under it, so everything is twice as far from (350, 270).
+  pinch(tab, 270.0, (300.0, 400.0), (250.0, 450.0))
+  expect machines_across(tab) == first_across.map(x => 350 + (x - 350) * 2)
+  draw(tab)
+  on_loader = vec2(66.8, 43.8)
+  expect kind_of(color_at(tab, on_loader * 2 - vec2(70, 54))) == :loader
+  expect is_dark(color_at(tab, on_loader))
+
+  pinch(tab, 270.0, (250.0, 450.0), (340.0, 360.0))
+  expect machines_across(tab).map(x => x - machines_across(tab)[0])
+    == first_across.map(x => x - 360)
+  tab.click("Reset the view")
+  expect machines_across(tab) == first_across
+}
+
+test "a pinch that starts on a machine or the platter doesn't move, remove, build or toss anything" {
+  set_time_limit(10m)
+  tab = open_bakery()
+  tab.press("p")
+  for tool in ["Move", "Remove", "Scale", "Belt"] {
+    tab.click(tool)
+
+    // The first finger is on a loader, on the platter and then on clear floor, and stays still.
+    for (x, y) in [(360.0, 205.0), (155.0, 275.0), (630.0, 275.0)] {
+      pinch(tab, y, (x, x + 100.0), (x, x + 200.0))
+      expect machines_across(tab) == first_across.map(at => 2 * at - x.to_int_clamped())
+      tab.click("Reset the view")
+    }
+
+    // A finger that's on a machine when the second lands lets go of it.
+    pinch(tab, 205.0, (360.0, 460.0), (320.0, 520.0))
+    tab.click("Reset the view")
+    expect machines_across(tab) == first_across
+    expect tab.texts(css(".spare")) == ["2", "3", "2", "100"]
+  }
+}
+
+test "a finger drags a machine until the touch is interrupted, and on bare floor it pans" {
+  set_time_limit(10m)
+  tab = open_bakery()
+  tab.press("p")
+  tab.finger_down(css("canvas"), 360.0, 205.0)
+  tab.finger_move(css("canvas"), 400.0, 205.0)
+  tab.cancel_touch()
+  expect machines_across(tab) == [400] + first_across[1..]
+
+  tab.finger_down(css("canvas"), 630.0, 275.0)
+  tab.finger_move(css("canvas"), 600.0, 275.0)
+  tab.finger_up()
+  expect machines_across(tab) == [370] + first_across[1..].map(x => x - 30)
+}
+
+test "the wheel zooms in on what's under the pointer" {
+  set_time_limit(10m)
+  tab = open_bakery()
+  tab.scroll_by(css("canvas"), 0.0, -200.0)
+
+  // The pointer is in the middle of the window, and the third machine is 5 pixels from there.
+  across = machines_across(tab)
+  expect across[0] < 340 and across[3] > 940 and 490 <= across[2] < 500
+}
+
 test "the toolbar fits on a phone" {
   set_time_limit(10m)
   tab = open_bakery()
