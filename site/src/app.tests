@@ -1,14 +1,14 @@
-import shading { Vec2, vec2 }
+import shading { Vec2, direction, vec2 }
 import test_tabs { BrowserTab, TestColor, css, open_blank_tab, wait }
 import ./floor/arc { Arc }
 import ./floor/layout { Kind }
 import ./hud/figures
 import ./hud/trail
-import ./scene/crowd
+import ./scene/crowd { Guest }
 import ./scene/fireworks
 import ./scene/garland { Lantern }
 import ./scene/platter { Platter }
-import ./scene/rivers
+import ./scene/rivers { Pour }
 import ./world { World }
 
 with test_tabs
@@ -69,6 +69,59 @@ test "the cakes on the platter are used up from the rim inward" {
   wait(25s)
   draw(tab)
   expect is_dark(color_at(tab, outer)) and is_baked(color_at(tab, inner))
+}
+
+// How many of 24 points on a circle have this kind of color.
+fn count_around(
+  tab: BrowserTab,
+  middle: Vec2,
+  radius: F32,
+  is_wanted: fn(TestColor) -> Bool,
+) -> Int {
+  List
+    .filled_by(24, k => middle + direction(F32(k) * 0.2618) * radius)
+    .count(at => is_wanted(color_at(tab, at)))
+}
+
+test "the lens follows the pointer, and shows the cakes under it nine times as large" {
+  set_time_limit(10m)
+  tab = open_bakery()
+  tab.press("p")
+  twin = twin_after(500ms)
+  loaded = twin.ledger().loaded
+
+  // It's held just inside the edge of the cakes, at the top of the platter.
+  edge = (platter.place_of(i32(loaded)) - platter.center).length()
+  pointer = vec2(31, (55.3 - edge).round_to(1))
+  point_at(tab, pointer)
+  draw(tab)
+  expect count_around(tab, pointer, 6.5, color => color.r > 100 and color.r > color.b + 40) == 24
+
+  // A cake that's waiting is seen by itself, and one that has been loaded has left a bare place.
+  var waiting = 0, gone = 0, gaps = 0
+  for cake in loaded - 5000..loaded + 5000 {
+    seen_at = pointer + (platter.place_of(i32(cake)) - pointer) * 9
+    if (seen_at - pointer).length() > 5.3 { continue }
+    if cake < loaded {
+      expect is_dark(color_at(tab, seen_at))
+      gone += 1
+    } else {
+      expect is_baked(color_at(tab, seen_at))
+      waiting += 1
+      if count_around(tab, seen_at, 0.75, color => color.r < 110) >= 4 { gaps += 1 }
+    }
+  }
+
+  expect gone > 5 and waiting > 25 and gaps == waiting
+
+  // Once the pointer has left the platter, the lens goes back to the edge at the lower left.
+  point_at(tab, vec2(126, 55))
+  draw(tab)
+  expect is_dark(color_at(tab, pointer + vec2(0, -2)))
+    and is_dark(color_at(tab, pointer + vec2(6.2, -2)))
+  resting = dish_in(twin).lens
+  expect resting.x < 20 and resting.y > 55
+  expect count_around(tab, resting, 6.5, color => color.r > 100 and color.r > color.b + 40) == 24
 }
 
 // Each kind of machine, and each belt that leaves one, has its own color.
@@ -151,6 +204,51 @@ test "a stream of cream runs from each scale to the river, with the cleared cake
   expect afloat.count(at => color_at(tab, at).r > 228) * 4 > afloat.size * 3
 }
 
+// It's halfway off its plate, and no other plate is over the scale's pan.
+fn is_tipping_in_view(pour: Pour, twin: World) -> Bool {
+  pour.plate.count > 500
+    and 0.14 < pour.age < 0.21
+    and twin.plates.by_first.all(
+      (_, plate) => (plate.at - pour.course.source).length() > plate.radius + 4
+    )
+}
+
+test "cleared cakes turn cream, and slide off the plate toward the scale's drain" {
+  set_time_limit(10m)
+  tab = open_bakery()
+  var twin = twin_after(500ms)
+
+  // The moment lasts four ticks, and a slow frame takes 3.75.
+  tab.click("Slow")
+  var ticks_due = 0.5
+  while not twin.rivers.pours.any(pour => is_tipping_in_view(pour, twin)) {
+    wait(250ms)
+    ticks_due += 3.75
+    while ticks_due >= 1.0 {
+      twin.step()
+      ticks_due -= 1.0
+    }
+  }
+
+  tab.press("p")
+  draw(tab)
+  pour = twin.rivers.pours.first_where(one => is_tipping_in_view(one, twin))
+    else panic("it was just found")
+  pan = pour.course.source
+  expect is_cream(color_at(tab, pan + vec2(0, 3))) and is_dark(color_at(tab, pan + vec2(0, -2.5)))
+
+  // Each cake is smaller than a pixel, so one that's alone only lightens the dark pan.
+  sliding = List.filled_by(50, k => pour.tipping(i32(k * 10))).filter(cake => cake.radius > 0.07)
+  expect sliding.size > 10 and sliding.all(cake => not is_dark(color_at(tab, cake.at)))
+}
+
+// The seeds of the guests in the window who are seen to have crowns.
+fn crowned_in(tab: BrowserTab, guests: [Guest]) -> List<i32> {
+  guests
+    .filter(guest => 0 < guest.at.x < 202 and color_at(tab, guest.at + vec2(0, -0.9)).r > 200)
+    .map(guest => guest.seed)
+}
+
 test "each lucky cake hangs on the garland and crowns a guest, and there are no others" {
   set_time_limit(10m)
   tab = open_bakery()
@@ -163,16 +261,89 @@ test "each lucky cake hangs on the garland and crowns a guest, and there are no 
     if dish_in(twin).sight_of(lantern.cake) is some(at) { expect color_at(tab, at).r > 150 }
   }
 
-  // Only the front row is looked at, since the toolbar covers the rest.
-  for guest in crowd.guests(twin.garland.lanterns, false, twin.time()) {
-    if guest.seed >= 100 or guest.at.x < 2 or guest.at.x > 200 { continue }
-    expect (color_at(tab, guest.at + vec2(0, -0.9)).r > 200) == (guest.crown == 1)
-  }
+  // The crowns that are seen are counted against the garland too, in case `guests` is wrong.
+  guests = crowd.guests(twin.garland.lanterns, false, twin.time())
+  expect crowned_in(tab, guests)
+    == guests.filter(guest => guest.crown == 1).map(guest => guest.seed)
+  expect crowned_in(tab, guests).size == hung.size
 
   for later in twin_after(60s).garland.lanterns[hung.size + 3..] {
     expect not is_golden(color_at(tab, later.hook + vec2(0.6, 0)))
   }
 }
+
+test "beans from the jar fill two more strings of the garland, and crown the back rows" {
+  set_time_limit(10m)
+  tab = open_bakery()
+  var twin = twin_after(500ms)
+  for _ in 0..5 {
+    tab.press("t")
+    expect twin.toss_beans(0) == 20
+  }
+
+  tab.press("t")
+  expect tab.is_visible("The jar is empty until the next batch.")
+  tab.click("Fast")
+  while twin.garland.lanterns.size < 110 or twin.garland.lanterns.any(lantern => lantern.age < 2) {
+    wait(250ms)
+    for _ in 0..60 { twin.step() }
+  }
+
+  tab.press("p")
+  draw(tab)
+  hung = copy twin.garland.lanterns
+  expect tab.texts(css(".scoreboard dd"))[0] == "{hung.size}"
+
+  // Its bean and its crust are darker, and may be on any side.
+  for lantern in hung {
+    expect [vec2(0.6, 0), vec2(0, 0.6), vec2(-0.6, 0), vec2(0, -0.6)].any(
+      side => is_golden(color_at(tab, lantern.hook + side))
+    )
+  }
+
+  expect crowned_in(tab, crowd.guests(hung, false, twin.time())).size == hung.size
+
+  // The two lower strings are drawn too, above the places of the lanterns that are still to come.
+  while twin.garland.lanterns.size < 200 { twin.step() }
+  bare = twin.garland.lanterns[hung.size..].filter(later => {
+    later.hook.y > 14 and hung.all(lantern => (lantern.hook - later.hook).length() > 4)
+  })
+
+  expect bare.size > 3
+  expect bare.all(later => color_at(tab, later.hook - vec2(0, garland.lantern_radius)).r > 75)
+}
+
+test "pennants hang along the top, and sparks trail behind a lantern in flight" {
+  set_time_limit(10m)
+  tab = open_bakery()
+  var twin = twin_after(500ms)
+  while not twin.garland.lanterns.any(is_high_up) {
+    wait(250ms)
+    for _ in 0..15 { twin.step() }
+  }
+
+  tab.press("p")
+  draw(tab)
+  lantern = twin.garland.lanterns.first_where(is_high_up) else panic("it was just found")
+  sparks = List.filled_by(64, k => fireworks.trail_spark(lantern, i32(k)))
+  clear = sparks.filter(
+    spark => spark.radius > 0.45 and (spark.at - lantern.position(lantern.age)).length() > 6
+  )
+  expect clear.size > 5 and clear.all(spark => color_at(tab, spark.at).r > 200)
+
+  // It's flying to the right, and sheds none ahead of itself.
+  expect lantern.from.x < lantern.hook.x
+    and clear.all(spark => spark.at.x < lantern.position(lantern.age).x)
+
+  // Each of the three swags is level in its middle, where there's a pennant to either side.
+  for swag in 0..3 {
+    middle = vec2(85.33 + F32(swag) * 44.67, 6.1)
+    sides = [-1.4, 1.4].map(side => color_at(tab, middle + vec2(F32(side), 0)))
+    expect sides.all(color => max(color.r, max(color.g, color.b)) > 110) and sides[0] != sides[1]
+  }
+}
+
+fn is_high_up(lantern: Lantern) -> Bool { 1.1 < lantern.age < 1.4 }
 
 test "the page shows the ledger's figures, and what each machine has read" {
   set_time_limit(10m)

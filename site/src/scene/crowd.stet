@@ -76,9 +76,3 @@ fn Guest.color_at(self, at: Vec2, brush: Brush) -> Rgba {
   crown = max(max(at.x.abs() - 0.95, at.y + 0.55), -1.25 - points * @crown - at.y)
   over(layers, gold * (0.85 - at.x * 0.2), brush.cover(crown) * @crown)
 }
-
-test "each bean crowns one guest" {
-  count = each(0, 1, 37, 100, garland.hook_count)
-  found = List.filled(count, Lantern { cake: 0, from: Vec2.zero(), hook: Vec2.zero(), age: 9 })
-  expect guests(found, false, 0).count(guest => guest.crown == 1) == count
-}

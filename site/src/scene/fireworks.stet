@@ -27,7 +27,7 @@ pub fn draw_trails(edit pass: RenderPass, lanterns: [Lantern]) {
   )
 }
 
-fn trail_spark(lantern: Lantern, number: i32) -> Sprite {
+pub fn trail_spark(lantern: Lantern, number: i32) -> Sprite {
   shed_at = F32(number) / trail_sparks * flying_seconds
   age = lantern.age - shed_at
   life = if age > 0 { saturate(1 - age / trail_seconds) } else { 0 }

@@ -133,7 +133,7 @@ pub fn Pour.afloat(self, number: i32) -> Sprite {
 }
 
 // First the cakes lose their glow, and slide off the plate into the scale's drain.
-fn Pour.tipping(self, number: i32) -> Sprite {
+pub fn Pour.tipping(self, number: i32) -> Sprite {
   seated = @plate.cake(number)
   slid = smoothstep(0, tipping_seconds, @age * (1 + random(number) * 0.6))
   Sprite {
