@@ -158,6 +158,8 @@ pub fn World.step(edit self) {
 }
 
 fn World.wait_for_next_batch(edit self) {
+  proved require @factory.is_finished()
+
   @best_ticks = min(@best_ticks else @batch_ticks, @batch_ticks)
   @interval += 1 / F32(ticks_per_second)
   if @interval < interval_seconds { return }

@@ -89,7 +89,8 @@ pub fn Factory.new(take plan: Layout, take batch: Batch) -> Factory {
 
 // The loaders remember how common beans were in the last batch.
 pub fn Factory.start_batch(edit self, take batch: Batch) {
-  require @is_finished()
+  // No batch is given up while it has a cake that hasn't left.
+  proved require @is_finished()
   proved require batch.ledger.trays.is_empty()
 
   @traffic = Traffic(batch)
