@@ -70,3 +70,34 @@ test "a tap removes the belt or the machine that's under it" {
   tap_at(edit hand, edit works, left)
   expect works.layout.machines.keys() == [1]
 }
+
+type Spot = Int where 0 <= it < 4
+type Gesture = choose(Tool) | press(Spot) | drag(Spot) | drop(Spot) | tap(Spot) | let_go
+
+// The guides are drawn from `belt_start`, and would stop the picture if that machine had gone.
+test "in any order of tools and gestures, the hand never holds a machine that has gone" (
+  gestures: List<Gesture>,
+) {
+  var works = two_machines(), hand = Hand()
+  spots = [left, right, vec2(100, 48), vec2(150, 50)]
+  hand.choose(:belt)
+  tap_at(edit hand, edit works, left)
+  for gesture in gestures {
+    {
+      match gesture {
+        :choose(tool) => hand.choose(tool)
+        :press(spot) => hand.press(works, spots[spot])
+        :drag(spot) => hand.drag(edit works, spots[spot])
+        :drop(spot) => hand.drop(edit works, spots[spot])
+        :tap(spot) => tap_at(edit hand, edit works, spots[spot])
+        :let_go => hand.let_go()
+      }
+    } catch refusal {
+      expect refusal != :no_such_machine
+    }
+
+    for held in [hand.belt_start, hand.grip?.machine] {
+      if held is some(machine) { expect works.layout.machines.has(machine) }
+    }
+  }
+}

@@ -1,4 +1,5 @@
 import ../floor/layout
+import ../rules/ledger { Tray }
 import ../rules/recipes { Recipe }
 
 test "a suspect glows brighter with each trip, up to the most that a tray can make" {
@@ -17,6 +18,14 @@ test "every cake has a seat on its plate, clear of the others" {
   }
 }
 
+fn plated_groups(tray: Tray) -> List<Group> {
+  if tray.stage is :halved(_) {
+    [tray.cakes.halves().0, tray.cakes.halves().1]
+  } else {
+    [tray.cakes]
+  }
+}
+
 test "the plates hold just the cakes that are on the floor, and keep up with their trays" {
   var works = Factory(layout.starter(), Recipe.even.bake(6000, 1)), plates = Plates()
   for _ in 0..40 * ticks_per_second {
@@ -25,6 +34,9 @@ test "the plates hold just the cakes that are on the floor, and keep up with the
     trays = works.traffic.batch.ledger.trays
     expect plates.by_first.values().sum(plate => Int(plate.count))
       == trays.values().sum(tray => tray.cakes.size())
+    groups = trays.values().flat_map(tray => plated_groups(tray))
+    expect plates.by_first.values().map(plate => (Int(plate.first), Int(plate.count))).sorted()
+      == groups.map(group => (Int(group.from), group.size())).sorted()
     for id, cart in works.traffic.carts {
       if works.now - cart.since < 20 or cart.place is :racked(_) { continue }
       expect (plates.by_first[id].at - works.position_of(cart.place)).length() < 5
