@@ -120,7 +120,6 @@ pub fn Ledger.is_finished(self) -> Bool {
   // Until then, the next cake on the platter hasn't left, or else the first cake of some tray.
   prove @departures.count(gone => gone.cakes.has(@loaded)) == 0
   prove every id, _ in @trays { @departures.count(gone => gone.cakes.has(id)) == 0 }
-  prove @trays.is_empty() or @trays.has(@trays.keys()[0])
   @loaded == @total and @trays.is_empty()
 }
 

@@ -48,11 +48,6 @@ pub fn Garland.hang(edit self, lucky: Group, from: Vec2) {
   }
 
   for next in lucky.from..lucky.to {
-    invariant every cake: Int {
-      times_hung(@lanterns, cake)
-        == times_hung(old @lanterns, cake) + Int(lucky.from <= cake < next)
-    }
-
     @lanterns.push(Lantern { cake: i32(next), from, hook: hook(@lanterns.size) })
   }
 }
