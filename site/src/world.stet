@@ -35,6 +35,7 @@ pub type World {
   pub readonly interval: F32 = 0,
   pub followed_cake: Int? = none,
 }
+  // What's shown leaving is just what has left.
   claim is_shown(@factory.ledger().departures, @rivers, @garland)
   // A batch has the beans that were baked in and those from the jar, and no others.
   claim @factory.traffic.batch.bean_count()
@@ -158,7 +159,7 @@ pub fn World.step(edit self) {
 }
 
 fn World.wait_for_next_batch(edit self) {
-  proved require @factory.is_finished()
+  proved require @factory.traffic.batch.ledger.is_finished()
 
   @best_ticks = min(@best_ticks else @batch_ticks, @batch_ticks)
   @interval += 1 / F32(ticks_per_second)

@@ -56,6 +56,8 @@ test "each cake is shown leaving once, whatever is built, torn down or tossed in
   turns: [Turn; 12],
 ) {
   set_time_limit(120s)
+
+  // The page never has a batch this small, but it lets many more runs be tried.
   batch = Recipe.lump.bake(4000, 1)
   var shown = World { baked_beans: beans_in(batch), factory: Factory(layout.starter(), batch) }
   var poured = List<Int>()

@@ -90,7 +90,7 @@ pub fn Factory.new(take plan: Layout, take batch: Batch) -> Factory {
 // The loaders remember how common beans were in the last batch.
 pub fn Factory.start_batch(edit self, take batch: Batch) {
   // No batch is given up while it has a cake that hasn't left.
-  proved require @is_finished()
+  proved require @traffic.batch.ledger.is_finished()
   proved require batch.ledger.trays.is_empty()
 
   @traffic = Traffic(batch)
@@ -312,6 +312,7 @@ fn Factory.finish_work(edit self, machine: MachineId) -> Reading? {
   claim if result is some(reading) {
     @ledger().findings == old @ledger().findings + findings_in(reading)
       and @forecast.noted == old @forecast.noted + news_in(reading)
+      and (old @ledger().trays).get(reading.tray.cakes.from) == reading.tray
   } else {
     @ledger().findings == old @ledger().findings and @forecast.noted == old @forecast.noted
   }
