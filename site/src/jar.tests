@@ -23,3 +23,14 @@ test "beans that are aimed at cakes that have gone land among the next, and are 
   expect lucky.sum(gone => gone.cakes.size()) == 20
   expect spare.toss(edit works, 0) == 0 and spare.beans_left() == 80
 }
+
+test "the jar can be emptied into the middle of the platter, however few cakes are around it" {
+  waiting = each(100, 1400, 99_999)
+  var batch = Batch(100_000)
+  _ = batch.load(100_000 - waiting)
+  batch.weigh(0)
+
+  var works = Factory(layout.starter(), batch), spare = Jar()
+  for _ in 0..5 { expect spare.toss(edit works, 99_999) == 20 }
+  expect works.traffic.batch.hiding[99_000..].count(has_bean => has_bean) == 100
+}
