@@ -23,6 +23,14 @@ pub fn Jar.toss(edit self, edit works: Factory, aim: Int) -> Int {
   claim works.traffic.batch.bean_count() == old works.traffic.batch.bean_count() + result
   claim identical(works.ledger(), old works.ledger())
 
+  // It's a full handful, unless the jar has run out or every cake that's waiting now has a bean.
+  claim 0 <= result <= beans_in_handful
+  claim result == beans_in_handful
+    or @beans_left() == 0
+    or every cake in works.ledger().loaded..works.ledger().total {
+      works.traffic.batch.hiding[cake]
+    }
+
   (loaded, total) = (works.traffic.batch.ledger.loaded, works.traffic.batch.ledger.total)
   target = platter.place_of(i32(min(max(aim, loaded + 1500), total - 1))) - platter.center
   var rng = random.new(works.now + @tossed.size), landed = 0
