@@ -15,12 +15,14 @@ pub fn Jar.new() -> Jar { Jar {} }
 
 pub fn Jar.beans_left(self) -> Int { beans_in_jar - @tossed.size }
 
-// Scatters a handful along the spiral around one cake, or around the next to be loaded if that one
-// has gone. Returns how many landed, which is fewer if the jar or the platter is nearly empty.
+// Scatters a handful along the spiral around one cake, or a little further in if that one has gone
+// or is about to. Returns how many landed.
 pub fn Jar.toss(edit self, edit works: Factory, aim: Int) -> Int {
+  spec beans_before = old works.traffic.batch.bean_count()
+
   // Each bean that's added to the batch has come out of the jar.
   claim @tossed.size == old @tossed.size + result
-  claim works.traffic.batch.bean_count() == old works.traffic.batch.bean_count() + result
+  claim works.traffic.batch.bean_count() == beans_before + result
   claim identical(works.ledger(), old works.ledger())
 
   // It's a full handful, unless the jar has run out or every cake that's waiting now has a bean.
@@ -33,13 +35,27 @@ pub fn Jar.toss(edit self, edit works: Factory, aim: Int) -> Int {
 
   (loaded, total) = (works.traffic.batch.ledger.loaded, works.traffic.batch.ledger.total)
   target = platter.place_of(i32(min(max(aim, loaded + 1500), total - 1))) - platter.center
+  handful = min(beans_in_handful, @beans_left())
   var rng = random.new(works.now + @tossed.size), landed = 0
   for _ in 0..10 * beans_in_handful {
-    if landed == beans_in_handful or @tossed.size == beans_in_jar { break }
+    invariant works.traffic.batch.bean_count() == beans_before + landed
+
+    if landed == handful { break }
     (along, across) = rng.normal32_pair()
     outward = target.normalize_or_zero().rotate(direction(along * 3 / max(target.length(), 1)))
     cake =
       platter.cake_at(platter.center + outward * (target.length() + across * 0.2)) else continue
+    if works.hide_bean(cake) {
+      @tossed.push(cake)
+      landed += 1
+    }
+  }
+
+  // Near the middle of the spiral few cakes are in reach, so beans that missed roll into the rest.
+  for cake in reverse loaded..total {
+    invariant works.traffic.batch.bean_count() == beans_before + landed
+
+    if landed == handful { break }
     if works.hide_bean(cake) {
       @tossed.push(cake)
       landed += 1
