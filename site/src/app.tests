@@ -662,6 +662,15 @@ test "a finger drags a machine until the touch is interrupted, and on bare floor
   expect machines_across(tab) == [370] + first_across[1..].map(x => x - 30)
 }
 
+test "a right click doesn't remove the machine that's under it" {
+  set_time_limit(10m)
+  tab = open_bakery()
+  tab.press("x")
+  point_at(tab, vec2(72, 41))
+  tab.right_click(css("canvas"))
+  expect tab.texts(css(".spare")) == ["2", "3", "2", "100"]
+}
+
 test "the wheel zooms in on what's under the pointer" {
   set_time_limit(10m)
   tab = open_bakery()
