@@ -671,6 +671,27 @@ test "a right click doesn't remove the machine that's under it" {
   expect tab.texts(css(".spare")) == ["2", "3", "2", "100"]
 }
 
+// On a Mac, a click with Ctrl held opens the menu too.
+test "a click that asks for the browser's menu does nothing, with any tool and on anything" {
+  set_time_limit(10m)
+  tab = open_bakery()
+  tab.press("p")
+  (scale, loader, floor) = (vec2(100, 35), vec2(72, 41), vec2(126, 55))
+  (belt, lantern) = (vec2(86, 36), twin_after(500ms).garland.lanterns[0].hook)
+  for key in ["escape", "s", "b", "x"] {
+    tab.press(key)
+    before = tab.screen()
+    for at in [belt, scale, loader, floor, platter.center, lantern] {
+      point_at(tab, at)
+      tab.right_click(css("canvas"))
+      tab.key_down("ctrl")
+      tap(tab, at)
+      tab.key_up("ctrl")
+      expect tab.screen() == before
+    }
+  }
+}
+
 test "the wheel zooms in on what's under the pointer" {
   set_time_limit(10m)
   tab = open_bakery()
