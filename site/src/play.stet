@@ -102,6 +102,8 @@ pub fn toss_beans(aim: Int) {
 // ## The pointer
 
 pub fn press(event: PointerEvent) {
+  // These ask for the browser's menu, which may also keep the page from hearing of their release.
+  if event.button != 0 or event.ctrl { return }
   @pointers.press(event)
 
   // A second finger turns whatever the first was doing into a pinch.
