@@ -732,6 +732,14 @@ test "the clock can be paused, slowed and hurried" {
   }
 }
 
+test "holding down T tosses one handful, and not the whole jar" {
+  tab = test_tabs.open_tab("/")
+  tab.key_down("t")
+  for _ in 0..4 { tab.key_repeat("t") }
+  tab.key_up("t")
+  expect tab.texts(css(".beans")) == ["80"]
+}
+
 test "a browser without WebGPU is told so" {
   tab = test_tabs.open_tab("/")
   wait(100ms)
