@@ -3,6 +3,7 @@ import test_tabs { BrowserTab, TestColor, css, open_blank_tab, wait }
 import ./floor/arc { Arc }
 import ./floor/layout { Kind }
 import ./hud/figures
+import ./hud/toolbar
 import ./hud/trail
 import ./scene/crowd { Guest }
 import ./scene/fireworks
@@ -738,6 +739,18 @@ test "holding down T tosses one handful, and not the whole jar" {
   for _ in 0..4 { tab.key_repeat("t") }
   tab.key_up("t")
   expect tab.texts(css(".beans")) == ["80"]
+}
+
+test "a button's key acts once, however long it's held" {
+  set_time_limit(10m)
+  tab = test_tabs.open_tab("/")
+  for command in toolbar.commands {
+    tab.key_down(command.keys)
+    once = tab.screen()
+    tab.key_repeat(command.keys)
+    expect tab.screen() == once
+    tab.key_up(command.keys)
+  }
 }
 
 test "a browser without WebGPU is told so" {
