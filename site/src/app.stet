@@ -13,7 +13,9 @@ var listener = shortcuts.Listener()
 view Page() {
   <main
     class="dark"
-    on.keydown={if @listener.press(event, commands) is some(order) and not event.repeat { obey(order) }}
+    on.keydown={
+      if @listener.press(event, commands) is some(order) and not event.repeat { obey(order) }
+    }
   >
     <canvas
       role="img"

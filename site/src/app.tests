@@ -713,6 +713,15 @@ test "the toolbar fits on a phone" {
   }
 }
 
+test "the toolbar doesn't cover the weights behind a lantern on a phone that's held sideways" {
+  set_time_limit(10m)
+  tab = open_bakery()
+  tap(tab, twin_after(500ms).garland.lanterns[0].hook)
+  tab.resize(740, 360)
+  hint = tab.bounding_box(css(".hint"))
+  for clue in tab.bounding_boxes(css(".trail li")) { expect clue.y + clue.height <= hint.y }
+}
+
 test "the help opens and closes" {
   tab = test_tabs.open_tab("/")
   tab.click("How it works")
