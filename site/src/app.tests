@@ -722,6 +722,35 @@ test "the toolbar doesn't cover the weights behind a lantern on a phone that's h
   for clue in tab.bounding_boxes(css(".trail li")) { expect clue.y + clue.height <= hint.y }
 }
 
+test "in a window of any size, no words or buttons are cut off or cover each other" {
+  set_time_limit(10m)
+  tab = open_bakery()
+  tab.press("p")
+  tap(tab, twin_after(500ms).garland.lanterns[0].hook)
+  for (width, height) in [
+    (320, 568), (360, 640), (481, 800), (568, 320), (700, 360), (881, 500), (940, 600), (1181, 700),
+  ] {
+    tab.resize(width, height)
+
+    // These two have the longest hints, and the third has the widest button.
+    for key in ["escape", "b", "d"] {
+      tab.press(key)
+      boxes = tab.bounding_boxes(css(".trail, .hint, .chart, .bar"))
+      for k, box in boxes {
+        expect box.x >= 0.0 and box.x + box.width <= F64(width)
+        expect box.y >= 0.0 and box.y + box.height <= F64(height)
+        expect not boxes[..k].any(other => other.overlaps(box))
+      }
+    }
+
+    // If the trail is too long for its card, its end can be scrolled to.
+    tab.scroll_by(css(".trail ol"), 0.0, 1000.0)
+    card = tab.bounding_box(css(".trail"))
+    verdict = tab.bounding_box(css(".trail li:last-child"))
+    expect card.y <= verdict.y and verdict.y + verdict.height <= card.y + card.height
+  }
+}
+
 test "the help opens and closes" {
   tab = test_tabs.open_tab("/")
   tab.click("How it works")
