@@ -18,7 +18,15 @@
 }
 
 html, body { margin: 0; height: 100%; overflow: hidden; background: #15112a; }
-main { color: var(--cream); font-variant-numeric: tabular-nums; }
+/* The trail, the hint and the footer share one column, so that none can cover another. */
+main {
+  position: fixed;
+  inset: 0;
+  display: flex;
+  flex-direction: column;
+  color: var(--cream);
+  font-variant-numeric: tabular-nums;
+}
 canvas { position: fixed; inset: 0; width: 100%; height: 100%; touch-action: none; }
 
 /* The scoreboard */
@@ -66,10 +74,10 @@ canvas { position: fixed; inset: 0; width: 100%; height: 100%; touch-action: non
 /* The trail of the cake that's being followed */
 
 .trail {
-  position: fixed;
-  top: calc(var(--unit) * 17 + 22px);
-  left: 12px;
+  position: relative;
   width: 300px;
+  margin: calc(var(--unit) * 17 + 22px) 0 4px 12px;
+  overflow-y: auto;
   padding: 6px 8px 10px 14px;
   border: 1px solid rgb(120 210 255 / 0.6);
   border-radius: 14px;
@@ -86,14 +94,13 @@ canvas { position: fixed; inset: 0; width: 100%; height: 100%; touch-action: non
 /* The bar along the bottom */
 
 main > footer {
-  position: fixed;
-  inset: auto 0 0;
+  position: relative;
   display: flex;
   flex-wrap: wrap;
   align-items: end;
   justify-content: space-between;
   gap: 6px 10px;
-  padding: 8px 12px;
+  padding: 4px 12px 8px;
   pointer-events: none;
 }
 .chart { margin: 0; padding: 5px 10px 2px; border: 1px solid var(--edge); border-radius: 13px; background: var(--panel); }
@@ -102,20 +109,16 @@ main > footer {
 .chart .forgotten { opacity: 0.4; }
 .chart figcaption { margin: 0; color: var(--faint); font-size: 12px; white-space: nowrap; }
 
-.tools { position: relative; }
 .hint {
-  position: absolute;
-  bottom: calc(100% + 4px);
-  left: 50%;
-  width: max-content;
+  position: relative;
   max-width: 94vw;
-  margin: 0;
+  margin: auto auto 0;
   padding: 1px 12px;
   border-radius: 12px;
   background: var(--panel);
   font-size: 12.5px;
   text-align: center;
-  translate: -50%;
+  pointer-events: none;
 }
 .bar {
   display: flex;
@@ -143,6 +146,14 @@ main > footer {
 @media (max-width: 480px) {
   .bar button .name { display: none; }
   .bar button { padding: 0 6px; gap: 3px; }
+}
+
+@media (max-width: 350px) {
+  .bar button { padding: 0 4px; }
+}
+
+@media (max-height: 480px) {
+  .trail { margin-top: 8px; }
 }
 
 /* Notices */

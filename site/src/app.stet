@@ -5,7 +5,7 @@ import widgets/toasts
 import widgets/tooltips
 import ./hud/help { Help }
 import ./hud/panels { Finale, Scoreboard, Tags, TrailCard, TrayChart }
-import ./hud/toolbar { Controls, Tools, commands, obey }
+import ./hud/toolbar { Controls, Hint, Tools, commands, obey }
 import ./play
 
 var listener = shortcuts.Listener()
@@ -32,6 +32,7 @@ view Page() {
     <Scoreboard/>
     if play.bakery.followed_cake is some(cake) { <TrailCard cake={cake}/> }
     <Finale/>
+    <Hint/>
     <footer><TrayChart/><Tools/><Controls/></footer>
     if play.has_gpu == false {
       <p class="finale" role="alert">"This page needs a browser with WebGPU."</p>

@@ -722,7 +722,7 @@ test "the toolbar doesn't cover the weights behind a lantern on a phone that's h
   for clue in tab.bounding_boxes(css(".trail li")) { expect clue.y + clue.height <= hint.y }
 }
 
-test "in a window of any size, no words or buttons are cut off or cover each other" {
+test "in a window of any size, the trail, the hint and the toolbar are whole and clear of each other" {
   set_time_limit(10m)
   tab = open_bakery()
   tab.press("p")

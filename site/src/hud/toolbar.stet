@@ -54,28 +54,27 @@ fn icon_for(kind: Kind) -> icons.Drawing {
   }
 }
 
-pub view Tools() {
-  live tool = play.holder.tool
+pub view Hint() {
+  <p class="hint">{hint_for(play.holder.tool)}</p>
+}
 
-  <div class="tools">
-    <p class="hint">{hint_for(@tool)}</p>
-    <div class="bar" role="group" aria-label="Tools">
-      <ToolButton tool={:move} icon={icons.hand}/>
-      for kind in Kind.all {
-        <ToolButton
-          tool={:build(kind)}
-          icon={icon_for(kind)}
-          spare={play.bakery.factory.layout.spare(kind)}
-        />
-      }
-      <ToolButton tool={:belt} icon={icons.spline}/>
-      <ToolButton tool={:remove} icon={icons.eraser}/>
-      <hr/>
-      <IconButton order={:toss_beans} icon={icons.bean}>
-        <small class="beans spare">"{play.bakery.spare_beans.beans_left()}"</small>
-      </IconButton>
-      <IconButton order={:peek} icon={icons.eye} is_on={play.is_peeking}/>
-    </div>
+pub view Tools() {
+  <div class="bar" role="group" aria-label="Tools">
+    <ToolButton tool={:move} icon={icons.hand}/>
+    for kind in Kind.all {
+      <ToolButton
+        tool={:build(kind)}
+        icon={icon_for(kind)}
+        spare={play.bakery.factory.layout.spare(kind)}
+      />
+    }
+    <ToolButton tool={:belt} icon={icons.spline}/>
+    <ToolButton tool={:remove} icon={icons.eraser}/>
+    <hr/>
+    <IconButton order={:toss_beans} icon={icons.bean}>
+      <small class="beans spare">"{play.bakery.spare_beans.beans_left()}"</small>
+    </IconButton>
+    <IconButton order={:peek} icon={icons.eye} is_on={play.is_peeking}/>
   </div>
 }
 
