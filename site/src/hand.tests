@@ -71,6 +71,17 @@ test "a tap removes the belt or the machine that's under it" {
   expect works.layout.machines.keys() == [1]
 }
 
+test "a tap on a scale's ledge removes the scale, and not a belt that's hidden under it" {
+  var works = two_machines(), hand = Hand()
+  works.connect(0, works.place(:scale, vec2(150, 40)))
+  ledge = right + vec2(0, -8.6)
+  expect works.layout.belt_at(ledge) is not none
+
+  hand.choose(:remove)
+  tap_at(edit hand, edit works, ledge)
+  expect works.layout.belts.size == 1 and not works.layout.machines.has(1)
+}
+
 type Spot = Int where 0 <= it < 4
 type Gesture = choose(Tool) | press(Spot) | drag(Spot) | drop(Spot) | tap(Spot) | let_go
 

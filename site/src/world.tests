@@ -130,3 +130,11 @@ test "after a batch the platter is filled again, and the next one starts with a 
   shown.step()
   expect shown.batch_ticks != took and shown.best_ticks == min(took, shown.batch_ticks)
 }
+
+test "a lantern can be tapped while it's in the air" {
+  var shown = under_way()
+  while not shown.garland.lanterns.any(lantern => 0.9 < lantern.age < 1) { shown.step() }
+  flying = shown.garland.lanterns.first_where(lantern => lantern.age < 1) else panic("it's there")
+  expect shown.cake_under(flying.position(flying.age)) == Int(flying.cake)
+  expect shown.cake_under(flying.hook) is none
+}
