@@ -138,3 +138,19 @@ test "a lantern can be tapped while it's in the air" {
   expect shown.cake_under(flying.position(flying.age)) == Int(flying.cake)
   expect shown.cake_under(flying.hook) is none
 }
+
+test "a lantern is picked and ringed just where it's drawn, from when it's found until it floats off" {
+  set_time_limit(120s)
+  batch = Recipe.lump.bake(4000, 1)
+  var shown = World { baked_beans: beans_in(batch), factory: Factory(layout.starter(), batch) }
+  while shown.batch_number == 1 {
+    for lantern in copy shown.garland.lanterns {
+      drawn_at = lantern.released(shown.refilling()).position(lantern.age)
+      shown.followed_cake = shown.cake_under(drawn_at)
+      (ringed_at, _) = shown.followed_circle() else panic("the tap missed")
+      expect (ringed_at - drawn_at).length() < 0.02
+    }
+
+    shown.step()
+  }
+}

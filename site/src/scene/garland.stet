@@ -71,7 +71,7 @@ pub fn Lantern.position(self, age: F32) -> Vec2 {
   @from.mix(@hook, flown) + vec2(0, sin(flown * pi) * (@from.y - @hook.y) * -0.25)
 }
 
-fn Lantern.released(self, release: F32) -> Lantern {
+pub fn Lantern.released(self, release: F32) -> Lantern {
   drift = vec2(sin(@hook.x) * 5, -14 - 20 * shading.random(@cake))
   Lantern { ..self, hook: @hook + drift * release }
 }
