@@ -125,7 +125,7 @@ pub fn World.known_beans(self, is_peeking: Bool) -> List<Int> {
 // The cake to follow after a tap on a lantern or a tray. On a tray it's one with a bean, if any has
 // one, since that has the longest way to go.
 pub fn World.cake_under(self, point: Vec2) -> Int? {
-  if @garland.lantern_at(point) is some(lantern) { return Int(lantern.cake) }
+  if @garland.lantern_at(point, @refilling()) is some(lantern) { return Int(lantern.cake) }
   plate = try @plates.nearest(point)
   on_plate = @factory.traffic.batch.hiding[plate.first..plate.first + plate.count]
   Int(plate.first) + (on_plate.find(true) else 0)
@@ -136,7 +136,7 @@ pub fn World.followed_circle(self) -> (Vec2, F32)? {
   cake = try @followed_cake
   if @plates.holding(cake) is some(plate) { return (plate.at, plate.radius) }
   lantern = try @garland.lanterns.first_where(hung => hung.cake == cake)
-  (lantern.position(lantern.age), garland.lantern_radius)
+  (lantern.seen_at(@refilling()), garland.lantern_radius)
 }
 
 // The player changes the factory only through these, so it never runs unseen.

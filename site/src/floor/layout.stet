@@ -12,6 +12,10 @@ pub const elbow_room: F32 = 16
 pub const machine_radius: F32 = 5.5
 pub const belt_half_width: F32 = 2.2
 
+// Beside a scale's pan there's a ledge, where the half that isn't weighed waits.
+pub const ledge = vec2(0, -8.6)
+pub const ledge_radius: F32 = 3.3
+
 // `supply` is how many of them the bakery owns.
 pub table Kind | title: Str | noun: Str | supply: Int {
   loader       | "Loader"   | "loader"  | 4
@@ -141,8 +145,15 @@ pub fn Layout.arc_of(self, belt: Belt) -> Arc {
   Arc.between(from.at, to.at, bend_from(from.kind))
 }
 
+// A scale's ledge is part of it, except where that overlaps another machine.
 pub fn Layout.machine_at(self, point: Vec2) -> MachineId? {
-  @machines.keys().first_where(id => (@machines[id].at - point).length() <= machine_radius + 1)
+  ids = @machines.keys()
+  ids.first_where(id => (@machines[id].at - point).length() <= machine_radius + 1)
+    else ids.first_where(id => @machines[id].has_ledge_at(point))
+}
+
+fn Machine.has_ledge_at(self, point: Vec2) -> Bool {
+  @kind == :scale and (@at + ledge - point).length() <= ledge_radius
 }
 
 // Where belts cross, it's the one on top.

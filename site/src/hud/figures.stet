@@ -1,12 +1,11 @@
 // The numbers and words that the page shows about the world.
 import shading { Vec2, vec2 }
 import ../floor/factory { ticks_per_second }
-import ../floor/layout { Kind, Layout, MachineId, feeds }
+import ../floor/layout { Kind, Layout, MachineId, feeds, ledge }
 import ../floor/traffic { Reading }
 import ../rules/cakes { bean_grams }
 import ../rules/forecast { Sample, tray_size }
 import ../rules/ledger { Ledger, Verdict }
-import ../scene/machines { ledge }
 import ../world { World }
 
 pub data Tally { lucky: Int, plain: Int, weighings: Int, subtractions: Int }

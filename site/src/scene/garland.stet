@@ -60,10 +60,12 @@ pub fn Garland.step(edit self) {
   for edit lantern in @lanterns { lantern.age += 1 / F32(ticks_per_second) }
 }
 
-pub fn Garland.lantern_at(self, point: Vec2) -> Lantern? {
-  near = @lanterns.filter(lantern => (lantern.hook - point).length() < 2.5)
-  near.min_by(lantern => ((lantern.hook - point).length() * 100).to_int_clamped())
+pub fn Garland.lantern_at(self, point: Vec2, release: F32) -> Lantern? {
+  near = @lanterns.filter(lantern => (lantern.seen_at(release) - point).length() < 2.5)
+  near.min_by(lantern => ((lantern.seen_at(release) - point).length() * 100).to_int_clamped())
 }
+
+pub fn Lantern.seen_at(self, release: F32) -> Vec2 { @released(release).position(@age) }
 
 // It lingers over the scale for a moment, and then swoops up to its hook.
 pub fn Lantern.position(self, age: F32) -> Vec2 {

@@ -4,14 +4,11 @@ import graphics { RenderPass }
 import math { pi, tau }
 import shading { Quad, Rgb, Rgba, Vec2, cos, direction, exp, fract, rgb, sin, smoothstep, vec2 }
 import ../floor/factory { Factory }
-import ../floor/layout { Kind, machine_radius }
+import ../floor/layout { Kind, ledge, ledge_radius, machine_radius }
 import ./paint {
   Brush, brass, enamel, over, polished, rounded_box, shadow, steel, toward_light, turn_of,
 }
 
-// Beside a scale's pan there's a ledge, where the half that isn't weighed waits.
-pub const ledge = vec2(0, -8.6)
-const ledge_radius: F32 = 3.3
 const pan_radius: F32 = 4.3
 
 // `progress` runs from 0.0 to 1.0 while it works on a tray, and is 0.0 while it's idle.

@@ -4,9 +4,9 @@ import gpu
 import graphics { RenderPass }
 import shading { Quad, Rgb, Rgba, Vec2, direction, mix, random, rgb, saturate, smoothstep, vec2 }
 import ../floor/factory { Factory, ticks_per_second }
+import ../floor/layout { ledge }
 import ../floor/traffic { Cart, Place }
 import ../rules/cakes { Group }
-import ./machines
 import ./paint { Brush, bell, biscuit, over, polished, shadow, shine, steel, toward_light }
 import ./platter
 import ./sprites { Sprite, seat, seat_radius }
@@ -95,7 +95,7 @@ fn goals_for(works: Factory, id: Int) -> List<Plate> {
   (first, second) = tray.cakes.halves()
   (front, back) = (plate_for(first, at, cart), plate_for(second, at, cart))
   if cart.place is :working(machine) and works.layout.machines[machine].kind == :scale {
-    return [front, Plate { ..back, at: at + machines.ledge, radius: min(back.radius, 3.1) }]
+    return [front, Plate { ..back, at: at + ledge, radius: min(back.radius, 3.1) }]
   }
 
   // On the way there, the two halves ride one behind the other.
