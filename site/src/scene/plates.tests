@@ -1,4 +1,5 @@
-import ../floor/layout
+import ../floor/layout { Layout }
+import ../rules/batch { Batch }
 import ../rules/ledger { Tray }
 import ../rules/recipes { Recipe }
 
@@ -42,4 +43,32 @@ test "the plates hold just the cakes that are on the floor, and keep up with the
       expect (plates.by_first[id].at - works.position_of(cart.place)).length() < 5
     }
   }
+}
+
+// The second scale has no belt out, so each of 200 beans ends up on its rack in a tray of its own.
+fn swamped() -> Factory {
+  var batch = Batch(800)
+  for cake in 0..800 by 4 { expect batch.hide_bean(cake) }
+  var works = Factory(Layout(), batch)
+  for k, kind in [layout.Kind.loader, :scale, :divider, :scale] {
+    id = works.place(kind, vec2(70 + 25 * F32(k), 50))
+    if k > 0 { works.connect(id - 1, id) }
+  }
+
+  while works.ledger().loaded < 800 { _ = works.step() }
+  for _ in 0..20 * ticks_per_second { _ = works.step() }
+  works
+}
+
+// This has no time limit of its own, so it fails if it takes more than a test's usual steps.
+test "the plates of the longest rack are quick to follow, and each has a place of its own" {
+  works = swamped()
+  var plates = Plates()
+  for _ in 0..480 * ticks_per_second { plates.follow(works) }
+
+  racked = works.rack_of(3).map(id => plates.by_first[id].at - works.layout.machines[3].at)
+  expect racked.size == 200
+
+  // Those that have waited longest are nearest the scale.
+  for k in 1..racked.size { expect racked[k].length() > racked[k - 1].length() + 0.1 }
 }
