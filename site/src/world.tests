@@ -1,4 +1,4 @@
-import ./floor/helpers { Meddling, meddle, repair }
+import ./floor/helpers { Meddling, meddle, repair, spot_at }
 import ./scene/crowd
 
 // Takes a step, and counts the cakes that it has poured. Every cake has to be seen somewhere.
@@ -153,4 +153,23 @@ test "a lantern is picked and ringed just where it's drawn, from when it's found
 
     shown.step()
   }
+}
+
+// This has no time limit of its own, so it fails if a tick averages over a million steps.
+test "a tick is quick on the fullest floor, even when every heavy tray is stuck at one scale" {
+  var shown = World()
+  for kind in layout.Kind.all {
+    for spot in 0..32 {
+      _ = shown.factory.place(kind, spot_at(spot)) catch _ { continue }
+    }
+  }
+
+  repair(edit shown.factory)
+  for belt in copy shown.factory.layout.belts {
+    if belt.from == 2 { shown.factory.remove_belt(belt) }
+  }
+
+  for handful in 0..5 { _ = shown.toss_beans(handful * 10_000) }
+  for _ in 0..60_000 { shown.step() }
+  expect shown.factory.layout.machines.size > 10 and shown.factory.rack_of(2).size > 100
 }
