@@ -5,7 +5,7 @@ import graphics { RenderPass }
 import shading { Quad, Rgb, Rgba, Vec2, direction, mix, random, rgb, saturate, smoothstep, vec2 }
 import ../floor/factory { Factory, ticks_per_second }
 import ../floor/layout { ledge }
-import ../floor/traffic { Cart, Place }
+import ../floor/traffic { Cart }
 import ../rules/cakes { Group }
 import ./paint { Brush, bell, biscuit, over, polished, shadow, shine, steel, toward_light }
 import ./platter
@@ -47,8 +47,9 @@ pub fn Plates.nearest(self, point: Vec2) -> Plate? {
 
 pub fn Plates.follow(edit self, works: Factory) {
   var moved = Map<Int, Plate>()
+  racks = rack_offsets(works)
   for id, _ in works.traffic.carts {
-    for goal in goals_for(works, id) {
+    for goal in goals_for(works, id, racks) {
       // A second half has no plate yet when it's cut, and starts from its parent's.
       before = @by_first.get(goal.first) else @by_first.get(id) else Plate { ..goal, radius: 0 }
       moved[goal.first] = before.toward(goal)
@@ -60,8 +61,9 @@ pub fn Plates.follow(edit self, works: Factory) {
 
 // Puts every plate straight in its place, for when a machine is moved while time stands still.
 pub fn Plates.catch_up(edit self, works: Factory) {
+  racks = rack_offsets(works)
   for id, _ in works.traffic.carts {
-    for goal in goals_for(works, id) { @by_first[goal.first].at = goal.at }
+    for goal in goals_for(works, id, racks) { @by_first[goal.first].at = goal.at }
   }
 }
 
@@ -85,11 +87,11 @@ fn Plate.toward(self, goal: Plate) -> Plate {
   }
 }
 
-fn goals_for(works: Factory, id: Int) -> List<Plate> {
+fn goals_for(works: Factory, id: Int, racks: Map<Int, Vec2>) -> List<Plate> {
   proved require works.traffic.carts.has(id)
 
   (tray, cart) = (works.traffic.tray(id), works.traffic.carts[id])
-  at = works.position_of(cart.place) + rack_offset(works, id, cart.place)
+  at = works.position_of(cart.place) + (racks.get(id) else Vec2.zero())
   if tray.stage is not :halved(_) { return [plate_for(tray.cakes, at, cart)] }
 
   (first, second) = tray.cakes.halves()
@@ -118,11 +120,17 @@ fn plate_for(group: Group, at: Vec2, cart: Cart) -> Plate {
   Plate { first: i32(group.from), count: i32(group.size()), at, radius, trips: F32(cart.trips) }
 }
 
-// A rack is a ring of trays around its machine, once they've waited long enough to notice.
-fn rack_offset(works: Factory, id: Int, place: Place) -> Vec2 {
-  :racked(machine) = place else return Vec2.zero()
-  position = F32(works.rack_of(machine).find(id) else 0)
-  direction(0.5 + position * 0.62) * (7.5 + position * 0.25)
+// A rack is a ring of trays around its machine, once they've waited long enough to notice. This
+// gives each racked tray's offset from its machine.
+fn rack_offsets(works: Factory) -> Map<Int, Vec2> {
+  var offsets = Map<Int, Vec2>()
+  for machine, _ in works.layout.machines {
+    for position, id in works.rack_of(machine) {
+      offsets[id] = direction(0.5 + F32(position) * 0.62) * (7.5 + F32(position) * 0.25)
+    }
+  }
+
+  offsets
 }
 
 // ## Drawing
