@@ -703,6 +703,15 @@ test "the wheel zooms in on what's under the pointer" {
   expect across[0] < 340 and across[3] > 940 and 490 <= across[2] < 500
 }
 
+test "a scale can be set down with the keys alone" {
+  set_time_limit(10m)
+  tab = open_bakery()
+  tab.press("s")
+  for _ in 0..12 { tab.press("right") }
+  tab.press("enter")
+  expect machines_across(tab) == first_across + [625]
+}
+
 test "the toolbar fits on a phone" {
   set_time_limit(10m)
   tab = open_bakery()
