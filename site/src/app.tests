@@ -712,6 +712,87 @@ test "a scale can be set down with the keys alone" {
   expect machines_across(tab) == first_across + [625]
 }
 
+// The crosshair starts in the middle of the window, and each press moves it two units.
+const first_aim = vec2(101, 58.4)
+
+fn steer(tab: BrowserTab, edit aim: Vec2, to: Vec2) {
+  while (to - aim).abs().x > 1 {
+    tab.press(if to.x > aim.x { "right" } else { "left" })
+    aim.x += if to.x > aim.x { 2 } else { -2 }
+  }
+
+  while (to - aim).abs().y > 1 {
+    tab.press(if to.y > aim.y { "down" } else { "up" })
+    aim.y += if to.y > aim.y { 2 } else { -2 }
+  }
+}
+
+type Deed = pick(key: Text) | tap(Vec2) | drag(from: Vec2, to: Vec2)
+
+fn by_mouse(tab: BrowserTab, deed: Deed) {
+  match deed {
+    :pick(key) => tab.press(key)
+    :tap(at) => tap(tab, at)
+    :drag(from, to) => drag(tab, from, to)
+  }
+}
+
+fn by_keys(tab: BrowserTab, edit aim: Vec2, deed: Deed) {
+  match deed {
+    :pick(key) => tab.press(key)
+    :tap(at) => {
+      steer(tab, edit aim, at)
+      tab.press("enter")
+    }
+    :drag(from, to) => {
+      steer(tab, edit aim, from)
+      tab.key_down("shift")
+      steer(tab, edit aim, to)
+      tab.key_up("shift")
+    }
+  }
+}
+
+test "each tool does the same by the keys as by the mouse" {
+  set_time_limit(10m)
+  (scale, moved, divider) = (vec2(125, 54.4), vec2(129, 54.4), vec2(149, 36.4))
+  deeds: List<Deed> = [
+    :pick("s"),
+    :tap(vec2(107, 62.4)),  // There's no room here.
+    :tap(scale),
+    :drag(scale, divider),
+    :tap(divider),
+    :tap(scale),
+    :pick("escape"),
+    :drag(scale, moved),
+    :pick("x"),
+    :tap(vec2(85, 36.4)),  // A belt.
+    :tap(vec2(73, 36.4)),  // A loader.
+    :tap(vec2(51, 48.4)),  // The platter.
+    :pick("escape"),
+    :tap(vec2(65, 6.4)),  // A lantern.
+  ]
+
+  var seen = List<(Text, List<Int>)>()
+  mouse = open_bakery()
+  mouse.press("p")
+  for deed in deeds {
+    by_mouse(mouse, deed)
+    seen.push((mouse.screen(), machines_across(mouse)))
+  }
+
+  expect mouse.texts(css(".spare")) == ["3", "2", "2", "80"] and mouse.count(css(".trail")) == 1
+  mouse.close()
+
+  keys = open_bakery()
+  keys.press("p")
+  var aim = first_aim
+  for k, deed in deeds {
+    by_keys(keys, edit aim, deed)
+    expect (keys.screen(), machines_across(keys)) == seen[k]
+  }
+}
+
 test "the toolbar fits on a phone" {
   set_time_limit(10m)
   tab = open_bakery()
