@@ -28,6 +28,16 @@ main {
   font-variant-numeric: tabular-nums;
 }
 canvas { position: fixed; inset: 0; width: 100%; height: 100%; touch-action: none; }
+canvas:focus-visible { outline: 2px solid var(--edge); outline-offset: -2px; }
+
+.crosshair {
+  position: fixed;
+  color: white;
+  filter: drop-shadow(0 0 1px black) drop-shadow(0 0 1px black);
+  translate: -50% -50%;
+  pointer-events: none;
+}
+.crosshair svg { display: block; width: 28px; height: 28px; }
 
 /* The scoreboard */
 

@@ -4,7 +4,7 @@ import widgets/shortcuts
 import widgets/toasts
 import widgets/tooltips
 import ./hud/help { Help }
-import ./hud/panels { Finale, Scoreboard, Tags, TrailCard, TrayChart }
+import ./hud/panels { Crosshair, Finale, Scoreboard, Tags, TrailCard, TrayChart }
 import ./hud/toolbar { Controls, Hint, Tools, commands, obey }
 import ./play
 
@@ -14,11 +14,15 @@ view Page() {
   <main
     class="dark"
     on.keydown={
-      if @listener.press(event, commands) is some(order) and not event.repeat { obey(order) }
+      order = @listener.press(event, commands) else return
+      if order.repeats() or not event.repeat { obey(order) }
     }
+    on.keyup={if event.key == "Shift" { play.drop_at_crosshair() }}
   >
     <canvas
-      role="img"
+      id="courtyard"
+      role="application"
+      tabindex="0"
       aria-label="A bakery's courtyard at night, where trays of cakes ride belts between scales and dividers."
       on.mount={await play.run(element)}
       on.pointerdown={play.press(event)}
@@ -27,6 +31,7 @@ view Page() {
       on.pointercancel={play.cancel(event)}
       on.pointerleave={play.leave()}
       on.wheel.prevent={play.zoom(event)}
+      on.keydown.enter={if not event.repeat { play.tap_at_crosshair() }}
     ></canvas>
     <Tags/>
     <Scoreboard/>
@@ -34,6 +39,7 @@ view Page() {
     <Finale/>
     <Hint/>
     <footer><TrayChart/><Tools/><Controls/></footer>
+    <Crosshair/>
     if play.has_gpu == false {
       <p class="finale" role="alert">"This page needs a browser with WebGPU."</p>
     }

@@ -793,6 +793,57 @@ test "each tool does the same by the keys as by the mouse" {
   }
 }
 
+fn crosshair_in(tab: BrowserTab) -> (F64, F64) {
+  box = tab.bounding_box(css(".crosshair"))
+  (box.x + box.width / 2.0, box.y + box.height / 2.0)
+}
+
+test "the keys zoom in on the crosshair, pan at the window's edge, and move the lens" {
+  set_time_limit(10m)
+  tab = open_bakery()
+  tab.click("Pause")
+  var aim = first_aim
+  steer(tab, edit aim, vec2(31, 40.4))
+  expect crosshair_in(tab) == (155.0, 202.0)
+  draw(tab)
+  expect count_around(tab, aim, 6.5, color => color.r > 100 and color.r > color.b + 40) == 24
+
+  // Enter goes to the platter, and not to the button that was last used.
+  tab.press("enter")
+  expect tab.texts(css(".beans")) == ["80"] and tab.attribute("Pause", "aria-pressed") == "true"
+
+  tab.press("=")
+  expect machines_across(tab)[0] == 411 and crosshair_in(tab) == (155.0, 202.0)
+  tab.press("-")
+  expect machines_across(tab) == first_across
+
+  tab.key_down("left")
+  for _ in 0..20 { tab.key_repeat("left") }
+  tab.key_up("left")
+  expect crosshair_in(tab) == (20.0, 202.0) and machines_across(tab)[0] == 380
+}
+
+test "the mouse and the keys never drag a machine at once" {
+  set_time_limit(10m)
+  tab = open_bakery()
+  tab.press("p")
+  point_at(tab, vec2(72, 41))
+  tab.pointer_down()
+  tab.press("shift+right")
+  expect tab.count(css(".crosshair")) == 0 and machines_across(tab) == first_across
+  tab.pointer_up()
+
+  // The crosshair starts where the mouse is, and lets go when the mouse moves.
+  tab.key_down("shift")
+  tab.press("right")
+  expect tab.count(css(".crosshair")) == 1 and machines_across(tab)[0] == 370
+  point_at(tab, vec2(126, 55))
+  expect tab.count(css(".crosshair")) == 0
+  tab.press("right")
+  tab.key_up("shift")
+  expect machines_across(tab) == [370] + first_across[1..]
+}
+
 test "the toolbar fits on a phone" {
   set_time_limit(10m)
   tab = open_bakery()
@@ -873,6 +924,7 @@ test "a button's key acts once, however long it's held" {
   set_time_limit(10m)
   tab = test_tabs.open_tab("/")
   for command in toolbar.commands {
+    if command.id is :steer(_) | :drag(_) | :zoom_in | :zoom_out { continue }
     tab.key_down(command.keys)
     once = tab.screen()
     tab.key_repeat(command.keys)

@@ -12,6 +12,9 @@ const toolbar_height = 44.0
 // This is near enough for one cake on the platter to be 18 pixels across.
 const most_pixels_per_unit = 120.0
 
+// A point that's being led is kept this many pixels inside the window.
+const leading_margin = 20.0
+
 pub type Camera { width: F64 = 1.0, height: F64 = 1.0, placement: Placement = Placement {} }
 
 pub fn Camera.new(width: F64, height: F64) -> Camera {
@@ -54,6 +57,24 @@ pub fn Camera.follow(edit self, motion: Motion) {
   @placement.y = @placement.y.clamp(y - courtyard_height * scale, y)
 }
 
+pub fn Camera.zoom_about(edit self, point: Vec2, scale: F64) {
+  (x, y) = @pixel_of(point)
+  @follow(Motion { x, y, scale })
+}
+
+// Moves a point by some pixels, though not out of the courtyard, and pans to keep it in sight.
+pub fn Camera.lead(edit self, from: Vec2, dx: F64, dy: F64) -> Vec2 {
+  moved = from + vec2(F32(dx), F32(dy)) / F32(@placement.scale)
+  to = moved.max(Vec2.zero()).min(vec2(courtyard_width, courtyard_height))
+  (x, y) = @pixel_of(to)
+  seen_x = max(min(x, @width - leading_margin), leading_margin)
+  seen_y = max(min(y, @height - toolbar_height - leading_margin), leading_margin)
+  @follow(Motion { x: seen_x, y: seen_y, dx: seen_x - x, dy: seen_y - y })
+  to
+}
+
+pub fn Camera.middle(self) -> Vec2 { @point_under(@width / 2.0, @height / 2.0) }
+
 pub fn Camera.point_under(self, x: F64, y: F64) -> Vec2 {
   (across, down) = @placement.point_under(x, y)
   vec2(F32(across), F32(down))
@@ -83,4 +104,18 @@ test "zooming keeps the place under the pointer, and dragging can't lose the cou
 
   camera.follow(Motion { x: 0.0, y: 0.0, dx: 90_000.0, dy: -90_000.0 })
   expect camera.point_under(505.0, 292.0) == vec2(0, 108)
+}
+
+test "a point can be led to any corner of the courtyard, at any zoom, and is always in sight" {
+  (width, height) = each((1010.0, 584.0), (390.0, 780.0))
+  (dx, dy) = (each(-10.0, 10.0), each(-10.0, 10.0))
+  var camera = Camera(width, height), point = camera.middle()
+  camera.zoom_about(point, each(0.5, 1.0, 8.0))
+  for _ in 0..600 {
+    point = camera.lead(point, dx, dy)
+    (x, y) = camera.pixel_of(point)
+    expect 19.0 < x < width - 19.0 and 19.0 < y < height - toolbar_height - 19.0
+  }
+
+  expect point == vec2(if dx > 0.0 { 202 } else { 0 }, if dy > 0.0 { 108 } else { 0 })
 }

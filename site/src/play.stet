@@ -7,6 +7,7 @@ import extra/gestures
 import widgets/toasts
 import ./camera { Camera }
 import ./floor/factory { ticks_per_second }
+import ./floor/layout { Refusal }
 import ./hand { Hand, Tool }
 import ./picture { Onlooker }
 import ./scene/platter
@@ -21,9 +22,20 @@ pub table Pace | speed: F64 {
   fast         | 4.0
 }
 
+// How many pixels one press of an arrow key moves the crosshair.
+pub table Arrow | dx: F64 | dy: F64 {
+  left          | -10.0   | 0.0
+  right         | 10.0    | 0.0
+  up            | 0.0     | -10.0
+  down          | 0.0     | 10.0
+}
+
+const zoom_step = 1.25
+
 pub var bakery = world.under_way()
 pub var eye = Camera(1.0, 1.0)
 pub var holder = Hand()
+pub var crosshair: Vec2? = none
 pub var has_gpu: Bool? = none
 pub var is_paused = false
 pub var is_peeking = false
@@ -104,6 +116,7 @@ pub fn toss_beans(aim: Int) {
 pub fn press(event: PointerEvent) {
   // These ask for the browser's menu, which may also keep the page from hearing of their release.
   if event.button != 0 or event.ctrl { return }
+  put_crosshair_away()
   @pointers.press(event)
 
   // A second finger turns whatever the first was doing into a pinch.
@@ -117,35 +130,16 @@ pub fn press(event: PointerEvent) {
 
 // A drag that isn't holding a machine moves the view.
 pub fn move(event: PointerEvent) {
+  put_crosshair_away()
   at = @eye.point_under(event.x, event.y)
   @holder.hover(at)
   motion = @pointers.move(event) else return
-  if not @holder.is_holding() {
-    @eye.follow(motion)
-    return
-  }
-
-  @bakery.drag(edit @holder, at)
-  if @is_paused { @bakery.catch_up() }
+  if @holder.is_holding() { drag(at) } else { @eye.follow(motion) }
 }
 
 pub fn lift(event: PointerEvent) {
   at = @eye.point_under(event.x, event.y)
-  {
-    if @pointers.lift(event) { tap(at) } else { @bakery.drop(edit @holder, at) }
-  } catch refusal {
-    toasts.show(hand.explain(refusal), kind: :warning)
-  }
-}
-
-fn tap(at: Vec2) {
-  if platter.cake_at(at) is some(cake) {
-    toss_beans(cake)
-    return
-  }
-
-  if @holder.tool == :move { @bakery.followed_cake = @bakery.cake_under(at) }
-  @bakery.tap(edit @holder, at)
+  if @pointers.lift(event) { tap(at) } else { drop(at) }
 }
 
 pub fn cancel(event: PointerEvent) {
@@ -156,3 +150,63 @@ pub fn cancel(event: PointerEvent) {
 pub fn leave() { @holder.hover(none) }
 
 pub fn zoom(event: PointerEvent) { @eye.follow(gestures.wheel(event, always_zooms: true)) }
+
+// ## The keys
+
+// The crosshair stands in for the pointer, and rests while a real one is down.
+pub fn steer(arrow: Arrow, is_dragging: Bool) {
+  if @pointers.count() > 0 { return }
+  from = aim()
+  if not is_dragging {
+    drop_at_crosshair()
+  } else if not @holder.is_holding() {
+    @holder.press(@bakery.factory, from)
+  }
+
+  to = @eye.lead(from, arrow.dx, arrow.dy)
+  @crosshair = to
+  drag(to)
+
+  // Otherwise Enter would go to whichever button was last used.
+  Window.focus("courtyard")
+}
+
+pub fn tap_at_crosshair() {
+  if @crosshair is some(at) { tap(at) }
+}
+
+pub fn drop_at_crosshair() {
+  if @crosshair is some(at) { drop(at) }
+}
+
+pub fn zoom_in() { @eye.zoom_about(aim(), zoom_step) }
+
+pub fn zoom_out() { @eye.zoom_about(aim(), 1.0 / zoom_step) }
+
+fn aim() -> Vec2 { @crosshair else @holder.at else @eye.middle() }
+
+fn put_crosshair_away() {
+  drop_at_crosshair()
+  @crosshair = none
+}
+
+// ## What either of them does in the courtyard
+
+fn tap(at: Vec2) {
+  if platter.cake_at(at) is some(cake) {
+    toss_beans(cake)
+    return
+  }
+
+  if @holder.tool == :move { @bakery.followed_cake = @bakery.cake_under(at) }
+  @bakery.tap(edit @holder, at) catch refusal { warn_of(refusal) }
+}
+
+fn drag(to: Vec2) {
+  @bakery.drag(edit @holder, to)
+  if @is_paused and @holder.is_holding() { @bakery.catch_up() }
+}
+
+fn drop(at: Vec2) { @bakery.drop(edit @holder, at) catch refusal { warn_of(refusal) } }
+
+fn warn_of(refusal: Refusal) { toasts.show(hand.explain(refusal), kind: :warning) }

@@ -31,6 +31,7 @@ pub view Help(on.close) {
     </p>
     <details>
       <summary>"Keys"</summary>
+      <p>"The arrow keys move a crosshair. Enter taps there, and holding Shift drags."</p>
       <shortcuts.Sheet commands={toolbar.commands}/>
     </details>
     <footer>

@@ -73,6 +73,15 @@ pub view Tags() {
   </div>
 }
 
+pub view Crosshair() {
+  if play.crosshair is some(at) {
+    (x, y) = play.eye.pixel_of(at)
+    <div class="crosshair" style.left="{x.round_to(1)}px" style.top="{y.round_to(1)}px">
+      <Icon name={icons.crosshair}/>
+    </div>
+  }
+}
+
 pub view TrailCard(cake: Int) {
   live followed = trail_of(play.bakery.ledger(), cake)
 

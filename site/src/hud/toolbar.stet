@@ -1,11 +1,25 @@
-// The buttons along the bottom of the page, and the keys that do the same.
+// The buttons along the bottom of the page, and the keys.
 import icons { Icon }
 import widgets/shortcuts { Command }
 import ../floor/layout { Kind }
 import ../hand { Tool }
-import ../play { Pace }
+import ../play { Arrow, Pace }
 
-pub type Order = choose(Tool) | set_pace(Pace) | pause | reset_view | toss_beans | peek | help
+pub type Order =
+  | choose(Tool)
+  | set_pace(Pace)
+  | pause
+  | reset_view
+  | toss_beans
+  | peek
+  | help
+  | steer(Arrow)
+  | drag(Arrow)
+  | zoom_in
+  | zoom_out
+
+// Whether it goes on for as long as its key is held.
+pub fn Order.repeats(self) -> Bool { self is :steer(_) | :drag(_) | :zoom_in | :zoom_out }
 
 pub const commands: List<Command<Order>> = [
   Command { id: :choose(:move), label: "Move", keys: "escape" },
@@ -20,6 +34,16 @@ pub const commands: List<Command<Order>> = [
   Command { id: :set_pace(:slow), label: "Slow", keys: "1" },
   Command { id: :set_pace(:normal), label: "Normal speed", keys: "2" },
   Command { id: :set_pace(:fast), label: "Fast", keys: "3" },
+  Command { id: :steer(:left), label: "Crosshair left", keys: "left" },
+  Command { id: :steer(:right), label: "Crosshair right", keys: "right" },
+  Command { id: :steer(:up), label: "Crosshair up", keys: "up" },
+  Command { id: :steer(:down), label: "Crosshair down", keys: "down" },
+  Command { id: :drag(:left), label: "Drag left", keys: "shift+left" },
+  Command { id: :drag(:right), label: "Drag right", keys: "shift+right" },
+  Command { id: :drag(:up), label: "Drag up", keys: "shift+up" },
+  Command { id: :drag(:down), label: "Drag down", keys: "shift+down" },
+  Command { id: :zoom_in, label: "Zoom in", keys: "=" },
+  Command { id: :zoom_out, label: "Zoom out", keys: "-" },
   Command { id: :reset_view, label: "Reset the view", keys: "0" },
   Command { id: :help, label: "How it works", keys: "?" },
 ]
@@ -33,6 +57,10 @@ pub fn obey(order: Order) {
     :pause => play.toggle_pause()
     :reset_view => play.reset_view()
     :help => play.show_help(true)
+    :steer(arrow) => play.steer(arrow, false)
+    :drag(arrow) => play.steer(arrow, true)
+    :zoom_in => play.zoom_in()
+    :zoom_out => play.zoom_out()
   }
 }
 
