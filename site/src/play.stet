@@ -207,6 +207,8 @@ fn drag(to: Vec2) {
   if @is_paused and @holder.is_holding() { @bakery.catch_up() }
 }
 
-fn drop(at: Vec2) { @bakery.drop(edit @holder, at) catch refusal { warn_of(refusal) } }
+fn drop(at: Vec2) {
+  @bakery.drop(edit @holder, at) catch refusal { warn_of(refusal) }
+}
 
 fn warn_of(refusal: Refusal) { toasts.show(hand.explain(refusal), kind: :warning) }

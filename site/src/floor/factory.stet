@@ -54,7 +54,8 @@ pub type Factory {
   claim every method except [hide_bean, start_batch] {
     @traffic.batch.hiding == old @traffic.batch.hiding
   }
-  // Only a scale adds to the figures, and only a loader takes cakes from the platter.
+  // Only `finish_work` adds to the figures, and only `load_tray` takes cakes from the platter. The
+  // claims leave out `step` too, since it calls them.
   claim every method except [step, finish_work] { @forecast.noted == old @forecast.noted }
   claim every method except [step, finish_work, start_batch] {
     @ledger().findings == old @ledger().findings
@@ -114,6 +115,7 @@ pub fn Factory.position_of(self, place: Place) -> Vec2 {
 pub fn Factory.step(edit self) -> List<Reading> {
   claim @ledger().findings == old @ledger().findings + result.flat_map(findings_in)
   claim @forecast.noted == old @forecast.noted + result.flat_map(news_in)
+  claim every reading in result { @layout.machines.get(reading.scale)?.kind == Kind.scale }
 
   @now += 1
   for belt in copy @layout.belts { @run_belt(belt) }
@@ -249,7 +251,7 @@ pub fn Factory.progress_of(self, machine: MachineId) -> F32? {
 // A machine with trays on its rack takes on no more, which is what slows the loaders when the
 // floor is full.
 fn Factory.load_tray(edit self, loader: MachineId) {
-  proved require @layout.machines.has(loader)
+  proved require @layout.machines.get(loader)?.kind == Kind.loader
   spec before = old @ledger()
 
   // A new tray has as many cakes as the latest figures call for, or else all that are left.
@@ -313,6 +315,7 @@ fn Factory.finish_work(edit self, machine: MachineId) -> Reading? {
     @ledger().findings == old @ledger().findings + findings_in(reading)
       and @forecast.noted == old @forecast.noted + news_in(reading)
       and (old @ledger().trays).get(reading.tray.cakes.from) == reading.tray
+      and @layout.machines.get(reading.scale)?.kind == Kind.scale
   } else {
     @ledger().findings == old @ledger().findings and @forecast.noted == old @forecast.noted
   }
