@@ -87,6 +87,10 @@ pub fn starter() -> Layout {
 // ## Changing it
 
 pub fn Layout.place(edit self, kind: Kind, at: Vec2) -> MachineId {
+  claim if fails { identical(self, old self) } else { @machines.get(result)?.kind == kind }
+  claim @belts == old @belts
+  claim every id, machine in old @machines { identical(@machines.get(id), some(machine)) }
+
   if @spare(kind) <= 0 { fail Refusal.none_left }
   if not @has_room(at) { fail Refusal.no_room }
   @machines[@next_id] = Machine { kind, at }
@@ -96,18 +100,38 @@ pub fn Layout.place(edit self, kind: Kind, at: Vec2) -> MachineId {
 
 // A machine stops at the edge of the floor, and stays where it is if another is in the way.
 pub fn Layout.move(edit self, id: MachineId, toward: Vec2) {
+  claim @belts == old @belts
+  claim every other: MachineId {
+    @machines.get(other)?.kind == (old @machines).get(other)?.kind
+      and (other == id or identical(@machines.get(other), (old @machines).get(other)))
+  }
+
   machine = @machines.get(id) else return
   at = toward.max(top_left).min(bottom_right)
   if @has_room(at, ignoring: id) { @machines[id] = Machine { kind: machine.kind, at } }
 }
 
-// Its belts go with it.
+// Its belts go with it, and nothing else does.
 pub fn Layout.remove(edit self, id: MachineId) {
+  claim every belt: Belt {
+    @belts.has(belt) == ((old @belts).has(belt) and belt.from != id and belt.to != id)
+  }
+
+  claim not @machines.has(id)
+  claim every other: MachineId {
+    other == id or identical(@machines.get(other), (old @machines).get(other))
+  }
+
   @belts.retain(belt => belt.from != id and belt.to != id)
   _ = @machines.swap_remove(id)
 }
 
 pub fn Layout.connect(edit self, from: MachineId, to: MachineId) {
+  spec belt = Belt { from, to }
+  claim succeeds == (is_useful(belt, old @machines) and not (old @belts).has(belt))
+  claim @belts == (if succeeds { old @belts + [belt] } else { old @belts })
+  claim identical(@machines, old @machines)
+
   source = @machines.get(from) else fail Refusal.no_such_machine
   target = @machines.get(to) else fail Refusal.no_such_machine
   if feeds(source.kind) != target.kind { fail Refusal.wrong_way(source.kind) }
@@ -115,7 +139,15 @@ pub fn Layout.connect(edit self, from: MachineId, to: MachineId) {
   @belts.push(Belt { from, to })
 }
 
-pub fn Layout.disconnect(edit self, belt: Belt) { @belts.retain(other => other != belt) }
+pub fn Layout.disconnect(edit self, belt: Belt) {
+  claim every other: Belt {
+    @belts.has(other) == ((old @belts).has(other) and other != belt)
+  }
+
+  claim identical(@machines, old @machines)
+
+  @belts.retain(other => other != belt)
+}
 
 // ## Asking about it
 
