@@ -176,3 +176,27 @@ test "a loader shares its trays between belts, even if one could carry them all"
 
   expect weighed_by == [0, 5, 5]
 }
+
+// A tray hops between a machine's middle and its belt, and on a very short belt does so twice in a
+// tick.
+test "no tray jumps across the floor, even after its belt or machine has gone" (
+  meddlings: [Meddling; 8],
+) {
+  set_time_limit(120s)
+  var factory = Factory(layout.starter(), Recipe.lump.bake(4000, 1))
+  run_for(edit factory, 25)
+  for meddling in meddlings {
+    meddle(edit factory, meddling) catch _ { continue }
+
+    // A belt that has been shortened pulls its trays in at the next tick.
+    _ = factory.step()
+    for _ in 0..2 * ticks_per_second {
+      before = factory.traffic.carts.map((id, cart) => (id, factory.position_of(cart.place)))
+      _ = factory.step()
+      for (id, at) in before {
+        cart = factory.traffic.carts.get(id) else continue
+        expect (factory.position_of(cart.place) - at).length() <= 2 * belt_margin
+      }
+    }
+  }
+}

@@ -72,3 +72,22 @@ test "the plates of the longest rack are quick to follow, and each has a place o
   // Those that have waited longest are nearest the scale.
   for k in 1..racked.size { expect racked[k].length() > racked[k - 1].length() + 0.1 }
 }
+
+test "only the half that's weighed is shown on the pan, and the other waits on the ledge" {
+  var works = Factory(layout.starter(), Recipe.even.bake(6000, 1)), plates = Plates(), halves = 0
+  while not works.is_finished() {
+    for reading in works.step() {
+      pan = works.layout.machines[reading.scale].at
+      expect (plates.by_first[reading.weighed.cakes.from].at - pan).length() < 0.1
+      rest = reading.subtracted else continue
+      waiting = plates.by_first[rest.cakes.from]
+      expect (waiting.at - pan - ledge).length() < 0.1
+      expect (waiting.at - pan).length() - waiting.radius > layout.machine_radius - 0.2
+      halves += 1
+    }
+
+    plates.follow(works)
+  }
+
+  expect halves > 30
+}
