@@ -1,3 +1,6 @@
+import ../floor/factory { Factory }
+import ../floor/helpers { Meddling, meddle, spot_at }
+import ../floor/layout
 import ../rules/batch { Batch }
 
 expect clock(0) == "0:00" and clock(125 * 60 + 59) == "2:05"
@@ -52,4 +55,42 @@ test "a scale that a heap of beans has swamped says so, until it has caught up" 
 
   for _ in 0..50 * ticks_per_second { shown.step() }
   expect not tags_in(shown).any(tag => tag.is_warning)
+}
+
+test "a batch finishes on any floor that has each kind of machine, and no tag asking for a belt" (
+  meddlings: [Meddling; 16],
+) {
+  set_time_limit(120s)
+  var batch = Batch(300)
+  for cake in 0..300 by 7 { expect batch.hide_bean(cake) }
+  var works = Factory(layout.starter(), batch)
+  for meddling in meddlings {
+    for _ in 0..2 * ticks_per_second { _ = works.step() }
+    meddle(edit works, meddling) catch _ { continue }
+  }
+
+  for kind in Kind.all {
+    for spot in 0..32 {
+      if works.layout.spare(kind) < kind.supply { break }
+      _ = works.place(kind, spot_at(spot)) catch _ { continue }
+    }
+  }
+
+  // A belt is laid only while a machine at one of its ends is asking for one.
+  ids = works.layout.machines.keys()
+  for from in ids {
+    for to in ids {
+      if missing_belt(works.layout, from) is none and missing_belt(works.layout, to) is none {
+        continue
+      }
+
+      works.connect(from, to) catch _ { continue }
+    }
+  }
+
+  expect ids.all(id => missing_belt(works.layout, id) is none)
+  while not works.is_finished() {
+    expect works.now < 1800 * ticks_per_second
+    _ = works.step()
+  }
 }
