@@ -823,6 +823,18 @@ test "the keys zoom in on the crosshair, pan at the window's edge, and move the 
   expect crosshair_in(tab) == (20.0, 202.0) and machines_across(tab)[0] == 380
 }
 
+test "Enter tosses no beans once resetting the view has left the crosshair off a phone's screen" {
+  set_time_limit(10m)
+  tab = open_bakery()
+  tab.resize(390, 780)
+  wait(500ms)
+  for _ in 0..28 { tab.press("left") }
+  expect tab.count(css(".crosshair")) == 1
+  tab.press("0")
+  tab.press("enter")
+  expect tab.texts(css(".beans")) == ["100"] and tab.count(css(".crosshair")) == 0
+}
+
 test "the mouse and the keys never drag a machine at once" {
   set_time_limit(10m)
   tab = open_bakery()
