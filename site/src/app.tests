@@ -835,6 +835,66 @@ test "Enter tosses no beans once resetting the view has left the crosshair off a
   expect tab.texts(css(".beans")) == ["100"] and tab.count(css(".crosshair")) == 0
 }
 
+type Glance = press(key: Text) | wheel(F64) | resize(width: Int, height: Int)
+
+// Where a point is, in the courtyard's units across and down from the first loader's tag.
+fn from_loader(tab: BrowserTab, pixel: (F64, F64)) -> (F64, F64) {
+  (x, y, scale) = loader_tag_in(tab)
+  ((pixel.0 - x) / scale, (pixel.1 - y) / scale)
+}
+
+// The middle of that tag, and the pixels in a unit, since the far scale is 106 units further on.
+fn loader_tag_in(tab: BrowserTab) -> (F64, F64, F64) {
+  tags = tab.bounding_boxes(css(".tag:not(.sum)"))
+  (near, far) = (tags[0].x + tags[0].width / 2.0, tags[3].x + tags[3].width / 2.0)
+  (near, tags[0].y + tags[0].height / 2.0, (far - near) / 106.0)
+}
+
+test "however the view changes, the crosshair stays just while its spot is in the window" {
+  set_time_limit(10m)
+  tab = open_bakery()
+  tab.press("p")
+  glances: List<Glance> = [
+    :press("0"), :press("="), :press("-"), :wheel(-400.0), :resize(320, 568), :resize(568, 320),
+  ]
+  var stayed = 0, went = 0
+  for arrow in ["left", "right", "up", "down"] {
+    for glance in glances {
+      var size = (390, 480)
+      tab.resize(size.0, size.1)
+      wait(250ms)
+      tab.press("0")
+      point_at(tab, vec2(39, 40))
+      for _ in 0..24 { tab.press(arrow) }
+      (across, down) = from_loader(tab, crosshair_in(tab))
+
+      match glance {
+        :press(key) => tab.press(key)
+        :wheel(by) => tab.scroll_by(css("canvas"), 0.0, by)
+        :resize(width, height) => {
+          size = (width, height)
+          tab.resize(width, height)
+          wait(250ms)
+        }
+      }
+
+      (left, top, scale) = loader_tag_in(tab)
+      (x, y) = (left + across * scale, top + down * scale)
+      is_in_window = 0.0 <= x <= F64(size.0) and 0.0 <= y <= F64(size.1)
+      if tab.count(css(".crosshair")) == 1 {
+        expect is_in_window
+        stayed += 1
+      } else {
+        // The wheel belongs to the mouse, which puts the crosshair away when it moves.
+        expect not is_in_window or glance is :wheel(_)
+        went += 1
+      }
+    }
+  }
+
+  expect stayed > 8 and went > 2
+}
+
 test "the mouse and the keys never drag a machine at once" {
   set_time_limit(10m)
   tab = open_bakery()
