@@ -84,6 +84,11 @@ pub fn Camera.pixel_of(self, point: Vec2) -> (F64, F64) {
   (@placement.x + F64(point.x) * @placement.scale, @placement.y + F64(point.y) * @placement.scale)
 }
 
+pub fn Camera.shows(self, point: Vec2) -> Bool {
+  (x, y) = @pixel_of(point)
+  0.0 <= x <= @width and 0.0 <= y <= @height
+}
+
 pub fn Camera.view(self) -> Camera2d {
   top_left = @point_under(0.0, 0.0)
   Camera2d { top_left, size: @point_under(@width, @height) - top_left }

@@ -171,6 +171,15 @@ pub fn steer(arrow: Arrow, is_dragging: Bool) {
   Window.focus("courtyard")
 }
 
+// Whatever has moved the view, the keys don't go on acting where the player can't see.
+task put_hidden_crosshair_away {
+  run while @crosshair is some(at) and not @eye.shows(at)
+
+  if @holder.is_holding() { @holder.let_go() }
+  @holder.hover(none)
+  @crosshair = none
+}
+
 pub fn tap_at_crosshair() {
   if @crosshair is some(at) { tap(at) }
 }
