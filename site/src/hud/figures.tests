@@ -46,6 +46,20 @@ test "a scale shows the weight of the first half, and the subtraction for the se
   expect texts.has("+2 g") and texts.has("3 − 2 = 1")
 }
 
+fn readings_in(shown: World) -> List<Tag> {
+  tags_in(shown).filter(tag => tag.title == "" or tag.text.ends_with(" g"))
+}
+
+test "three seconds after the first batch has ended, no scale shows a reading or a sum" {
+  set_time_limit(120s)
+  var shown = World()
+  while not shown.factory.is_finished() { shown.step() }
+  expect clock(shown.batch_ticks) == "5:48" and tally_of(shown.ledger()).weighings == 1049
+  expect not readings_in(shown).is_empty()
+  for _ in 0..3 * ticks_per_second { shown.step() }
+  expect readings_in(shown).is_empty()
+}
+
 test "a scale that a heap of beans has swamped says so, until it has caught up" {
   var shown = world.under_way()
   for _ in 0..5 { _ = shown.toss_beans(0) }
