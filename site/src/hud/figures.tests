@@ -60,6 +60,33 @@ test "three seconds after the first batch has ended, no scale shows a reading or
   expect readings_in(shown).is_empty()
 }
 
+test "a scale shows what it has read until it has stood empty for two seconds, and no longer" {
+  set_time_limit(120s)
+  var shown = World(), weighings = 0, times_cleared = 0
+
+  // These are by scale. One that's blank stays so until it has weighed something again.
+  var empty_for = Map<MachineId, Int>(), has_reading = Map<MachineId, Bool>()
+  for _ in 0..150 * ticks_per_second {
+    before = [2, 3, 4].map(scale => shown.factory.progress_of(scale) else 0)
+    shown.step()
+    for k, scale in [2, 3, 4] {
+      has_weighed = before[k] > (shown.factory.progress_of(scale) else 0)
+      is_empty = shown.factory.tray_in(scale) is none and not has_weighed
+      empty_for[scale] = if is_empty { (empty_for.get(scale) else 0) + 1 } else { 0 }
+      if has_weighed { (has_reading[scale], weighings) = (true, weighings + 1) }
+      if empty_for[scale] == 120 {
+        (has_reading[scale], times_cleared) = (false, times_cleared + 1)
+      }
+
+      at = shown.factory.layout.machines[scale].at
+      near = readings_in(shown).filter(tag => tag.at.x == at.x)
+      expect near.is_empty() == (has_reading.get(scale) != true)
+    }
+  }
+
+  expect weighings == tally_of(shown.ledger()).weighings and times_cleared > 20
+}
+
 test "a scale that a heap of beans has swamped says so, until it has caught up" {
   var shown = world.under_way()
   for _ in 0..5 { _ = shown.toss_beans(0) }
