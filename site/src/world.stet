@@ -18,6 +18,9 @@ const refill_seconds: F32 = 3
 
 pub const trays_charted = 48
 
+// How long an empty scale goes on showing its last reading.
+const reading_ticks = 2 * ticks_per_second
+
 // `latest_trays` has the first weighing of each, with the oldest first. `batch_ticks` stops
 // counting when the last cake leaves, and `interval` starts, in seconds.
 pub type World {
@@ -28,6 +31,7 @@ pub type World {
   pub readonly rivers: Rivers = Rivers(),
   pub readonly garland: Garland = Garland(),
   pub readonly last_readings: Map<MachineId, Reading> = Map(),
+  last_read_at: Map<MachineId, Size> = Map(),
   pub readonly latest_trays: List<Finding> = [],
   pub readonly batch_number: Int = 1,
   pub readonly batch_ticks: Int = 0,
@@ -153,6 +157,7 @@ pub fn World.catch_up(edit self) { @plates.catch_up(@factory) }
 pub fn World.step(edit self) {
   if @factory.is_finished() { @wait_for_next_batch() } else { @batch_ticks += 1 }
   for reading in @run_factory() { @note(reading) }
+  @clear_idle_scales()
   @plates.follow(@factory)
   @rivers.step(@factory.layout)
   @garland.step()
@@ -175,10 +180,18 @@ fn World.wait_for_next_batch(edit self) {
 
 fn World.note(edit self, reading: Reading) {
   @last_readings[reading.scale] = reading
+  @last_read_at[reading.scale] = @factory.now
   if reading.tray.stage is :unweighed {
     if @latest_trays.size == trays_charted { _ = @latest_trays.remove(0) }
     @latest_trays.push(reading.weighed)
   }
+}
+
+// A tray leaves the pan as it's read, so a scale that's empty now has been so since its reading.
+fn World.clear_idle_scales(edit self) {
+  @last_readings.retain((scale, _) => {
+    @factory.now - @last_read_at[scale] < reading_ticks or @factory.tray_in(scale) is not none
+  })
 }
 
 // Runs the factory for a tick, and shows each group that has left in it.
