@@ -75,7 +75,8 @@ fn display_of(shown: World, id: MachineId) -> Text {
 
 fn subtraction_in(reading: Reading) -> Text? {
   :halved(beans) = reading.tray.stage else return none
-  "{beans} − {reading.weighed.beans} = {(try reading.subtracted).beans}"
+  rest = try reading.subtracted
+  "{beans} − {reading.weighed.beans} = {rest.beans.with_noun("bean", "beans")}"
 }
 
 // A few trays wait at any busy machine, but more than that is a bottleneck.

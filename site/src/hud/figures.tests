@@ -43,7 +43,9 @@ test "a scale shows the weight of the first half, and the subtraction for the se
   }
 
   texts = tags_in(shown).map(tag => tag.text)
-  expect texts.has("+2 g") and texts.has("3 − 2 = 1")
+  expect texts.has("+2 g") and texts.has("3 − 2 = 1 bean")
+  while not tags_in(shown).any(tag => tag.text.starts_with("1 − 1")) { shown.step() }
+  expect tags_in(shown).any(tag => tag.text == "1 − 1 = 0 beans")
 }
 
 fn readings_in(shown: World) -> List<Tag> {
