@@ -1,5 +1,5 @@
 import shading { Vec2, direction, vec2 }
-import test_tabs { BrowserTab, TestColor, css, open_blank_tab, wait }
+import test_tabs { BoundingBox, BrowserTab, TestColor, css, open_blank_tab, wait }
 import ./floor/arc { Arc }
 import ./floor/layout { Kind }
 import ./hud/figures
@@ -961,6 +961,47 @@ test "in a window of any size, the trail, the hint and the toolbar are whole and
     card = tab.bounding_box(css(".trail"))
     verdict = tab.bounding_box(css(".trail li:last-child"))
     expect card.y <= verdict.y and verdict.y + verdict.height <= card.y + card.height
+  }
+}
+
+// Where a rectangle of the courtyard is in the window. The first loader's tag is at (72, 49.2).
+fn box_of(tag: (F64, F64, F64), top_left: Vec2, bottom_right: Vec2) -> BoundingBox {
+  (x, y, scale) = tag
+  (offset, size) = (top_left - vec2(72, 49.2), bottom_right - top_left)
+  BoundingBox {
+    x: x + F64(offset.x) * scale,
+    y: y + F64(offset.y) * scale,
+    width: F64(size.x) * scale,
+    height: F64(size.y) * scale,
+  }
+}
+
+// All 200 crowns, with room for each guest to sway and hop.
+fn crowns_in(tab: BrowserTab) -> List<BoundingBox> {
+  tag = loader_tag_in(tab)
+  found = List.filled(200, Lantern { cake: 0, from: Vec2.zero(), hook: Vec2.zero(), age: 9 })
+  crowd.guests(found, false, 0)
+    .filter(guest => guest.crown == 1)
+    .map(guest => box_of(tag, guest.at - vec2(1.35, 3.1), guest.at + vec2(1.35, -0.55)))
+}
+
+fn expect_in_sight(tab: BrowserTab, wanted: [BoundingBox]) {
+  window = tab.bounding_box(css("canvas"))
+  covers = tab.bounding_boxes(css(".scoreboard, .trail, .hint, .chart, .bar"))
+  for box in wanted {
+    expect box.x >= 0.0 and box.x + box.width <= window.width
+    expect box.y >= 0.0 and box.y + box.height <= window.height
+    expect covers.filter(cover => cover.overlaps(box)) == []
+  }
+}
+
+test "the hint and the toolbar hide no guest's crown at 1010 by 584, or at 1440 by 790" {
+  set_time_limit(10m)
+  tab = open_bakery()
+  for (width, height) in [(1010, 584), (1440, 790)] {
+    tab.resize(width, height)
+    wait(250ms)
+    expect_in_sight(tab, crowns_in(tab).filter(crown => 50.0 < crown.x < 900.0))
   }
 }
 
