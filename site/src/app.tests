@@ -1005,6 +1005,28 @@ test "the hint and the toolbar hide no guest's crown at 1010 by 584, or at 1440 
   }
 }
 
+// Some are short for their width, some are tall, and some are at a width where the toolbar changes.
+const large_windows: List<(Int, Int)> = [
+  (1010, 584), (1010, 900), (1024, 1366), (1181, 584), (1241, 700), (1440, 790), (1920, 584),
+  (2560, 1440),
+]
+
+test "with the view reset, every crown is whole and in sight, unless the window is a narrow one" {
+  set_time_limit(10m)
+  tab = open_bakery()
+  tab.press("p")
+  for (width, height) in large_windows + [(667, 375), (880, 400), (896, 414), (931, 430)] {
+    tab.resize(width, height)
+    wait(250ms)
+    crowns = crowns_in(tab)
+    expect crowns.size == 200
+    for key in ["escape", "b", "d"] {
+      tab.press(key)
+      expect_in_sight(tab, crowns)
+    }
+  }
+}
+
 test "the help opens and closes" {
   tab = test_tabs.open_tab("/")
   tab.click("How it works")
