@@ -14,7 +14,7 @@
   --edge: rgb(240 190 100 / 0.28);
 
   /* This is one unit of the courtyard when it fits the window, as in camera.stet. */
-  --unit: clamp(4.6px, min(100vw / 202, (100vh - 44px) / 108), 10px);
+  --unit: clamp(4.6px, min(100vw / 202, (100vh - 74px) / 114), 10px);
 }
 
 html, body { margin: 0; height: 100%; overflow: hidden; background: #15112a; }
@@ -113,7 +113,8 @@ main > footer {
   padding: 4px 12px 8px;
   pointer-events: none;
 }
-.chart { margin: 0; padding: 5px 10px 2px; border: 1px solid var(--edge); border-radius: 13px; background: var(--panel); }
+/* It's taller in a large window, and its margin keeps that from lifting the hint over the crowd. */
+.chart { margin: -15px 0 0; padding: 5px 10px 2px; border: 1px solid var(--edge); border-radius: 13px; background: var(--panel); }
 .chart svg { display: block; width: 236px; height: calc(var(--unit) * 2.8); fill: var(--cream); }
 .chart .heavy { fill: var(--ember); }
 .chart .forgotten { opacity: 0.4; }
@@ -148,7 +149,8 @@ main > footer {
   .bar button[aria-pressed="false"] .name { display: none; }
 }
 
-@media (max-width: 880px) {
+/* The chart goes before it would push the buttons onto a second row, over the crowd. */
+@media (max-width: 930px) {
   main > footer { justify-content: center; }
   .chart { display: none; }
 }

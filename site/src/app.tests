@@ -21,7 +21,7 @@ const pixels_per_unit = 5.0
 fn open_bakery() -> BrowserTab {
   tab = open_blank_tab()
   tab.add_gpu()
-  tab.resize(1010, 584)
+  tab.resize(1010, 644)
   tab.set_frame_rate(4)
   tab.set_gpu_drawing(false)
   tab.visit("/")
@@ -713,7 +713,7 @@ test "a scale can be set down with the keys alone" {
 }
 
 // The crosshair starts in the middle of the window, and each press moves it two units.
-const first_aim = vec2(101, 58.4)
+const first_aim = vec2(101, 64.4)
 
 fn steer(tab: BrowserTab, edit aim: Vec2, to: Vec2) {
   while (to - aim).abs().x > 1 {

@@ -3,11 +3,15 @@
 import shading { Camera2d, Vec2, vec2 }
 import extra/gestures { Motion, Placement }
 
+// It reaches down to the crowns of the crowd's last row.
 const courtyard_width = 202.0
-const courtyard_height = 108.0
+const courtyard_height = 114.0
 
-// The toolbar covers this many pixels at the bottom of the window.
-const toolbar_height = 44.0
+// The toolbar and its hint cover this many pixels at the bottom of the window.
+const toolbar_height = 74.0
+
+// A window this wide has room for the whole courtyard, whatever its shape.
+const ample_width = 1010.0
 
 // This is near enough for one cake on the platter to be 18 pixels across.
 const most_pixels_per_unit = 120.0
@@ -31,10 +35,10 @@ fn Camera.scale_to_fit(self) -> F64 {
   min(@width / courtyard_width, max(@height - toolbar_height, 1.0) / courtyard_height)
 }
 
-// It shows the whole courtyard. In an upright window that would make the trays specks, so there it
-// shows just the machines' floor.
+// It shows the whole courtyard. In a narrow upright window that would make the trays specks, so
+// there it shows just the machines' floor.
 pub fn Camera.reset(edit self) {
-  (scale, middle) = if @height > @width {
+  (scale, middle) = if @height > @width and @width < ample_width {
     (@width / 140.0, 129.0)
   } else {
     (@scale_to_fit(), courtyard_width / 2.0)
@@ -97,18 +101,18 @@ pub fn Camera.view(self) -> Camera2d {
 test "at first a wide window shows the whole courtyard, unstretched" {
   view = Camera(1600.0, 700.0).view()
   expect view.top_left.x <= 0 and view.top_left.y <= 0.01
-  expect view.top_left.x + view.size.x >= 202 and view.top_left.y + view.size.y >= 108
+  expect view.top_left.x + view.size.x >= 202 and view.top_left.y + view.size.y >= 114
   expect (view.size.x / view.size.y - 1600 / 700.0).abs() < 0.001
 }
 
 test "zooming keeps the place under the pointer, and dragging can't lose the courtyard" {
-  var camera = Camera(1010.0, 584.0)
+  var camera = Camera(1010.0, 644.0)
   camera.follow(Motion { x: 150.0, y: 250.0, scale: 4.0 })
   expect camera.point_under(150.0, 250.0) == vec2(30, 50)
   expect camera.pixel_of(vec2(31, 50)) == (170.0, 250.0)
 
   camera.follow(Motion { x: 0.0, y: 0.0, dx: 90_000.0, dy: -90_000.0 })
-  expect camera.point_under(505.0, 292.0) == vec2(0, 108)
+  expect camera.point_under(505.0, 322.0) == vec2(0, 114)
 }
 
 test "a point can be led to any corner of the courtyard, at any zoom, and is always in sight" {
@@ -122,5 +126,5 @@ test "a point can be led to any corner of the courtyard, at any zoom, and is alw
     expect 19.0 < x < width - 19.0 and 19.0 < y < height - toolbar_height - 19.0
   }
 
-  expect point == vec2(if dx > 0.0 { 202 } else { 0 }, if dy > 0.0 { 108 } else { 0 })
+  expect point == vec2(if dx > 0.0 { 202 } else { 0 }, if dy > 0.0 { 114 } else { 0 })
 }

@@ -10,7 +10,7 @@ import ./paint { Brush, dye, gold, over, rounded_box }
 const rows = 4
 const columns = garland.hook_count / rows
 const extra_columns = 10
-const spacing: F32 = 4.04
+const spacing: F32 = 4
 const head_radius: F32 = 1.15
 
 // `at` is the middle of the head. `crown` grows from 0.0 to 1.0 as it's put on.
@@ -30,7 +30,7 @@ pub fn guests(found: [Lantern], is_cheering: Bool, time: F32) -> List<Guest> {
         0
       }
 
-      x = (F32(column) + 0.25 + F32(row % 2) * 0.5) * spacing + random(seed) * 1.4 - 0.7
+      x = (F32(column) + 0.5 + F32(row % 2) * 0.5) * spacing + random(seed) * 1.4 - 0.7
       y = 104.4 + F32(row) * 2.7 + random(seed + 500) * 1.3
       at = vec2(x + sin(time * 0.9 + F32(seed) * 1.3) * 0.2, y - hop)
       crowd.push(Guest { at, crown: smoothstep(0, 0.3, since_crowned), seed: i32(seed) })
