@@ -1027,6 +1027,21 @@ test "with the view reset, every crown is whole and in sight, unless the window 
   }
 }
 
+fn platter_in(tab: BrowserTab) -> BoundingBox {
+  reach = vec2(platter.radius, platter.radius)
+  box_of(loader_tag_in(tab), platter.center - reach, platter.center + reach)
+}
+
+test "the card of a followed cake leaves the platter in sight at 1010 by 584" {
+  set_time_limit(10m)
+  tab = open_bakery()
+  tap(tab, twin_after(500ms).garland.lanterns[0].hook)
+  tab.resize(1010, 584)
+  wait(250ms)
+  expect tab.count(css(".trail")) == 1
+  expect_in_sight(tab, [platter_in(tab)])
+}
+
 test "the help opens and closes" {
   tab = test_tabs.open_tab("/")
   tab.click("How it works")
