@@ -1042,6 +1042,35 @@ test "the card of a followed cake leaves the platter in sight at 1010 by 584" {
   expect_in_sight(tab, [platter_in(tab)])
 }
 
+test "in a large window, the longest trail is legible and hides no platter, floor or crown" {
+  set_time_limit(10m)
+  tab = open_bakery()
+  tab.press("p")
+  twin = twin_after(500ms)
+  longest = twin.garland.lanterns.filter(
+    hung => trail.trail_of(twin.ledger(), Int(hung.cake)).clues.size == 11
+  )
+
+  tap(tab, longest[0].hook)
+  brass_line = vec2(6.5, 6.5)
+  for (width, height) in large_windows {
+    tab.resize(width, height)
+    wait(250ms)
+    floor =
+      box_of(loader_tag_in(tab), layout.top_left - brass_line, layout.bottom_right + brass_line)
+    expect_in_sight(tab, [platter_in(tab), floor] + crowns_in(tab))
+
+    card = tab.bounding_box(css(".trail"))
+    words = tab.bounding_boxes(css(".trail :is(h2, button, b, span)"))
+    expect words.size == 24
+    for k, box in words {
+      expect card.x <= box.x and box.x + box.width <= card.x + card.width
+      expect card.y <= box.y and box.y + box.height <= card.y + card.height
+      expect not words[..k].any(other => other.overlaps(box))
+    }
+  }
+}
+
 test "the help opens and closes" {
   tab = test_tabs.open_tab("/")
   tab.click("How it works")
