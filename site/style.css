@@ -14,7 +14,8 @@
   --edge: rgb(240 190 100 / 0.28);
 
   /* This is one unit of the courtyard when it fits the window, as in camera.stet. */
-  --unit: clamp(4.6px, min(100vw / 202, (100vh - 74px) / 114), 10px);
+  --fitted-unit: min(100vw / 202, (100vh - 74px) / 114);
+  --unit: clamp(4.6px, var(--fitted-unit), 10px);
 }
 
 html, body { margin: 0; height: 100%; overflow: hidden; background: #15112a; }
@@ -100,6 +101,31 @@ canvas:focus-visible { outline: 2px solid var(--edge); outline-offset: -2px; }
 .trail li { display: flex; justify-content: space-between; margin: 0; padding: 1px 0; }
 .trail li span { color: var(--faint); }
 .trail .subtracted span { color: var(--gold); }
+
+/* Where there's room, it's a strip along the river, between the machines' floor and the crowd. The
+   river is 37 units below the middle of the courtyard. */
+@media (min-width: 1010px) and (min-height: 584px) {
+  .trail {
+    position: fixed;
+    top: calc((100vh - 74px) / 2 + var(--fitted-unit) * 37);
+    left: 50%;
+    width: 82em;
+    margin: 0;
+    padding: 0.25em 40px 0.25em 1em;
+    font-size: max(12px, var(--unit) * 2.1);
+    line-height: 1.5;
+    white-space: nowrap;
+    translate: -50% -50%;
+  }
+  .trail ol { display: grid; grid: repeat(3, 1.5em) / repeat(4, 1fr); grid-auto-flow: column; column-gap: 1.5em; padding: 0; }
+  .trail li { justify-content: start; gap: 0.5em; padding: 0; }
+  .trail li b { min-width: 6.5em; }
+
+  /* The title lies over the first cell, which is left empty for it. */
+  .trail ol::before { content: ""; min-width: 17em; }
+  .trail h2 { position: absolute; top: 0.2em; font-size: 1.15em; line-height: 1.3; }
+  .trail button { position: absolute; top: 2px; right: 4px; }
+}
 
 /* The bar along the bottom */
 
