@@ -879,9 +879,15 @@ test "however the view changes, the crosshair stays just while its spot is in th
       }
 
       (left, top, scale) = loader_tag_in(tab)
-      (x, y) = (left + across * scale, top + down * scale)
+      is_shown = tab.count(css(".crosshair")) == 1
+      (x, y) = if is_shown {
+        crosshair_in(tab)
+      } else {
+        (left + across * scale, top + down * scale)
+      }
+
       is_in_window = 0.0 <= x <= F64(size.0) and 0.0 <= y <= F64(size.1)
-      if tab.count(css(".crosshair")) == 1 {
+      if is_shown {
         expect is_in_window
         stayed += 1
       } else {
@@ -1069,6 +1075,30 @@ test "in a large window, the longest trail is legible and hides no platter, floo
       expect not words[..k].any(other => other.overlaps(box))
     }
   }
+}
+
+test "a zoomed view outlasts a resize, and one that has been reset is fitted afresh" {
+  set_time_limit(10m)
+  tab = open_bakery()
+  tab.resize(1010, 584)
+  wait(250ms)
+  fitted = loader_tag_in(tab).2
+  for _ in 0..2 { tab.press("=") }
+  (scale, middle) = (loader_tag_in(tab).2, from_loader(tab, (505.0, 292.0)))
+  expect scale > fitted * 1.5
+
+  tab.resize(1100, 584)
+  wait(250ms)
+  (across, down) = from_loader(tab, (550.0, 292.0))
+  expect (loader_tag_in(tab).2 - scale).abs() < 0.01
+  expect (across - middle.0).abs() < 0.1 and (down - middle.1).abs() < 0.1
+
+  tab.click("Reset the view")
+  tab.resize(1440, 790)
+  wait(250ms)
+  whole = box_of(loader_tag_in(tab), Vec2.zero(), vec2(202, 114))
+  expect whole.x > 0.0 and whole.x + whole.width < 1440.0
+  expect whole.y.abs() < 1.0 and (whole.height - 716.0).abs() < 1.0
 }
 
 test "the help opens and closes" {

@@ -19,7 +19,13 @@ const most_pixels_per_unit = 120.0
 // A point that's being led is kept this many pixels inside the window.
 const leading_margin = 20.0
 
-pub type Camera { width: F64 = 1.0, height: F64 = 1.0, placement: Placement = Placement {} }
+// `is_moved` says that the player has zoomed or panned since the view was last reset.
+pub type Camera {
+  width: F64 = 1.0,
+  height: F64 = 1.0,
+  placement: Placement = Placement {},
+  is_moved: Bool = false,
+}
 
 pub fn Camera.new(width: F64, height: F64) -> Camera {
   var camera = Camera { width: max(width, 1.0), height: max(height, 1.0) }
@@ -29,6 +35,19 @@ pub fn Camera.new(width: F64, height: F64) -> Camera {
 
 pub fn Camera.has_size(self, width: F64, height: F64) -> Bool {
   @width == max(width, 1.0) and @height == max(height, 1.0)
+}
+
+// A view that the player has chosen keeps its middle and its zoom. Any other is fitted afresh.
+pub fn Camera.resize(edit self, width: F64, height: F64) {
+  fitted = Camera(width, height)
+  if not @is_moved {
+    self = fitted
+    return
+  }
+
+  (dx, dy) = ((fitted.width - @width) / 2.0, (fitted.height - @height) / 2.0)
+  (@width, @height) = (fitted.width, fitted.height)
+  @follow(Motion { x: @width / 2.0, y: @height / 2.0, dx, dy })
 }
 
 fn Camera.scale_to_fit(self) -> F64 {
@@ -50,15 +69,21 @@ pub fn Camera.reset(edit self) {
     y: (@height - toolbar_height - courtyard_height * scale) / 2.0,
     scale,
   }
+
+  @is_moved = false
 }
 
 // The middle of the window stays over the courtyard, so that it can't be lost.
 pub fn Camera.follow(edit self, motion: Motion) {
-  least = @scale_to_fit()
+  (least, before) = (@scale_to_fit(), @placement)
   @placement.follow(motion, min_scale: least, max_scale: max(least, most_pixels_per_unit))
   (x, y, scale) = (@width / 2.0, @height / 2.0, @placement.scale)
   @placement.x = @placement.x.clamp(x - courtyard_width * scale, x)
   @placement.y = @placement.y.clamp(y - courtyard_height * scale, y)
+
+  // A motion that goes nowhere, or that a limit has stopped, may still round differently.
+  shift = (@placement.x - before.x).abs() + (@placement.y - before.y).abs()
+  if scale != before.scale or shift > 0.001 { @is_moved = true }
 }
 
 pub fn Camera.zoom_about(edit self, point: Vec2, scale: F64) {
@@ -127,4 +152,39 @@ test "a point can be led to any corner of the courtyard, at any zoom, and is alw
   }
 
   expect point == vec2(if dx > 0.0 { 202 } else { 0 }, if dy > 0.0 { 114 } else { 0 })
+}
+
+type Side = Int where 320 <= it <= 3000
+
+test "a view that has been zoomed or panned keeps its middle, and its zoom as far as it may" (
+  sizes: [(Side, Side); 4],
+) {
+  var camera = Camera(F64(sizes[0].0), F64(sizes[0].1))
+  camera.follow(Motion {
+    x: 100.0,
+    y: 200.0,
+    dx: each(30.0, -9000.0),
+    scale: each(1.0, 1.3, 900.0),
+  })
+
+  for (width, height) in sizes[1..] {
+    (middle, scale) = (camera.middle(), camera.placement.scale)
+    camera.resize(F64(width), F64(height))
+    expect (camera.middle() - middle).length() < 0.001
+    expect camera.placement.scale == max(scale, min(F64(width) / 202.0, F64(height - 74) / 114.0))
+  }
+}
+
+test "a view that's untouched, or has been reset, is fitted afresh" (width: Side, height: Side) {
+  var camera = Camera(1010.0, 584.0)
+  if each(true, false) {
+    camera.zoom_about(vec2(30, 50), 2.0)
+    camera.reset()
+  }
+
+  // Neither of these moves the view.
+  _ = camera.lead(vec2(33.3, 50.1), 10.0, 0.0)
+  camera.zoom_about(vec2(33.3, 50.1), 0.8)
+  camera.resize(F64(width), F64(height))
+  expect camera == Camera(F64(width), F64(height))
 }

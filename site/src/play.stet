@@ -70,7 +70,7 @@ pub fn run(canvas: HTMLCanvasElement) {
     }
 
     (width, height) = (F64(canvas.client_width), F64(canvas.client_height))
-    if not @eye.has_size(width, height) { @eye = Camera(width, height) }
+    if not @eye.has_size(width, height) { @eye.resize(width, height) }
     if @has_gpu == true {
       graphics.resize_to_display(canvas)
       picture.draw(canvas, @bakery, Onlooker {
