@@ -47,7 +47,23 @@ pub type Layout {
   claim every kind: Kind {
     @machines.values().count(machine => machine.kind == kind) <= kind.supply
   }
+  // Each stands inside the brass line, and clear of the others.
+  claim every _, machine in @machines { is_on_floor(machine.at) }
+  claim every id, machine in @machines {
+    every other_id, other in @machines { id == other_id or are_apart(machine.at, other.at) }
+  }
+  // No belt is laid twice.
+  claim every later in 0..@belts.size {
+    every earlier in 0..later { @belts[earlier] != @belts[later] }
+  }
   claim every id, _ in @machines { id < @next_id }
+
+spec fn is_on_floor(at: Vec2) -> Bool { 68 <= at.x <= 190 and 30 <= at.y <= 80 }
+
+// The two distances are the same, but the prover doesn't know that of floats.
+spec fn are_apart(a: Vec2, b: Vec2) -> Bool {
+  (a - b).length() >= elbow_room or (b - a).length() >= elbow_room
+}
 
 spec fn is_useful(belt: Belt, machines: Map<MachineId, Machine>) -> Bool {
   machines.get(belt.from) is some(from)
