@@ -47,7 +47,7 @@ pub type Factory {
   }
   // Building and tearing down never weigh, divide or lose a tray, and only the player builds.
   claim every pub method except [step, start_batch] { identical(@ledger(), old @ledger()) }
-  claim every method except [place, move, connect, remove_machine, remove_belt] {
+  claim every method except [place, move, connect, remove_machine, remove_belt, restore] {
     identical(@layout, old @layout)
   }
   // The machines never add a bean or take one out.
@@ -355,6 +355,22 @@ pub fn Factory.remove_machine(edit self, machine: MachineId) {
 pub fn Factory.remove_belt(edit self, belt: Belt) {
   @set_down(place => place is :riding(ridden, _) and ridden == belt)
   @layout.disconnect(belt)
+}
+
+// Swaps the layout for another. A machine that's in both keeps its trays, even if it moves.
+pub fn Factory.restore(edit self, plan: Layout) {
+  claim identical(@layout.machines, plan.machines) and @layout.belts == plan.belts
+  claim @now == old @now
+
+  gone =
+    @layout.machines.keys().filter(id => plan.machines.get(id)?.kind != @layout.machines[id].kind)
+  @set_down(place => match place {
+    :working(machine) | :racked(machine) => gone.has(machine)
+    :riding(belt, _) => not plan.belts.has(belt) or gone.has(belt.to)
+    :stray(_) => false
+  })
+
+  @layout.restore(plan)
 }
 
 fn Factory.set_down(edit self, is_affected: fn(Place) -> Bool) {

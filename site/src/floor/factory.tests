@@ -200,3 +200,34 @@ test "no tray jumps across the floor, even after its belt or machine has gone" (
     }
   }
 }
+
+test "putting back a layout sets down the trays on what goes, where they are, and no others" (
+  meddlings: [Meddling; 6],
+) {
+  set_time_limit(120s)
+  var factory = Factory(layout.starter(), Recipe.lump.bake(4000, 1))
+  for meddling in meddlings {
+    if meddling is :restore(_, _) { continue }
+    meddle(edit factory, meddling) catch _ { continue }
+  }
+
+  earlier = copy factory.layout
+  for spot in [3, 12, 19] {
+    _ = factory.place(Kind.all[spot % 3], spot_at(spot)) catch _ { continue }
+  }
+
+  repair(edit factory)
+  run_for(edit factory, 20)
+  before = copy factory
+  factory.restore(earlier)
+  for id, cart in before.traffic.carts {
+    has_gone = match cart.place {
+      :working(machine) | :racked(machine) => not earlier.machines.has(machine)
+      :riding(belt, _) => not earlier.belts.has(belt)
+      :stray(_) => false
+    }
+
+    expect factory.traffic.carts[id].place
+      == (if has_gone { :stray(before.position_of(cart.place)) } else { cart.place })
+  }
+}

@@ -165,6 +165,13 @@ pub fn Layout.disconnect(edit self, belt: Belt) {
   @belts.retain(other => other != belt)
 }
 
+// An id that has been given out isn't given again, even if its machine is now taken back.
+pub fn Layout.restore(edit self, plan: Layout) {
+  claim identical(@machines, plan.machines) and @belts == plan.belts
+
+  self = Layout { ..plan, next_id: max(@next_id, plan.next_id) }
+}
+
 // ## Asking about it
 
 pub fn Layout.spare(self, kind: Kind) -> Int {

@@ -45,3 +45,10 @@ test "a point picks the machine or the belt that's under it" {
   expect layout.belt_at(first.point_at(first.length / 2)) == layout.belts[0]
   expect layout.machine_at(vec2(0, 0)) is none and layout.belt_at(vec2(0, 0)) is none
 }
+
+test "a machine that has been taken back doesn't pass its id on" {
+  var layout = starter()
+  first = layout.place(:scale, vec2(126, 55))
+  layout.restore(starter())
+  expect layout.place(:loader, vec2(126, 55)) != first
+}
