@@ -6,7 +6,7 @@ import ./floor/layout { Kind, MachineId, Refusal, feeds }
 pub type Tool = move | build(Kind) | belt | remove
 
 // `offset` goes from the pointer to the machine's center.
-data Grip { machine: MachineId, offset: Vec2 }
+data Grip { machine: MachineId, offset: Vec2, is_moving: Bool = false }
 
 // A belt is laid by a drag from one machine to another, or else by a tap on each. `belt_start` is
 // the first of them.
@@ -25,6 +25,9 @@ pub fn Hand.hover(edit self, at: Vec2?) { @at = at }
 
 pub fn Hand.is_holding(self) -> Bool { @grip is not none }
 
+// Whether it's in the middle of a machine's drag, and not just pressing on one or laying a belt.
+pub fn Hand.is_moving_machine(self) -> Bool { @grip?.is_moving == true }
+
 pub fn Hand.let_go(edit self) { (@grip, @belt_start) = (none, none) }
 
 pub fn Hand.press(edit self, works: Factory, at: Vec2) {
@@ -41,6 +44,7 @@ pub fn Hand.drag(edit self, edit works: Factory, to: Vec2) {
     @belt_start = grip.machine
   } else {
     works.move(grip.machine, to + grip.offset)
+    @grip = Grip { ..grip, is_moving: true }
   }
 }
 

@@ -1,6 +1,7 @@
 // The world is the factory, and all that's shown of its work.
 import shading { Vec2, smoothstep }
 import ./floor/factory { Factory, ticks_per_second }
+import ./floor/history { History }
 import ./floor/layout { MachineId }
 import ./floor/traffic { Reading, findings_in }
 import ./hand { Hand }
@@ -26,6 +27,7 @@ const reading_ticks = 2 * ticks_per_second
 pub type World {
   pub readonly factory: Factory,
   baked_beans: List<Int>,
+  steps: History = History(),
   pub readonly spare_beans: Jar = Jar(),
   pub readonly plates: Plates = Plates(),
   pub readonly rivers: Rivers = Rivers(),
@@ -144,11 +146,29 @@ pub fn World.followed_circle(self) -> (Vec2, F32)? {
 }
 
 // The player changes the factory only through these, so it never runs unseen.
-pub fn World.drag(edit self, edit holder: Hand, to: Vec2) { holder.drag(edit @factory, to) }
+pub fn World.drag(edit self, edit holder: Hand, to: Vec2) {
+  if not holder.is_moving_machine() { @steps.begin_step(@factory.layout) }
+  holder.drag(edit @factory, to)
+}
 
-pub fn World.drop(edit self, edit holder: Hand, at: Vec2) { holder.drop(edit @factory, at) }
+pub fn World.drop(edit self, edit holder: Hand, at: Vec2) {
+  @steps.begin_step(@factory.layout)
+  holder.drop(edit @factory, at)
+}
 
-pub fn World.tap(edit self, edit holder: Hand, at: Vec2) { holder.tap(edit @factory, at) }
+pub fn World.tap(edit self, edit holder: Hand, at: Vec2) {
+  @steps.begin_step(@factory.layout)
+  holder.tap(edit @factory, at)
+}
+
+pub fn World.can_undo(self) -> Bool { @steps.can_undo(@factory.layout) }
+
+// In the middle of a machine's drag it takes back just that, even if the machine hasn't budged.
+pub fn World.undo(edit self, edit holder: Hand) {
+  if not holder.is_moving_machine() { @steps.find_last_change(@factory.layout) }
+  holder.let_go()
+  if @steps.start is some(before) { @factory.restore(before) }
+}
 
 pub fn World.toss_beans(edit self, aim: Int) -> Int { @spare_beans.toss(edit @factory, aim) }
 

@@ -1,4 +1,7 @@
+import shading { vec2 }
 import ./floor/helpers { Meddling, meddle, repair, spot_at }
+import ./floor/layout { Layout, Machine }
+import ./hand { Tool }
 import ./scene/crowd
 
 // Takes a step, and counts the cakes that it has poured. Every cake has to be seen somewhere.
@@ -172,4 +175,98 @@ test "a tick is quick on the fullest floor, even when every heavy tray is stuck 
   for handful in 0..5 { _ = shown.toss_beans(handful * 10_000) }
   for _ in 0..60_000 { shown.step() }
   expect shown.factory.layout.machines.size > 10 and shown.factory.rack_of(2).size > 100
+}
+
+// ## Undo
+
+// What the player sees of a layout, which has no ids and no order.
+fn looks_of(plan: Layout) -> List<Text> {
+  machines = plan.machines.values().map(machine => "{machine.kind.noun} {place_of(machine)}")
+  belts = plan.belts.map(
+    belt => "{place_of(plan.machines[belt.from])} to {place_of(plan.machines[belt.to])}"
+  )
+
+  (machines + belts).sorted()
+}
+
+fn place_of(machine: Machine) -> Text { "{machine.at.x},{machine.at.y}" }
+
+// Five of the first machines, a belt, and two clear places.
+const spots = [
+  vec2(72, 41), vec2(100, 35), vec2(178, 52), vec2(152, 34), vec2(152, 73), vec2(86, 36),
+  vec2(126, 55), vec2(188, 78),
+]
+
+type Spot = Int where 0 <= it < 8
+type Ending = drop | cancel | change_tool | undo
+type Deed = tap(Tool, Spot) | drag(Tool, from: Spot, by_way_of: Spot, to: Spot, Ending) | undo
+
+// The slow model is a stack of whole layouts, and compares the floor before and after each deed.
+fn act(edit shown: World, edit holder: Hand, edit stack: List<Layout>, deed: Deed) {
+  before = copy shown.factory.layout
+  var expected: Layout? = none
+  {
+    match deed {
+      :tap(tool, spot) => {
+        if holder.tool != tool { holder.choose(tool) }
+        holder.press(shown.factory, spots[spot])
+        shown.tap(edit holder, spots[spot])
+      }
+      :drag(tool, from, by_way_of, to, ending) => {
+        holder.choose(tool)
+        holder.press(shown.factory, spots[from])
+        for spot in [by_way_of, to] { shown.drag(edit holder, spots[spot]) }
+        match ending {
+          :drop => shown.drop(edit holder, spots[to])
+          :cancel => holder.let_go()
+          :change_tool => holder.choose(:remove)
+          :undo if holder.is_holding() and tool != :belt => expected = before
+          :undo => expected = stack.pop() else before
+        }
+      }
+      :undo => expected = stack.pop() else before
+    }
+  } catch _ {}
+
+  if expected is some(plan) {
+    shown.undo(edit holder)
+    expect looks_of(shown.factory.layout) == looks_of(plan)
+    expect not holder.is_holding() and holder.belt_start is none
+  } else if looks_of(shown.factory.layout) != looks_of(before) {
+    stack.push(before)
+  }
+
+  expect shown.can_undo() == not stack.is_empty()
+}
+
+test "Undo takes back each step exactly, and each cake is still shown leaving once" (
+  deeds: [Deed; 24],
+) {
+  set_time_limit(120s)
+  batch = Recipe.lump.bake(2000, 1)
+  var shown = World { baked_beans: beans_in(batch), factory: Factory(layout.starter(), batch) }
+  var holder = Hand(), stack = List<Layout>(), poured = List<Int>()
+  for deed in deeds {
+    watch_for(edit shown, edit poured, 1)
+    act(edit shown, edit holder, edit stack, deed)
+  }
+
+  while shown.can_undo() { act(edit shown, edit holder, edit stack, :undo) }
+  expect looks_of(shown.factory.layout) == looks_of(layout.starter())
+  expect_each_cake_shown_once_by_the_end(edit shown, edit poured)
+}
+
+test "Undo goes back through thousands of steps, and into an earlier batch" {
+  set_time_limit(120s)
+  var shown = World(), holder = Hand(), stack = List<Layout>()
+  act(edit shown, edit holder, edit stack, :drag(:move, 2, 6, 7, :drop))
+  while shown.batch_number == 1 { shown.step() }
+  for _ in 0..1500 {
+    act(edit shown, edit holder, edit stack, :drag(:move, 7, 7, 6, :drop))
+    act(edit shown, edit holder, edit stack, :drag(:move, 6, 6, 7, :drop))
+  }
+
+  expect stack.size == 3001
+  for _ in 0..3001 { act(edit shown, edit holder, edit stack, :undo) }
+  expect shown.factory.layout == layout.starter() and shown.batch_number == 2
 }

@@ -174,6 +174,13 @@ pub fn Layout.restore(edit self, plan: Layout) {
 
 // ## Asking about it
 
+// Whether they have the same machines, places and belts, in whatever order those were added.
+pub fn Layout.is_like(self, other: Layout) -> Bool {
+  @machines == other.machines
+    and @belts.all(belt => other.belts.has(belt))
+    and other.belts.all(belt => @belts.has(belt))
+}
+
 pub fn Layout.spare(self, kind: Kind) -> Int {
   kind.supply - @machines.values().count(machine => machine.kind == kind)
 }
