@@ -171,6 +171,10 @@ main > footer {
 .bar hr { height: auto; margin: 4px 3px; border: 0; border-left: 1px solid var(--edge); }
 .spare { padding: 0 5px; border: 1px solid; border-radius: 1em; color: inherit; font-size: 11px; opacity: 0.75; }
 
+@media (max-width: 1240px) {
+  .bar button { padding: 0 6px; }
+}
+
 @media (max-width: 1180px) {
   .bar button[aria-pressed="false"] .name { display: none; }
 }
@@ -183,7 +187,7 @@ main > footer {
 
 @media (max-width: 480px) {
   .bar button .name { display: none; }
-  .bar button { padding: 0 6px; gap: 3px; }
+  .bar button { gap: 3px; }
 }
 
 @media (max-width: 350px) {

@@ -5,7 +5,7 @@ import widgets/toasts
 import widgets/tooltips
 import ./hud/help { Help }
 import ./hud/panels { Crosshair, Finale, Scoreboard, Tags, TrailCard, TrayChart }
-import ./hud/toolbar { Controls, Hint, Tools, commands, obey }
+import ./hud/toolbar { Controls, Hint, Tools, commands_now, obey }
 import ./play
 
 var listener = shortcuts.Listener()
@@ -14,7 +14,7 @@ view Page() {
   <main
     class="dark"
     on.keydown={
-      order = @listener.press(event, commands) else return
+      order = @listener.press(event, commands_now()) else return
       if order.repeats() or not event.repeat { obey(order) }
     }
     on.keyup={if event.key == "Shift" { play.drop_at_crosshair() }}

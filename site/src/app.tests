@@ -1131,14 +1131,19 @@ test "holding down T tosses one handful, and not the whole jar" {
 
 test "a button's key acts once, however long it's held" {
   set_time_limit(10m)
-  tab = test_tabs.open_tab("/")
+  tab = open_bakery()
+
+  // These give Undo more than one step to take back.
+  tab.press("x")
+  for at in [vec2(152, 34), vec2(152, 73)] { tap(tab, at) }
   for command in toolbar.commands {
     if command.id is :steer(_) | :drag(_) | :zoom_in | :zoom_out { continue }
-    tab.key_down(command.keys)
+    held = command.keys.replace("mod", "ctrl").split('+').list()
+    for key in held { tab.key_down(key) }
     once = tab.screen()
-    tab.key_repeat(command.keys)
+    tab.key_repeat(held[held.size - 1])
     expect tab.screen() == once
-    tab.key_up(command.keys)
+    for key in held { tab.key_up(key) }
   }
 }
 
@@ -1146,4 +1151,117 @@ test "a browser without WebGPU is told so" {
   tab = test_tabs.open_tab("/")
   wait(100ms)
   expect tab.is_visible("This page needs a browser with WebGPU.")
+}
+
+// ## Undo
+
+const upper_divider = vec2(152, 34)
+const lower_divider = vec2(152, 73)
+const clear_floor = vec2(126, 55)
+
+fn spares_in(tab: BrowserTab) -> List<Text> { tab.texts(css(".spare:not(.beans)")) }
+
+fn warnings_in(tab: BrowserTab) -> List<Text> { tab.texts(css(".lacking b")) }
+
+test "Undo brings back a divider with its belts, and leaves the clock and the figures alone" {
+  set_time_limit(10m)
+  tab = open_bakery()
+  tab.press("p")
+  tab.press("t")
+  figures_before = tab.texts(css(".batch, .scoreboard dd, .beans"))
+  expect tab.is_disabled("Undo")
+  tab.click("Remove")
+  tap(tab, lower_divider)
+  expect spares_in(tab) == ["2", "3", "3"]
+  expect warnings_in(tab) == ["needs a belt to a divider", "needs a belt to a divider"]
+
+  tab.click("Undo")
+  expect spares_in(tab) == ["2", "3", "2"] and warnings_in(tab) == []
+  expect machines_across(tab) == first_across and tab.is_disabled("Undo")
+  expect tab.texts(css(".batch, .scoreboard dd, .beans")) == figures_before
+
+  // The keys still work, though the button that has the focus is now disabled.
+  tab.press("t")
+  expect tab.texts(css(".beans")) == ["60"]
+
+  draw(tab)
+  plan = layout.starter()
+  for belt in plan.belts.filter(one => one.from == 6 or one.to == 6) {
+    seen =
+      List.filled_by(9, k => kind_of(color_at(tab, on_rail(plan.arc_of(belt), F32(k + 3) / 14))))
+    expect seen.has(plan.machines[belt.from].kind)
+  }
+}
+
+test "a machine, a belt and a whole drag are a step each, and what's refused is none" {
+  set_time_limit(10m)
+  tab = open_bakery()
+  tab.press("p")
+  tab.click("Scale")
+  tap(tab, vec2(72, 41))
+  expect tab.is_disabled("Undo")
+  tap(tab, clear_floor)
+  for _ in 0..2 { drag(tab, clear_floor, upper_divider) }
+  expect tab.is_visible("There's a belt there already.")
+  tab.click("Move")
+  point_at(tab, clear_floor)
+  tab.pointer_down()
+  for x in [128, 130, 132] { point_at(tab, vec2(F32(x), 55)) }
+  tab.pointer_up()
+  expect machines_across(tab) == first_across + [660]
+
+  // The belt's rail is far brighter than the glow that the trays cast on the floor there.
+  on_belt = on_rail(Arc.between(clear_floor, upper_divider, layout.bend_from(:scale)), 0.5)
+  for has_belt in [true, false] {
+    tab.press("meta+z")
+    expect machines_across(tab) == first_across + [630]
+    draw(tab)
+    expect (color_at(tab, on_belt).g > 120) == has_belt
+  }
+
+  tab.click("Undo")
+  expect machines_across(tab) == first_across and tab.is_disabled("Undo")
+}
+
+test "Undo lets go of a half-laid belt, and the world runs on" {
+  set_time_limit(10m)
+  tab = open_bakery()
+  tab.press("s")
+  for _ in 0..2 { tap(tab, clear_floor) }
+  tab.press("ctrl+z")
+  expect spares_in(tab) == ["2", "3", "2"]
+  tap(tab, upper_divider)
+  expect tab.is_disabled("Undo") and tab.count(css(".toast")) == 0
+  draw(tab)
+  wait(2s)
+  expect tab.texts(css(".batch")) == ["Batch 1 · Well stirred · 1:43"]
+}
+
+test "in the middle of a drag by the mouse or the keys, Undo takes back just that drag" {
+  set_time_limit(10m)
+  tab = open_bakery()
+  tab.press("p")
+  drag(tab, vec2(72, 41), vec2(74, 41))
+  moved = [370] + first_across[1..]
+  point_at(tab, vec2(72, 68))
+  tab.pointer_down()
+  point_at(tab, vec2(80, 68))
+  expect machines_across(tab)[1] == 400
+  tab.press("ctrl+z")
+  point_at(tab, vec2(84, 68))
+  tab.pointer_up()
+  expect machines_across(tab) == moved
+
+  point_at(tab, vec2(72, 68))
+  tab.key_down("shift")
+  for _ in 0..2 { tab.press("right") }
+  expect machines_across(tab)[1] == 380
+  tab.press("ctrl+z")
+  tab.key_up("shift")
+  expect machines_across(tab) == moved
+
+  tab.press("ctrl+shift+z")
+  expect machines_across(tab) == moved
+  tab.press("ctrl+z")
+  expect machines_across(tab) == first_across
 }

@@ -100,6 +100,17 @@ pub fn show_help(is_shown: Bool) { @shows_help = is_shown }
 
 pub fn stop_following() { @bakery.followed_cake = none }
 
+pub fn undo() {
+  end_gesture()
+  @bakery.undo(edit @holder)
+  if @is_paused { @bakery.catch_up() }
+}
+
+// A pointer whose machine is taken from it shouldn't go on to pan, or count as a tap.
+fn end_gesture() {
+  if @holder.is_holding() { @pointers = gestures.Pointers.new() }
+}
+
 pub fn toss_beans(aim: Int) {
   if @bakery.toss_beans(aim) > 0 { return }
   lack = if @bakery.spare_beans.beans_left() == 0 {

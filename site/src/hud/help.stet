@@ -29,6 +29,9 @@ pub view Help(on.close) {
     <p>
       "The first layout takes nearly six minutes over a batch. With the spare machines, can you do one in four?"
     </p>
+    <p>
+      <b>"Undo"</b> " takes back your last change to the layout, and then the one before."
+    </p>
     <details>
       <summary>"Keys"</summary>
       <p>"The arrow keys move a crosshair. Enter taps there, and holding Shift drags."</p>

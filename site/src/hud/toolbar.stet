@@ -7,6 +7,7 @@ import ../play { Arrow, Pace }
 
 pub type Order =
   | choose(Tool)
+  | undo
   | set_pace(Pace)
   | pause
   | reset_view
@@ -28,6 +29,7 @@ pub const commands: List<Command<Order>> = [
   Command { id: :choose(:build(:divider)), label: "Divider", keys: "d" },
   Command { id: :choose(:belt), label: "Belt", keys: "b" },
   Command { id: :choose(:remove), label: "Remove", keys: "x" },
+  Command { id: :undo, label: "Undo", keys: "mod+z" },
   Command { id: :toss_beans, label: "Toss in beans", keys: "t" },
   Command { id: :peek, label: "Peek at the beans", keys: "k" },
   Command { id: :pause, label: "Pause", keys: "p" },
@@ -48,9 +50,16 @@ pub const commands: List<Command<Order>> = [
   Command { id: :help, label: "How it works", keys: "?" },
 ]
 
+// A drag by the keys lasts only while Shift is held, so Undo has to work with it down.
+pub fn commands_now() -> List<Command<Order>> {
+  if not play.holder.is_holding() { return commands }
+  commands + [Command { id: Order.undo, label: "Undo", keys: "mod+shift+z" }]
+}
+
 pub fn obey(order: Order) {
   match order {
     :choose(tool) => play.choose(tool)
+    :undo => play.undo()
     :set_pace(pace) => play.set_pace(pace)
     :toss_beans => play.toss_beans(0)
     :peek => play.toggle_peeking()
@@ -108,6 +117,7 @@ pub view Tools() {
 
 pub view Controls() {
   <div class="bar" role="group" aria-label="Controls">
+    <IconButton order={:undo} icon={icons.undo_2} is_disabled={not play.bakery.can_undo()}/>
     <IconButton order={:pause} icon={icons.pause} is_on={play.is_paused}/>
     <IconButton order={:set_pace(:slow)} icon={icons.turtle} is_on={play.runs_at(:slow)}/>
     <IconButton order={:set_pace(:normal)} icon={icons.play} is_on={play.runs_at(:normal)}/>
@@ -128,13 +138,14 @@ view ToolButton(tool: Tool, icon: icons.Drawing, spare: Int? = none) {
   </IconButton>
 }
 
-view IconButton(order: Order, icon: icons.Drawing, is_on: Bool? = none, children: view()) {
+view IconButton(order: Order, icon: icons.Drawing, is_on: Bool? = none, is_disabled: Bool = false, children: view()) {
   command = command_for(order)
 
   <button
     class="ghost"
     aria-label={command.label}
     aria-pressed={is_on}
+    disabled={is_disabled}
     data-tip={command.label}
     data-tip-keys={command.keys}
     on.click={obey(order)}
