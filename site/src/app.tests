@@ -1105,6 +1105,8 @@ test "the help opens and closes" {
   tab = test_tabs.open_tab("/")
   tab.click("How it works")
   expect tab.has_text(css("dialog"), "A cake weighs 60 g, and a bean adds 1 g")
+  expect tab.has_text(css("dialog"), "Undo takes back your last change")
+  expect tab.has_text(css("dialog"), "First layout puts back the machines and belts")
   tab.click("Back to the bakery")
   expect tab.count(css("dialog")) == 0
 }
@@ -1138,6 +1140,7 @@ test "a button's key acts once, however long it's held" {
   for at in [vec2(152, 34), vec2(152, 73)] { tap(tab, at) }
   for command in toolbar.commands {
     if command.id is :steer(_) | :drag(_) | :zoom_in | :zoom_out { continue }
+    if command.keys == "" { continue }
     held = command.keys.replace("mod", "ctrl").split('+').list()
     for key in held { tab.key_down(key) }
     once = tab.screen()
@@ -1264,4 +1267,25 @@ test "in the middle of a drag by the mouse or the keys, Undo takes back just tha
   expect machines_across(tab) == moved
   tab.press("ctrl+z")
   expect machines_across(tab) == first_across
+}
+
+test "First layout is one step, lets go of a half-laid belt, and does nothing to the first layout" {
+  set_time_limit(10m)
+  tab = open_bakery()
+  tab.press("p")
+  figures_before = tab.texts(css(".batch, .scoreboard dd"))
+  tab.click("First layout")
+  expect tab.is_disabled("Undo")
+
+  drag(tab, vec2(72, 41), vec2(74, 41))
+  tab.press("s")
+  for _ in 0..2 { tap(tab, clear_floor) }
+  tab.click("First layout")
+  expect machines_across(tab) == first_across and warnings_in(tab) == []
+  tap(tab, upper_divider)
+  expect tab.count(css(".toast")) == 0
+
+  tab.click("Undo")
+  expect machines_across(tab) == [370] + first_across[1..] + [630]
+  expect tab.texts(css(".batch, .scoreboard dd")) == figures_before
 }

@@ -106,6 +106,11 @@ pub fn undo() {
   if @is_paused { @bakery.catch_up() }
 }
 
+pub fn put_back_first_layout() {
+  end_gesture()
+  @bakery.put_back_first_layout(edit @holder)
+}
+
 // A pointer whose machine is taken from it shouldn't go on to pan, or count as a tap.
 fn end_gesture() {
   if @holder.is_holding() { @pointers = gestures.Pointers.new() }

@@ -161,6 +161,12 @@ pub fn World.tap(edit self, edit holder: Hand, at: Vec2) {
   holder.tap(edit @factory, at)
 }
 
+pub fn World.put_back_first_layout(edit self, edit holder: Hand) {
+  @steps.begin_step(@factory.layout)
+  holder.let_go()
+  @factory.restore(layout.starter(current: @factory.layout))
+}
+
 pub fn World.can_undo(self) -> Bool { @steps.can_undo(@factory.layout) }
 
 // In the middle of a machine's drag it takes back just that, even if the machine hasn't budged.

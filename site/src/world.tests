@@ -199,7 +199,12 @@ const spots = [
 
 type Spot = Int where 0 <= it < 8
 type Ending = drop | cancel | change_tool | undo
-type Deed = tap(Tool, Spot) | drag(Tool, from: Spot, by_way_of: Spot, to: Spot, Ending) | undo
+
+type Deed =
+  | tap(Tool, Spot)
+  | drag(Tool, from: Spot, by_way_of: Spot, to: Spot, Ending)
+  | first_layout
+  | undo
 
 // The slow model is a stack of whole layouts, and compares the floor before and after each deed.
 fn act(edit shown: World, edit holder: Hand, edit stack: List<Layout>, deed: Deed) {
@@ -223,6 +228,11 @@ fn act(edit shown: World, edit holder: Hand, edit stack: List<Layout>, deed: Dee
           :undo if holder.is_holding() and tool != :belt => expected = before
           :undo => expected = stack.pop() else before
         }
+      }
+      :first_layout => {
+        shown.put_back_first_layout(edit holder)
+        expect looks_of(shown.factory.layout) == looks_of(layout.starter())
+        expect holder.belt_start is none
       }
       :undo => expected = stack.pop() else before
     }
@@ -269,4 +279,15 @@ test "Undo goes back through thousands of steps, and into an earlier batch" {
   expect stack.size == 3001
   for _ in 0..3001 { act(edit shown, edit holder, edit stack, :undo) }
   expect shown.factory.layout == layout.starter() and shown.batch_number == 2
+}
+
+test "First layout is no step if the floor has been rebuilt just as it was, and it moves no tray" {
+  var shown = under_way(), holder = Hand(), stack = List<Layout>()
+  deeds: List<Deed> = [:tap(:remove, 0), :tap(:build(:loader), 0), :drag(:belt, 0, 5, 1, :drop)]
+  for deed in deeds { act(edit shown, edit holder, edit stack, deed) }
+  for _ in 0..10 * ticks_per_second { shown.step() }
+
+  carts = copy shown.factory.traffic.carts
+  act(edit shown, edit holder, edit stack, :first_layout)
+  expect stack.size == 3 and shown.factory.traffic.carts == carts
 }

@@ -73,17 +73,18 @@ spec fn is_useful(belt: Belt, machines: Map<MachineId, Machine>) -> Bool {
 
 pub fn Layout.new() -> Layout { Layout {} }
 
-// A bakery that works, and that leaves room and spare machines to make it quicker.
-pub fn starter() -> Layout {
-  var layout = Layout()
+// A bakery that works, and that leaves room and spare machines to make it quicker. If it's to
+// replace another, any machine that already stands in its place keeps its id, and so its trays.
+pub fn starter(current: Layout = Layout()) -> Layout {
+  var layout = Layout { next_id: current.next_id }
   {
-    upper_loader = layout.place(:loader, vec2(72, 41))
-    lower_loader = layout.place(:loader, vec2(72, 68))
-    top_scale = layout.place(:scale, vec2(100, 35))
-    far_scale = layout.place(:scale, vec2(178, 52))
-    bottom_scale = layout.place(:scale, vec2(108, 74))
-    upper_divider = layout.place(:divider, vec2(152, 34))
-    lower_divider = layout.place(:divider, vec2(152, 73))
+    upper_loader = layout.place_as_in(current, :loader, vec2(72, 41))
+    lower_loader = layout.place_as_in(current, :loader, vec2(72, 68))
+    top_scale = layout.place_as_in(current, :scale, vec2(100, 35))
+    far_scale = layout.place_as_in(current, :scale, vec2(178, 52))
+    bottom_scale = layout.place_as_in(current, :scale, vec2(108, 74))
+    upper_divider = layout.place_as_in(current, :divider, vec2(152, 34))
+    lower_divider = layout.place_as_in(current, :divider, vec2(152, 73))
     layout.connect(upper_loader, top_scale)
     layout.connect(lower_loader, far_scale)
     layout.connect(lower_loader, bottom_scale)
@@ -107,11 +108,23 @@ pub fn Layout.place(edit self, kind: Kind, at: Vec2) -> MachineId {
   claim @belts == old @belts
   claim every id, machine in old @machines { identical(@machines.get(id), some(machine)) }
 
-  if @spare(kind) <= 0 { fail Refusal.none_left }
-  if not @has_room(at) { fail Refusal.no_room }
-  @machines[@next_id] = Machine { kind, at }
-  @next_id += 1
-  @next_id - 1
+  @add(@next_id, Machine { kind, at })
+}
+
+fn Layout.place_as_in(edit self, other: Layout, kind: Kind, at: Vec2) -> MachineId {
+  machine = Machine { kind, at }
+  @add(
+    other.machines.keys().first_where(id => other.machines[id] == machine) else @next_id,
+    machine,
+  )
+}
+
+fn Layout.add(edit self, id: MachineId, machine: Machine) -> MachineId {
+  if @spare(machine.kind) <= 0 { fail Refusal.none_left }
+  if @machines.has(id) or not @has_room(machine.at) { fail Refusal.no_room }
+  @machines[id] = machine
+  if id >= @next_id { @next_id = id + 1 }
+  id
 }
 
 // A machine stops at the edge of the floor, and stays where it is if another is in the way.

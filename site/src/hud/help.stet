@@ -30,7 +30,10 @@ pub view Help(on.close) {
       "The first layout takes nearly six minutes over a batch. With the spare machines, can you do one in four?"
     </p>
     <p>
-      <b>"Undo"</b> " takes back your last change to the layout, and then the one before."
+      <b>"Undo"</b>
+      " takes back your last change to the layout, and then the one before. "
+      <b>"First layout"</b>
+      " puts back the machines and belts that the bakery began with, and can be undone too."
     </p>
     <details>
       <summary>"Keys"</summary>

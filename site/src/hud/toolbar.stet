@@ -8,6 +8,7 @@ import ../play { Arrow, Pace }
 pub type Order =
   | choose(Tool)
   | undo
+  | first_layout
   | set_pace(Pace)
   | pause
   | reset_view
@@ -30,6 +31,7 @@ pub const commands: List<Command<Order>> = [
   Command { id: :choose(:belt), label: "Belt", keys: "b" },
   Command { id: :choose(:remove), label: "Remove", keys: "x" },
   Command { id: :undo, label: "Undo", keys: "mod+z" },
+  Command { id: :first_layout, label: "First layout" },
   Command { id: :toss_beans, label: "Toss in beans", keys: "t" },
   Command { id: :peek, label: "Peek at the beans", keys: "k" },
   Command { id: :pause, label: "Pause", keys: "p" },
@@ -60,6 +62,7 @@ pub fn obey(order: Order) {
   match order {
     :choose(tool) => play.choose(tool)
     :undo => play.undo()
+    :first_layout => play.put_back_first_layout()
     :set_pace(pace) => play.set_pace(pace)
     :toss_beans => play.toss_beans(0)
     :peek => play.toggle_peeking()
@@ -118,6 +121,7 @@ pub view Tools() {
 pub view Controls() {
   <div class="bar" role="group" aria-label="Controls">
     <IconButton order={:undo} icon={icons.undo_2} is_disabled={not play.bakery.can_undo()}/>
+    <IconButton order={:first_layout} icon={icons.house}/>
     <IconButton order={:pause} icon={icons.pause} is_on={play.is_paused}/>
     <IconButton order={:set_pace(:slow)} icon={icons.turtle} is_on={play.runs_at(:slow)}/>
     <IconButton order={:set_pace(:normal)} icon={icons.play} is_on={play.runs_at(:normal)}/>
