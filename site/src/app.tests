@@ -1289,3 +1289,166 @@ test "First layout is one step, lets go of a half-laid belt, and does nothing to
   expect machines_across(tab) == [370] + first_across[1..] + [630]
   expect tab.texts(css(".batch, .scoreboard dd")) == figures_before
 }
+
+// ## What's kept
+
+fn open_again(tab: BrowserTab) {
+  tab.reload()
+  wait(500ms)
+}
+
+fn finish_batch(tab: BrowserTab) {
+  tab.click("Fast")
+  expect test_tabs.becomes_true(3m, () => tab.is_visible("All 100 beans are found"))
+  wait(250ms)
+}
+
+test "a layout that can't finish a batch is kept too, and First layout mends it" {
+  set_time_limit(10m)
+  tab = open_bakery()
+  tab.press("x")
+  for at in [upper_divider, lower_divider] { tap(tab, at) }
+  tab.press("t")
+  open_again(tab)
+  expect tab.texts(css(".batch")) == ["Batch 1 · Well stirred · 1:40"]
+  expect tab.texts(css(".lucky dd")) == ["0"] and tab.texts(css(".spare")) == ["2", "3", "4", "100"]
+  expect warnings_in(tab) == List.filled(3, "needs a belt to a divider")
+  expect tab.is_disabled("Undo") and tab.count(css(".toast")) == 0
+
+  for (button, spare) in [("First layout", "2"), ("Undo", "4"), ("First layout", "2")] {
+    tab.click(button)
+    expect spares_in(tab)[2] == spare
+  }
+
+  finish_batch(tab)
+  expect tab.texts(css(".scoreboard dd"))[..2] == ["100", "99,900"]
+}
+
+test "a reload gives back each change to the layout, even an undone one or half a drag" {
+  set_time_limit(10m)
+  tab = open_bakery()
+  tab.press("s")
+  tap(tab, clear_floor)
+  drag(tab, vec2(72, 41), clear_floor)
+  tab.press("x")
+  tap(tab, lower_divider)
+  tab.press("ctrl+z")
+  open_again(tab)
+  expect machines_across(tab) == first_across + [630]
+  expect warnings_in(tab) == ["needs a belt to a divider"]
+
+  point_at(tab, clear_floor)
+  tab.pointer_down()
+  point_at(tab, vec2(130, 55))
+  open_again(tab)
+  expect machines_across(tab) == first_across + [650]
+
+  // The figures are those of a world that has had this layout from the start.
+  var plan = layout.starter()
+  plan.connect(0, plan.place(:scale, vec2(130, 55)))
+  var twin = world.under_way(plan)
+  for _ in 0..30 { twin.step() }
+  expect tab.texts(css(".scoreboard dd"))[1] == figures.tally_of(twin.ledger()).plain.with_commas()
+}
+
+test "the best time outlasts a reload, and First layout" {
+  set_time_limit(10m)
+  tab = test_tabs.open_tab("/")
+  tab.set_frame_rate(4)
+  finish_batch(tab)
+  expect tab.has_text(css(".finale p"), "1,049 weighings, and 5:48 on the clock")
+  wait(750ms)
+  expect tab.count(css(".tag b")) == 0
+
+  tab.reload()
+  tab.click("First layout")
+  expect tab.texts(css(".batch")) == ["Batch 1 · Well stirred · 1:40 · Best 5:48"]
+}
+
+const unusable_notice = "The layout that was kept couldn't be used, so this is the first one."
+
+fn kept_text(machines: [(Str, Int, Int)], belts: Str = "") -> Text {
+  listed = machines.map(((kind, x, y)) => "\{\"kind\":\"{kind}\",\"x\":{x},\"y\":{y}}")
+  "\{\"machines\":[{listed.join(",")}],\"belts\":[{belts}]}"
+}
+
+fn open_with(kept: Str) -> BrowserTab {
+  tab = open_blank_tab()
+  tab.store(:local, "bakery", kept)
+  tab.visit("/")
+  tab
+}
+
+test "what can't be read, or couldn't have been built, gives way to the first layout and a notice" {
+  set_time_limit(10m)
+  tab = open_with(
+    each(
+      kept_text(List.filled_by(5, k => ("loader", 70 + 20 * k, 40))),
+      kept_text([("loader", 70, 40), ("divider", 100, 40)], `{"from":0,"to":1}`),
+      kept_text([("loader", 70, 40), ("scale", 70, 40)]),
+      kept_text([("loader", 30, 40)]),
+      kept_text([("oven", 70, 40)]),
+      "beans",
+      "\{}",
+    )
+  )
+
+  expect tab.is_visible(unusable_notice)
+  expect spares_in(tab) == ["2", "3", "2"] and warnings_in(tab) == []
+}
+
+test "a layout that could have been built opens with no notice, even a bare floor" {
+  set_time_limit(10m)
+  count = each(0, 4)
+  tab = open_with(kept_text(List.filled_by(count, k => ("loader", 70 + 20 * k, 40))))
+  expect spares_in(tab) == ["{4 - count}", "6", "4"] and not tab.is_visible(unusable_notice)
+}
+
+test "the game plays on if the browser won't keep anything" {
+  set_time_limit(10m)
+  tab = open_bakery()
+  tab.set_storage_full(true)
+  tab.press("x")
+  for at in [upper_divider, lower_divider] { tap(tab, at) }
+  expect tab.count(css(".toast")) == 1
+  expect tab.is_visible("This browser won't keep your layout or your best time.")
+  tab.click("Undo")
+  wait(2s)
+  expect spares_in(tab) == ["2", "3", "3"] and tab.has_text(css(".batch"), "1:42")
+  expect tab.stored_keys(:local) == []
+
+  tab.set_storage_full(false)
+  tap(tab, vec2(72, 41))
+  open_again(tab)
+  expect spares_in(tab) == ["3", "3", "3"]
+}
+
+test "two tabs keep their own floors, and the last layout is kept with the better time" {
+  set_time_limit(10m)
+  (quick, slow) = (open_bakery(), open_bakery())
+  for tab in [quick, slow] { tab.press("p") }
+
+  // The slow tab starts with a pause in its work, and changes its layout first.
+  for tab in [slow, quick] { tab.press("x") }
+  for at in [upper_divider, lower_divider] { tap(slow, at) }
+  slow.click("Fast")
+  wait(10s)
+  slow.click("First layout")
+  slow.press("p")
+  expect spares_in(quick) == ["2", "3", "2"] and quick.is_disabled("Undo")
+
+  finish_batch(quick)
+  tap(quick, vec2(72, 41))
+  quick.press("p")
+  expect spares_in(slow) == ["2", "3", "2"]
+  finish_batch(slow)
+  expect slow.has_text(css(".batch"), "Best 6:")
+
+  open_again(quick)
+  expect spares_in(quick) == ["3", "3", "2"] and quick.has_text(css(".batch"), "Best 5:48")
+
+  // Its Undo still goes back through its own steps, and leaves the other's time alone.
+  slow.click("Undo")
+  open_again(quick)
+  expect spares_in(quick) == ["2", "3", "4"] and quick.has_text(css(".batch"), "Best 5:48")
+}

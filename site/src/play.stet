@@ -9,6 +9,7 @@ import ./camera { Camera }
 import ./floor/factory { ticks_per_second }
 import ./floor/layout { Refusal }
 import ./hand { Hand, Tool }
+import ./keeping
 import ./picture { Onlooker }
 import ./scene/platter
 import ./world
@@ -32,7 +33,7 @@ pub table Arrow | dx: F64 | dy: F64 {
 
 const zoom_step = 1.25
 
-pub var bakery = world.under_way()
+pub var bakery = world.under_way(keeping.kept_layout(), keeping.best_ticks())
 pub var eye = Camera(1.0, 1.0)
 pub var holder = Hand()
 pub var crosshair: Vec2? = none
@@ -55,6 +56,18 @@ task find_gpu {
 
     await sleep(2s)
   }
+}
+
+task keep_layout {
+  restart on @bakery.factory.layout
+
+  keeping.keep_layout(@bakery.factory.layout)
+}
+
+task keep_best_time {
+  restart on @bakery.best_ticks
+
+  if @bakery.best_ticks is some(ticks) { keeping.keep_time(ticks) }
 }
 
 pub fn run(canvas: HTMLCanvasElement) {

@@ -2,7 +2,7 @@
 import shading { Vec2, smoothstep }
 import ./floor/factory { Factory, ticks_per_second }
 import ./floor/history { History }
-import ./floor/layout { MachineId }
+import ./floor/layout { Layout, MachineId }
 import ./floor/traffic { Reading, findings_in }
 import ./hand { Hand }
 import ./jar { Jar }
@@ -81,9 +81,9 @@ proof fn no_more_lanterns_than_beans(lanterns: [Lantern], hiding: [Bool]) {
   }
 }
 
-pub fn World.new() -> World {
+pub fn World.new(plan: Layout = layout.starter(), best_ticks: Int? = none) -> World {
   first = bake(1)
-  World { baked_beans: beans_in(first), factory: Factory(layout.starter(), first) }
+  World { baked_beans: beans_in(first), factory: Factory(plan, first), best_ticks }
 }
 
 // Every visitor gets the same batches, so their times can be compared.
@@ -99,8 +99,8 @@ fn beans_in(batch: Batch) -> List<Int> {
 }
 
 // The bakery has been at work for a while when the page opens, so there's something to see.
-pub fn under_way() -> World {
-  var started = World()
+pub fn under_way(plan: Layout = layout.starter(), best_ticks: Int? = none) -> World {
+  var started = World(plan, best_ticks)
   for _ in 0..100 * ticks_per_second { started.step() }
   started
 }

@@ -33,7 +33,7 @@ pub view Help(on.close) {
       <b>"Undo"</b>
       " takes back your last change to the layout, and then the one before. "
       <b>"First layout"</b>
-      " puts back the machines and belts that the bakery began with, and can be undone too."
+      " puts back the machines and belts that the bakery began with, and can be undone too. This browser keeps your layout and your best time."
     </p>
     <details>
       <summary>"Keys"</summary>

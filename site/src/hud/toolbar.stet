@@ -142,7 +142,13 @@ view ToolButton(tool: Tool, icon: icons.Drawing, spare: Int? = none) {
   </IconButton>
 }
 
-view IconButton(order: Order, icon: icons.Drawing, is_on: Bool? = none, is_disabled: Bool = false, children: view()) {
+view IconButton(
+  order: Order,
+  icon: icons.Drawing,
+  is_on: Bool? = none,
+  is_disabled: Bool = false,
+  children: view(),
+) {
   command = command_for(order)
 
   <button
