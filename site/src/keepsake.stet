@@ -21,6 +21,21 @@ pub data Keepsake {
 
 pub Keepsake is Json
 
+// The layout has just these machines, in these places and in this order.
+spec fn has_machines(plan: Layout, kept: [KeptMachine]) -> Bool {
+  machines = plan.machines.values()
+  machines.size == kept.size and every k, one in kept {
+    identical(machines[k], Machine { kind: one.kind, at: vec2(one.x, one.y) })
+  }
+}
+
+spec fn has_belts(plan: Layout, kept: [KeptBelt]) -> Bool {
+  ids = plan.machines.keys()
+  plan.belts.size == kept.size and every k, one in kept {
+    ids.get(one.from) == plan.belts[k].from and ids.get(one.to) == plan.belts[k].to
+  }
+}
+
 pub fn Keepsake.new(plan: Layout) -> Keepsake {
   var kept = Keepsake { machines: [], belts: [] }
   kept.set_layout(plan)
@@ -28,6 +43,7 @@ pub fn Keepsake.new(plan: Layout) -> Keepsake {
 }
 
 pub fn Keepsake.set_layout(edit self, plan: Layout) {
+  claim has_machines(plan, @machines) and has_belts(plan, @belts)
   claim @best_ticks == old @best_ticks
 
   ids = plan.machines.keys()
@@ -51,8 +67,26 @@ pub fn Keepsake.offer_time(edit self, ticks: BatchTicks) {
 
 // It's built as a player would build it, so whatever a player would be refused is refused here.
 pub fn Keepsake.rebuild(self) -> Layout fails Refusal {
+  claim if succeeds {
+    has_machines(result, @machines) and has_belts(result, @belts)
+  }
+
   var plan = Layout()
-  for machine in @machines { _ = plan.place(machine.kind, vec2(machine.x, machine.y)) }
-  for belt in @belts { plan.connect(belt.from, belt.to) }
+  for placed, machine in @machines {
+    invariant has_machines(plan, @machines[..placed]) and plan.belts.is_empty()
+
+    _ = plan.place(machine.kind, vec2(machine.x, machine.y))
+  }
+
+  ids = plan.machines.keys()
+  for laid, belt in @belts {
+    invariant has_machines(plan, @machines) and has_belts(plan, @belts[..laid])
+    invariant ids == plan.machines.keys()
+
+    from = ids.get(belt.from) else fail Refusal.no_such_machine
+    to = ids.get(belt.to) else fail Refusal.no_such_machine
+    plan.connect(from, to)
+  }
+
   plan
 }

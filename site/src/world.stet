@@ -147,21 +147,34 @@ pub fn World.followed_circle(self) -> (Vec2, F32)? {
 
 // The player changes the factory only through these, so it never runs unseen.
 pub fn World.drag(edit self, edit holder: Hand, to: Vec2) {
+  claim identical(
+    @steps.start,
+    if (old holder).is_moving_machine() { old @steps.start } else { some(old @factory.layout) },
+  )
+
   if not holder.is_moving_machine() { @steps.begin_step(@factory.layout) }
   holder.drag(edit @factory, to)
 }
 
 pub fn World.drop(edit self, edit holder: Hand, at: Vec2) {
+  claim identical(@steps.start, some(old @factory.layout))
+
   @steps.begin_step(@factory.layout)
   holder.drop(edit @factory, at)
 }
 
 pub fn World.tap(edit self, edit holder: Hand, at: Vec2) {
+  claim identical(@steps.start, some(old @factory.layout))
+
   @steps.begin_step(@factory.layout)
   holder.tap(edit @factory, at)
 }
 
 pub fn World.put_back_first_layout(edit self, edit holder: Hand) {
+  claim is_only_rebuilt(old self, self)
+  claim identical(@steps.start, some(old @factory.layout))
+  claim not holder.is_holding() and holder.belt_start is none
+
   @steps.begin_step(@factory.layout)
   holder.let_go()
   @factory.restore(layout.starter(current: @factory.layout))
@@ -171,9 +184,27 @@ pub fn World.can_undo(self) -> Bool { @steps.can_undo(@factory.layout) }
 
 // In the middle of a machine's drag it takes back just that, even if the machine hasn't budged.
 pub fn World.undo(edit self, edit holder: Hand) {
+  claim is_only_rebuilt(old self, self)
+  claim not holder.is_holding() and holder.belt_start is none
+
+  // If the latest step has changed anything, the floor is just as it was before that step.
+  claim if old @steps.start is some(before) and not before.is_like(old @factory.layout) {
+    identical(@factory.layout.machines, before.machines) and @factory.layout.belts == before.belts
+  }
+
   if not holder.is_moving_machine() { @steps.find_last_change(@factory.layout) }
   holder.let_go()
   if @steps.start is some(before) { @factory.restore(before) }
+}
+
+// The clocks, the best time, the weights, the verdicts and the beans are all as they were.
+spec fn is_only_rebuilt(before: World, after: World) -> Bool {
+  (after.factory.now, after.batch_number, after.batch_ticks, after.best_ticks)
+      == (before.factory.now, before.batch_number, before.batch_ticks, before.best_ticks)
+    and identical(after.interval, before.interval)
+    and identical(after.ledger(), before.ledger())
+    and after.factory.traffic.batch.hiding == before.factory.traffic.batch.hiding
+    and after.spare_beans.tossed == before.spare_beans.tossed
 }
 
 pub fn World.toss_beans(edit self, aim: Int) -> Int { @spare_beans.toss(edit @factory, aim) }

@@ -362,15 +362,18 @@ pub fn Factory.restore(edit self, plan: Layout) {
   claim identical(@layout.machines, plan.machines) and @layout.belts == plan.belts
   claim @now == old @now
 
-  gone =
-    @layout.machines.keys().filter(id => plan.machines.get(id)?.kind != @layout.machines[id].kind)
+  before = copy @layout
   @set_down(place => match place {
-    :working(machine) | :racked(machine) => gone.has(machine)
-    :riding(belt, _) => not plan.belts.has(belt) or gone.has(belt.to)
+    :working(machine) | :racked(machine) => not is_in_both(machine, before, plan)
+    :riding(belt, _) => not (plan.belts.has(belt) and is_in_both(belt.to, before, plan))
     :stray(_) => false
   })
 
   @layout.restore(plan)
+}
+
+fn is_in_both(machine: MachineId, one: Layout, other: Layout) -> Bool {
+  one.machines.get(machine)?.kind == other.machines.get(machine)?.kind
 }
 
 fn Factory.set_down(edit self, is_affected: fn(Place) -> Bool) {

@@ -10,6 +10,22 @@ pub type History {
   pub readonly start: Layout? = none,
   earlier: undo.History<Layout> = undo.History<Layout>.new(max_steps: Size.largest()),
 }
+  // No step is forgotten, however many there are.
+  claim @earlier.max_steps == Size.largest()
+
+// After a step that has changed something, and then one that hasn't, Undo finds the first of them.
+pub proof fn skips_an_idle_step(steps: History, before: Layout, after: Layout) {
+  require not before.is_like(after) and after.is_like(after)
+  claim identical(found_after(steps, before, after), some(before))
+}
+
+fn found_after(steps: History, before: Layout, after: Layout) -> Layout? {
+  var later = steps
+  later.begin_step(before)
+  later.begin_step(after)
+  later.find_last_change(after)
+  later.start
+}
 
 pub fn History.new() -> History { History {} }
 

@@ -112,6 +112,9 @@ pub fn Layout.place(edit self, kind: Kind, at: Vec2) -> MachineId {
 }
 
 fn Layout.place_as_in(edit self, other: Layout, kind: Kind, at: Vec2) -> MachineId {
+  proved require other.next_id <= @next_id
+  claim @next_id >= old @next_id
+
   machine = Machine { kind, at }
   @add(
     other.machines.keys().first_where(id => other.machines[id] == machine) else @next_id,
@@ -120,10 +123,12 @@ fn Layout.place_as_in(edit self, other: Layout, kind: Kind, at: Vec2) -> Machine
 }
 
 fn Layout.add(edit self, id: MachineId, machine: Machine) -> MachineId {
+  proved require id <= @next_id
+
   if @spare(machine.kind) <= 0 { fail Refusal.none_left }
   if @machines.has(id) or not @has_room(machine.at) { fail Refusal.no_room }
   @machines[id] = machine
-  if id >= @next_id { @next_id = id + 1 }
+  if id == @next_id { @next_id += 1 }
   id
 }
 
