@@ -13,6 +13,29 @@ pub type History {
   // No step is forgotten, however many there are.
   claim @earlier.max_steps == Size.largest()
 
+pub fn History.new() -> History { History {} }
+
+pub fn History.begin_step(edit self, current: Layout) {
+  claim identical(@start, some(current))
+
+  if @start is some(before) and @has_changed(current) { @earlier.record(before) }
+  @start = current
+}
+
+fn History.has_changed(self, current: Layout) -> Bool {
+  @start is some(before) and not before.is_like(current)
+}
+
+pub fn History.can_undo(self, current: Layout) -> Bool {
+  @has_changed(current) or @earlier.can_undo()
+}
+
+// Makes `start` the layout from before the last step that changed anything.
+pub fn History.find_last_change(edit self, current: Layout) {
+  if @has_changed(current) { return }
+  if edit @start is some(before) { @earlier.undo(edit before) }
+}
+
 // After a step that has changed something, and then one that hasn't, Undo finds the first of them.
 pub proof fn skips_an_idle_step(steps: History, before: Layout, after: Layout) {
   require not before.is_like(after) and after.is_like(after)
@@ -25,27 +48,4 @@ fn found_after(steps: History, before: Layout, after: Layout) -> Layout? {
   later.begin_step(after)
   later.find_last_change(after)
   later.start
-}
-
-pub fn History.new() -> History { History {} }
-
-pub fn History.begin_step(edit self, current: Layout) {
-  claim identical(@start, some(current))
-
-  if @start is some(before) and @has_changed(current) { @earlier.record(before) }
-  @start = current
-}
-
-pub fn History.has_changed(self, current: Layout) -> Bool {
-  @start is some(before) and not before.is_like(current)
-}
-
-pub fn History.can_undo(self, current: Layout) -> Bool {
-  @has_changed(current) or @earlier.can_undo()
-}
-
-// Makes `start` the layout from before the last step that changed anything.
-pub fn History.find_last_change(edit self, current: Layout) {
-  if @has_changed(current) { return }
-  if edit @start is some(before) { @earlier.undo(edit before) }
 }

@@ -194,6 +194,11 @@ pub fn Layout.restore(edit self, plan: Layout) {
 
 // Whether they have the same machines, places and belts, in whatever order those were added.
 pub fn Layout.is_like(self, other: Layout) -> Bool {
+  claim if result {
+    (every id: MachineId { @machines.get(id) == other.machines.get(id) })
+      and every belt: Belt { @belts.has(belt) == other.belts.has(belt) }
+  }
+
   @machines == other.machines
     and @belts.all(belt => other.belts.has(belt))
     and other.belts.all(belt => @belts.has(belt))
