@@ -202,7 +202,8 @@ main > footer {
 
 .help { width: 34rem; border-color: var(--edge); background: #1a1533; color: var(--cream); }
 .help h2 { color: var(--gold); font: 600 24px var(--font-heading); }
-.help b { color: var(--gold); }
+.help b { color: var(--gold); white-space: nowrap; }
+.help b svg { display: inline; margin-right: 0.25em; }
 .toasts { --toasts-inset: auto 12px 64px auto; }
 .finale {
   position: fixed;

@@ -1,4 +1,5 @@
 // The dialog that explains the bakery.
+import icons { Icon }
 import widgets/dialog
 import widgets/shortcuts
 import ../rules/cakes { bean_grams, cake_grams }
@@ -27,12 +28,10 @@ pub view Help(on.close) {
       "Suspects glow brighter with each trip, until the lucky cake is alone and flies up to the garland. Tap a tray or a lantern to see the weights behind it. Tap the platter to hide more beans, and scroll or pinch to look closer."
     </p>
     <p>
-      "The first layout takes nearly six minutes over a batch. With the spare machines, can you do one in four?"
-    </p>
-    <p>
-      <b>"Undo"</b>
+      "The first layout takes nearly six minutes over a batch. With the spare machines, can you do one in four? "
+      <b><Icon name={icons.undo_2}/>"Undo"</b>
       " takes back your last change to the layout, and then the one before. "
-      <b>"First layout"</b>
+      <b><Icon name={icons.house}/>"First layout"</b>
       " puts back the machines and belts that the bakery began with, and can be undone too. This browser keeps your layout and your best time."
     </p>
     <details>
