@@ -901,6 +901,22 @@ test "however the view changes, the crosshair stays just while its spot is in th
   expect stayed > 8 and went > 2
 }
 
+test "a crosshair that goes out of sight lets go of the machine that it was dragging" {
+  set_time_limit(10m)
+  tab = open_bakery()
+  tab.press("p")
+  point_at(tab, vec2(72, 41))
+  tab.key_down("shift")
+  for _ in 0..10 { tab.press("left") }
+  tab.resize(390, 780)
+  wait(250ms)
+  expect tab.count(css(".crosshair")) == 0
+
+  before = machines_across(tab)
+  tab.press("right")
+  expect tab.count(css(".crosshair")) == 1 and machines_across(tab) == before
+}
+
 test "the mouse and the keys never drag a machine at once" {
   set_time_limit(10m)
   tab = open_bakery()
