@@ -18,8 +18,8 @@ with test_tabs
 const pixels_per_unit = 5.0
 
 // Drawing in software is slow, so it's off except during `draw`.
-fn open_bakery() -> BrowserTab {
-  tab = open_blank_tab()
+fn open_bakery(browser: Str = "tab") -> BrowserTab {
+  tab = open_blank_tab(browser: browser)
   tab.add_gpu()
   tab.resize(1010, 644)
   tab.set_frame_rate(4)
@@ -784,7 +784,7 @@ test "each tool does the same by the keys as by the mouse" {
   expect mouse.texts(css(".spare")) == ["3", "2", "2", "80"] and mouse.count(css(".trail")) == 1
   mouse.close()
 
-  keys = open_bakery()
+  keys = open_bakery(browser: "one with nothing kept")
   keys.press("p")
   var aim = first_aim
   for k, deed in deeds {
