@@ -526,6 +526,46 @@ test "guests are crowned as beans are found, and a finished batch gets fireworks
   }
 }
 
+// How many pixels a glow reaches from its middle, before its red falls below this level.
+fn reach_of(tab: BrowserTab, middle: Vec2, angle: F32, level: Int) -> Int {
+  var pixels = 0
+  for stride in [8, 1] {
+    while color_at(tab, middle + direction(angle) * (F32(pixels + stride) / 5)).r >= level {
+      pixels += stride
+    }
+  }
+
+  pixels
+}
+
+test "a firework begins as a round glow, both from afar and close up" {
+  set_time_limit(10m)
+  tab = open_bakery()
+  var twin = twin_after(500ms)
+  while not twin.factory.is_finished() { twin.step() }
+  tab.click("Fast")
+  wait(250ms * ((twin.batch_ticks - 6030) / 60))
+  tab.click("Slow")
+  tab.set_frame_rate(15)
+  while not tab.is_visible("All 100 beans are found") { wait(66ms) }
+  wait(66ms)
+  tab.press("p")
+  tab.set_frame_rate(4)
+
+  // The keys zoom in on the pointer, so the rocket stays at the same pixel.
+  middle = fireworks.rockets_after(0.01)[0].at
+  point_at(tab, middle)
+  for presses in [0, 12] {
+    for _ in 0..presses { tab.press("=") }
+    draw(tab)
+    for level in [90, 200] {
+      (straight, slanting) =
+        (reach_of(tab, middle, 1.571, level), reach_of(tab, middle, 0.785, level))
+      expect straight > 15 and (slanting - straight).abs() * 12 <= straight
+    }
+  }
+}
+
 test "the picture comes back after the GPU is lost, with the player's machines still there" {
   set_time_limit(10m)
   tab = open_bakery()

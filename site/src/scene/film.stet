@@ -36,15 +36,20 @@ fn expose(light: F32) -> F32 {
   1.4 * light / (1 + (1.4 * max(light, 0)).powi(3) + 0.3 * light).pow(1 / 3.0)
 }
 
+// It has to reach until even a firework's light has faded, or that would be cut off in a square. So
+// each sample is taken between two texels, and counts for both.
 fn blur(edit frame: Frame, source: Texture, step: Vec2) -> Texture {
   frame.render_to_texture(source.width, source.height, transparent, (edit pass) => {
     pass.fill(pixel => {
       var sum = black
-      for k in -7..=7 {
-        sum += pixel.sample(source, pixel.uv + step * F32(k)).rgb() * exp(-F32(k * k) / 18)
+      for pair in -7..=7 {
+        first = F32(2 * pair)
+        (one, next) = (exp(-first.powi(2) / 18), exp(-(first + 1).powi(2) / 18))
+        between = first + next / (one + next)
+        sum += pixel.sample(source, pixel.uv + step * between).rgb() * (one + next)
       }
 
-      sum / 7.4
+      sum / 7.5
     })
   })
 }

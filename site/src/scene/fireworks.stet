@@ -3,7 +3,7 @@
 import gpu
 import graphics { RenderPass }
 import math { tau }
-import shading { Quad, Vec2, direction, exp, random, saturate, sqrt, vec2 }
+import shading { Quad, Vec2, direction, exp, random, saturate, smoothstep, sqrt, vec2 }
 import ./garland { Lantern, flying_seconds }
 import ./paint { bell, dye, gold }
 import ./sprites { Sprite }
@@ -67,13 +67,16 @@ pub fn Rocket.spark(self, number: i32) -> Sprite {
   Sprite { at: @at + flown + vec2(0, age * age * 1.3), radius: 0.62 - lag * 0.25, color }
 }
 
+// A rocket's sparks all start at one spot, where even their faintest light adds up. So each fades
+// to nothing inside its square.
 fn draw(edit pass: RenderPass, sparks: gpu.Buffer<Sprite>) {
   pass.draw_quads(
     sparks,
     :add,
     spark => Quad.square(spark.at, spark.radius),
     (pixel, spark) => {
-      spark.color.with_alpha(bell((pixel.uv - vec2(0.5, 0.5)).length(), 0.2))
+      out = (pixel.uv - vec2(0.5, 0.5)).length()
+      spark.color.with_alpha(bell(out, 0.2) * smoothstep(0.5, 0.35, out))
     },
   )
 }
