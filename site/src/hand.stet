@@ -91,5 +91,7 @@ pub fn explain(refusal: Refusal) -> Text {
     :no_such_machine => "That machine has gone."
     :wrong_way(kind) => "A belt from a {kind.noun} has to go to a {feeds(kind).noun}."
     :already_joined => "There's a belt there already."
+    :too_dear(price, coins_left) =>
+      "That costs {price.with_noun("coin", "coins")}, and you have {coins_left} left."
   }
 }

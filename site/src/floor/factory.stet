@@ -359,6 +359,7 @@ pub fn Factory.remove_belt(edit self, belt: Belt) {
 
 // Swaps the layout for another. A machine that's in both keeps its trays, even if it moves.
 pub fn Factory.restore(edit self, plan: Layout) {
+  require plan.purse == @layout.purse
   claim identical(@layout.machines, plan.machines) and @layout.belts == plan.belts
   claim @now == old @now
 

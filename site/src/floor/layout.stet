@@ -16,12 +16,14 @@ pub const belt_half_width: F32 = 2.2
 pub const ledge = vec2(0, -8.6)
 pub const ledge_radius: F32 = 3.3
 
-// `supply` is how many of them the bakery owns.
-pub table Kind | title: Str | noun: Str | supply: Int {
-  loader       | "Loader"   | "loader"  | 4
-  scale        | "Scale"    | "scale"   | 6
-  divider      | "Divider"  | "divider" | 4
+// `supply` is how many of them the bakery owns, and `price` is in coins.
+pub table Kind | title: Str | noun: Str | supply: Int | price: u8 {
+  loader       | "Loader"   | "loader"  | 4           | 3
+  scale        | "Scale"    | "scale"   | 6           | 4
+  divider      | "Divider"  | "divider" | 4           | 2
 }
+
+pub const belt_price = 1
 
 // The only kind of machine that has any use for this one's trays.
 pub table feeds(kind: Kind) -> Kind {
@@ -34,9 +36,17 @@ pub type MachineId = Int
 pub data Machine { kind: Kind, at: Vec2 }
 pub data Belt { from: MachineId, to: MachineId }
 
-pub type Refusal = none_left | no_room | no_such_machine | wrong_way(from: Kind) | already_joined
+pub type Refusal =
+  | none_left
+  | no_room
+  | no_such_machine
+  | wrong_way(from: Kind)
+  | already_joined
+  | too_dear(price: Int, coins_left: Int)
 
+// The festival's has no purse, and so everything there is free.
 pub type Layout {
+  pub readonly purse: Size? = none,
   pub readonly machines: Map<MachineId, Machine> = Map(),
   pub readonly belts: List<Belt> = [],
   next_id: MachineId = 0,
@@ -56,7 +66,18 @@ pub type Layout {
   claim every later in 0..@belts.size {
     every earlier in 0..later { @belts[earlier] != @belts[later] }
   }
+  // It never costs more than its purse.
+  claim if @purse is some(coins) { cost_of(self) <= coins }
+  claim every method { @purse == old @purse }
   claim every id, _ in @machines { id < @next_id }
+
+pub spec fn cost_of(plan: Layout) -> Int {
+  plan.belts.size + plan.machines.values().sum(machine => match machine.kind {
+    :loader => 3
+    :scale => 4
+    :divider => 2
+  })
+}
 
 spec fn is_on_floor(at: Vec2) -> Bool { 68 <= at.x <= 190 and 30 <= at.y <= 80 }
 
@@ -71,7 +92,7 @@ spec fn is_useful(belt: Belt, machines: Map<MachineId, Machine>) -> Bool {
     and (from.kind, to.kind) is (:loader, :scale) | (:scale, :divider) | (:divider, :scale)
 }
 
-pub fn Layout.new() -> Layout { Layout {} }
+pub fn Layout.new(purse: Size? = none) -> Layout { Layout { purse } }
 
 // A bakery that works, and that leaves room and spare machines to make it quicker. If it's to
 // replace another, any machine that already stands in its place keeps its id, and so its trays.
@@ -96,6 +117,26 @@ pub fn starter(current: Layout = Layout()) -> Layout {
     layout.connect(lower_divider, bottom_scale)
   } catch _ {
     panic("the starter's layout was refused")
+  }
+
+  layout
+}
+
+// An order begins with just the upper loop of the festival's layout. Ids are kept as they are
+// there.
+pub fn upper_loop(purse: Size, current: Layout = Layout()) -> Layout {
+  claim result.purse == purse
+
+  var layout = Layout { purse, next_id: current.next_id }
+  {
+    loader = layout.place_as_in(current, :loader, vec2(72, 41))
+    scale = layout.place_as_in(current, :scale, vec2(100, 35))
+    divider = layout.place_as_in(current, :divider, vec2(152, 34))
+    layout.connect(loader, scale)
+    layout.connect(scale, divider)
+    layout.connect(divider, scale)
+  } catch _ {
+    panic("an order's first layout was refused")
   }
 
   layout
@@ -127,9 +168,14 @@ fn Layout.add(edit self, id: MachineId, machine: Machine) -> MachineId {
 
   if @spare(machine.kind) <= 0 { fail Refusal.none_left }
   if @machines.has(id) or not @has_room(machine.at) { fail Refusal.no_room }
+  @check_price(machine.kind.price)
   @machines[id] = machine
   if id == @next_id { @next_id += 1 }
   id
+}
+
+fn Layout.check_price(self, price: Int) {
+  if @coins_left() is some(coins) and coins < price { fail Refusal.too_dear(price, coins) }
 }
 
 // A machine stops at the edge of the floor, and stays where it is if another is in the way.
@@ -162,7 +208,8 @@ pub fn Layout.remove(edit self, id: MachineId) {
 
 pub fn Layout.connect(edit self, from: MachineId, to: MachineId) {
   spec belt = Belt { from, to }
-  claim succeeds == (is_useful(belt, old @machines) and not (old @belts).has(belt))
+  spec has_a_coin = if old @purse is some(coins) { cost_of(old self) < coins }
+  claim succeeds == (is_useful(belt, old @machines) and not (old @belts).has(belt) and has_a_coin)
   claim @belts == (if succeeds { old @belts + [belt] } else { old @belts })
   claim identical(@machines, old @machines)
 
@@ -170,6 +217,7 @@ pub fn Layout.connect(edit self, from: MachineId, to: MachineId) {
   target = @machines.get(to) else fail Refusal.no_such_machine
   if feeds(source.kind) != target.kind { fail Refusal.wrong_way(source.kind) }
   if @belts.has(Belt { from, to }) { fail Refusal.already_joined }
+  @check_price(belt_price)
   @belts.push(Belt { from, to })
 }
 
@@ -185,6 +233,7 @@ pub fn Layout.disconnect(edit self, belt: Belt) {
 
 // An id that has been given out isn't given again, even if its machine is now taken back.
 pub fn Layout.restore(edit self, plan: Layout) {
+  require plan.purse == @purse
   claim identical(@machines, plan.machines) and @belts == plan.belts
 
   self = Layout { ..plan, next_id: max(@next_id, plan.next_id) }
@@ -206,6 +255,18 @@ pub fn Layout.is_like(self, other: Layout) -> Bool {
 
 pub fn Layout.spare(self, kind: Kind) -> Int {
   kind.supply - @machines.values().count(machine => machine.kind == kind)
+}
+
+// Nothing is kept count of, so whatever is removed is refunded.
+pub fn Layout.coins_left(self) -> Int? {
+  claim if @purse is some(coins) { result == coins - cost_of(self) } else { result is none }
+
+  try @purse - @machines.values().sum(machine => Int(machine.kind.price)) - @belts.size * belt_price
+}
+
+pub fn Layout.can_afford(self, price: Int) -> Bool {
+  coins = @coins_left() else return true
+  price <= coins
 }
 
 pub fn Layout.has_room(self, at: Vec2, ignoring: MachineId? = none) -> Bool {

@@ -52,3 +52,26 @@ test "a machine that has been taken back doesn't pass its id on" {
   layout.restore(starter())
   expect layout.place(:loader, vec2(126, 55)) != first
 }
+
+test "what would overspend the purse is refused with its price, and what's removed is refunded" {
+  var layout = upper_loop(20)
+  expect layout.coins_left() == 8 and starter().coins_left() is none
+  scale = layout.place(:scale, vec2(100, 60))
+  _ = layout.place(:loader, vec2(70, 60))
+  expect layout.place(:divider, vec2(130, 60)) fails Refusal.too_dear(2, 1)
+  layout.connect(0, scale)
+  expect layout.connect(scale, 2) fails Refusal.too_dear(1, 0)
+  expect layout.connect(scale, 0) fails Refusal.wrong_way(:scale)
+
+  // The divider has two belts.
+  layout.remove(2)
+  expect layout.coins_left() == 4
+  layout.disconnect(Belt { from: 0, to: scale })
+  expect layout.coins_left() == 5
+}
+
+test "an order's first layout is the festival's upper loop" {
+  (first, festival) = (upper_loop(20), starter())
+  expect first.machines.values() == [0, 2, 5].map(id => festival.machines[id])
+  expect first.belts.map(belt => (belt.from, belt.to)) == [(0, 1), (1, 2), (2, 1)]
+}

@@ -5,7 +5,7 @@ import graphics { RenderPass }
 import math { tau }
 import shading { Quad, Rgb, Vec2, rgb, sin }
 import ../floor/arc { Arc }
-import ../floor/layout { Belt, Layout, MachineId, bend_from, feeds, machine_radius }
+import ../floor/layout { Belt, Layout, MachineId, belt_price, bend_from, feeds, machine_radius }
 import ../hand { Hand }
 import ./belts { Band }
 import ./machines { Body }
@@ -26,7 +26,7 @@ pub fn draw(edit pass: RenderPass, holder: Hand, plan: Layout, brush: Brush) {
   match holder.tool {
     :build(kind) => {
       machines.draw(edit pass, [Body { kind, at, opacity: 0.65 }], brush)
-      fits = plan.has_room(at) and plan.spare(kind) > 0
+      fits = plan.has_room(at) and plan.spare(kind) > 0 and plan.can_afford(kind.price)
       rings.push(Ring { at, color: if fits { allowed } else { forbidden } })
     }
     :belt if holder.belt_start is some(from) => {
@@ -64,6 +64,7 @@ fn draft_belt(plan: Layout, from: MachineId, pointer: Vec2) -> List<Band> {
 
 fn targets_of(plan: Layout, from: MachineId) -> List<Ring> {
   var rings: List<Ring> = [Ring { at: plan.machines[from].at, color: pointed_at }]
+  if not plan.can_afford(belt_price) { return rings }
   for to, machine in plan.machines {
     if machine.kind == feeds(plan.machines[from].kind) and not plan.belts.has(Belt { from, to }) {
       rings.push(Ring { at: machine.at, color: allowed })
