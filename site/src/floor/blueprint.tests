@@ -1,0 +1,48 @@
+import random
+import ../rules/batch { Batch }
+import ./factory { Factory }
+import ./helpers { Meddling, meddle, repair }
+
+fn shuffled(plan: Layout, seed: Int) -> Layout {
+  var rng = random.new(seed), ids = plan.machines.keys(), belts = plan.belts
+  rng.shuffle(edit ids)
+  rng.shuffle(edit belts)
+  var rebuilt = Layout(), new_ids = Map<Int, Int>()
+  for id in ids {
+    new_ids[id] = rebuilt.place(plan.machines[id].kind, plan.machines[id].at)
+  }
+
+  for belt in belts { rebuilt.connect(new_ids[belt.from], new_ids[belt.to]) }
+  rebuilt
+}
+
+test "a blueprint builds the same machines, places and belts, in one sequence whatever theirs was" (
+  meddlings: List<Meddling>,
+  drags: List<(u16, u16)>,
+  seed: u16,
+) {
+  var works = Factory(layout.starter(), Batch(10))
+  for meddling in meddlings {
+    meddle(edit works, meddling) catch _ { continue }
+  }
+
+  // These leave machines at the floor's edges, where many have the same x or the same y.
+  ids = works.layout.machines.keys()
+  for k, (x, y) in drags {
+    works.move(ids.get(k % 14) else continue, vec2(60 + F32(x) / 471, 25 + F32(y) / 1013))
+  }
+
+  if each(true, false) { repair(edit works) }
+  (plan, built) = (works.layout, Blueprint(works.layout).build(200))
+  expect built.machines.size == plan.machines.size and built.belts.size == plan.belts.size
+  expect plan.machines.values().all(machine => built.machines.values().has(machine))
+  expect belts_in(plan).all(belt => belts_in(built).has(belt))
+
+  again = Blueprint(shuffled(plan, seed)).build(200)
+  expect again == built and again.machines.keys() == built.machines.keys()
+}
+
+test "a blueprint can't be built from too small a purse" {
+  expect Blueprint(layout.upper_loop(20)).build(12).coins_left() == 0
+  expect Blueprint(layout.upper_loop(20)).build(11) fails Refusal.too_dear(1, 0)
+}
