@@ -8,6 +8,7 @@ import ./hand { Hand }
 import ./jar { Jar }
 import ./rules/batch { Batch }
 import ./rules/ledger { Departure, Finding, Ledger, departures_by, times_gone }
+import ./rules/orders { Order }
 import ./rules/recipes { Recipe, cakes_in_batch, cakes_per_bean }
 import ./scene/garland { Garland, Lantern, times_hung }
 import ./scene/plates { Plates }
@@ -23,8 +24,10 @@ pub const trays_charted = 48
 const reading_ticks = 2 * ticks_per_second
 
 // `latest_trays` has the first weighing of each, with the oldest first. `batch_ticks` stops
-// counting when the last cake leaves, and `interval` starts, in seconds.
+// counting when the last cake leaves, and `interval` starts, in seconds. `order` is none in the
+// festival, and any other world has just the one batch.
 pub type World {
+  pub readonly order: Order? = none,
   pub readonly factory: Factory,
   baked_beans: List<Int>,
   steps: History = History(),
@@ -44,8 +47,19 @@ pub type World {
   // What's shown leaving is just what has left.
   claim is_shown(@factory.ledger().departures, @rivers, @garland)
   // A batch has the beans that were baked in and those from the jar, and no others.
-  claim @factory.traffic.batch.bean_count()
-    == cakes_in_batch / cakes_per_bean + @spare_beans.tossed.size
+  claim if @order is some(fixed) {
+    @factory.traffic.batch.bean_count() <= fixed.beans
+  } else {
+    @factory.traffic.batch.bean_count()
+      == cakes_in_batch / cakes_per_bean + @spare_beans.tossed.size
+  }
+  // No bean is ever tossed into an order, and no other batch takes its place.
+  claim every method { @order == old @order }
+  claim every method {
+    if @order is not none {
+      @factory.traffic.batch.hiding == old @factory.traffic.batch.hiding
+    }
+  }
 
 // A cake is on the garland as often as it has left as lucky, and has been poured into a river as
 // often as it has left as plain.
@@ -86,6 +100,11 @@ pub fn World.new(plan: Layout = layout.starter(), best_ticks: Int? = none) -> Wo
   World { baked_beans: beans_in(first), factory: Factory(plan, first), best_ticks }
 }
 
+pub fn for_order(order: Order, plan: Layout) -> World {
+  batch = order.bake()
+  World { order, baked_beans: beans_in(batch), factory: Factory(plan, batch) }
+}
+
 // Every visitor gets the same batches, so their times can be compared.
 fn bake(number: Int) -> Batch { Recipe.of_batch(number).bake(cakes_in_batch, number) }
 
@@ -114,6 +133,7 @@ pub fn World.time(self) -> F32 {
 
 // This runs from 0.0 to 1.0 at the end of an interval, and is 0.0 at any other time.
 pub fn World.refilling(self) -> F32 {
+  if @order is not none { return 0 }
   smoothstep(interval_seconds - refill_seconds, interval_seconds, @interval)
 }
 
@@ -177,7 +197,10 @@ pub fn World.put_back_first_layout(edit self, edit holder: Hand) {
 
   @steps.begin_step(@factory.layout)
   holder.let_go()
-  @factory.restore(layout.starter(current: @factory.layout))
+  @factory.restore(match @factory.layout.purse {
+    some(purse) => layout.upper_loop(purse, current: @factory.layout)
+    none => layout.starter(current: @factory.layout)
+  })
 }
 
 pub fn World.can_undo(self) -> Bool { @steps.can_undo(@factory.layout) }
@@ -207,7 +230,9 @@ spec fn is_only_rebuilt(before: World, after: World) -> Bool {
     and after.spare_beans.tossed == before.spare_beans.tossed
 }
 
-pub fn World.toss_beans(edit self, aim: Int) -> Int { @spare_beans.toss(edit @factory, aim) }
+pub fn World.toss_beans(edit self, aim: Int) -> Int {
+  if @order is none { @spare_beans.toss(edit @factory, aim) } else { 0 }
+}
 
 pub fn World.catch_up(edit self) { @plates.catch_up(@factory) }
 
@@ -225,7 +250,7 @@ fn World.wait_for_next_batch(edit self) {
 
   @best_ticks = min(@best_ticks else @batch_ticks, @batch_ticks)
   @interval += 1 / F32(ticks_per_second)
-  if @interval < interval_seconds { return }
+  if @interval < interval_seconds or @order is not none { return }
 
   @batch_number += 1
   @factory.start_batch(bake(@batch_number))
