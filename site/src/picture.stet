@@ -48,8 +48,9 @@ pub fn draw(canvas: HTMLCanvasElement, shown: World, onlooker: Onlooker) {
 }
 
 fn draw_bakery(edit pass: RenderPass, shown: World, onlooker: Onlooker, brush: Brush) {
-  waiting = i32(shown.cakes_on_platter())
-  dish = Platter { waiting, lens: platter.lens_for(waiting, onlooker.holder.at, brush.time) }
+  (waiting, total) = (i32(shown.cakes_on_platter()), i32(shown.ledger().total))
+  lens = platter.lens_for(waiting, onlooker.holder.at, brush.time, total: total)
+  dish = Platter { waiting, lens, total }
   dish.draw(edit pass, brush)
   beans.draw_sparks(edit pass, shown.garland.lanterns, dish, 1 - shown.refilling())
 

@@ -6,13 +6,14 @@ import shading { Quad, Rgb, Rgba, Vec2, direction, mix, random, rgb, saturate, s
 import ../floor/factory { Factory, ticks_per_second }
 import ../floor/layout { ledge }
 import ../floor/traffic { Cart }
-import ../rules/cakes { Group }
+import ../rules/cakes { Group, Number }
 import ./paint { Brush, bell, biscuit, over, polished, shadow, shine, steel, toward_light }
 import ./platter
 import ./sprites { Sprite, seat, seat_radius }
 
 // It holds `count` cakes from number `first` up. `parent_count` is zero if they came straight from
-// the platter. `age` is in seconds, and `trips` eases up to the tray's number of trips.
+// the platter. `age` is in seconds, and `trips` eases up to the tray's number of trips. `total` is
+// the size of the batch, which says where on the platter they lay.
 pub data Plate {
   first: i32,
   count: i32,
@@ -22,6 +23,7 @@ pub data Plate {
   age: F32 = 0,
   parent_first: i32 = 0,
   parent_count: i32 = 0,
+  total: i32,
 }
 
 // Like trays, plates go by the number of their first cake.
@@ -91,11 +93,12 @@ fn goals_for(works: Factory, id: Int, racks: Map<Int, Vec2>) -> List<Plate> {
   proved require works.traffic.carts.has(id)
 
   (tray, cart) = (works.traffic.tray(id), works.traffic.carts[id])
+  total = works.ledger().total
   at = works.position_of(cart.place) + (racks.get(id) else Vec2.zero())
-  if tray.stage is not :halved(_) { return [plate_for(tray.cakes, at, cart)] }
+  if tray.stage is not :halved(_) { return [plate_for(tray.cakes, total, at, cart)] }
 
   (first, second) = tray.cakes.halves()
-  (front, back) = (plate_for(first, at, cart), plate_for(second, at, cart))
+  (front, back) = (plate_for(first, total, at, cart), plate_for(second, total, at, cart))
   if cart.place is :working(machine) and works.layout.machines[machine].kind == :scale {
     return [front, Plate { ..back, at: at + ledge, radius: min(back.radius, 3.1) }]
   }
@@ -115,9 +118,16 @@ fn goals_for(works: Factory, id: Int, racks: Map<Int, Vec2>) -> List<Plate> {
 }
 
 // A plate with fewer cakes is smaller, but not by much, so its cakes are drawn larger.
-fn plate_for(group: Group, at: Vec2, cart: Cart) -> Plate {
+fn plate_for(group: Group, total: Number, at: Vec2, cart: Cart) -> Plate {
   radius = 1.45 * F32(group.size()).pow(0.15) * (if cart.place is :racked(_) { 0.7 } else { 1 })
-  Plate { first: i32(group.from), count: i32(group.size()), at, radius, trips: F32(cart.trips) }
+  Plate {
+    first: i32(group.from),
+    count: i32(group.size()),
+    at,
+    radius,
+    trips: F32(cart.trips),
+    total: i32(total),
+  }
 }
 
 // A rack is a ring of trays around its machine, once they've waited long enough to notice. This
@@ -163,14 +173,15 @@ pub fn Plate.cake(self, number: i32) -> Sprite {
 // New cakes leave the platter one after another, and fly to their seats in a narrow stream.
 fn Plate.arriving(self, number: i32, seated: Sprite) -> Sprite {
   flown = smoothstep(0, 1, (@age - F32(number) / F32(@count) * 1.6) / 1.15)
-  start = platter.place_of(@first +% number)
+  start = platter.place_of(@first +% number, total: @total)
   outward = (@at - platter.center).normalize_or_zero()
   gate = platter.center + outward * platter.radius + seat(number, @count) * 1.5
   at = start.mix(gate, flown).mix(gate.mix(seated.at, flown), flown)
   aloft = 4 * flown * (1 - flown)
   Sprite {
     at,
-    radius: mix(platter.cake_radius, seated.radius, flown.powi(3)) + aloft * 0.09,
+    radius: mix(platter.cake_radius * platter.enlargement(@total), seated.radius, flown.powi(3))
+      + aloft * 0.09,
     color: seated.color * (1 + aloft * 0.7),
   }
 }

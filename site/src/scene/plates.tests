@@ -91,3 +91,12 @@ test "only the half that's weighed is shown on the pan, and the other waits on t
 
   expect halves > 30
 }
+
+test "a new tray's cakes fly from their own places on the platter, in a small batch too" {
+  var works = Factory(layout.starter(), Batch(5000)), plates = Plates()
+  _ = works.step()
+  plates.follow(works)
+  flying = plates.by_first[0].cake(7)
+  expect (flying.at - platter.place_of(7, total: 5000)).length() < 0.001
+  expect 0.3 < flying.radius < 0.32
+}

@@ -7,7 +7,7 @@ test "no cake vanishes in midstream, wherever its scale stands" {
   course = course_from(plan.place(:scale, at), plan)
   cream_rivers.pour(
     tray,
-    Plate { first: 500, count: i32(tray.size()), at, radius: 3, trips: 0 },
+    Plate { first: 500, count: i32(tray.size()), at, radius: 3, trips: 0, total: 100_000 },
     course,
   )
 
