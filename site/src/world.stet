@@ -165,6 +165,19 @@ pub fn World.followed_circle(self) -> (Vec2, F32)? {
   (lantern.seen_at(@refilling()), garland.lantern_radius)
 }
 
+// What the player may do that can change a layout.
+pub type Change = drag(to: Vec2) | drop(at: Vec2) | tap(at: Vec2) | first_layout | undo
+
+pub fn World.apply(edit self, edit holder: Hand, change: Change) {
+  match change {
+    :drag(to) => @drag(edit holder, to)
+    :drop(at) => @drop(edit holder, at)
+    :tap(at) => @tap(edit holder, at)
+    :first_layout => @put_back_first_layout(edit holder)
+    :undo => @undo(edit holder)
+  }
+}
+
 // The player changes the factory only through these, so it never runs unseen.
 pub fn World.drag(edit self, edit holder: Hand, to: Vec2) {
   claim identical(

@@ -35,6 +35,7 @@ pub table feeds(kind: Kind) -> Kind {
 pub type MachineId = Int
 pub data Machine { kind: Kind, at: Vec2 }
 pub data Belt { from: MachineId, to: MachineId }
+pub type Way = inward | outward
 
 pub type Refusal =
   | none_left
@@ -251,6 +252,14 @@ pub fn Layout.is_like(self, other: Layout) -> Bool {
   @machines == other.machines
     and @belts.all(belt => other.belts.has(belt))
     and other.belts.all(belt => @belts.has(belt))
+}
+
+// The first belt that this machine can't do without, and hasn't got.
+pub fn Layout.belt_wanted_by(self, id: MachineId) -> Way? {
+  proved require @machines.has(id)
+
+  if @machines[id].kind != :loader and not @belts.any(belt => belt.to == id) { return :inward }
+  if @belts.any(belt => belt.from == id) { none } else { :outward }
 }
 
 pub fn Layout.spare(self, kind: Kind) -> Int {

@@ -1,7 +1,7 @@
 // The numbers and words that the page shows about the world.
 import shading { Vec2, vec2 }
 import ../floor/factory { ticks_per_second }
-import ../floor/layout { Kind, Layout, MachineId, feeds, ledge }
+import ../floor/layout { Kind, Layout, MachineId, Way, feeds, ledge }
 import ../floor/traffic { Reading }
 import ../rules/cakes { bean_grams }
 import ../rules/forecast { Sample, tray_size }
@@ -85,15 +85,13 @@ fn backlog(racked: Int) -> Text? {
 }
 
 fn missing_belt(plan: Layout, id: MachineId) -> Text? {
-  kind = plan.machines[id].kind
-  if kind != :loader and not plan.belts.any(belt => belt.to == id) {
-    return "needs a belt from {suppliers_of(kind)}"
-  }
+  need_of(plan.machines[id].kind, try plan.belt_wanted_by(id))
+}
 
-  if plan.belts.any(belt => belt.from == id) {
-    none
-  } else {
-    "needs a belt to a {feeds(kind).noun}"
+fn need_of(kind: Kind, way: Way) -> Text {
+  match way {
+    :inward => "needs a belt from {suppliers_of(kind)}"
+    :outward => "needs a belt to a {feeds(kind).noun}"
   }
 }
 
