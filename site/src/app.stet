@@ -35,7 +35,7 @@ view Page() {
     ></canvas>
     <Tags/>
     <Scoreboard/>
-    if play.bakery.followed_cake is some(cake) { <TrailCard cake={cake}/> }
+    if play.bakery.shown().followed_cake is some(cake) { <TrailCard cake={cake}/> }
     <Finale/>
     <Hint/>
     <footer><TrayChart/><Tools/><Controls/></footer>

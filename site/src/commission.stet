@@ -10,7 +10,12 @@ import ./world { Change, World }
 pub type Phase = planning | running | finished
 
 // Why a run can't start, or a layout can't be changed just now.
-pub type Hitch = no_machine(Kind) | no_belt(Kind, Way) | under_way | result_is_shown
+pub type Hitch =
+  | no_machine(Kind)
+  | no_belt(Kind, Way)
+  | already_started
+  | under_way
+  | result_is_shown
 
 // `is_new_best` and `shares` are from the last run that finished.
 pub type Commission {
@@ -80,7 +85,7 @@ pub fn Commission.start(edit self) {
     @run is some(fresh) and fresh.ticks() == 0 and @shares.is_empty()
   }
 
-  if @phase() == :running { fail Hitch.under_way }
+  if @phase() == :running { fail Hitch.already_started }
   plan = @floor.factory.layout
   for kind in Kind.all {
     if plan.spare(kind) == kind.supply { fail Hitch.no_machine(kind) }

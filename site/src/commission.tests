@@ -2,7 +2,6 @@ import shading { Vec2, vec2 }
 import ./floor/factory { ticks_per_second }
 import ./floor/layout { Refusal }
 import ./hand { Tool }
-import ./hud/figures { clock }
 
 const loader = vec2(72, 41)
 const scale = vec2(100, 35)
@@ -60,7 +59,7 @@ test "a run can't start while a kind of machine is missing, or a machine wants a
   expect job.start() fails Hitch.no_belt(:scale, :outward)
   drag(edit job, :belt, clear_floor, divider)
   job.start()
-  expect job.start() fails Hitch.under_way
+  expect job.start() fails Hitch.already_started
 }
 
 test "a run that's cut short leaves no trace, even a tick before its end" {

@@ -5,14 +5,18 @@ import graphics
 import shading { Vec2 }
 import extra/gestures
 import widgets/toasts
+import ./bakery { Bakery }
 import ./camera { Camera }
+import ./commission { Commission, Hitch }
 import ./floor/factory { ticks_per_second }
 import ./floor/layout { Refusal }
 import ./hand { Hand, Tool }
+import ./hud/figures
 import ./keeping
 import ./picture { Onlooker }
+import ./rules/orders { Order }
 import ./scene/platter
-import ./world
+import ./world { Change }
 
 // A hidden tab gets no frames, and the bakery shouldn't race to catch up afterward.
 const longest_frame_ms = 250.0
@@ -33,7 +37,11 @@ pub table Arrow | dx: F64 | dy: F64 {
 
 const zoom_step = 1.25
 
-pub var bakery = world.under_way(keeping.kept_layout(), keeping.best_ticks())
+pub var bakery = Bakery(
+  world.under_way(keeping.kept_layout(), keeping.best_ticks()),
+  Order.all.map(order => Commission(order, layout.upper_loop(order.purse))),
+)
+
 pub var eye = Camera(1.0, 1.0)
 pub var holder = Hand()
 pub var crosshair: Vec2? = none
@@ -59,15 +67,15 @@ task find_gpu {
 }
 
 task keep_layout {
-  restart on @bakery.factory.layout
+  restart on @bakery.festival.factory.layout
 
-  keeping.keep_layout(@bakery.factory.layout)
+  keeping.keep_layout(@bakery.festival.factory.layout)
 }
 
 task keep_best_time {
-  restart on @bakery.best_ticks
+  restart on @bakery.festival.best_ticks
 
-  if @bakery.best_ticks is some(ticks) { keeping.keep_time(ticks) }
+  if @bakery.festival.best_ticks is some(ticks) { keeping.keep_time(ticks) }
 }
 
 pub fn run(canvas: HTMLCanvasElement) {
@@ -86,7 +94,7 @@ pub fn run(canvas: HTMLCanvasElement) {
     if not @eye.has_size(width, height) { @eye.resize(width, height) }
     if @has_gpu == true {
       graphics.resize_to_display(canvas)
-      picture.draw(canvas, @bakery, Onlooker {
+      picture.draw(canvas, @bakery.shown(), Onlooker {
         view: @eye.view(),
         holder: @holder,
         is_peeking: @is_peeking,
@@ -111,17 +119,17 @@ pub fn toggle_peeking() { @is_peeking = not @is_peeking }
 
 pub fn show_help(is_shown: Bool) { @shows_help = is_shown }
 
-pub fn stop_following() { @bakery.followed_cake = none }
+pub fn stop_following() { @bakery.follow(none) }
 
 pub fn undo() {
   end_gesture()
-  @bakery.undo(edit @holder)
+  make(:undo)
   if @is_paused { @bakery.catch_up() }
 }
 
 pub fn put_back_first_layout() {
   end_gesture()
-  @bakery.put_back_first_layout(edit @holder)
+  make(:first_layout)
 }
 
 // A pointer whose machine is taken from it shouldn't go on to pan, or count as a tap.
@@ -131,7 +139,7 @@ fn end_gesture() {
 
 pub fn toss_beans(aim: Int) {
   if @bakery.toss_beans(aim) > 0 { return }
-  lack = if @bakery.spare_beans.beans_left() == 0 {
+  lack = if @bakery.festival.spare_beans.beans_left() == 0 {
     "The jar is empty"
   } else {
     "There's no cake to hide them in"
@@ -154,7 +162,7 @@ pub fn press(event: PointerEvent) {
     return
   }
 
-  @holder.press(@bakery.factory, @eye.point_under(event.x, event.y))
+  @holder.press(@bakery.shown().factory, @eye.point_under(event.x, event.y))
 }
 
 // A drag that isn't holding a machine moves the view.
@@ -189,7 +197,7 @@ pub fn steer(arrow: Arrow, is_dragging: Bool) {
   if not is_dragging {
     drop_at_crosshair()
   } else if not @holder.is_holding() {
-    @holder.press(@bakery.factory, from)
+    @holder.press(@bakery.shown().factory, from)
   }
 
   to = @eye.lead(from, arrow.dx, arrow.dy)
@@ -236,17 +244,24 @@ fn tap(at: Vec2) {
     return
   }
 
-  if @holder.tool == :move { @bakery.followed_cake = @bakery.cake_under(at) }
-  @bakery.tap(edit @holder, at) catch refusal { warn_of(refusal) }
+  if @holder.tool == :move { @bakery.follow(@bakery.shown().cake_under(at)) }
+  make(:tap(at))
 }
 
 fn drag(to: Vec2) {
-  @bakery.drag(edit @holder, to)
+  make(:drag(to))
   if @is_paused and @holder.is_holding() { @bakery.catch_up() }
 }
 
-fn drop(at: Vec2) {
-  @bakery.drop(edit @holder, at) catch refusal { warn_of(refusal) }
+fn drop(at: Vec2) { make(:drop(at)) }
+
+fn make(change: Change) {
+  @bakery.apply(edit @holder, change) catch problem {
+    warn_of(match problem {
+      Refusal(refusal) => hand.explain(refusal)
+      Hitch(hitch) => figures.explain(hitch)
+    })
+  }
 }
 
-fn warn_of(refusal: Refusal) { toasts.show(hand.explain(refusal), kind: :warning) }
+fn warn_of(problem: Str) { toasts.show(problem, kind: :warning) }

@@ -1,5 +1,6 @@
 // The numbers and words that the page shows about the world.
 import shading { Vec2, vec2 }
+import ../commission { Hitch }
 import ../floor/factory { ticks_per_second }
 import ../floor/layout { Kind, Layout, MachineId, Way, feeds, ledge }
 import ../floor/traffic { Reading }
@@ -97,4 +98,14 @@ fn need_of(kind: Kind, way: Way) -> Text {
 
 fn suppliers_of(kind: Kind) -> Text {
   Kind.all.filter(other => feeds(other) == kind).map(other => "a {other.noun}").join(" or ")
+}
+
+pub fn explain(hitch: Hitch) -> Text {
+  match hitch {
+    :no_machine(kind) => "The order can't start without a {kind.noun}."
+    :no_belt(kind, way) => "The order can't start while a {kind.noun} {need_of(kind, way)}."
+    :already_started => "The order is already running."
+    :under_way => "The layout can't be changed during a run. Stop it first."
+    :result_is_shown => "Go back to planning to change the layout."
+  }
 }

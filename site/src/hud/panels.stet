@@ -8,14 +8,14 @@ import ./figures { clock, outlook }
 import ./trail { trail_of }
 
 pub view Scoreboard() {
-  live tally = figures.tally_of(play.bakery.ledger())
-  live number = play.bakery.batch_number
+  live tally = figures.tally_of(play.bakery.shown().ledger())
+  live number = play.bakery.shown().batch_number
 
   <header class="scoreboard">
     <h1>"Find the Lucky Beans"</h1>
     <p class="batch">
-      "Batch {@number} · {Recipe.of_batch(@number).title} · {clock(play.bakery.batch_ticks)}"
-      if play.bakery.best_ticks is some(best) { " · Best {clock(best)}" }
+      "Batch {@number} · {Recipe.of_batch(@number).title} · {clock(play.bakery.shown().batch_ticks)}"
+      if play.bakery.best_ticks() is some(best) { " · Best {clock(best)}" }
     </p>
     <dl>
       <div class="lucky"><dt>"lucky"</dt><dd>{@tally.lucky.with_commas()}</dd></div>
@@ -28,7 +28,7 @@ pub view Scoreboard() {
 
 // A bar for each of the latest trays. Those that the loaders have forgotten are faint.
 pub view TrayChart() {
-  live trays = play.bakery.latest_trays
+  live trays = play.bakery.shown().latest_trays
 
   <figure class="chart">
     <svg
@@ -49,12 +49,12 @@ pub view TrayChart() {
         />
       }
     </svg>
-    <figcaption>{outlook(play.bakery.factory.forecast.lately())}</figcaption>
+    <figcaption>{outlook(play.bakery.shown().factory.forecast.lately())}</figcaption>
   </figure>
 }
 
 pub view Tags() {
-  live tags = figures.tags_in(play.bakery)
+  live tags = figures.tags_in(play.bakery.shown())
 
   <div class="tags">
     for tag in @tags {
@@ -83,7 +83,7 @@ pub view Crosshair() {
 }
 
 pub view TrailCard(cake: Int) {
-  live followed = trail_of(play.bakery.ledger(), cake)
+  live followed = trail_of(play.bakery.shown().ledger(), cake)
 
   <aside class="trail" aria-label="The weights behind this cake">
     <header>
@@ -103,12 +103,12 @@ pub view TrailCard(cake: Int) {
 }
 
 pub view Finale() {
-  if play.bakery.factory.is_finished() {
-    tally = figures.tally_of(play.bakery.ledger())
+  if play.bakery.shown().factory.is_finished() {
+    tally = figures.tally_of(play.bakery.shown().ledger())
     <section class="finale" role="status">
       <h2>"All {tally.lucky} beans are found"</h2>
       <p>
-        "{(tally.lucky + tally.plain).with_commas()} cakes took {tally.weighings.with_commas()} weighings, and {clock(play.bakery.batch_ticks)} on the clock."
+        "{(tally.lucky + tally.plain).with_commas()} cakes took {tally.weighings.with_commas()} weighings, and {clock(play.bakery.shown().batch_ticks)} on the clock."
       </p>
     </section>
   }

@@ -105,14 +105,14 @@ pub view Tools() {
       <ToolButton
         tool={:build(kind)}
         icon={icon_for(kind)}
-        spare={play.bakery.factory.layout.spare(kind)}
+        spare={play.bakery.shown().factory.layout.spare(kind)}
       />
     }
     <ToolButton tool={:belt} icon={icons.spline}/>
     <ToolButton tool={:remove} icon={icons.eraser}/>
     <hr/>
     <IconButton order={:toss_beans} icon={icons.bean}>
-      <small class="beans spare">"{play.bakery.spare_beans.beans_left()}"</small>
+      <small class="beans spare">"{play.bakery.shown().spare_beans.beans_left()}"</small>
     </IconButton>
     <IconButton order={:peek} icon={icons.eye} is_on={play.is_peeking}/>
   </div>
@@ -120,7 +120,7 @@ pub view Tools() {
 
 pub view Controls() {
   <div class="bar" role="group" aria-label="Controls">
-    <IconButton order={:undo} icon={icons.undo_2} is_disabled={not play.bakery.can_undo()}/>
+    <IconButton order={:undo} icon={icons.undo_2} is_disabled={not play.bakery.floor().can_undo()}/>
     <IconButton order={:first_layout} icon={icons.house}/>
     <IconButton order={:pause} icon={icons.pause} is_on={play.is_paused}/>
     <IconButton order={:set_pace(:slow)} icon={icons.turtle} is_on={play.runs_at(:slow)}/>
