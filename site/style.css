@@ -60,7 +60,7 @@ canvas:focus-visible { outline: 2px solid var(--edge); outline-offset: -2px; }
 .scoreboard dl div:nth-child(2) { min-width: calc(var(--unit) * 12); }
 .scoreboard dt { color: var(--faint); font-size: inherit; font-weight: 400; }
 .scoreboard dd { margin: 0; font-size: calc(var(--unit) * 3.3); font-weight: 600; line-height: 1.1; }
-.scoreboard .lucky dd { color: var(--gold); }
+.scoreboard .coins, .scoreboard .lucky dd { color: var(--gold); }
 
 /* The tags on the machines */
 
@@ -168,15 +168,25 @@ main > footer {
 }
 .bar button { min-height: 32px; padding: 0 8px; gap: 5px; color: var(--cream); }
 .bar button[aria-pressed="true"] { background: var(--gold); color: #24160a; }
+.bar .run { min-width: 46px; border: 1px solid; background: none; color: var(--gold); font-weight: 600; }
 .bar hr { height: auto; margin: 4px 3px; border: 0; border-left: 1px solid var(--edge); }
 .spare { padding: 0 5px; border: 1px solid; border-radius: 1em; color: inherit; font-size: 11px; opacity: 0.75; }
 
-@media (max-width: 1240px) {
+@media (max-width: 1290px) {
   .bar button { padding: 0 6px; }
 }
 
-@media (max-width: 1180px) {
+@media (max-width: 1220px) {
   .bar button[aria-pressed="false"] .name { display: none; }
+}
+
+@media (max-width: 1009px) {
+  .bar .orders { display: none; }
+}
+
+/* At these widths the buttons only just fit in one row, with the chart or without it. */
+@media (931px <= width <= 970px), (655px <= width <= 700px) {
+  .bar button { padding: 0 5px; }
 }
 
 /* The chart goes before it would push the buttons onto a second row, over the crowd. */
@@ -200,8 +210,14 @@ main > footer {
 
 /* Notices */
 
-.help { width: 34rem; border-color: var(--edge); background: #1a1533; color: var(--cream); }
-.help h2 { color: var(--gold); font: 600 24px var(--font-heading); }
+.help, .board { border-color: var(--edge); background: #1a1533; color: var(--cream); }
+.help { width: 34rem; }
+.board { width: 48rem; }
+.board tr { --row-background: #1a1533; }
+.board thead th { background: #1a1533; }
+.board button:not(.ghost) { border: 1px solid var(--edge); background: none; color: var(--cream); }
+.board button[aria-current="true"] { background: var(--gold); color: #24160a; }
+.help h2, .board h2 { color: var(--gold); font: 600 24px var(--font-heading); }
 .help b { color: var(--gold); white-space: nowrap; }
 .help b svg { display: inline; margin-right: 0.25em; }
 .toasts { --toasts-inset: auto 12px 64px auto; }

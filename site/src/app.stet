@@ -3,6 +3,7 @@ import browser
 import widgets/shortcuts
 import widgets/toasts
 import widgets/tooltips
+import ./hud/board { Board }
 import ./hud/help { Help }
 import ./hud/panels { Crosshair, Finale, Scoreboard, Tags, TrailCard, TrayChart }
 import ./hud/toolbar { Controls, Hint, Tools, commands_now, obey }
@@ -14,8 +15,8 @@ view Page() {
   <main
     class="dark"
     on.keydown={
-      order = @listener.press(event, commands_now()) else return
-      if order.repeats() or not event.repeat { obey(order) }
+      request = @listener.press(event, commands_now()) else return
+      if request.repeats() or not event.repeat { obey(request) }
     }
     on.keyup={if event.key == "Shift" { play.drop_at_crosshair() }}
   >
@@ -43,6 +44,7 @@ view Page() {
     if play.has_gpu == false {
       <p class="finale" role="alert">"This page needs a browser with WebGPU."</p>
     }
+    if play.shows_board { <Board/> }
     if play.shows_help { <Help on.close={play.show_help(false)}/> }
     <toasts.ToastList/>
     <tooltips.Tooltips/>

@@ -1203,6 +1203,9 @@ test "a button's key acts once, however long it's held" {
     tab.key_repeat(held[held.size - 1])
     expect tab.screen() == once
     for key in held { tab.key_up(key) }
+
+    // The board would keep the other keys from the page.
+    if command.id == :orders { tab.click("Close") }
   }
 }
 
@@ -1507,4 +1510,138 @@ test "two tabs keep their own floors, and the last layout is kept with the bette
   slow.click("Undo")
   open_again(quick)
   expect spares_in(quick) == ["2", "3", "4"] and quick.has_text(css(".batch"), "Best 5:48")
+}
+
+// ## Orders
+
+const upper_scale = vec2(100, 35)
+
+fn choose(tab: BrowserTab, title: Str) {
+  tab.click("Orders")
+  tab.click(title)
+}
+
+fn open_order(title: Str) -> BrowserTab {
+  tab = open_bakery()
+  choose(tab, title)
+  tab
+}
+
+fn heading_in(tab: BrowserTab) -> Text { tab.texts(css(".batch"))[0] }
+
+fn figures_in(tab: BrowserTab) -> List<Text> { tab.texts(css(".scoreboard dd")) }
+
+fn coins_in(tab: BrowserTab) -> Text { tab.texts(css(".coins"))[0] }
+
+// Each order's row, with its cells joined by bars.
+fn board_in(tab: BrowserTab) -> List<Text> {
+  tab.click("Orders")
+  cells = tab.texts(css(".board tbody :is(th, td)"))
+  tab.click("Close")
+  cells.chunks(9).map(row => row.join("|"))
+}
+
+test "the board lists each order, and any of them or the festival can be chosen" {
+  set_time_limit(10m)
+  tab = open_bakery()
+  tab.press("p")
+  expect board_in(tab) == [
+    "Tea party|5,000|6|20 coins|2:02|1:20|1:05|–|–",
+    "Haystack|100,000|3|30 coins|3:00|2:00|1:35|–|–",
+    "Spilled jar|10,000|200|30 coins|6:30|5:15|4:40|–|–",
+    "Harvest fair|100,000|100|40 coins|6:00|4:50|4:20|–|–",
+  ]
+
+  for (title, coins) in [("Haystack", 18), ("Spilled jar", 18), ("Harvest fair", 28)] {
+    choose(tab, title)
+    expect heading_in(tab) == "{title} · 0:00 · {coins} coins left"
+    expect machines_across(tab) == [360, 500, 760] and warnings_in(tab) == []
+  }
+
+  choose(tab, "The festival")
+  expect heading_in(tab) == "Batch 1 · Well stirred · 1:40" and machines_across(tab) == first_across
+
+  // An order's keys do nothing here.
+  before = tab.screen()
+  for key in ["r", "q"] { tab.press(key) }
+  expect tab.screen() == before
+}
+
+test "an order opens with a full platter, and nothing works until it's started" {
+  set_time_limit(10m)
+  tab = open_order("Tea party")
+  wait(10s)
+  expect heading_in(tab) == "Tea party · 0:00 · 8 coins left" and spares_in(tab) == ["3", "5", "3"]
+  expect figures_in(tab) == ["0", "0", "0", "0"] and tab.count(css(".tag b")) == 0
+
+  // Peeking marks the six beans, and one of them may be under the lens.
+  tab.press("k")
+  draw(tab)
+  expect count_around(tab, platter.center, 25, color => not is_dark(color)) >= 20
+  places = [504, 1217, 1816, 2919, 3352, 4875].map(cake => platter.place_of(i32(cake), total: 5000))
+  expect places.count(at => is_green(color_at(tab, at))) >= 5
+}
+
+test "what would overspend is refused with its price, and Remove, Undo and First layout refund" {
+  set_time_limit(10m)
+  tab = open_order("Tea party")
+  for at in [clear_floor, vec2(100, 70)] {
+    tab.click("Scale")
+    tap(tab, at)
+  }
+
+  expect coins_in(tab) == "0 coins left"
+  drag(tab, vec2(72, 41), clear_floor)
+  expect tab.is_visible("That costs 1 coin, and you have 0 left.")
+  tab.click("Loader")
+  tap(tab, vec2(160, 70))
+  expect tab.is_visible("That costs 3 coins, and you have 0 left.")
+  tab.click("Start")
+  expect tab.is_visible(
+    "The order can't start while a scale needs a belt from a loader or a divider."
+  )
+  wait(2s)
+  expect heading_in(tab) == "Tea party · 0:00 · 0 coins left"
+
+  tab.press("ctrl+z")
+  expect coins_in(tab) == "4 coins left"
+  tab.press("x")
+  tap(tab, upper_divider)
+  expect coins_in(tab) == "8 coins left"
+  tab.press("r")
+  expect tab.is_visible("The order can't start without a divider.")
+  tab.press("ctrl+z")
+  expect coins_in(tab) == "4 coins left"
+  wait(10s)
+  tab.click("First layout")
+  expect coins_in(tab) == "8 coins left" and machines_across(tab) == [360, 500, 760]
+}
+
+test "Start lets go of a machine in mid-drag, and unpauses" {
+  set_time_limit(10m)
+  tab = open_order("Tea party")
+  tab.press("p")
+  point_at(tab, upper_divider)
+  tab.pointer_down()
+  point_at(tab, vec2(140, 34))
+  tab.press("r")
+  point_at(tab, vec2(130, 34))
+  tab.pointer_up()
+  wait(2s)
+  expect machines_across(tab) == [360, 500, 700] and tab.count(css(".toast")) == 0
+  expect heading_in(tab) == "Tea party · 0:02 · 8 coins left"
+}
+
+test "the toolbar is one row from 661 pixels wide, in the festival and in an order" {
+  set_time_limit(10m)
+  tab = open_bakery()
+  tab.press("p")
+  for title in ["The festival", "Tea party"] {
+    choose(tab, title)
+    tab.press("d")
+    for width in [661, 701, 931, 971, 1010, 1221, 1291] {
+      tab.resize(width, 584)
+      expect tab.bounding_box(css("main > footer")).height < 60.0
+    }
+  }
 }

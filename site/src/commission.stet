@@ -1,9 +1,10 @@
 // An order, with the floor on which the player plans it. Nothing ever works on that floor. A run
 // has a copy of its own, and so leaves no trace when it's thrown away.
 import ./floor/blueprint { Blueprint }
+import ./floor/factory { ticks_per_second }
 import ./floor/layout { Kind, Layout, Way, cost_of }
 import ./hand { Hand }
-import ./rules/orders { Order }
+import ./rules/orders { Medal, Order }
 import ./run { Run, Share }
 import ./world { Change, World }
 
@@ -47,6 +48,8 @@ pub fn Commission.phase(self) -> Phase {
   current = @run else return :planning
   if current.is_finished() { :finished } else { :running }
 }
+
+pub fn Commission.medal(self) -> Medal? { @order.medal_at(try @best_ticks / ticks_per_second) }
 
 pub fn Commission.shown(self) -> read World {
   if @run is some(current) { current.shown } else { @floor }

@@ -18,7 +18,7 @@ import ./scene/sprites
 import ./world { World }
 
 // What the picture needs to know about the player.
-pub data Onlooker { view: Camera2d, holder: Hand, is_peeking: Bool }
+pub data Onlooker { view: Camera2d, holder: Hand, can_build: Bool, is_peeking: Bool }
 
 pub fn draw(canvas: HTMLCanvasElement, shown: World, onlooker: Onlooker) {
   var frame = Frame.new(canvas)
@@ -41,7 +41,7 @@ pub fn draw(canvas: HTMLCanvasElement, shown: World, onlooker: Onlooker) {
     sprites.draw(edit pass, afloat, brush)
     draw_bakery(edit pass, shown, onlooker, brush)
     draw_festival(edit pass, shown, brush)
-    draw_guides(edit pass, shown, onlooker.holder, brush)
+    draw_guides(edit pass, shown, onlooker, brush)
   })
 
   film.develop(frame, scene)
@@ -69,10 +69,12 @@ fn draw_festival(edit pass: RenderPass, shown: World, brush: Brush) {
   fireworks.draw_rockets(edit pass, fireworks.rockets_after(shown.interval))
 }
 
-fn draw_guides(edit pass: RenderPass, shown: World, holder: Hand, brush: Brush) {
+fn draw_guides(edit pass: RenderPass, shown: World, onlooker: Onlooker, brush: Brush) {
   if shown.followed_circle() is some((at, radius)) {
     guides.draw_following(edit pass, at, radius, brush)
   }
 
-  guides.draw(edit pass, holder, shown.factory.layout, brush)
+  if onlooker.can_build {
+    guides.draw(edit pass, onlooker.holder, shown.factory.layout, brush)
+  }
 }

@@ -49,8 +49,13 @@ pub var has_gpu: Bool? = none
 pub var is_paused = false
 pub var is_peeking = false
 pub var shows_help = false
+pub var shows_board = false
 var pace = Pace.normal
 var pointers = gestures.Pointers.new()
+
+// It's none in the festival.
+pub live phase = @bakery.commission()?.phase()
+live can_build = @phase is none | some(:planning)
 
 // A browser may take its GPU away, as after a long sleep, and then have none for a while. The world
 // keeps nothing on the GPU, so it loses nothing.
@@ -97,6 +102,7 @@ pub fn run(canvas: HTMLCanvasElement) {
       picture.draw(canvas, @bakery.shown(), Onlooker {
         view: @eye.view(),
         holder: @holder,
+        can_build: @can_build,
         is_peeking: @is_peeking,
       })
     }
@@ -139,13 +145,47 @@ fn end_gesture() {
 
 pub fn toss_beans(aim: Int) {
   if @bakery.toss_beans(aim) > 0 { return }
+  if @bakery.open is not none {
+    warn_of("No beans can be tossed into an order.")
+    return
+  }
+
   lack = if @bakery.festival.spare_beans.beans_left() == 0 {
     "The jar is empty"
   } else {
     "There's no cake to hide them in"
   }
 
-  toasts.show("{lack} until the next batch.", kind: :warning)
+  warn_of("{lack} until the next batch.")
+}
+
+// ## Orders
+
+pub fn show_board(is_shown: Bool) { @shows_board = is_shown }
+
+// It's none for the festival.
+pub fn open(order: Order?) {
+  end_gesture()
+  @bakery.choose(edit @holder, order)
+  @shows_board = false
+}
+
+pub fn start() {
+  if @bakery.open is none { return }
+  was_holding = @holder.is_holding()
+  @bakery.start(edit @holder) catch hitch {
+    warn_of(figures.explain(hitch))
+    return
+  }
+
+  if was_holding { @pointers = gestures.Pointers.new() }
+  @is_paused = false
+}
+
+pub fn return_to_planning() {
+  if @can_build { return }
+  end_gesture()
+  @bakery.return_to_planning(edit @holder)
 }
 
 // ## The pointer

@@ -7,6 +7,7 @@ import ../floor/traffic { Reading }
 import ../rules/cakes { bean_grams }
 import ../rules/forecast { Sample, tray_size }
 import ../rules/ledger { Ledger, Verdict }
+import ../rules/recipes { Recipe }
 import ../world { World }
 
 pub data Tally { lucky: Int, plain: Int, weighings: Int, subtractions: Int }
@@ -23,6 +24,11 @@ pub fn tally_of(book: Ledger) -> Tally {
 
 fn declared(book: Ledger, verdict: Verdict) -> Int {
   book.departures.sum(gone => if gone.verdict == verdict { gone.cakes.size() } else { 0 })
+}
+
+pub fn title_of(shown: World) -> Text {
+  if shown.order is some(order) { return order.title }
+  "Batch {shown.batch_number} · {Recipe.of_batch(shown.batch_number).title}"
 }
 
 pub fn clock(ticks: Int) -> Text {

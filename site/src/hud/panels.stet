@@ -2,20 +2,21 @@
 import icons { Icon }
 import ../play
 import ../rules/forecast { largest_tray, trays_remembered }
-import ../rules/recipes { Recipe }
 import ../world { trays_charted }
 import ./figures { clock, outlook }
 import ./trail { trail_of }
 
 pub view Scoreboard() {
   live tally = figures.tally_of(play.bakery.shown().ledger())
-  live number = play.bakery.shown().batch_number
 
   <header class="scoreboard">
     <h1>"Find the Lucky Beans"</h1>
     <p class="batch">
-      "Batch {@number} · {Recipe.of_batch(@number).title} · {clock(play.bakery.shown().batch_ticks)}"
+      "{figures.title_of(play.bakery.shown())} · {clock(play.bakery.shown().batch_ticks)}"
       if play.bakery.best_ticks() is some(best) { " · Best {clock(best)}" }
+      if play.bakery.floor().factory.layout.coins_left() is some(coins) {
+        " · " <b class="coins">"{coins.with_noun("coin", "coins")} left"</b>
+      }
     </p>
     <dl>
       <div class="lucky"><dt>"lucky"</dt><dd>{@tally.lucky.with_commas()}</dd></div>

@@ -1,14 +1,18 @@
 // The buttons along the bottom of the page, and the keys.
 import icons { Icon }
 import widgets/shortcuts { Command }
-import ../floor/layout { Kind }
+import ../commission { Phase }
+import ../floor/layout { Kind, belt_price }
 import ../hand { Tool }
 import ../play { Arrow, Pace }
 
-pub type Order =
+pub type Request =
   | choose(Tool)
   | undo
   | first_layout
+  | orders
+  | start
+  | stop
   | set_pace(Pace)
   | pause
   | reset_view
@@ -21,9 +25,9 @@ pub type Order =
   | zoom_out
 
 // Whether it goes on for as long as its key is held.
-pub fn Order.repeats(self) -> Bool { self is :steer(_) | :drag(_) | :zoom_in | :zoom_out }
+pub fn Request.repeats(self) -> Bool { self is :steer(_) | :drag(_) | :zoom_in | :zoom_out }
 
-pub const commands: List<Command<Order>> = [
+pub const commands: List<Command<Request>> = [
   Command { id: :choose(:move), label: "Move", keys: "escape" },
   Command { id: :choose(:build(:loader)), label: "Loader", keys: "l" },
   Command { id: :choose(:build(:scale)), label: "Scale", keys: "s" },
@@ -32,6 +36,9 @@ pub const commands: List<Command<Order>> = [
   Command { id: :choose(:remove), label: "Remove", keys: "x" },
   Command { id: :undo, label: "Undo", keys: "mod+z" },
   Command { id: :first_layout, label: "First layout" },
+  Command { id: :orders, label: "Orders", keys: "o" },
+  Command { id: :start, label: "Start", keys: "r" },
+  Command { id: :stop, label: "Stop", keys: "q" },
   Command { id: :toss_beans, label: "Toss in beans", keys: "t" },
   Command { id: :peek, label: "Peek at the beans", keys: "k" },
   Command { id: :pause, label: "Pause", keys: "p" },
@@ -53,16 +60,19 @@ pub const commands: List<Command<Order>> = [
 ]
 
 // A drag by the keys lasts only while Shift is held, so Undo has to work with it down.
-pub fn commands_now() -> List<Command<Order>> {
+pub fn commands_now() -> List<Command<Request>> {
   if not play.holder.is_holding() { return commands }
-  commands + [Command { id: Order.undo, label: "Undo", keys: "mod+shift+z" }]
+  commands + [Command { id: Request.undo, label: "Undo", keys: "mod+shift+z" }]
 }
 
-pub fn obey(order: Order) {
-  match order {
+pub fn obey(request: Request) {
+  match request {
     :choose(tool) => play.choose(tool)
     :undo => play.undo()
     :first_layout => play.put_back_first_layout()
+    :orders => play.show_board(true)
+    :start => play.start()
+    :stop => play.return_to_planning()
     :set_pace(pace) => play.set_pace(pace)
     :toss_beans => play.toss_beans(0)
     :peek => play.toggle_peeking()
@@ -86,6 +96,19 @@ fn hint_for(tool: Tool) -> Text {
   }
 }
 
+fn hint_in_order(phase: Phase, tool: Tool) -> Text {
+  if phase != :planning {
+    return "The layout stays as it is during a run. Tap a tray to follow it."
+  }
+
+  match tool {
+    :move => "Spend your coins on machines and belts, drag the machines into place, and then Start."
+    :build(kind) => "Tap the floor to set down a {kind.noun}, for {kind.price} coins."
+    :belt => "For {belt_price} coin, drag a belt from a loader to a scale, on to a divider, or back to a scale."
+    :remove => "Tap a machine or a belt to take it away, and get its coins back."
+  }
+}
+
 fn icon_for(kind: Kind) -> icons.Drawing {
   match kind {
     :loader => icons.layout_grid
@@ -95,7 +118,11 @@ fn icon_for(kind: Kind) -> icons.Drawing {
 }
 
 pub view Hint() {
-  <p class="hint">{hint_for(play.holder.tool)}</p>
+  tool = play.holder.tool
+
+  <p class="hint">
+    {if play.phase is some(phase) { hint_in_order(phase, tool) } else { hint_for(tool) }}
+  </p>
 }
 
 pub view Tools() {
@@ -111,45 +138,70 @@ pub view Tools() {
     <ToolButton tool={:belt} icon={icons.spline}/>
     <ToolButton tool={:remove} icon={icons.eraser}/>
     <hr/>
-    <IconButton order={:toss_beans} icon={icons.bean}>
-      <small class="beans spare">"{play.bakery.shown().spare_beans.beans_left()}"</small>
-    </IconButton>
-    <IconButton order={:peek} icon={icons.eye} is_on={play.is_peeking}/>
+    if play.phase is some(phase) {
+      <RunButton request={if phase == :running { :stop } else { :start }}/>
+    } else {
+      <IconButton request={:toss_beans} icon={icons.bean}>
+        <small class="beans spare">"{play.bakery.festival.spare_beans.beans_left()}"</small>
+      </IconButton>
+    }
+    <IconButton request={:peek} icon={icons.eye} is_on={play.is_peeking}/>
   </div>
 }
 
 pub view Controls() {
   <div class="bar" role="group" aria-label="Controls">
-    <IconButton order={:undo} icon={icons.undo_2} is_disabled={not play.bakery.floor().can_undo()}/>
-    <IconButton order={:first_layout} icon={icons.house}/>
-    <IconButton order={:pause} icon={icons.pause} is_on={play.is_paused}/>
-    <IconButton order={:set_pace(:slow)} icon={icons.turtle} is_on={play.runs_at(:slow)}/>
-    <IconButton order={:set_pace(:normal)} icon={icons.play} is_on={play.runs_at(:normal)}/>
-    <IconButton order={:set_pace(:fast)} icon={icons.rabbit} is_on={play.runs_at(:fast)}/>
-    <IconButton order={:reset_view} icon={icons.maximize}/>
-    <IconButton order={:help} icon={icons.circle_question_mark}/>
+    <IconButton request={:orders} icon={icons.medal}>
+      <span class="orders">"Orders"</span>
+    </IconButton>
+    <IconButton
+      request={:undo}
+      icon={icons.undo_2}
+      is_disabled={not play.bakery.floor().can_undo()}
+    />
+    <IconButton request={:first_layout} icon={icons.house}/>
+    <IconButton request={:pause} icon={icons.pause} is_on={play.is_paused}/>
+    <IconButton request={:set_pace(:slow)} icon={icons.turtle} is_on={play.runs_at(:slow)}/>
+    <IconButton request={:set_pace(:normal)} icon={icons.play} is_on={play.runs_at(:normal)}/>
+    <IconButton request={:set_pace(:fast)} icon={icons.rabbit} is_on={play.runs_at(:fast)}/>
+    <IconButton request={:reset_view} icon={icons.maximize}/>
+    <IconButton request={:help} icon={icons.circle_question_mark}/>
   </div>
 }
 
-fn command_for(order: Order) -> Command<Order> {
-  commands.first_where(command => command.id == order) else panic("every button has a command")
+fn command_for(request: Request) -> Command<Request> {
+  commands.first_where(command => command.id == request) else panic("every button has a command")
 }
 
 view ToolButton(tool: Tool, icon: icons.Drawing, spare: Int? = none) {
-  <IconButton order={:choose(tool)} icon={icon} is_on={play.holder.tool == tool}>
+  <IconButton request={:choose(tool)} icon={icon} is_on={play.holder.tool == tool}>
     <span class="name">{command_for(:choose(tool)).label}</span>
     if spare is some(count) { <small class="spare">"{count}"</small> }
   </IconButton>
 }
 
+// It takes the place of the jar, which an order has no use for.
+view RunButton(request: Request) {
+  command = command_for(request)
+
+  <button
+    class="run"
+    data-tip={command.label}
+    data-tip-keys={command.keys}
+    on.click={obey(request)}
+  >
+    {command.label}
+  </button>
+}
+
 view IconButton(
-  order: Order,
+  request: Request,
   icon: icons.Drawing,
   is_on: Bool? = none,
   is_disabled: Bool = false,
   children: view(),
 ) {
-  command = command_for(order)
+  command = command_for(request)
 
   <button
     class="ghost"
@@ -158,7 +210,7 @@ view IconButton(
     disabled={is_disabled}
     data-tip={command.label}
     data-tip-keys={command.keys}
-    on.click={obey(order)}
+    on.click={obey(request)}
   >
     <Icon name={icon}/>
     children()
