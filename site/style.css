@@ -127,6 +127,51 @@ canvas:focus-visible { outline: 2px solid var(--edge); outline-offset: -2px; }
   .trail button { position: absolute; top: 2px; right: 4px; }
 }
 
+/* The result of an order's run */
+
+/* In an order the cards stay below the scoreboard, which has the coins. The trail gives way first. */
+main.in-order { padding-top: calc(var(--unit) * 17 + 25px); }
+.in-order .trail { flex-shrink: 1000; margin-top: 0; }
+
+.result {
+  position: relative;
+  width: 240px;
+  min-height: 64px;
+  margin: auto auto 4px;
+  overflow-y: auto;
+  padding: 10px 14px 12px;
+  border: 1px solid var(--gold);
+  border-radius: 14px;
+  background: rgb(17 13 34 / 0.94);
+  font-size: 12.5px;
+  text-align: center;
+}
+.result h2 { margin: 0 0 0.15em; color: var(--gold); font: 600 1.8em var(--font-heading); }
+.result p { margin: 0; }
+.result button { margin-top: 0.6em; }
+.result + .hint { margin-top: 0; }
+
+/* On a phone that's held sideways, it's beside the scoreboard and the trail. */
+@media (max-height: 583px) and (min-width: 560px) {
+  .result { position: fixed; top: 8px; right: 8px; max-height: calc(100vh - 148px); margin: 0; }
+  .result + .hint { margin-top: auto; }
+}
+
+/* Where there's room, it lies on the empty platter, where there are never any tags. The platter is
+   70 units left of the middle of the courtyard, and 2 above it. */
+@media (min-width: 1010px) and (min-height: 584px) {
+  .result {
+    position: fixed;
+    top: calc((100vh - 74px) / 2 - var(--fitted-unit) * 2);
+    left: calc(50vw - var(--fitted-unit) * 70);
+    width: calc(var(--fitted-unit) * 46);
+    margin: 0;
+    font-size: max(12.5px, var(--unit) * 2.5);
+    translate: -50% -50%;
+  }
+  .result + .hint { margin-top: auto; }
+}
+
 /* The bar along the bottom */
 
 main > footer {

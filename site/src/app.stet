@@ -5,7 +5,7 @@ import widgets/toasts
 import widgets/tooltips
 import ./hud/board { Board }
 import ./hud/help { Help }
-import ./hud/panels { Crosshair, Finale, Scoreboard, Tags, TrailCard, TrayChart }
+import ./hud/panels { Crosshair, Finale, ResultCard, Scoreboard, Tags, TrailCard, TrayChart }
 import ./hud/toolbar { Controls, Hint, Tools, commands_now, obey }
 import ./play
 
@@ -14,6 +14,7 @@ var listener = shortcuts.Listener()
 view Page() {
   <main
     class="dark"
+    class.in-order={play.bakery.open is not none}
     on.keydown={
       request = @listener.press(event, commands_now()) else return
       if request.repeats() or not event.repeat { obey(request) }
@@ -38,6 +39,7 @@ view Page() {
     <Scoreboard/>
     if play.bakery.shown().followed_cake is some(cake) { <TrailCard cake={cake}/> }
     <Finale/>
+    <ResultCard/>
     <Hint/>
     <footer><TrayChart/><Tools/><Controls/></footer>
     <Crosshair/>

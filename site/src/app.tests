@@ -1,5 +1,6 @@
 import shading { Vec2, direction, vec2 }
 import test_tabs { BoundingBox, BrowserTab, TestColor, css, open_blank_tab, wait }
+import ./camera { Camera }
 import ./floor/arc { Arc }
 import ./floor/layout { Kind }
 import ./hud/figures
@@ -11,6 +12,8 @@ import ./scene/garland { Lantern }
 import ./scene/platter { Platter }
 import ./scene/rivers { Pour }
 import ./world { World }
+import ./run { Run }
+import ./floor/blueprint { Blueprint }
 
 with test_tabs
 
@@ -1643,5 +1646,215 @@ test "the toolbar is one row from 661 pixels wide, in the festival and in an ord
       tab.resize(width, 584)
       expect tab.bounding_box(css("main > footer")).height < 60.0
     }
+  }
+}
+
+fn result_in(tab: BrowserTab) -> List<Text> { tab.texts(css(".result :is(h2, p)")) }
+
+fn shares_in(tab: BrowserTab) -> List<Text> {
+  tab.texts(css(".tag b")).filter(text => text.ends_with("%"))
+}
+
+fn wait_for_result(tab: BrowserTab) {
+  expect test_tabs.becomes_true(3m, () => tab.count(css(".result")) == 1)
+}
+
+fn run_fast(tab: BrowserTab) {
+  tab.click("Start")
+  tab.click("Fast")
+  wait_for_result(tab)
+}
+
+const tea_party_effort = "5,000 cakes took 74 weighings, and 2:02 on the clock."
+
+test "Tea party ends with bronze and each machine's share, and does the same again at Fast" {
+  set_time_limit(10m)
+  tab = test_tabs.open_tab("/")
+  tab.set_frame_rate(4)
+  choose(tab, "Tea party")
+  tab.click("Start")
+  wait(122s)
+  expect result_in(tab) == [] and shares_in(tab) == []
+  wait(1s)
+
+  // The result stays, where a festival's next batch would have begun.
+  for _ in 0..2 {
+    expect result_in(tab)
+      == ["Bronze medal", tea_party_effort, "A new best!", "Finish in 1:20 for silver."]
+    expect figures_in(tab)[..3] == ["6", "4,994", "74"] and shares_in(tab) == ["53%", "42%", "16%"]
+    expect heading_in(tab) == "Tea party · 2:02 · Best 2:02 · 8 coins left"
+    wait(15s)
+  }
+
+  tab.click("First layout")
+  expect tab.is_visible("Go back to planning to change the layout.")
+  tab.click("Start")
+  expect result_in(tab) == [] and shares_in(tab) == []
+  tab.click("Fast")
+  wait_for_result(tab)
+  expect result_in(tab)[..3] == ["Bronze medal", tea_party_effort, "No new best. Yours is 2:02."]
+  expect figures_in(tab)[..3] == ["6", "4,994", "74"] and shares_in(tab) == ["53%", "42%", "16%"]
+  expect board_in(tab)[0].ends_with("|2:02|Bronze") and board_in(tab)[1].ends_with("|–|–")
+}
+
+test "Spilled jar wins no medal as it opens, and its shares stay until the divider is moved" {
+  set_time_limit(10m)
+  tab = open_order("Spilled jar")
+  run_fast(tab)
+  expect result_in(tab) == [
+    "No medal",
+    "10,000 cakes took 792 weighings, and 10:33 on the clock.",
+    "A new best!",
+    "Finish in 6:30 for bronze.",
+  ]
+
+  expect figures_in(tab)[..2] == ["200", "9,800"] and shares_in(tab) == ["15%", "87%", "47%"]
+  tab.click("Back to planning")
+  expect result_in(tab) == [] and shares_in(tab) == ["15%", "87%", "47%"]
+  expect heading_in(tab) == "Spilled jar · 0:00 · Best 10:33 · 18 coins left"
+  drag(tab, upper_divider, clear_floor)
+  expect shares_in(tab) == [] and board_in(tab)[2].ends_with("|10:33|–")
+}
+
+test "nothing can be changed during a run, and Stop leaves no trace of it" {
+  set_time_limit(10m)
+  tab = open_order("Tea party")
+  for key in ["s", "x"] {
+    tab.press(key)
+    tap(tab, clear_floor)
+  }
+
+  tab.click("Start")
+  tab.click("Fast")
+  wait(7500ms)
+  tab.press("x")
+  tap(tab, upper_divider)
+  expect tab.is_visible("The layout can't be changed during a run. Stop it first.")
+  tab.press("escape")
+  drag(tab, upper_scale, clear_floor)
+  tab.press("ctrl+z")
+  tab.click("First layout")
+  tab.press("t")
+  expect tab.is_visible("No beans can be tossed into an order.")
+  tap(tab, platter.center)
+  expect machines_across(tab) == [360, 500, 760]
+  expect heading_in(tab) == "Tea party · 0:30 · 8 coins left"
+  wait_for_result(tab)
+  expect result_in(tab)[1] == tea_party_effort and figures_in(tab)[0] == "6"
+
+  var twin = Run(:tea_party, Blueprint(layout.upper_loop(20)))
+  for _ in 0..110 * 60 { twin.step() }
+  (hook, plates) = (twin.shown.garland.lanterns[0].hook, twin.shown.plates.by_first.values())
+  guests = crowd.guests(twin.shown.garland.lanterns, false, 0)
+  tab.click("Start")
+  wait(27500ms)
+  tab.press("p")
+  tap(tab, hook)
+  draw(tab)
+  expect heading_in(tab).starts_with("Tea party · 1:50") and tab.is_visible("Cake 505 is lucky")
+  expect is_golden(color_at(tab, hook + vec2(0, 0.6))) and not crowned_in(tab, guests).is_empty()
+  expect plates.any(plate => color_at(tab, plate.cake(0).at).r > 150)
+
+  tab.click("Stop")
+  draw(tab)
+  expect heading_in(tab) == "Tea party · 0:00 · Best 2:02 · 8 coins left"
+  expect figures_in(tab) == ["0", "0", "0", "0"]
+    and tab.count(css(".trail, .tag b, .chart rect")) == 0
+  expect not is_golden(color_at(tab, hook + vec2(0, 0.6))) and crowned_in(tab, guests) == []
+  expect plates.all(plate => color_at(tab, plate.cake(0).at).r <= 150)
+
+  // The refusals took nothing from the history.
+  tab.click("Undo")
+  expect machines_across(tab) == [360, 500, 760, 630]
+}
+
+test "the festival waits while an order is run, and goes on from where it was left" {
+  set_time_limit(10m)
+  tab = open_bakery()
+  for key in ["p", "t", "x"] { tab.press(key) }
+  tap(tab, lower_divider)
+  point_at(tab, vec2(195, 100))
+  draw(tab)
+  trays = twin_after(500ms).plates.by_first.values().map(plate => plate.cake(0).at)
+  (before, colors) =
+    (tab.texts(css(".scoreboard, .tags, .chart")), trays.map(at => color_at(tab, at)))
+
+  choose(tab, "Tea party")
+  run_fast(tab)
+  tab.press("p")
+  choose(tab, "The festival")
+  draw(tab)
+  expect tab.texts(css(".scoreboard, .tags, .chart")) == before
+  expect trays.map(at => color_at(tab, at)) == colors and tab.texts(css(".beans")) == ["80"]
+  tab.click("Undo")
+  expect machines_across(tab) == first_across and warnings_in(tab) == []
+}
+
+test "an order can be chosen, built, run and put away by the keys alone" {
+  set_time_limit(10m)
+  tab = open_bakery()
+  tab.press("o")
+  while not tab.is_focused("Tea party") { tab.press("tab") }
+  tab.press("enter")
+  var aim = first_aim
+  by_keys(tab, edit aim, :drag(vec2(151, 34.4), vec2(125, 34.4)))
+  for key in ["r", "3"] { tab.press(key) }
+
+  // However many steps a drag has, it's refused once.
+  by_keys(tab, edit aim, :drag(vec2(125, 34.4), vec2(131, 34.4)))
+  expect machines_across(tab) == [360, 500, 630] and tab.count(css(".toast")) == 1
+  wait_for_result(tab)
+  tab.press("q")
+  expect result_in(tab) == [] and shares_in(tab).size == 3
+  for key in ["r", "q"] { tab.press(key) }
+  expect tab.is_visible("Start") and shares_in(tab) == []
+}
+
+fn expect_whole_and_apart(tab: BrowserTab, selector: Str) {
+  (window, boxes) = (tab.bounding_box(css("canvas")), tab.bounding_boxes(css(selector)))
+  for k, box in boxes {
+    expect box.x >= 0.0 and box.x + box.width <= window.width
+    expect box.y >= 0.0 and box.y + box.height <= window.height
+    expect boxes[..k].filter(other => other.overlaps(box)) == []
+  }
+}
+
+test "the result and the board fit wherever the toolbar does, and in a large window it hides no tag" {
+  set_time_limit(10m)
+  tab = open_order("Tea party")
+  drag(tab, vec2(72, 41), vec2(60, 55))
+  run_fast(tab)
+  wait(1s)
+  tab.press("p")
+  var twin = Run(:tea_party, Blueprint(layout.upper_loop(20)))
+  while twin.shown.garland.lanterns.is_empty() { twin.step() }
+  small = [(320, 568), (390, 780), (481, 800), (568, 320), (700, 360), (881, 500), (940, 600)]
+  for is_following in [false, true] {
+    tab.resize(1010, 644)
+    wait(250ms)
+    if is_following { tap(tab, twin.shown.garland.lanterns[0].hook) }
+    expect tab.count(css(".trail")) == Int(is_following)
+    for (width, height) in small + large_windows {
+      tab.resize(width, height)
+      wait(250ms)
+      expect_whole_and_apart(tab, ".result, .scoreboard, .trail, .hint, .chart, .bar")
+      card = tab.bounding_box(css(".result"))
+      button = tab.bounding_box("Back to planning")
+      expect button.y + button.height <= card.y + card.height
+      if width < 1010 { continue }
+
+      // No machine stands further left than this loader, and no tag is 100 pixels wide.
+      expect not tab.bounding_boxes(css(".tag")).any(tag => tag.overlaps(card))
+      expect card.x + card.width
+        < Camera(F64(width), F64(height)).pixel_of(layout.top_left).0 - 50.0
+    }
+  }
+
+  tab.click("Orders")
+  for (width, height) in small {
+    tab.resize(width, height)
+    expect_whole_and_apart(tab, ".board")
+    expect not tab.overflows_horizontally(css(".board"))
+    for cell in tab.bounding_boxes(css(".board td")) { expect cell.x + cell.width <= F64(width) }
   }
 }

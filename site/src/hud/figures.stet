@@ -1,6 +1,6 @@
 // The numbers and words that the page shows about the world.
 import shading { Vec2, vec2 }
-import ../commission { Hitch }
+import ../commission { Commission, Hitch }
 import ../floor/factory { ticks_per_second }
 import ../floor/layout { Kind, Layout, MachineId, Way, feeds, ledge }
 import ../floor/traffic { Reading }
@@ -8,6 +8,7 @@ import ../rules/cakes { bean_grams }
 import ../rules/forecast { Sample, tray_size }
 import ../rules/ledger { Ledger, Verdict }
 import ../rules/recipes { Recipe }
+import ../run { Share }
 import ../world { World }
 
 pub data Tally { lucky: Int, plain: Int, weighings: Int, subtractions: Int }
@@ -49,15 +50,16 @@ pub fn outlook(lately: Sample) -> Text {
 // A note that's pinned to the floor. It has no title if it's the sum beside a scale's ledge.
 pub data Tag { key id: Int, at: Vec2, title: Text = "", text: Text, is_warning: Bool = false }
 
-pub fn tags_in(shown: World) -> List<Tag> {
+pub fn tags_in(shown: World, shares: [Share] = []) -> List<Tag> {
   var tags = List<Tag>()
   for id, machine in shown.factory.layout.machines {
     warning = missing_belt(shown.factory.layout, id) else backlog(shown.factory.rack_of(id).size)
+    share = shares.first_where(one => one.at == machine.at).map(one => "{one.percent}%")
     tags.push(Tag {
       id: 2 * id,
       at: machine.at + vec2(0, 8.2),
       title: machine.kind.title,
-      text: warning else display_of(shown, id),
+      text: warning else share else display_of(shown, id),
       is_warning: warning is not none,
     })
 
@@ -104,6 +106,33 @@ fn need_of(kind: Kind, way: Way) -> Text {
 
 fn suppliers_of(kind: Kind) -> Text {
   Kind.all.filter(other => feeds(other) == kind).map(other => "a {other.noun}").join(" or ")
+}
+
+// What's said at the end of an order's run.
+pub data Outcome { medal: Text, effort: Text, best: Text, next_medal: Text }
+
+pub fn outcome_of(job: Commission) -> Outcome? {
+  whole = try job.run
+  if not whole.is_finished() { return none }
+  (order, seconds) = (job.order, whole.ticks() / ticks_per_second)
+  Outcome {
+    medal: order.medal_at(seconds).map(won => "{won.title} medal") else "No medal",
+    effort: effort_of(whole.shown),
+    best: if job.is_new_best {
+      "A new best!"
+    } else {
+      "No new best. Yours is {clock(try job.best_ticks)}."
+    },
+    next_medal: match order.next_medal_at(seconds) {
+      some(next) => "Finish in {clock(order.seconds_for(next) * ticks_per_second)} for {next.name}."
+      none => "There's no higher medal."
+    },
+  }
+}
+
+pub fn effort_of(shown: World) -> Text {
+  tally = tally_of(shown.ledger())
+  "{(tally.lucky + tally.plain).with_commas()} cakes took {tally.weighings.with_commas()} weighings, and {clock(shown.batch_ticks)} on the clock."
 }
 
 pub fn explain(hitch: Hitch) -> Text {

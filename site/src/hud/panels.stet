@@ -55,7 +55,7 @@ pub view TrayChart() {
 }
 
 pub view Tags() {
-  live tags = figures.tags_in(play.bakery.shown())
+  live tags = figures.tags_in(play.bakery.shown(), shares: play.bakery.commission()?.shares else [])
 
   <div class="tags">
     for tag in @tags {
@@ -104,13 +104,24 @@ pub view TrailCard(cake: Int) {
 }
 
 pub view Finale() {
-  if play.bakery.shown().factory.is_finished() {
-    tally = figures.tally_of(play.bakery.shown().ledger())
+  if play.bakery.open is none and play.bakery.festival.factory.is_finished() {
     <section class="finale" role="status">
-      <h2>"All {tally.lucky} beans are found"</h2>
-      <p>
-        "{(tally.lucky + tally.plain).with_commas()} cakes took {tally.weighings.with_commas()} weighings, and {clock(play.bakery.shown().batch_ticks)} on the clock."
-      </p>
+      <h2>"All {figures.tally_of(play.bakery.festival.ledger()).lucky} beans are found"</h2>
+      <p>{figures.effort_of(play.bakery.festival)}</p>
+    </section>
+  }
+}
+
+pub view ResultCard() {
+  live outcome = figures.outcome_of(try play.bakery.commission())
+
+  if @outcome is some(outcome) {
+    <section class="result" role="status">
+      <h2>{outcome.medal}</h2>
+      <p>{outcome.effort}</p>
+      <p><b>{outcome.best}</b></p>
+      <p>{outcome.next_medal}</p>
+      <button class="primary" on.click={play.return_to_planning()}>"Back to planning"</button>
     </section>
   }
 }

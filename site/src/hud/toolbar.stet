@@ -97,8 +97,12 @@ fn hint_for(tool: Tool) -> Text {
 }
 
 fn hint_in_order(phase: Phase, tool: Tool) -> Text {
-  if phase != :planning {
+  if phase == :running {
     return "The layout stays as it is during a run. Tap a tray to follow it."
+  }
+
+  if phase == :finished {
+    return "Each tag shows how much of the run its machine spent working."
   }
 
   match tool {
