@@ -260,8 +260,11 @@ main > footer {
 .board { width: 48rem; }
 .board tr { --row-background: #1a1533; }
 .board thead th { background: #1a1533; }
-.board button:not(.ghost) { border: 1px solid var(--edge); background: none; color: var(--cream); }
+.board button:not(.ghost) { border: 1px solid rgb(240 190 100 / 0.5); background: none; color: var(--cream); }
 .board button[aria-current="true"] { background: var(--gold); color: #24160a; }
+@media (560px <= width <= 760px) {
+  .board :is(th, td, td button) { padding-inline: 4px; font-size: 12.5px; }
+}
 .help h2, .board h2 { color: var(--gold); font: 600 24px var(--font-heading); }
 .help b { color: var(--gold); white-space: nowrap; }
 .help b svg { display: inline; margin-right: 0.25em; }

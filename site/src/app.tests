@@ -1855,6 +1855,8 @@ test "the result and the board fit wherever the toolbar does, and in a large win
     tab.resize(width, height)
     expect_whole_and_apart(tab, ".board")
     expect not tab.overflows_horizontally(css(".board"))
-    for cell in tab.bounding_boxes(css(".board td")) { expect cell.x + cell.width <= F64(width) }
+    for cell in tab.bounding_boxes(css(".board td")) {
+      expect cell.x + cell.width <= F64(width - 30)
+    }
   }
 }

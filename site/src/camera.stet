@@ -21,7 +21,7 @@ const leading_margin = 20.0
 
 // `is_moved` says that the player has zoomed or panned since the view was last reset.
 pub type Camera {
-  width: F64 = 1.0,
+  pub readonly width: F64 = 1.0,
   height: F64 = 1.0,
   placement: Placement = Placement {},
   is_moved: Bool = false,

@@ -8,6 +8,9 @@ import ../play
 import ../rules/orders { Order }
 import ./figures { clock }
 
+// A window that's narrower than this many pixels has a card for each order.
+const table_width = 560.0
+
 data Row {
   order: Order,
   cakes: Text,
@@ -60,7 +63,7 @@ pub view Board() {
   <dialog.Dialog class="board" aria-label="The board of orders" on.close={play.show_board(false)}>
     <h2>"Orders"</h2>
     <p>"Each is always the same batch. Build within its purse, and beat the clock for a medal."</p>
-    <data_table.Table table={@table} label="Orders">
+    <data_table.Table table={@table} label="Orders" cards={play.eye.width < table_width}>
       view cell(row, field) {
         match field {
           "order" => <Choice order={row.order}/>
