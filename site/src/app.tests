@@ -1860,3 +1860,99 @@ test "the result and the board fit wherever the toolbar does, and in a large win
     }
   }
 }
+
+// ## What's kept of the orders
+
+test "a reload opens the festival, and the board still has an order's best time and medal" {
+  set_time_limit(10m)
+  tab = test_tabs.open_tab("/")
+  tab.set_frame_rate(4)
+  choose(tab, "Tea party")
+  run_fast(tab)
+  tab.reload()
+  expect heading_in(tab) == "Batch 1 · Well stirred · 1:40" and tab.count(css(".toast")) == 0
+  expect board_in(tab).map(row => row.ends_with("|2:02|Bronze")) == [true, false, false, false]
+
+  choose(tab, "Tea party")
+  expect heading_in(tab) == "Tea party · 0:00 · Best 2:02 · 8 coins left"
+  run_fast(tab)
+  expect result_in(tab)[2] == "No new best. Yours is 2:02."
+}
+
+// This is what the page kept before there were orders, after batch 1 and with no dividers.
+const old_keepsake = `{"machines":[{"kind":"loader","x":72,"y":41},{"kind":"loader","x":72,"y":68},{"kind":"scale","x":100,"y":35},{"kind":"scale","x":178,"y":52},{"kind":"scale","x":108,"y":74}],"belts":[{"from":0,"to":2},{"from":1,"to":3},{"from":1,"to":4}],"best_ticks":20908}`
+
+// Three loaders, two scales and a divider cost 19 coins.
+fn kept_order_with(belts: Str) -> Text {
+  kept_text(
+    [
+      ("loader", 70, 40), ("loader", 70, 60), ("loader", 70, 80), ("scale", 100, 40),
+      ("scale", 100, 60), ("divider", 130, 40),
+    ],
+    belts: belts,
+  )
+}
+
+test "what players have kept survives, and an order's bad layout harms no other floor" {
+  set_time_limit(10m)
+  overspent = kept_order_with(`{"from":0,"to":3},{"from":1,"to":4}`)
+  tab = open_with(old_keepsake)
+  tab.store(:local, "order/tea_party", each(overspent, "beans", kept_text([("loader", 30, 40)])))
+  tab.store(:local, "order/haystack", overspent)
+  tab.reload()
+  tab.press("p")
+  for (title, heading, spares, has_notice) in [
+    ("The festival", "Batch 1 · Well stirred · 1:40 · Best 5:48", "2 3 4", false),
+    ("Haystack", "Haystack · 0:00 · 9 coins left", "1 4 3", false),
+    ("Tea party", "Tea party · 0:00 · 8 coins left", "3 5 3", true),
+    ("Spilled jar", "Spilled jar · 0:00 · 18 coins left", "3 5 3", false),
+    ("Tea party", "Tea party · 0:00 · 8 coins left", "3 5 3", false),
+  ] {
+    choose(tab, title)
+    expect heading_in(tab) == heading and spares_in(tab).join(" ") == spares
+    expect tab.is_visible(unusable_notice) == has_notice
+    if has_notice { wait(11s) }
+  }
+
+  expect tab.stored(:local, "bakery") == old_keepsake
+}
+
+test "a kept layout that spends the last coin is a fair one" {
+  set_time_limit(10m)
+  tab = open_blank_tab()
+  tab.store(:local, "order/tea_party", kept_order_with(`{"from":0,"to":3}`))
+  tab.visit("/")
+  choose(tab, "Tea party")
+  expect coins_in(tab) == "0 coins left" and not tab.is_visible(unusable_notice)
+}
+
+test "two tabs that each change different orders lose none of the changes" {
+  set_time_limit(10m)
+  tabs = [open_bakery(), open_bakery()]
+  titles = ["Tea party", "Haystack", "Spilled jar", "Harvest fair"]
+  for k, title in titles {
+    choose(tabs[k % 2], title)
+    drag(tabs[k % 2], upper_divider, vec2(130 + F32(k), 34))
+  }
+
+  // Only looking at an order doesn't put back what this tab had for it.
+  choose(tabs[1], "Tea party")
+  expect machines_across(tabs[1]) == [360, 500, 760]
+  open_again(tabs[0])
+  expect machines_across(tabs[0]) == first_across
+  for k, title in titles {
+    choose(tabs[0], title)
+    expect machines_across(tabs[0]) == [360, 500, 650 + 5 * k]
+  }
+}
+
+test "an order plays on if the browser won't keep it, and says so" {
+  set_time_limit(10m)
+  tab = open_order("Haystack")
+  tab.set_storage_full(true)
+  drag(tab, upper_divider, clear_floor)
+  expect tab.is_visible("This browser won't keep your layout or your best time.")
+  choose(tab, "The festival")
+  choose(tab, "Haystack")
+  expect machines_across(tab) == [360, 500, 630] and tab.stored_keys(:local) == []
+}

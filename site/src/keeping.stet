@@ -1,47 +1,93 @@
-// Keeps the layout and the best time in the browser. A tab reads them only as it opens, and writes
-// each only when it has changed there, so that two tabs don't disturb each other.
+// Keeps each floor's layout and best time in the browser, under a key of its own. A tab reads them
+// only as it opens, and writes each only when it has changed there, so that two tabs don't disturb
+// each other. Throughout, `order` is none for the festival.
 import storage
 import widgets/toasts
 import ./floor/layout { Layout }
 import ./keepsake { BatchTicks, Keepsake }
+import ./rules/orders { Order }
 
-// The slot's own notice would lie over the toolbar.
-live kept = storage.slot("bakery", Keepsake(layout.starter()), shows_notice: false)
+// `owes_a_notice` says that the kept layout was unusable, and that the player hasn't been told.
+pub data Kept { plan: Layout, best_ticks: Int?, owes_a_notice: Bool }
 
-// This is the layout that this tab opened with, or has since kept.
-var latest = read_layout() else layout.starter()
+// A slot's own notice would lie over the toolbar.
+live festival = storage.slot("bakery", fresh(none), shows_notice: false)
+live tea_party = storage.slot("order/tea_party", fresh(:tea_party), shows_notice: false)
+live haystack = storage.slot("order/haystack", fresh(:haystack), shows_notice: false)
+live spilled_jar = storage.slot("order/spilled_jar", fresh(:spilled_jar), shows_notice: false)
+live harvest_fair = storage.slot("order/harvest_fair", fresh(:harvest_fair), shows_notice: false)
 
-fn read_layout() -> Layout? {
-  if @kept.is_unreadable { return none }
-  @kept.value.rebuild() catch _ { none }
+// This is what this tab opened with, or has since kept.
+pub var latest = Map.of(
+  [
+    read_from(@festival, none),
+    read_from(@tea_party, :tea_party),
+    read_from(@haystack, :haystack),
+    read_from(@spilled_jar, :spilled_jar),
+    read_from(@harvest_fair, :harvest_fair),
+  ],
+  entry => entry,
+)
+
+fn first_layout_of(order: Order?) -> Layout {
+  order.map(one => layout.upper_loop(one.purse)) else layout.starter()
 }
 
-task warn_of_unusable_layout {
-  if read_layout() is none {
-    toasts.show(
-      "The layout that was kept couldn't be used, so this is the first one.",
-      kind: :warning,
-      duration: 10s,
-    )
+fn fresh(order: Order?) -> Keepsake { Keepsake(first_layout_of(order)) }
+
+fn read_from(slot: storage.slot<Keepsake>, order: Order?) -> (Order?, Kept) {
+  plan = layout_in(slot, order)
+  kept = Kept {
+    plan: plan else first_layout_of(order),
+    best_ticks: slot.value.best_ticks,
+    owes_a_notice: plan is none,
   }
+
+  (order, kept)
+}
+
+fn layout_in(slot: storage.slot<Keepsake>, order: Order?) -> Layout? {
+  if slot.is_unreadable { return none }
+  slot.value.rebuild(purse: order?.purse) catch _ { none }
+}
+
+pub fn warn_once_if_unusable(order: Order?) {
+  if not replace(edit @latest[order].owes_a_notice, false) { return }
+  toasts.show(
+    "The layout that was kept couldn't be used, so this is the first one.",
+    kind: :warning,
+    duration: 10s,
+  )
 }
 
 task warn_of_failure {
-  run while @kept.has_failed
+  run while @festival.has_failed
+    or @tea_party.has_failed
+    or @haystack.has_failed
+    or @spilled_jar.has_failed
+    or @harvest_fair.has_failed
 
   toasts.show("This browser won't keep your layout or your best time.", kind: :warning)
 }
 
-pub fn kept_layout() -> Layout { @latest }
-
-pub fn best_ticks() -> Int? { @kept.value.best_ticks }
-
-pub fn keep_layout(plan: Layout) {
-  if plan.is_like(@latest) { return }
-  @latest = plan
-  @kept.change(it => it.set_layout(plan))
+pub fn keep(order: Order?, plan: Layout, best_ticks: BatchTicks?) {
+  match order {
+    none => write_to(@festival, order, plan, best_ticks)
+    some(:tea_party) => write_to(@tea_party, order, plan, best_ticks)
+    some(:haystack) => write_to(@haystack, order, plan, best_ticks)
+    some(:spilled_jar) => write_to(@spilled_jar, order, plan, best_ticks)
+    some(:harvest_fair) => write_to(@harvest_fair, order, plan, best_ticks)
+  }
 }
 
-pub fn keep_time(ticks: BatchTicks) {
-  if ticks != @kept.value.best_ticks { @kept.change(it => it.offer_time(ticks)) }
+fn write_to(slot: storage.slot<Keepsake>, order: Order?, plan: Layout, best_ticks: BatchTicks?) {
+  if not plan.is_like(@latest[order].plan) {
+    @latest[order].plan = plan
+    slot.change(it => it.set_layout(plan))
+  }
+
+  if best_ticks is some(ticks) and ticks != @latest[order].best_ticks {
+    @latest[order].best_ticks = ticks
+    slot.change(it => it.offer_time(ticks))
+  }
 }

@@ -66,12 +66,12 @@ pub fn Keepsake.offer_time(edit self, ticks: BatchTicks) {
 }
 
 // It's built as a player would build it, so whatever a player would be refused is refused here.
-pub fn Keepsake.rebuild(self) -> Layout fails Refusal {
+pub fn Keepsake.rebuild(self, purse: Size? = none) -> Layout fails Refusal {
   claim if succeeds {
-    has_machines(result, @machines) and has_belts(result, @belts)
+    has_machines(result, @machines) and has_belts(result, @belts) and result.purse == purse
   }
 
-  var plan = Layout()
+  var plan = Layout(purse: purse)
   for placed, machine in @machines {
     invariant has_machines(plan, @machines[..placed]) and plan.belts.is_empty()
 

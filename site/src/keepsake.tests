@@ -51,3 +51,9 @@ test "a best time that no batch could have taken can't be read" {
   expect json.try_decode<Keepsake>(`{"machines":[],"belts":[],"best_ticks":1}`)?.best_ticks == 1
   expect json.try_decode<Keepsake>(`{"machines":[],"belts":[],"best_ticks":0}`) is none
 }
+
+test "a layout that costs more than the purse is refused" {
+  kept = Keepsake(layout.upper_loop(20))
+  expect kept.rebuild(purse: 12).coins_left() == 0
+  expect kept.rebuild(purse: 11) fails Refusal.too_dear(1, 0)
+}

@@ -37,11 +37,7 @@ pub table Arrow | dx: F64 | dy: F64 {
 
 const zoom_step = 1.25
 
-pub var bakery = Bakery(
-  world.under_way(keeping.kept_layout(), keeping.best_ticks()),
-  Order.all.map(order => Commission(order, layout.upper_loop(order.purse))),
-)
-
+pub var bakery = open_as_kept()
 pub var eye = Camera(1.0, 1.0)
 pub var holder = Hand()
 pub var crosshair: Vec2? = none
@@ -71,16 +67,27 @@ task find_gpu {
   }
 }
 
-task keep_layout {
-  restart on @bakery.festival.factory.layout
-
-  keeping.keep_layout(@bakery.festival.factory.layout)
+fn open_as_kept() -> Bakery {
+  festival = keeping.latest[none]
+  Bakery(
+    world.under_way(festival.plan, festival.best_ticks),
+    Order.all.map(order => {
+      kept = keeping.latest[order]
+      Commission(order, kept.plan, best_ticks: kept.best_ticks)
+    }),
+  )
 }
 
-task keep_best_time {
-  restart on @bakery.festival.best_ticks
+task warn_of_unusable_layout {
+  restart on @bakery.open
 
-  if @bakery.festival.best_ticks is some(ticks) { keeping.keep_time(ticks) }
+  keeping.warn_once_if_unusable(@bakery.open)
+}
+
+task keep_open_floor {
+  restart on @bakery.floor().factory.layout, @bakery.best_ticks()
+
+  keeping.keep(@bakery.open, @bakery.floor().factory.layout, @bakery.best_ticks())
 }
 
 pub fn run(canvas: HTMLCanvasElement) {
