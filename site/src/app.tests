@@ -1166,6 +1166,9 @@ test "the help opens and closes" {
   expect tab.has_text(css("dialog"), "A cake weighs 60 g, and a bean adds 1 g")
   expect tab.has_text(css("dialog"), "Undo takes back your last change")
   expect tab.has_text(css("dialog"), "First layout puts back the machines and belts")
+  expect tab.has_text(css("dialog"), "Orders opens a board of fixed batches")
+  expect tab.has_text(css("dialog"), "a loader costs 3 coins, a scale 4, a divider 2 and a belt 1")
+  expect tab.has_text(css("dialog"), "Start runs the order")
   tab.click("Back to the bakery")
   expect tab.count(css("dialog")) == 0
 }

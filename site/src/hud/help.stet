@@ -2,6 +2,7 @@
 import icons { Icon }
 import widgets/dialog
 import widgets/shortcuts
+import ../floor/layout { Kind, belt_price }
 import ../rules/cakes { bean_grams, cake_grams }
 import ./toolbar
 
@@ -28,15 +29,27 @@ pub view Help(on.close) {
       "Suspects glow brighter with each trip, until the lucky cake is alone and flies up to the garland. Tap a tray or a lantern to see the weights behind it. Tap the platter to hide more beans, and scroll or pinch to look closer."
     </p>
     <p>
-      "The first layout takes nearly six minutes over a batch. With the spare machines, can you do one in four? "
+      "In the festival, one batch follows another. Its first layout takes nearly six minutes over a batch. With the spare machines, can you do one in four? "
       <b><Icon name={icons.undo_2}/>"Undo"</b>
       " takes back your last change to the layout, and then the one before. "
       <b><Icon name={icons.house}/>"First layout"</b>
       " puts back the machines and belts that the bakery began with, and can be undone too. This browser keeps your layout and your best time."
     </p>
+    <p>
+      <b><Icon name={icons.medal}/>"Orders"</b>
+      " opens a board of fixed batches, each with its own floor, a purse and three medals. The festival waits until you choose it there again. In an order a loader costs {Kind.loader.price} coins, a scale {Kind.scale.price}, a divider {Kind.divider.price} and a belt {belt_price}, and removing one refunds it. No beans can be tossed in."
+    </p>
+    <p>
+      <b>"Start"</b>
+      " runs the order, once it has each kind of machine and no tag asks for a belt. The layout can't be changed during a run, and the same layout always takes the same time. "
+      <b>"Stop"</b>
+      ", or choosing from the board, cuts a run short. You win a medal if the clock shows no more than its time, and each tag then shows how much of the run its machine spent working. This browser keeps each order's layout and best time too."
+    </p>
     <details>
       <summary>"Keys"</summary>
-      <p>"The arrow keys move a crosshair. Enter taps there, and holding Shift drags."</p>
+      <p>
+        "The arrow keys move a crosshair. Enter taps there, and holding Shift drags. Stop's key also goes back to planning from a result."
+      </p>
       <shortcuts.Sheet commands={toolbar.commands}/>
     </details>
     <footer>
