@@ -1173,6 +1173,15 @@ test "the help opens and closes" {
   expect tab.count(css("dialog")) == 0
 }
 
+test "the help opens at its beginning, though it's longer than the window" {
+  set_time_limit(10m)
+  tab = open_bakery()
+  tab.resize(1010, 584)
+  tab.press("?")
+  wait(500ms)
+  expect tab.bounding_box(css(".help h2")).y > 0.0 and tab.is_focused("Back to the bakery")
+}
+
 test "the clock can be paused, slowed and hurried" {
   set_time_limit(10m)
   tab = open_bakery()
