@@ -1,8 +1,8 @@
 // An order, with the floor on which the player plans it. Nothing ever works on that floor. A run
 // has a copy of its own, and so leaves no trace when it's thrown away.
-import ./floor/blueprint { Blueprint }
+import ./floor/blueprint { Blueprint, are_alike }
 import ./floor/factory { ticks_per_second }
-import ./floor/layout { Kind, Layout, Way, cost_of }
+import ./floor/layout { Kind, Layout, Way }
 import ./hand { Hand }
 import ./rules/orders { Medal, Order }
 import ./run { Run, Share }
@@ -82,10 +82,30 @@ fn is_an_attempt(edit holder: Hand, change: Change) -> Bool {
   }
 }
 
+// It has each kind of machine, each has a belt out, and each but a loader has a belt in.
+spec fn is_ready(plan: Layout) -> Bool {
+  (every kind: Kind {
+    plan.machines.values().count(machine => machine.kind == kind) > 0
+  })
+    and every id, machine in plan.machines {
+      (any belt in plan.belts { belt.from == id })
+        and (machine.kind == :loader or any belt in plan.belts { belt.to == id })
+    }
+}
+
 pub fn Commission.start(edit self) {
+  claim succeeds == (old @phase() != :running and is_ready(@floor.factory.layout))
   claim if fails { identical(self, old self) }
   claim if succeeds {
-    @run is some(fresh) and fresh.ticks() == 0 and @shares.is_empty()
+    @run is some(fresh)
+      and fresh.ticks() == 0
+      and @shares.is_empty()
+      and are_alike(fresh.shown.factory.layout, @floor.factory.layout)
+  }
+
+  // Nothing that was played before goes into it.
+  claim if succeeds {
+    identical(@run, fresh_run(@order, Blueprint(@floor.factory.layout)))
   }
 
   if @phase() == :running { fail Hitch.already_started }
@@ -98,8 +118,21 @@ pub fn Commission.start(edit self) {
     if plan.belt_wanted_by(id) is some(way) { fail Hitch.no_belt(machine.kind, way) }
   }
 
-  @run = Run(@order, Blueprint(plan)) catch _ { panic("a layout was refused when it was rebuilt") }
+  @run = fresh_run(@order, Blueprint(plan)) else panic("a layout was refused when it was rebuilt")
   @shares = []
+}
+
+fn fresh_run(order: Order, plan: Blueprint) -> Run? {
+  Run(order, plan) catch _ { none }
+}
+
+// In whatever sequence they were built, the same machines, places and belts start the very same
+// run. A step goes by nothing but its run, so they then stay the same.
+pub proof fn same_layout_starts_same_run(order: Order, one: Layout, other: Layout) {
+  require are_alike(one, other)
+  claim identical(fresh_run(order, Blueprint(one)), fresh_run(order, Blueprint(other)))
+
+  blueprint.sequence_is_forgotten(one, other)
 }
 
 // Cuts a run short, or puts its result away.

@@ -250,6 +250,11 @@ pub fn World.toss_beans(edit self, aim: Int) -> Int {
 pub fn World.catch_up(edit self) { @plates.catch_up(@factory) }
 
 pub fn World.step(edit self) {
+  // An order's clock counts every tick until the last cake has left, and no more.
+  claim if @order is not none {
+    @batch_ticks == old @batch_ticks + (if old @factory.is_finished() { 0 } else { 1 })
+  }
+
   if @factory.is_finished() { @wait_for_next_batch() } else { @batch_ticks += 1 }
   for reading in @run_factory() { @note(reading) }
   @clear_idle_scales()
