@@ -37,7 +37,7 @@ view Page() {
     ></canvas>
     <Tags/>
     <Scoreboard/>
-    if play.bakery.shown().followed_cake is some(cake) { <TrailCard cake={cake}/> }
+    if play.followed_cake is some(cake) { <TrailCard cake={cake}/> }
     <Finale/>
     <ResultCard/>
     <Hint/>

@@ -49,6 +49,11 @@ pub var shows_board = false
 var pace = Pace.normal
 var pointers = gestures.Pointers.new()
 
+// The bakery changes at every tick, but these seldom do, so what's drawn from them is left alone.
+pub live plan = @bakery.floor().factory.layout
+pub live can_undo = @bakery.floor().can_undo()
+pub live followed_cake = @bakery.shown().followed_cake
+
 // It's none in the festival.
 pub live phase = @bakery.commission()?.phase()
 live can_build = @phase is none | some(:planning)
@@ -85,9 +90,9 @@ task warn_of_unusable_layout {
 }
 
 task keep_open_floor {
-  restart on @bakery.floor().factory.layout, @bakery.best_ticks()
+  restart on @plan, @bakery.best_ticks()
 
-  keeping.keep(@bakery.open, @bakery.floor().factory.layout, @bakery.best_ticks())
+  keeping.keep(@bakery.open, @plan, @bakery.best_ticks())
 }
 
 pub fn run(canvas: HTMLCanvasElement) {

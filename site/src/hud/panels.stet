@@ -14,7 +14,7 @@ pub view Scoreboard() {
     <p class="batch">
       "{figures.title_of(play.bakery.shown())} · {clock(play.bakery.shown().batch_ticks)}"
       if play.bakery.best_ticks() is some(best) { " · Best {clock(best)}" }
-      if play.bakery.floor().factory.layout.coins_left() is some(coins) {
+      if play.plan.coins_left() is some(coins) {
         " · " <b class="coins">"{coins.with_noun("coin", "coins")} left"</b>
       }
     </p>

@@ -133,11 +133,7 @@ pub view Tools() {
   <div class="bar" role="group" aria-label="Tools">
     <ToolButton tool={:move} icon={icons.hand}/>
     for kind in Kind.all {
-      <ToolButton
-        tool={:build(kind)}
-        icon={icon_for(kind)}
-        spare={play.bakery.shown().factory.layout.spare(kind)}
-      />
+      <ToolButton tool={:build(kind)} icon={icon_for(kind)} spare={play.plan.spare(kind)}/>
     }
     <ToolButton tool={:belt} icon={icons.spline}/>
     <ToolButton tool={:remove} icon={icons.eraser}/>
@@ -158,11 +154,7 @@ pub view Controls() {
     <IconButton request={:orders} icon={icons.medal}>
       <span class="orders">"Orders"</span>
     </IconButton>
-    <IconButton
-      request={:undo}
-      icon={icons.undo_2}
-      is_disabled={not play.bakery.floor().can_undo()}
-    />
+    <IconButton request={:undo} icon={icons.undo_2} is_disabled={not play.can_undo}/>
     <IconButton request={:first_layout} icon={icons.house}/>
     <IconButton request={:pause} icon={icons.pause} is_on={play.is_paused}/>
     <IconButton request={:set_pace(:slow)} icon={icons.turtle} is_on={play.runs_at(:slow)}/>
