@@ -1968,3 +1968,33 @@ test "an order plays on if the browser won't keep it, and says so" {
   choose(tab, "Haystack")
   expect machines_across(tab) == [360, 500, 630] and tab.stored_keys(:local) == []
 }
+
+test "Harvest fair's gold is won on the page, with every coin spent" {
+  set_time_limit(10m)
+  machines = [
+    ("loader", 90, 33), ("loader", 131, 38), ("loader", 127, 66), ("scale", 109, 33),
+    ("scale", 108, 56), ("scale", 112, 77), ("scale", 74, 68), ("divider", 89, 56),
+    ("divider", 90, 77),
+  ]
+
+  belts = [(0, 3), (1, 4), (2, 5), (3, 7), (7, 3), (4, 7), (7, 4), (5, 8), (8, 5), (6, 8), (8, 6)]
+  listed = belts.map(((from, to)) => "\{\"from\":{from},\"to\":{to}}").join(",")
+  tab = open_blank_tab()
+  tab.set_frame_rate(4)
+  tab.store(:local, "order/harvest_fair", kept_text(machines, belts: listed))
+  tab.visit("/")
+  choose(tab, "Harvest fair")
+  run_fast(tab)
+  expect result_in(tab) == [
+    "Gold medal",
+    "100,000 cakes took 935 weighings, and 4:09 on the clock.",
+    "A new best!",
+    "There's no higher medal.",
+  ]
+
+  // A run lists its machines in a sequence of its own, but each share stays with its machine.
+  expect shares_in(tab) == ["51%", "76%", "48%", "47%", "77%", "74%", "62%", "72%", "51%"]
+  tab.click("Back to planning")
+  expect shares_in(tab) == ["51%", "48%", "76%", "74%", "77%", "62%", "47%", "72%", "51%"]
+  expect board_in(tab)[3].ends_with("|4:09|Gold")
+}
