@@ -53,6 +53,7 @@ pub fn Jar.toss(edit self, edit works: Factory, aim: Int) -> Int {
 
   // Near the middle of the spiral few cakes are in reach, so beans that missed roll into the rest.
   for cake in reverse loaded..total {
+    // Here too, each bean that lands adds just one to the batch.
     invariant works.traffic.batch.bean_count() == beans_before + landed
 
     if landed == handful { break }
