@@ -1,6 +1,7 @@
 // The festival and the orders. Just one of them is open, and the others wait.
 import ./commission { Commission }
 import ./hand { Hand }
+import ./jar { Snag }
 import ./rules/orders { Order }
 import ./world { Change, World }
 
@@ -88,6 +89,13 @@ pub fn Bakery.follow(edit self, cake: Int?) {
 
 pub fn Bakery.toss_beans(edit self, aim: Int) -> Int {
   if @open is none { @festival.toss_beans(aim) } else { 0 }
+}
+
+pub fn Bakery.hide_bean(edit self) fails Snag {
+  claim if fails { identical(self, old self) }
+
+  if @open is not none { fail Snag.in_an_order }
+  @festival.hide_bean()
 }
 
 // Only in the festival can a machine be moved while it has trays.

@@ -86,3 +86,18 @@ test "the hand holds nothing from one floor or run to the next" (deeds: [Deed; 3
     if holder.belt_start is some(id) { expect place.shown().factory.layout.machines.has(id) }
   }
 }
+
+test "while an order is open, no bean is hidden in it, or on the tray that the festival follows" {
+  var place = opened(), holder = Hand()
+  place.follow(38_080)
+  place.choose(edit holder, :tea_party)
+  place.start(edit holder)
+  place.step()
+  place.follow(0)
+  expect place.hide_bean() fails Snag.in_an_order
+  expect place.festival.spare_beans.beans_left() == 100
+
+  place.choose(edit holder, none)
+  place.hide_bean()
+  expect place.festival.spare_beans.tossed == [38_080]
+}

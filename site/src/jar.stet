@@ -1,13 +1,18 @@
-// The player's jar of spare beans, which can be tossed among the cakes that are still waiting.
+// The player's jar of spare beans, which can be tossed among the cakes that are still waiting, or
+// hidden one at a time on a tray.
 import random
 import shading { direction }
 import ./floor/factory { Factory }
+import ./rules/ledger { Tray }
 import ./scene/platter
 
 pub const beans_in_jar = 100
 const beans_in_handful = 20
 
-// `tossed` has the cakes that they've landed in.
+// Why a bean can't be hidden on a tray.
+pub type Snag = in_an_order | nothing_followed | cake_has_left | empty_jar | weighed | full_tray
+
+// `tossed` has the cakes that its beans have gone into, whether by a toss or on a tray.
 pub type Jar { pub readonly tossed: List<Int> = [] }
   claim @tossed.size <= beans_in_jar
 
@@ -64,4 +69,15 @@ pub fn Jar.toss(edit self, edit works: Factory, aim: Int) -> Int {
   }
 
   landed
+}
+
+// Returns the cake that the bean has gone into.
+pub fn Jar.hide_on(edit self, edit works: Factory, tray: Tray) -> Int fails Snag {
+  proved require works.ledger().trays.get(tray.cakes.from) == tray
+
+  if @beans_left() == 0 { fail Snag.empty_jar }
+  if tray.stage is not :unweighed { fail Snag.weighed }
+  cake = works.hide_on_tray(tray) else fail Snag.full_tray
+  @tossed.push(cake)
+  cake
 }

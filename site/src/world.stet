@@ -5,8 +5,8 @@ import ./floor/history { History }
 import ./floor/layout { Layout, MachineId }
 import ./floor/traffic { Reading, findings_in }
 import ./hand { Hand }
-import ./jar { Jar }
-import ./rules/batch { Batch }
+import ./jar { Jar, Snag }
+import ./rules/batch { Batch, is_first_without_bean, is_full }
 import ./rules/ledger { Departure, Finding, Ledger, departures_by, times_gone }
 import ./rules/orders { Order }
 import ./rules/recipes { Recipe, cakes_in_batch, cakes_per_bean }
@@ -53,7 +53,7 @@ pub type World {
     @factory.traffic.batch.bean_count()
       == cakes_in_batch / cakes_per_bean + @spare_beans.tossed.size
   }
-  // No bean is ever tossed into an order, and no other batch takes its place.
+  // No bean is ever added to an order, and no other batch takes its place.
   claim every method { @order == old @order }
   claim every method {
     if @order is not none {
@@ -142,7 +142,7 @@ pub fn World.cakes_on_platter(self) -> Int {
   @ledger().total - @ledger().loaded + arrived
 }
 
-// The player always knows where the tossed beans are, and can peek at the rest.
+// The player always knows where the jar's beans have gone, and can peek at the rest.
 pub fn World.known_beans(self, is_peeking: Bool) -> List<Int> {
   if @factory.is_finished() { return [] }
   if is_peeking { @baked_beans + @spare_beans.tossed } else { @spare_beans.tossed }
@@ -245,6 +245,54 @@ spec fn is_only_rebuilt(before: World, after: World) -> Bool {
 
 pub fn World.toss_beans(edit self, aim: Int) -> Int {
   if @order is none { @spare_beans.toss(edit @factory, aim) } else { 0 }
+}
+
+// Hides a bean on the tray that's being followed, and follows the cake that it has gone into.
+pub fn World.hide_bean(edit self) fails Snag {
+  spec before = old @factory.traffic.batch
+
+  claim succeeds == can_take_a_bean(old self)
+  claim if fails { identical(self, old self) }
+
+  // One bean goes from the jar into the first cake on that tray that had none.
+  claim if succeeds {
+    old @followed_cake is some(picked)
+      and @followed_cake is some(cake)
+      and (any _, tray in before.ledger.trays {
+        tray.cakes.has(picked) and is_first_without_bean(before.hiding, tray.cakes, cake)
+      })
+      and @factory.traffic.batch.hiding == before.hiding.with_item_at(cake, true)
+      and @spare_beans.tossed == old @spare_beans.tossed + [cake]
+  }
+
+  // It's no step for Undo, and changes no clock, weight, verdict or layout, and moves no tray.
+  claim identical(self, World {
+    ..old self,
+    factory: @factory,
+    spare_beans: @spare_beans,
+    followed_cake: @followed_cake,
+  })
+
+  claim identical(@ledger(), before.ledger) and identical(@factory.layout, old @factory.layout)
+  claim identical(@factory.traffic.carts, old @factory.traffic.carts)
+
+  if @order is not none { fail Snag.in_an_order }
+  followed = @followed_cake else fail Snag.nothing_followed
+  tray = @ledger().tray_with(followed) else fail Snag.cake_has_left
+  @followed_cake = @spare_beans.hide_on(edit @factory, tray)
+}
+
+// It's the festival, the jar has a bean, and the followed cake is on a tray that has room for one
+// and hasn't been weighed.
+spec fn can_take_a_bean(shown: World) -> Bool {
+  shown.order is none
+    and shown.spare_beans.tossed.size < jar.beans_in_jar
+    and shown.followed_cake is some(picked)
+    and any _, tray in shown.ledger().trays {
+      tray.cakes.has(picked)
+        and tray.stage is :unweighed
+        and not is_full(shown.factory.traffic.batch.hiding, tray.cakes)
+    }
 }
 
 pub fn World.catch_up(edit self) { @plates.catch_up(@factory) }

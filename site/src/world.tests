@@ -2,6 +2,7 @@ import shading { vec2 }
 import ./floor/helpers { Meddling, meddle, repair, spot_at }
 import ./floor/layout { Layout, Machine }
 import ./hand { Tool }
+import ./rules/cakes { Group }
 import ./scene/crowd
 
 // Takes a step, and counts the cakes that it has poured. Every cake has to be seen somewhere.
@@ -290,4 +291,123 @@ test "First layout is no step if the floor has been rebuilt just as it was, and 
   carts = copy shown.factory.traffic.carts
   act(edit shown, edit holder, edit stack, :first_layout)
   expect stack.size == 3 and shown.factory.traffic.carts == carts
+}
+
+// ## Hiding a bean
+
+// The world as the page opens, following the tray in the lower loader.
+fn with_tray_picked() -> World {
+  var shown = under_way()
+  shown.followed_cake = shown.cake_under(vec2(72, 68))
+  shown
+}
+
+fn expect_refusal(edit shown: World, reason: Snag) {
+  before = copy shown
+  var given: Snag? = none
+  shown.hide_bean() catch snag { given = snag }
+  expect given == reason
+  expect shown.factory.traffic.batch.hiding == before.factory.traffic.batch.hiding
+  expect shown.spare_beans == before.spare_beans
+  expect shown.followed_cake == before.followed_cake
+}
+
+test "each bean goes into the next cake of the tray that has none, until the jar is empty" {
+  set_time_limit(120s)
+  var shown = with_tray_picked()
+  expect shown.followed_cake == 38_095
+  free = List.filled_by(102, k => 38_080 + k).filter(cake => cake != 38_095 and cake != 38_118)
+  for cake in free {
+    shown.hide_bean()
+    expect shown.followed_cake == cake
+  }
+
+  expect shown.known_beans(false) == free and not shown.can_undo()
+  expect_refusal(edit shown, :empty_jar)
+  expect shown.toss_beans(0) == 0
+
+  while not shown.factory.is_finished() { shown.step() }
+  expect shown.garland.lanterns.size == 200
+  expect free.all(cake => shown.garland.lanterns.any(lantern => lantern.cake == cake))
+}
+
+test "a tray takes a bean until the very tick of its first weighing, and never after" {
+  set_time_limit(120s)
+  var shown = with_tray_picked(), just_before = copy shown
+  while shown.ledger().trays[38_080].stage is :unweighed {
+    just_before = copy shown
+    shown.step()
+  }
+
+  just_before.hide_bean()
+  just_before.step()
+  expect just_before.ledger().trays[38_080].stage == :heavy(5)
+
+  while shown.ledger().tray_with(38_095) is not none {
+    expect_refusal(edit shown, :weighed)
+    for _ in 0..20 { shown.step() }
+  }
+
+  expect_refusal(edit shown, :cake_has_left)
+}
+
+test "a tray can be filled with beans, and then takes no more, and all of its cakes are lucky" {
+  var shown = World()
+  expect_refusal(edit shown, :nothing_followed)
+  shown.step()
+  shown.followed_cake = 3
+  for _ in 0..8 { shown.hide_bean() }
+  expect_refusal(edit shown, :full_tray)
+
+  while shown.ledger().trays.has(0) { shown.step() }
+  expect shown.garland.lanterns.map(lantern => Int(lantern.cake)) == [0, 1, 2, 3, 4, 5, 6, 7]
+}
+
+test "an order's tray takes no bean" {
+  var shown = for_order(:tea_party, layout.upper_loop(20))
+  shown.step()
+  shown.followed_cake = 0
+  expect_refusal(edit shown, :in_an_order)
+}
+
+// The slow model reads the recorded weights, where the code goes by a tray's stage.
+fn cake_to_hide_in(shown: World, tray: Group, hiding: [Bool]) -> Int? {
+  if shown.spare_beans.tossed.size == 100 { return none }
+  if shown.ledger().findings.any(found => not found.cakes.is_apart_from(tray)) { return none }
+  List.filled_by(tray.size(), k => tray.from + k).first_where(cake => not hiding[cake])
+}
+
+data Trick { turn: Turn, tray: u8, beans: u8 }
+
+test "every bean that's hidden on any tray is found, whatever is built, torn down or tossed in" (
+  tricks: [Trick; 12],
+) {
+  set_time_limit(120s)
+  batch = Recipe.lump.bake(4000, 1)
+  var shown = World { baked_beans: beans_in(batch), factory: Factory(layout.starter(), batch) }
+  var poured = List<Int>()
+  for trick in tricks {
+    watch_for(edit shown, edit poured, 1 + Int(trick.turn.seconds) % 6)
+    if trick.turn.toss_at is some(aim) { _ = shown.toss_beans(aim) }
+    meddle(edit shown.factory, trick.turn.meddling) catch _ {}
+    shown.catch_up()
+
+    trays = shown.ledger().trays.values()
+    if trays.is_empty() { continue }
+    tray = trays[Int(trick.tray) % trays.size].cakes
+    shown.followed_cake = Int(tray.to) - 1
+    var hiding = copy shown.factory.traffic.batch.hiding
+    for _ in 0..=Int(trick.beans) % 12 {
+      (left, followed) = (shown.spare_beans.beans_left(), shown.followed_cake)
+      expected = cake_to_hide_in(shown, tray, hiding)
+      if expected is some(cake) { hiding[cake] = true }
+      shown.hide_bean() catch _ {}
+      expect shown.factory.traffic.batch.hiding == hiding
+      expect shown.spare_beans.beans_left() == left - Int(expected is not none)
+      expect shown.followed_cake == (expected else followed)
+    }
+  }
+
+  repair(edit shown.factory)
+  expect_each_cake_shown_once_by_the_end(edit shown, edit poured)
 }

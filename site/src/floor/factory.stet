@@ -4,7 +4,7 @@ must only panic explicitly
 import shading { Vec2 }
 import ../rules/batch { Batch }
 import ../rules/forecast { Forecast, tray_size }
-import ../rules/ledger { Finding, Ledger, Stage }
+import ../rules/ledger { Finding, Ledger, Stage, Tray }
 import ./layout { Belt, Kind, Layout, MachineId, machine_radius }
 import ./traffic { Cart, Place, Reading, Traffic, findings_in }
 
@@ -51,7 +51,7 @@ pub type Factory {
     identical(@layout, old @layout)
   }
   // The machines never add a bean or take one out.
-  claim every method except [hide_bean, start_batch] {
+  claim every method except [hide_bean, hide_on_tray, start_batch] {
     @traffic.batch.hiding == old @traffic.batch.hiding
   }
   // Only `finish_work` adds to the figures, and only `load_tray` takes cakes from the platter. The
@@ -335,6 +335,12 @@ fn Factory.finish_work(edit self, machine: MachineId) -> Reading? {
 // ## What the player may do between any two ticks
 
 pub fn Factory.hide_bean(edit self, cake: Int) -> Bool { @traffic.hide_bean(cake) }
+
+pub fn Factory.hide_on_tray(edit self, tray: Tray) -> Int? {
+  proved require @ledger().trays.get(tray.cakes.from) == tray and tray.stage is :unweighed
+
+  @traffic.hide_on_tray(tray)
+}
 
 pub fn Factory.place(edit self, kind: Kind, at: Vec2) -> MachineId { @layout.place(kind, at) }
 

@@ -44,6 +44,12 @@ pub fn Traffic.tray(self, id: Int) -> Tray {
 
 pub fn Traffic.hide_bean(edit self, cake: Int) -> Bool { @batch.hide_bean(cake) }
 
+pub fn Traffic.hide_on_tray(edit self, tray: Tray) -> Int? {
+  proved require @batch.ledger.trays.get(tray.cakes.from) == tray and tray.stage is :unweighed
+
+  @batch.hide_on_tray(tray)
+}
+
 pub fn Traffic.load(edit self, size: Size, loader: MachineId, now: Size) {
   require size > 0
 

@@ -3,7 +3,7 @@
 must only panic explicitly
 
 import ./cakes { Group, Number, bean_grams, beans_among, cake_grams, weight_of }
-import ./ledger { Ledger, explains, is_right }
+import ./ledger { Ledger, Tray, explains, is_right }
 
 pub type Batch { pub readonly hiding: List<Bool>, pub readonly ledger: Ledger }
   // Every recorded weight is the true one.
@@ -14,7 +14,7 @@ pub type Batch { pub readonly hiding: List<Bool>, pub readonly ledger: Ledger }
   claim every gone in @ledger.departures { is_right(gone, @hiding) }
   // What has left stays gone, and no bean is ever taken out or moved.
   claim every method { (old @ledger.departures).is_prefix_of(@ledger.departures) }
-  claim every method except [hide_bean] { @hiding == old @hiding }
+  claim every method except [hide_bean, hide_on_tray] { @hiding == old @hiding }
 
 pub spec fn Batch.bean_count(self) -> Int { @hiding.count(has_bean => has_bean) }
 
@@ -24,7 +24,7 @@ pub fn Batch.new(total: Number) -> Batch {
   Batch { hiding: List.filled(total, false), ledger: Ledger(total) }
 }
 
-// A bean can only go in a cake that's still waiting, and that hasn't got one. Says whether it did.
+// Puts a bean in a cake, if it's still waiting and hasn't got one. Says whether it did.
 pub fn Batch.hide_bean(edit self, cake: Int) -> Bool {
   claim result == (@ledger.loaded <= cake < @ledger.total and not (old @hiding)[cake])
   claim every other in 0..@hiding.size {
@@ -37,6 +37,33 @@ pub fn Batch.hide_bean(edit self, cake: Int) -> Bool {
   if cake < @ledger.loaded or cake >= @ledger.total or @hiding[cake] { return false }
   @hiding[cake] = true
   true
+}
+
+// Puts a bean in the tray's first cake that hasn't got one, and returns that cake. It's none if
+// they all have one. Once a tray has been weighed, a bean would make that weight untrue.
+pub fn Batch.hide_on_tray(edit self, tray: Tray) -> Int? {
+  proved require @ledger.trays.get(tray.cakes.from) == tray and tray.stage is :unweighed
+  claim if result is some(cake) {
+    is_first_without_bean(old @hiding, tray.cakes, cake)
+      and @hiding == (old @hiding).with_item_at(cake, true)
+      and @bean_count() == old @bean_count() + 1
+  } else {
+    is_full(@hiding, tray.cakes) and identical(self, old self)
+  }
+
+  claim identical(@ledger, old @ledger)
+
+  cake = tray.cakes.from + try @hiding[tray.cakes.from..tray.cakes.to].find(false)
+  @hiding[cake] = true
+  cake
+}
+
+pub spec fn is_first_without_bean(hiding: [Bool], group: Group, cake: Int) -> Bool {
+  group.has(cake) and not hiding[cake] and every earlier in group.from..cake { hiding[earlier] }
+}
+
+pub spec fn is_full(hiding: [Bool], group: Group) -> Bool {
+  every cake in group.from..group.to { hiding[cake] }
 }
 
 pub fn Batch.load(edit self, size: Size) -> Group? {

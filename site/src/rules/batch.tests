@@ -52,9 +52,17 @@ test "one bean among 1,024 cakes takes eleven weighings, wherever it is" {
   expect verdicts_on(batch, cake) == [Verdict.lucky]
 }
 
-test "a bean can't be slipped into a cake that has been loaded" {
+test "a bean that's meant for the platter can't be slipped into a cake that has been loaded" {
   var batch = Batch(10)
   _ = batch.load(4)
   expect not batch.hide_bean(3) and not batch.hide_bean(10)
   expect batch.hide_bean(4) and not batch.hide_bean(4)
+}
+
+test "beans go into a new tray's cakes from the first up, until each has one" {
+  var batch = batch_with([false, false, true, false, true, false, false])
+  for size in [2, 4] { _ = batch.load(size) }
+  tray = batch.ledger.trays[2]
+  for cake in [some(3), some(5), none] { expect batch.hide_on_tray(tray) == cake }
+  expect batch.hiding == [false, false, true, true, true, true, false]
 }

@@ -123,6 +123,20 @@ pub fn Ledger.is_finished(self) -> Bool {
   @loaded == @total and @trays.is_empty()
 }
 
+// It's none for a cake that's still waiting, or has left.
+pub fn Ledger.tray_with(self, cake: Int) -> Tray? {
+  claim if result is some(tray) { tray.cakes.has(cake) and @trays.get(tray.cakes.from) == tray }
+  claim every _, tray in @trays {
+    if tray.cakes.has(cake) { result == tray }
+  }
+
+  for _, tray in @trays {
+    if tray.cakes.has(cake) { return tray }
+  }
+
+  none
+}
+
 // The cakes that go on the pan when this tray reaches a scale. It's none for a heavy tray, which
 // has nothing to tell until it has been divided.
 pub fn Tray.to_weigh(self) -> Group? {
