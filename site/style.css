@@ -101,6 +101,18 @@ canvas:focus-visible { outline: 2px solid var(--edge); outline-offset: -2px; }
 .trail li { display: flex; justify-content: space-between; margin: 0; padding: 1px 0; }
 .trail li span { color: var(--faint); }
 .trail .subtracted span { color: var(--gold); }
+.trail .hide-bean {
+  flex: none;
+  min-height: 26px;
+  margin: 0 2px 0 auto;
+  padding: 0 7px;
+  border: 1px solid;
+  background: none;
+  color: var(--gold);
+  font-size: inherit;
+}
+/* The title makes room for the button, so that the card needn't grow. */
+.trail h2:has(+ .hide-bean) { font-size: 13.5px; line-height: 1.15; }
 
 /* Where there's room, it's a strip along the river, between the machines' floor and the crowd. The
    river is 37 units below the middle of the courtyard. */
@@ -123,8 +135,12 @@ canvas:focus-visible { outline: 2px solid var(--edge); outline-offset: -2px; }
 
   /* The title lies over the first cell, which is left empty for it. */
   .trail ol::before { content: ""; min-width: 17em; }
-  .trail h2 { position: absolute; top: 0.2em; font-size: 1.15em; line-height: 1.3; }
+  .trail h2, .trail h2:has(+ .hide-bean) { position: absolute; top: 0.2em; font-size: 1.15em; line-height: 1.3; }
   .trail button { position: absolute; top: 2px; right: 4px; }
+
+  /* Hide a bean lies over the second. A cake that's still on a tray has ten clues at most. */
+  .trail:has(.hide-bean) ol::before { grid-row: span 2; }
+  .trail .hide-bean { inset: 1.78em auto auto 1em; height: 1.45em; min-height: 0; margin: 0; line-height: 1; }
 }
 
 /* The result of an order's run */

@@ -1097,6 +1097,11 @@ fn platter_in(tab: BrowserTab) -> BoundingBox {
   box_of(loader_tag_in(tab), platter.center - reach, platter.center + reach)
 }
 
+fn floor_in(tab: BrowserTab) -> BoundingBox {
+  brass_line = vec2(6.5, 6.5)
+  box_of(loader_tag_in(tab), layout.top_left - brass_line, layout.bottom_right + brass_line)
+}
+
 test "the card of a followed cake leaves the platter in sight at 1010 by 584" {
   set_time_limit(10m)
   tab = open_bakery()
@@ -1117,13 +1122,10 @@ test "in a large window, the longest trail is legible and hides no platter, floo
   )
 
   tap(tab, longest[0].hook)
-  brass_line = vec2(6.5, 6.5)
   for (width, height) in large_windows {
     tab.resize(width, height)
     wait(250ms)
-    floor =
-      box_of(loader_tag_in(tab), layout.top_left - brass_line, layout.bottom_right + brass_line)
-    expect_in_sight(tab, [platter_in(tab), floor] + crowns_in(tab))
+    expect_in_sight(tab, [platter_in(tab), floor_in(tab)] + crowns_in(tab))
 
     card = tab.bounding_box(css(".trail"))
     words = tab.bounding_boxes(css(".trail :is(h2, button, b, span)"))
@@ -1169,6 +1171,7 @@ test "the help opens and closes" {
   expect tab.has_text(css("dialog"), "Orders opens a board of fixed batches")
   expect tab.has_text(css("dialog"), "a loader costs 3 coins, a scale 4, a divider 2 and a belt 1")
   expect tab.has_text(css("dialog"), "Start runs the order")
+  expect tab.has_text(css("dialog"), "Hide a bean, on the card of a tray that you're following")
   tab.click("Back to the bakery")
   expect tab.count(css("dialog")) == 0
 }
@@ -1997,4 +2000,184 @@ test "Harvest fair's gold is won on the page, with every coin spent" {
   tab.click("Back to planning")
   expect shares_in(tab) == ["51%", "48%", "76%", "74%", "77%", "62%", "47%", "72%", "51%"]
   expect board_in(tab)[3].ends_with("|4:09|Gold")
+}
+
+// ## Hiding a bean
+
+const lower_loader = vec2(72, 68)
+
+fn pick_the_tray() -> BrowserTab {
+  tab = open_bakery()
+  tab.press("p")
+  tap(tab, lower_loader)
+  tab
+}
+
+fn jar_in(tab: BrowserTab) -> Text { tab.texts(css(".beans"))[0] }
+
+fn wait_for_clues(tab: BrowserTab, count: Int) {
+  expect test_tabs.becomes_true(2m, () => tab.count(css(".trail li")) == count)
+}
+
+// The time on the clock, and the lucky cakes, the cleared ones and the weighings.
+fn ending_in(tab: BrowserTab) -> List<Text> {
+  tab.click("Fast")
+  expect test_tabs.becomes_true(3m, () => tab.count(css(".finale")) == 1)
+  [heading_in(tab).split_text(" · ").list()[2]] + figures_in(tab)[..3]
+}
+
+fn expect_h_is_refused(tab: BrowserTab, notice: Str) {
+  before = tab.texts(css(".scoreboard, .trail, .beans"))
+  expect not tab.is_visible(notice)
+  tab.press("h")
+  expect tab.is_visible(notice) and tab.texts(css(".scoreboard, .trail, .beans")) == before
+}
+
+test "the card's button hides a bean, which is marked, and followed until it's found" {
+  set_time_limit(10m)
+  tab = pick_the_tray()
+  before = tab.texts(css(".batch, .scoreboard dd"))
+  plate = twin_after(500ms).plates.by_first[38_080]
+  places = [0, 15, 38, 325, 669].map(number => plate.cake(i32(number)).at)
+  draw(tab)
+  expect not places.any(at => is_green(color_at(tab, at)))
+
+  tab.click("Hide a bean")
+  draw(tab)
+  expect places.map(at => is_green(color_at(tab, at))) == [true, false, false, false, false]
+  expect jar_in(tab) == "99" and tab.texts(css(".batch, .scoreboard dd")) == before
+  expect tab.count(css(".toast")) == 0
+
+  tab.press("p")
+  wait_for_clues(tab, 1)
+  expect tab.texts(css(".trail li > *")) == ["5 beans in 1,010", "weighed 60,605 g"]
+  expect ending_in(tab) == ["5:52", "101", "99,899", "1,052"]
+  expect tab.texts(css(".trail h2")) == ["Cake 38,081 is lucky"]
+  expect not tab.is_visible("Hide a bean")
+}
+
+test "H hides one bean however long it's held, and the card follows the latest" {
+  set_time_limit(10m)
+  tab = pick_the_tray()
+  tab.key_down("h")
+  for _ in 0..8 {
+    wait(250ms)
+    tab.key_repeat("h")
+  }
+
+  tab.key_up("h")
+  for _ in 0..2 { tab.press("h") }
+  expect jar_in(tab) == "97"
+
+  tab.press("p")
+  wait_for_clues(tab, 1)
+  expect tab.texts(css(".trail li b")) == ["7 beans in 1,010"]
+  expect ending_in(tab) == ["5:57", "103", "99,897", "1,051"]
+  expect tab.texts(css(".trail h2")) == ["Cake 38,083 is lucky"]
+}
+
+test "tosses share the jar with a hidden bean, so the last handful is a short one" {
+  set_time_limit(10m)
+  tab = pick_the_tray()
+  for (key, left) in [("h", 99), ("t", 79), ("t", 59), ("t", 39), ("t", 19), ("t", 0)] {
+    tab.press(key)
+    expect jar_in(tab) == "{left}"
+  }
+
+  expect_h_is_refused(tab, "The jar is empty until the next batch.")
+  expect ending_in(tab)[1..3] == ["200", "99,800"]
+  wait(3s)
+  expect heading_in(tab).starts_with("Batch 2") and jar_in(tab) == "100"
+}
+
+test "a hidden bean is no step for Undo, and a reload doesn't keep it" {
+  set_time_limit(10m)
+  tab = pick_the_tray()
+  tab.press("x")
+  tap(tab, upper_divider)
+  expect spares_in(tab) == ["2", "3", "3"]
+  tab.press("h")
+  tab.click("Undo")
+  expect machines_across(tab) == first_across and jar_in(tab) == "99" and tab.is_disabled("Undo")
+  open_again(tab)
+  expect jar_in(tab) == "100"
+}
+
+test "with nothing followed, or a lantern, H gives a notice and the batch ends as it always has" {
+  set_time_limit(10m)
+  tab = open_bakery()
+  expect_h_is_refused(tab, "No tray is being followed. Tap one, and then hide a bean on it.")
+  tap(tab, twin_after(500ms).garland.lanterns[0].hook)
+  expect tab.count(css(".trail")) == 1 and not tab.is_visible("Hide a bean")
+  expect_h_is_refused(tab, "That cake has left. Follow a tray to hide a bean on it.")
+  expect jar_in(tab) == "100" and ending_in(tab) == ["5:48", "100", "99,900", "1,049"]
+}
+
+test "a bean can be hidden at any pace, but not once the tray has been weighed" {
+  set_time_limit(10m)
+  tab = pick_the_tray()
+  for pace in ["Slow", "Fast", "Normal speed"] {
+    tab.click(pace)
+    wait(250ms)
+    tab.click("Hide a bean")
+  }
+
+  wait_for_clues(tab, 1)
+  tab.click("Hide a bean")
+  expect tab.is_visible("This tray has already been weighed. Hide the bean on one that hasn't.")
+  expect jar_in(tab) == "97" and tab.texts(css(".trail li b")) == ["7 beans in 1,010"]
+}
+
+test "a tray in an order has no button, and H gives a notice and changes nothing" {
+  set_time_limit(10m)
+  tab = pick_the_tray()
+  choose(tab, "Tea party")
+  tab.click("Start")
+  wait(1250ms)
+  tab.press("p")
+  tap(tab, vec2(72, 41))
+  expect heading_in(tab).starts_with("Tea party · 0:01")
+  expect tab.is_visible("This tray hasn't been weighed yet") and not tab.is_visible("Hide a bean")
+  expect_h_is_refused(tab, "No beans can be hidden in an order.")
+
+  tab.click("Fast")
+  wait_for_result(tab)
+  expect result_in(tab)[1] == tea_party_effort and figures_in(tab)[0] == "6"
+  choose(tab, "The festival")
+  expect jar_in(tab) == "100" and tab.is_visible("Hide a bean")
+}
+
+fn is_within(box: BoundingBox, frame: BoundingBox) -> Bool {
+  frame.x <= box.x
+    and box.x + box.width <= frame.x + frame.width
+    and frame.y <= box.y
+    and box.y + box.height <= frame.y + frame.height
+}
+
+// Cake 38,096 is among two suspects after ten clues, which is the most that a tray can have.
+test "the card's button is whole and in sight, and makes the card no larger" {
+  set_time_limit(10m)
+  tab = pick_the_tray()
+  words = ".trail :is(h2, button, b, span)"
+
+  // These are the heights that the card had in a small window before there was a button.
+  for (clues, height_before) in [(0, 60.5), (1, 63.875), (10, 242.75)] {
+    tab.press("2")
+    wait_for_clues(tab, clues)
+    tab.press("p")
+    for (width, height) in [(320, 568), (390, 780), (568, 320), (667, 375)] + large_windows {
+      tab.resize(width, height)
+      wait(250ms)
+      expect_whole_and_apart(tab, ".trail, .hint, .chart, .bar")
+      expect_whole_and_apart(tab, words)
+      card = tab.bounding_box(css(".trail"))
+      expect is_within(tab.bounding_box("Hide a bean"), card)
+      if width < 1010 {
+        expect card.width == 300.0 and card.height <= height_before
+      } else {
+        expect tab.bounding_boxes(css(words)).all(word => is_within(word, card))
+        expect_in_sight(tab, [platter_in(tab), floor_in(tab)] + crowns_in(tab))
+      }
+    }
+  }
 }

@@ -91,6 +91,13 @@ pub fn Bakery.toss_beans(edit self, aim: Int) -> Int {
   if @open is none { @festival.toss_beans(aim) } else { 0 }
 }
 
+// A tray that can't take a bean gets the offer too, so that the player can learn why not.
+pub fn Bakery.offers_bean(self) -> Bool {
+  @open is none
+    and @festival.followed_cake is some(cake)
+    and @festival.ledger().tray_with(cake) is not none
+}
+
 pub fn Bakery.hide_bean(edit self) fails Snag {
   claim if fails { identical(self, old self) }
 

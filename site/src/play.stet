@@ -53,6 +53,7 @@ var pointers = gestures.Pointers.new()
 pub live plan = @bakery.floor().factory.layout
 pub live can_undo = @bakery.floor().can_undo()
 pub live followed_cake = @bakery.shown().followed_cake
+pub live offers_bean = @bakery.offers_bean()
 
 // It's none in the festival.
 pub live phase = @bakery.commission()?.phase()
@@ -169,6 +170,10 @@ pub fn toss_beans(aim: Int) {
   }
 
   warn_of("{lack} until the next batch.")
+}
+
+pub fn hide_bean() {
+  @bakery.hide_bean() catch snag { warn_of(figures.explain_snag(snag)) }
 }
 
 // ## Orders

@@ -4,6 +4,7 @@ import ../commission { Commission, Hitch }
 import ../floor/factory { ticks_per_second }
 import ../floor/layout { Kind, Layout, MachineId, Way, feeds, ledge }
 import ../floor/traffic { Reading }
+import ../jar { Snag }
 import ../rules/cakes { bean_grams }
 import ../rules/forecast { Sample, tray_size }
 import ../rules/ledger { Ledger, Verdict }
@@ -143,4 +144,13 @@ pub fn explain(hitch: Hitch) -> Text {
     :under_way => "The layout can't be changed during a run. Stop it first."
     :result_is_shown => "Go back to planning to change the layout."
   }
+}
+
+pub table explain_snag(snag: Snag) -> Str {
+  :in_an_order      => "No beans can be hidden in an order."
+  :nothing_followed => "No tray is being followed. Tap one, and then hide a bean on it."
+  :cake_has_left    => "That cake has left. Follow a tray to hide a bean on it."
+  :empty_jar        => "The jar is empty until the next batch."
+  :weighed          => "This tray has already been weighed. Hide the bean on one that hasn't."
+  :full_tray        => "Every cake on this tray has a bean already."
 }

@@ -29,6 +29,10 @@ pub view Help(on.close) {
       "Suspects glow brighter with each trip, until the lucky cake is alone and flies up to the garland. Tap a tray or a lantern to see the weights behind it. Tap the platter to hide more beans, and scroll or pinch to look closer."
     </p>
     <p>
+      <b>"Hide a bean"</b>
+      ", on the card of a tray that you're following, puts one bean from the jar into its first cake that hasn't got one. The card then follows that cake, so you can watch the machines find it. The tray has to be a new one, since a bean would make its weight untrue once it has been weighed."
+    </p>
+    <p>
       "In the festival, one batch follows another. Its first layout takes nearly six minutes over a batch. With the spare machines, can you do one in four? "
       <b><Icon name={icons.undo_2}/>"Undo"</b>
       " takes back your last change to the layout, and then the one before. "
@@ -37,7 +41,7 @@ pub view Help(on.close) {
     </p>
     <p>
       <b><Icon name={icons.medal}/>"Orders"</b>
-      " opens a board of fixed batches, each with its own floor, a purse and three medals. The festival waits until you choose it there again. In an order a loader costs {Kind.loader.price} coins, a scale {Kind.scale.price}, a divider {Kind.divider.price} and a belt {belt_price}, and removing one refunds it. No beans can be tossed in."
+      " opens a board of fixed batches, each with its own floor, a purse and three medals. The festival waits until you choose it there again. In an order a loader costs {Kind.loader.price} coins, a scale {Kind.scale.price}, a divider {Kind.divider.price} and a belt {belt_price}, and removing one refunds it. No beans can be tossed in or hidden."
     </p>
     <p>
       <b>"Start"</b>

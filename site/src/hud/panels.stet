@@ -4,6 +4,7 @@ import ../play
 import ../rules/forecast { largest_tray, trays_remembered }
 import ../world { trays_charted }
 import ./figures { clock, outlook }
+import ./toolbar { TextButton }
 import ./trail { trail_of }
 
 pub view Scoreboard() {
@@ -89,6 +90,7 @@ pub view TrailCard(cake: Int) {
   <aside class="trail" aria-label="The weights behind this cake">
     <header>
       <h2>{@followed.title}</h2>
+      if play.offers_bean { <TextButton class="hide-bean" request={:hide_bean}/> }
       <button class="ghost icon small" aria-label="Stop following" on.click={play.stop_following()}>
         <Icon name={icons.x}/>
       </button>

@@ -17,6 +17,7 @@ pub type Request =
   | pause
   | reset_view
   | toss_beans
+  | hide_bean
   | peek
   | help
   | steer(Arrow)
@@ -40,6 +41,7 @@ pub const commands: List<Command<Request>> = [
   Command { id: :start, label: "Start", keys: "r" },
   Command { id: :stop, label: "Stop", keys: "q" },
   Command { id: :toss_beans, label: "Toss in beans", keys: "t" },
+  Command { id: :hide_bean, label: "Hide a bean", keys: "h" },
   Command { id: :peek, label: "Peek at the beans", keys: "k" },
   Command { id: :pause, label: "Pause", keys: "p" },
   Command { id: :set_pace(:slow), label: "Slow", keys: "1" },
@@ -75,6 +77,7 @@ pub fn obey(request: Request) {
     :stop => play.return_to_planning()
     :set_pace(pace) => play.set_pace(pace)
     :toss_beans => play.toss_beans(0)
+    :hide_bean => play.hide_bean()
     :peek => play.toggle_peeking()
     :pause => play.toggle_pause()
     :reset_view => play.reset_view()
@@ -139,7 +142,8 @@ pub view Tools() {
     <ToolButton tool={:remove} icon={icons.eraser}/>
     <hr/>
     if play.phase is some(phase) {
-      <RunButton request={if phase == :running { :stop } else { :start }}/>
+      // It takes the place of the jar, which an order has no use for.
+      <TextButton class="run" request={if phase == :running { :stop } else { :start }}/>
     } else {
       <IconButton request={:toss_beans} icon={icons.bean}>
         <small class="beans spare">"{play.bakery.festival.spare_beans.beans_left()}"</small>
@@ -176,16 +180,10 @@ view ToolButton(tool: Tool, icon: icons.Drawing, spare: Int? = none) {
   </IconButton>
 }
 
-// It takes the place of the jar, which an order has no use for.
-view RunButton(request: Request) {
+pub view TextButton(request: Request, ...button) {
   command = command_for(request)
 
-  <button
-    class="run"
-    data-tip={command.label}
-    data-tip-keys={command.keys}
-    on.click={obey(request)}
-  >
+  <button data-tip={command.label} data-tip-keys={command.keys} on.click={obey(request)} ...>
     {command.label}
   </button>
 }
