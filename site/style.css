@@ -188,6 +188,23 @@ main.in-order { padding-top: calc(var(--unit) * 17 + 25px); }
   .result + .hint { margin-top: auto; }
 }
 
+/* A medal that has been won. Its margins keep it from making its line any taller. */
+
+.medal {
+  display: inline;
+  width: 1.4em;
+  height: 1.4em;
+  margin: -0.2em 0.1em -0.2em 0;
+  fill: var(--metal);
+  stroke: color-mix(in srgb, var(--metal) 60%, black);
+  stroke-width: 1.2;
+  vertical-align: -0.1em;
+}
+.medal.bronze { --metal: #cd7a3c; }
+.medal.silver { --metal: #d3dae6; }
+.medal.gold { --metal: var(--gold); }
+.award { white-space: nowrap; }
+
 /* The bar along the bottom */
 
 main > footer {

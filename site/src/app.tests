@@ -6,6 +6,7 @@ import ./floor/layout { Kind }
 import ./hud/figures
 import ./hud/toolbar
 import ./hud/trail
+import ./rules/orders { Medal }
 import ./scene/crowd { Guest }
 import ./scene/fireworks
 import ./scene/garland { Lantern }
@@ -1666,6 +1667,16 @@ test "the toolbar is one row from 661 pixels wide, in the festival and in an ord
 
 fn result_in(tab: BrowserTab) -> List<Text> { tab.texts(css(".result :is(h2, p)")) }
 
+// The medal that's shown in each of these elements, or "" where there's none.
+fn medals_in(tab: BrowserTab, selector: Str) -> List<Text> {
+  List.filled_by(tab.count(css(selector)), k => {
+    Medal.all
+      .filter(won => tab.count(css("{selector}:nth-child({k + 1}) svg.medal.{won.name}")) == 1)
+      .map(won => Text(won.name))
+      .join(" ")
+  })
+}
+
 fn shares_in(tab: BrowserTab) -> List<Text> {
   tab.texts(css(".tag b")).filter(text => text.ends_with("%"))
 }
@@ -1723,6 +1734,7 @@ test "Spilled jar wins no medal as it opens, and its shares stay until the divid
     "Finish in 6:30 for bronze.",
   ]
 
+  expect medals_in(tab, ".result h2") == [""]
   expect figures_in(tab)[..2] == ["200", "9,800"] and shares_in(tab) == ["15%", "87%", "47%"]
   tab.click("Back to planning")
   expect result_in(tab) == [] and shares_in(tab) == ["15%", "87%", "47%"]
@@ -1876,6 +1888,39 @@ test "the result and the board fit wherever the toolbar does, and in a large win
   }
 }
 
+// Haystack has bronze, Spilled jar silver and Harvest fair gold, and Tea party was too slow.
+fn open_with_medals() -> BrowserTab {
+  tab = open_bakery()
+  for order in ["tea_party", "haystack", "spilled_jar", "harvest_fair"] {
+    seconds = if order == "spilled_jar" { 300 } else { 150 }
+    tab.store(
+      :local,
+      "order/{order}",
+      "\{\"machines\":[],\"belts\":[],\"best_ticks\":{seconds * 60}}",
+    )
+  }
+
+  open_again(tab)
+  tab.press("p")
+  tab
+}
+
+test "the board shows each medal in its own metal beside its name, and still fits" {
+  set_time_limit(10m)
+  tab = open_with_medals()
+  tab.click("Orders")
+  expect medals_in(tab, ".board tbody tr") == ["", "bronze", "silver", "gold"]
+  expect tab.texts(css(".board tbody td:last-child")) == ["–", "Bronze", "Silver", "Gold"]
+  for (width, height) in [(320, 568), (560, 320), (667, 375), (761, 400), (1010, 584)] {
+    tab.resize(width, height)
+    wait(250ms)
+    board = tab.bounding_box(css(".board"))
+    for award in tab.bounding_boxes(css(".award")) {
+      expect award.height < 25.0 and award.x + award.width <= board.x + board.width - 20.0
+    }
+  }
+}
+
 // ## What's kept of the orders
 
 test "a reload opens the festival, and the board still has an order's best time and medal" {
@@ -1994,6 +2039,8 @@ test "Harvest fair's gold is won on the page, with every coin spent" {
     "A new best!",
     "There's no higher medal.",
   ]
+
+  expect medals_in(tab, ".result h2") == ["gold"]
 
   // A run lists its machines in a sequence of its own, but each share stays with its machine.
   expect shares_in(tab) == ["51%", "76%", "48%", "47%", "77%", "74%", "62%", "72%", "51%"]
@@ -2143,7 +2190,10 @@ test "a tray in an order has no button, and H gives a notice and changes nothing
   tab.click("Fast")
   wait_for_result(tab)
   expect result_in(tab)[1] == tea_party_effort and figures_in(tab)[0] == "6"
-  choose(tab, "The festival")
+  expect medals_in(tab, ".result h2") == ["bronze"]
+  tab.click("Orders")
+  expect medals_in(tab, ".board tbody tr") == ["bronze", "", "", ""]
+  tab.click("The festival")
   expect jar_in(tab) == "100" and tab.is_visible("Hide a bean")
 }
 

@@ -5,8 +5,9 @@ import widgets/dialog
 import ../commission { Commission }
 import ../floor/factory { ticks_per_second }
 import ../play
-import ../rules/orders { Order }
+import ../rules/orders { Medal, Order }
 import ./figures { clock }
+import ./medals { MedalIcon }
 
 // A window that's narrower than this many pixels has a card for each order.
 const table_width = 560.0
@@ -20,7 +21,7 @@ data Row {
   silver: Text,
   gold: Text,
   best: Text,
-  medal: Text,
+  medal: Medal?,
 }
 
 Row is fields.Fields
@@ -36,7 +37,7 @@ fn row_for(job: Commission) -> Row {
     silver: clock(order.silver * ticks_per_second),
     gold: clock(order.gold * ticks_per_second),
     best: job.best_ticks.map(clock) else "–",
-    medal: job.medal()?.title else "–",
+    medal: job.medal(),
   }
 }
 
@@ -67,6 +68,7 @@ pub view Board() {
       view cell(row, field) {
         match field {
           "order" => <Choice order={row.order}/>
+          "medal" => <Award medal={row.medal}/>
           else => "{@table.cell_text(row, field)}"
         }
       }
@@ -76,6 +78,14 @@ pub view Board() {
       <button class="ghost" on.click={play.show_board(false)}>"Close"</button>
     </footer>
   </dialog.Dialog>
+}
+
+view Award(medal: Medal?) {
+  if medal is some(won) {
+    <span class="award"><MedalIcon won={won}/>{won.title}</span>
+  } else {
+    "–"
+  }
 }
 
 view Choice(order: Order?) {

@@ -8,6 +8,7 @@ import ../jar { Snag }
 import ../rules/cakes { bean_grams }
 import ../rules/forecast { Sample, tray_size }
 import ../rules/ledger { Ledger, Verdict }
+import ../rules/orders { Medal }
 import ../rules/recipes { Recipe }
 import ../run { Share }
 import ../world { World }
@@ -110,14 +111,16 @@ fn suppliers_of(kind: Kind) -> Text {
 }
 
 // What's said at the end of an order's run.
-pub data Outcome { medal: Text, effort: Text, best: Text, next_medal: Text }
+pub data Outcome { won: Medal?, medal: Text, effort: Text, best: Text, next_medal: Text }
 
 pub fn outcome_of(job: Commission) -> Outcome? {
   whole = try job.run
   if not whole.is_finished() { return none }
   (order, seconds) = (job.order, whole.ticks() / ticks_per_second)
+  won = order.medal_at(seconds)
   Outcome {
-    medal: order.medal_at(seconds).map(won => "{won.title} medal") else "No medal",
+    won,
+    medal: won.map(medal => "{medal.title} medal") else "No medal",
     effort: effort_of(whole.shown),
     best: if job.is_new_best {
       "A new best!"

@@ -4,6 +4,7 @@ import ../play
 import ../rules/forecast { largest_tray, trays_remembered }
 import ../world { trays_charted }
 import ./figures { clock, outlook }
+import ./medals { MedalIcon }
 import ./toolbar { TextButton }
 import ./trail { trail_of }
 
@@ -119,7 +120,10 @@ pub view ResultCard() {
 
   if @outcome is some(outcome) {
     <section class="result" role="status">
-      <h2>{outcome.medal}</h2>
+      <h2>
+        if outcome.won is some(won) { <MedalIcon won={won}/> }
+        {outcome.medal}
+      </h2>
       <p>{outcome.effort}</p>
       <p><b>{outcome.best}</b></p>
       <p>{outcome.next_medal}</p>
