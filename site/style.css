@@ -299,8 +299,14 @@ main > footer {
   .board :is(th, td, td button) { padding-inline: 4px; font-size: 12.5px; }
 }
 .help h2, .board h2 { color: var(--gold); font: 600 24px var(--font-heading); }
-/* Its button has the focus, and would otherwise scroll a long help to the end as it opens. */
-.help footer { position: sticky; bottom: 0; background: #1a1533; box-shadow: 0 12px 0 22px #1a1533; }
+/* Their buttons stay in sight. The help's has the focus, and would otherwise scroll it to the end. */
+.help footer, .board footer { position: sticky; bottom: 0; z-index: 2; background: #1a1533; box-shadow: 0 12px 0 22px #1a1533; }
+/* An order that gets the focus isn't left under them. */
+.board td button { scroll-margin-bottom: 72px; }
+@media (max-height: 420px) {
+  .board { padding-block: 10px; }
+  .board footer { margin-top: 10px; }
+}
 .help b { color: var(--gold); white-space: nowrap; }
 .help b svg { display: inline; margin-right: 0.25em; }
 .toasts { --toasts-inset: auto 12px 64px auto; }

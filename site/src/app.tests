@@ -1921,6 +1921,39 @@ test "the board shows each medal in its own metal beside its name, and still fit
   }
 }
 
+test "the board's last two buttons are in sight without scrolling, and hide no order for good" {
+  set_time_limit(10m)
+  tab = pick_the_tray()
+  for (width, height) in [(1010, 584), (667, 375), (390, 780), (320, 568), (568, 320)] {
+    tab.resize(width, height)
+    wait(250ms)
+    tab.click("Orders")
+    wait(500ms)
+    expect_board_buttons_in_sight(tab)
+    for title in ["Tea party", "Haystack", "Spilled jar", "Harvest fair"] {
+      while not tab.is_focused(title) { tab.press("tab") }
+      expect_board_buttons_in_sight(tab)
+      expect_above_board_buttons(tab, tab.bounding_box(title))
+    }
+
+    tab.scroll_by(css(".board footer"), 0.0, 2000.0)
+    expect_above_board_buttons(tab, tab.bounding_box(css(".board tr:last-child td:last-child")))
+    tab.click("Close")
+  }
+}
+
+fn expect_board_buttons_in_sight(tab: BrowserTab) {
+  expect_whole_and_apart(tab, ".board")
+  for label in ["The festival", "Close"] {
+    expect is_within(tab.bounding_box(label), tab.bounding_box(css(".board")))
+  }
+}
+
+fn expect_above_board_buttons(tab: BrowserTab, box: BoundingBox) {
+  expect is_within(box, tab.bounding_box(css(".board")))
+  expect box.y + box.height <= tab.bounding_box(css(".board footer")).y
+}
+
 // ## What's kept of the orders
 
 test "a reload opens the festival, and the board still has an order's best time and medal" {
