@@ -20,6 +20,8 @@ pub fn Jar.new() -> Jar { Jar {} }
 
 pub fn Jar.beans_left(self) -> Int { beans_in_jar - @tossed.size }
 
+pub spec fn times_listed(cakes: [Int], cake: Int) -> Int { cakes.count(listed => listed == cake) }
+
 // Scatters a handful along the spiral around one cake, or a little further in if that one has gone
 // or is about to. Returns how many landed.
 pub fn Jar.toss(edit self, edit works: Factory, aim: Int) -> Int {
@@ -29,6 +31,15 @@ pub fn Jar.toss(edit self, edit works: Factory, aim: Int) -> Int {
   claim @tossed.size == old @tossed.size + result
   claim works.traffic.batch.bean_count() == beans_before + result
   claim identical(works.ledger(), old works.ledger())
+  claim every cake: Int {
+    works.traffic.batch.beans_in_cake(cake) - times_listed(@tossed, cake)
+      == old works.traffic.batch.beans_in_cake(cake) - times_listed(old @tossed, cake)
+  }
+
+  // None lands on a tray, even one that could take it.
+  claim every cake in 0..works.ledger().loaded {
+    works.traffic.batch.hiding[cake] == (old works.traffic.batch.hiding)[cake]
+  }
 
   // It's a full handful, unless the jar has run out or every cake that's waiting now has a bean.
   claim 0 <= result <= beans_in_handful

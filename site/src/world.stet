@@ -5,7 +5,7 @@ import ./floor/history { History }
 import ./floor/layout { Layout, MachineId }
 import ./floor/traffic { Reading, findings_in }
 import ./hand { Hand }
-import ./jar { Jar, Snag }
+import ./jar { Jar, Snag, times_listed }
 import ./rules/batch { Batch, is_first_without_bean, is_full }
 import ./rules/ledger { Departure, Finding, Ledger, departures_by, times_gone }
 import ./rules/orders { Order }
@@ -52,6 +52,11 @@ pub type World {
   } else {
     @factory.traffic.batch.bean_count()
       == cakes_in_batch / cakes_per_bean + @spare_beans.tossed.size
+  }
+  // They're in just the cakes that they were put in, and no cake has been given two.
+  claim every cake: Int {
+    times_listed(@baked_beans, cake) + times_listed(@spare_beans.tossed, cake)
+      == @factory.traffic.batch.beans_in_cake(cake)
   }
   // No bean is ever added to an order, and no other batch takes its place.
   claim every method { @order == old @order }
@@ -109,6 +114,8 @@ pub fn for_order(order: Order, plan: Layout) -> World {
 fn bake(number: Int) -> Batch { Recipe.of_batch(number).bake(cakes_in_batch, number) }
 
 fn beans_in(batch: Batch) -> List<Int> {
+  claim every cake: Int { times_listed(result, cake) == batch.beans_in_cake(cake) }
+
   var cakes = List<Int>()
   for cake, has_bean in batch.hiding {
     if has_bean { cakes.push(cake) }
@@ -275,6 +282,7 @@ pub fn World.hide_bean(edit self) fails Snag {
 
   claim identical(@ledger(), before.ledger) and identical(@factory.layout, old @factory.layout)
   claim identical(@factory.traffic.carts, old @factory.traffic.carts)
+    and @factory.now == old @factory.now
 
   if @order is not none { fail Snag.in_an_order }
   followed = @followed_cake else fail Snag.nothing_followed

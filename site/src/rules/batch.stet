@@ -18,6 +18,8 @@ pub type Batch { pub readonly hiding: List<Bool>, pub readonly ledger: Ledger }
 
 pub spec fn Batch.bean_count(self) -> Int { @hiding.count(has_bean => has_bean) }
 
+pub spec fn Batch.beans_in_cake(self, cake: Int) -> Int { Int(@hiding.get(cake) == true) }
+
 pub fn Batch.new(total: Number) -> Batch {
   claim result.bean_count() == 0 and result.ledger.total == total and result.ledger.loaded == 0
 
