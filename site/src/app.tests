@@ -2264,3 +2264,72 @@ test "the card's button is whole and in sight, and makes the card no larger" {
     }
   }
 }
+
+// ## One tap does one thing
+
+// It's paused as it opens. Each size and device has a browser, and so a kept layout, of its own.
+fn open_paused(width: Int, height: Int, has_touch_screen: Bool = true) -> BrowserTab {
+  tab = open_blank_tab(browser: "{width} by {height}, {has_touch_screen}")
+  if has_touch_screen { tab.add_touch_screen() }
+  tab.add_gpu()
+  tab.resize(width, height)
+  tab.set_frame_rate(4)
+  tab.set_gpu_drawing(false)
+  tab.visit("/")
+  wait(500ms)
+  tab.press("p")
+  tab
+}
+
+// A place in the window, in pixels from its top left.
+type Pixel = (F64, F64)
+
+fn put_finger(tab: BrowserTab, at: Pixel, finger: Int = 1) {
+  tab.finger_down(css("main"), at.0, at.1, finger: finger)
+}
+
+fn slide_finger(tab: BrowserTab, to: Pixel, finger: Int = 1) {
+  tab.finger_move(css("main"), to.0, to.1, finger: finger)
+}
+
+fn touch(tab: BrowserTab, at: Pixel, rest: Duration = 0s) {
+  put_finger(tab, at)
+  wait(rest)
+  tab.finger_up()
+}
+
+fn swipe(tab: BrowserTab, from: Pixel, to: Pixel) {
+  put_finger(tab, from)
+  slide_finger(tab, to)
+  tab.finger_up()
+}
+
+fn open_card_by_finger(rest: Duration) -> BrowserTab {
+  tab = open_paused(1280, 800)
+  swipe(tab, (700.0, 150.0), (400.0, 315.0))
+  touch(tab, (156.0, 598.0), rest: rest)
+  tab
+}
+
+test "a tap on a tray hides no bean, though the card's button appears under the finger" {
+  set_time_limit(10m)
+  tab = open_card_by_finger(each(0s, 600ms))
+  expect tab.is_visible("This tray hasn't been weighed yet") and jar_in(tab) == "100"
+  expect ending_in(tab) == ["5:48", "100", "99,900", "1,049"]
+}
+
+test "a second after a tap has opened the card, a tap on its button hides a bean" {
+  set_time_limit(10m)
+  tab = open_card_by_finger(0s)
+  wait(1s)
+  tab.tap("Hide a bean")
+  expect jar_in(tab) == "99"
+}
+
+test "a tap on a lantern opens its card, though Stop following appears under the finger" {
+  set_time_limit(10m)
+  tab = open_paused(667, 375)
+  touch(tab, (286.0, 26.0))
+  wait(1s)
+  expect tab.texts(css(".trail h2")) == ["Cake 7,105 is lucky"]
+}
