@@ -2333,3 +2333,60 @@ test "a tap on a lantern opens its card, though Stop following appears under the
   wait(1s)
   expect tab.texts(css(".trail h2")) == ["Cake 7,105 is lucky"]
 }
+
+fn middle_of(box: BoundingBox) -> Pixel { (box.x + box.width / 2.0, box.y + box.height / 2.0) }
+
+fn pixel_in(tab: BrowserTab, spot: Vec2) -> Pixel {
+  middle_of(box_of(loader_tag_in(tab), spot, spot))
+}
+
+fn click_at(tab: BrowserTab, at: Pixel) {
+  tab.point_at(css("main"), at.0, at.1)
+  tab.pointer_down()
+  tab.pointer_up()
+}
+
+// Pans until a spot of the courtyard is at this pixel. The Remove tool takes hold of no machine.
+fn bring(tab: BrowserTab, spot: Vec2, to: Pixel) {
+  tab.press("x")
+  swipe(tab, pixel_in(tab, spot), to)
+  tab.press("escape")
+}
+
+test "a tap does just what a click does, whichever button it leaves under the finger" {
+  set_time_limit(10m)
+  (width, height) = each((390, 780), (667, 375), (1280, 800))
+  tab = open_paused(width, height)
+  for spot in [lower_loader, twin_after(500ms).garland.lanterns[1].hook] {
+    // Unless it's zoomed in, the view can't be panned far enough.
+    tab.press("0")
+    (x, y) = pixel_in(tab, spot)
+    tab.point_at(css("main"), x, y)
+    for _ in 0..9 { tab.press("=") }
+    click_at(tab, (x, y))
+    (clicked, buttons) = (tab.screen(), tab.bounding_boxes(css(".trail button")))
+    for button in buttons {
+      tab.click("Stop following")
+      wait(1s)
+      bring(tab, spot, middle_of(button))
+      touch(tab, middle_of(button))
+      wait(1s)
+      expect tab.screen() == clicked and tab.is_focused(css("canvas"))
+    }
+
+    tab.click("Stop following")
+  }
+}
+
+test "a finger that rests on the courtyard doesn't press a button that comes up meanwhile" {
+  set_time_limit(10m)
+  tab = open_paused(1010, 644)
+  choose(tab, "Tea party")
+  run_fast(tab)
+  button = middle_of(tab.bounding_box("Back to planning"))
+  tab.click("Start")
+  put_finger(tab, button)
+  wait_for_result(tab)
+  tab.finger_up()
+  expect result_in(tab).first() == "Bronze medal"
+}
