@@ -26,7 +26,10 @@ view Page() {
       role="application"
       tabindex="0"
       aria-label="A bakery's courtyard at night, where trays of cakes ride belts between scales and dividers."
-      on.mount={await play.run(element)}
+      on.mount={
+        play.keep_taps_on(element)
+        await play.run(element)
+      }
       on.pointerdown={play.press(event)}
       on.pointermove={play.move(event)}
       on.pointerup={play.lift(event)}

@@ -207,6 +207,15 @@ pub fn return_to_planning() {
 
 // ## The pointer
 
+// The browser would follow a finger's tap with a click, on whatever is under the finger by then.
+// All that's wanted of that click is the focus.
+pub fn keep_taps_on(canvas: HTMLCanvasElement) {
+  canvas.on_touchend(event => {
+    event.prevent_default()
+    canvas.focus(focus_visible: false)
+  })
+}
+
 pub fn press(event: PointerEvent) {
   // These ask for the browser's menu, which may also keep the page from hearing of their release.
   if event.button != 0 or event.ctrl { return }
