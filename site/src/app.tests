@@ -2390,3 +2390,33 @@ test "a finger that rests on the courtyard doesn't press a button that comes up 
   tab.finger_up()
   expect result_in(tab).first() == "Bronze medal"
 }
+
+// ## A pinch changes only the view
+
+// The first finger lands and slides, and then the second lands, and is spread by 60 pixels.
+fn pinch_late(tab: BrowserTab, first: Pixel, slid_to: Pixel, second: Pixel) {
+  put_finger(tab, first)
+  if slid_to != first { slide_finger(tab, slid_to) }
+  put_finger(tab, second, finger: 2)
+  slide_finger(tab, (second.0 + 60.0, second.1), finger: 2)
+  slide_finger(tab, (slid_to.0 - 20.0, slid_to.1))
+  tab.finger_up(finger: 1)
+  tab.finger_up(finger: 2)
+}
+
+test "a machine that has slid before the second finger lands goes back, and the pinch zooms" {
+  set_time_limit(10m)
+  tab = open_paused(1010, 644)
+  has_a_step = each(false, true)
+  if has_a_step { swipe(tab, (760.0, 170.0), (720.0, 170.0)) }
+  before = if has_a_step { first_across[..5] + [720, 760] } else { first_across }
+  pinch_late(tab, (360.0, 205.0), (348.0, 205.0), (460.0, 205.0))
+  expect loader_tag_in(tab).2 > pixels_per_unit * 1.5
+
+  tab.tap("Reset the view")
+  expect machines_across(tab) == before and tab.is_enabled("Undo") == has_a_step
+  if has_a_step { tab.tap("Undo") }
+  expect machines_across(tab) == first_across and tab.is_disabled("Undo")
+  open_again(tab)
+  expect machines_across(tab) == first_across
+}
