@@ -2102,7 +2102,7 @@ fn wait_for_clues(tab: BrowserTab, count: Int) {
 // The time on the clock, and the lucky cakes, the cleared ones and the weighings.
 fn ending_in(tab: BrowserTab) -> List<Text> {
   tab.click("Fast")
-  expect test_tabs.becomes_true(3m, () => tab.count(css(".finale")) == 1)
+  expect test_tabs.becomes_true(3m, () => tab.count(css("section.finale")) == 1)
   [heading_in(tab).split_text(" · ").list()[2]] + figures_in(tab)[..3]
 }
 
@@ -2267,14 +2267,13 @@ test "the card's button is whole and in sight, and makes the card no larger" {
 
 // ## One tap does one thing
 
-// It's paused as it opens. Each size and device has a browser, and so a kept layout, of its own.
+// It's paused as it opens, and has no GPU, which would slow each step. Each size and device has a
+// browser, and so a kept layout, of its own.
 fn open_paused(width: Int, height: Int, has_touch_screen: Bool = true) -> BrowserTab {
   tab = open_blank_tab(browser: "{width} by {height}, {has_touch_screen}")
   if has_touch_screen { tab.add_touch_screen() }
-  tab.add_gpu()
   tab.resize(width, height)
   tab.set_frame_rate(4)
-  tab.set_gpu_drawing(false)
   tab.visit("/")
   wait(500ms)
   tab.press("p")
@@ -2419,4 +2418,72 @@ test "a machine that has slid before the second finger lands goes back, and the 
   expect machines_across(tab) == first_across and tab.is_disabled("Undo")
   open_again(tab)
   expect machines_across(tab) == first_across
+}
+
+// What a pinch has to leave alone, as it's seen with the view reset.
+fn belongings_in(tab: BrowserTab) -> (List<BoundingBox>, List<Text>, Bool) {
+  tab.press("0")
+  (
+    tab.bounding_boxes(css(".tag")),
+    tab.texts(css(".scoreboard, .spare, .toast")),
+    tab.is_disabled("Undo"),
+  )
+}
+
+test "with any tool, wherever its fingers land, a pinch leaves the layout, Undo and the jar alone" {
+  set_time_limit(10m)
+  tab = open_paused(1010, 644)
+  (title, is_running) = each(("The festival", false), ("Tea party", false), ("Tea party", true))
+  choose(tab, title)
+  at_first = belongings_in(tab)
+  swipe(tab, (760.0, 170.0), (720.0, 170.0))
+  if is_running {
+    for key in ["r", "p"] { tab.press(key) }
+  }
+
+  before = belongings_in(tab)
+  [loader, scale, cakes, floor] = [(360.0, 205.0), (500.0, 175.0), (155.0, 275.0), (630.0, 275.0)]
+  button = middle_of(tab.bounding_box("First layout"))
+  keys: List<Text> = if title == "The festival" { ["escape", "s", "b", "x"] } else { ["escape"] }
+  for key in keys {
+    tab.press(key)
+    for (first, slid_to, second) in [
+      (loader, floor, cakes), (loader, scale, floor), (cakes, floor, loader),
+      (loader, floor, button), (loader, loader, button), (button, button, loader),
+    ] {
+      pinch_late(tab, first, slid_to, second)
+      expect belongings_in(tab) == before
+    }
+
+    // This second finger goes nowhere, as a tap would.
+    put_finger(tab, button)
+    put_finger(tab, cakes, finger: 2)
+    tab.finger_up(finger: 2)
+    tab.finger_up(finger: 1)
+    expect belongings_in(tab) == before
+  }
+
+  for key in ["q", "ctrl+z"] { tab.press(key) }
+  expect belongings_in(tab) == at_first
+}
+
+test "a pinch doesn't replace the layout that another tab has kept" {
+  set_time_limit(10m)
+  (stale, latest) = (open_paused(1010, 644), open_paused(1010, 644))
+  title = each("The festival", "Tea party")
+  for tab in [stale, latest] { choose(tab, title) }
+  swipe(latest, (500.0, 175.0), (540.0, 175.0))
+  changed = machines_across(latest)
+  pinch_late(stale, (360.0, 205.0), (348.0, 205.0), (460.0, 205.0))
+  open_again(latest)
+  choose(latest, title)
+  expect machines_across(latest) == changed
+
+  // A drag that stays one is the last change, and is kept even before the finger lifts.
+  stale.press("0")
+  put_finger(stale, (360.0, 205.0))
+  slide_finger(stale, (348.0, 205.0))
+  open_again(latest)
+  choose(latest, title)
+  expect machines_across(latest) == machines_across(stale) and machines_across(stale)[0] == 348
 }
