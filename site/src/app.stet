@@ -20,6 +20,7 @@ view Page() {
       if request.repeats() or not event.repeat { obey(request) }
     }
     on.keyup={if event.key == "Shift" { play.drop_at_crosshair() }}
+    on.pointerdown={play.press_anywhere(event)}
   >
     <canvas
       id="courtyard"

@@ -29,6 +29,9 @@ pub var latest = Map.of(
   entry => entry,
 )
 
+// A drag is kept as it goes. This is what the latest one has replaced, if it has moved anything.
+var before_drag: Keepsake? = none
+
 fn first_layout_of(order: Order?) -> Layout {
   order.map(one => layout.upper_loop(one.purse)) else layout.starter()
 }
@@ -71,23 +74,40 @@ task warn_of_failure {
 }
 
 pub fn keep(order: Order?, plan: Layout, best_ticks: BatchTicks?) {
-  match order {
-    none => write_to(@festival, order, plan, best_ticks)
-    some(:tea_party) => write_to(@tea_party, order, plan, best_ticks)
-    some(:haystack) => write_to(@haystack, order, plan, best_ticks)
-    some(:spilled_jar) => write_to(@spilled_jar, order, plan, best_ticks)
-    some(:harvest_fair) => write_to(@harvest_fair, order, plan, best_ticks)
-  }
-}
-
-fn write_to(slot: storage.slot<Keepsake>, order: Order?, plan: Layout, best_ticks: BatchTicks?) {
   if not plan.is_like(@latest[order].plan) {
     @latest[order].plan = plan
-    slot.change(it => it.set_layout(plan))
+    replaced = change(order, it => it.set_layout(plan))
+    if @before_drag is none { @before_drag = replaced }
   }
 
   if best_ticks is some(ticks) and ticks != @latest[order].best_ticks {
     @latest[order].best_ticks = ticks
-    slot.change(it => it.offer_time(ticks))
+    _ = change(order, it => it.offer_time(ticks))
   }
+}
+
+pub fn begin_drag() { @before_drag = none }
+
+// The floor has gone back to `plan`, but what the drag replaced may have been another tab's layout.
+pub fn take_back_drag(order: Order?, plan: Layout) {
+  @latest[order].plan = plan
+  kept = @before_drag.take() else return
+  _ = change(order, it => it = Keepsake { ..kept, best_ticks: it.best_ticks })
+}
+
+// Returns what was kept until now.
+fn change(order: Order?, make_change: pure fn(edit Keepsake)) -> Keepsake {
+  match order {
+    none => change_in(@festival, make_change)
+    some(:tea_party) => change_in(@tea_party, make_change)
+    some(:haystack) => change_in(@haystack, make_change)
+    some(:spilled_jar) => change_in(@spilled_jar, make_change)
+    some(:harvest_fair) => change_in(@harvest_fair, make_change)
+  }
+}
+
+fn change_in(slot: storage.slot<Keepsake>, make_change: pure fn(edit Keepsake)) -> Keepsake {
+  before = copy slot.value
+  slot.change(make_change)
+  before
 }

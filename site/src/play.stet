@@ -219,16 +219,41 @@ pub fn keep_taps_on(canvas: HTMLCanvasElement) {
 pub fn press(event: PointerEvent) {
   // These ask for the browser's menu, which may also keep the page from hearing of their release.
   if event.button != 0 or event.ctrl { return }
+
+  // The first finger of this pinch is on a card or a button.
+  if is_second_finger(event) and @pointers.count() == 0 { return }
   put_crosshair_away()
   @pointers.press(event)
 
   // A second finger turns whatever the first was doing into a pinch.
   if @pointers.count() > 1 {
-    @holder.let_go()
+    take_back_drag()
     return
   }
 
   @holder.press(@bakery.shown().factory, @eye.point_under(event.x, event.y))
+  keeping.begin_drag()
+}
+
+// It hears the cards and the buttons too. A second finger on one of those ends the first's gesture.
+pub fn press_anywhere(event: PointerEvent) {
+  if not is_second_finger(event) or @pointers.count() != 1 { return }
+  take_back_drag()
+  @pointers = gestures.Pointers.new()
+}
+
+fn is_second_finger(event: PointerEvent) -> Bool {
+  event.touch and browser.event_of(event.handle)?.as<browser.PointerEvent>()?.is_primary == false
+}
+
+fn take_back_drag() {
+  if @holder.is_moving_machine() {
+    make(:undo)
+    if @is_paused { @bakery.catch_up() }
+    keeping.take_back_drag(@bakery.open, @bakery.floor().factory.layout)
+  }
+
+  @holder.let_go()
 }
 
 // A drag that isn't holding a machine moves the view.
