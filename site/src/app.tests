@@ -2487,3 +2487,36 @@ test "a pinch doesn't replace the layout that another tab has kept" {
   choose(latest, title)
   expect machines_across(latest) == machines_across(stale) and machines_across(stale)[0] == 348
 }
+
+// ## A double click does one thing
+
+fn notices_in(tab: BrowserTab) -> Int { tab.count(css(".toast")) }
+
+test "a double click on The festival builds nothing, and a later click there does" {
+  set_time_limit(10m)
+  tab = open_paused(1920, 1080, has_touch_screen: false)
+  for button in ["Scale", "Orders"] { tab.click(button) }
+  wait(500ms)
+  spot = middle_of(tab.bounding_box("The festival"))
+  tab.double_click("The festival")
+  expect tab.count(css(".board")) == 0 and spares_in(tab) == ["2", "3", "2"]
+  expect tab.is_disabled("Undo") and notices_in(tab) == 0
+
+  wait(2s)
+  click_at(tab, spot)
+  expect spares_in(tab) == ["2", "2", "2"]
+}
+
+test "a double click on Tea party, or on Back to planning, gives no notice" {
+  set_time_limit(10m)
+  tab = open_paused(1280, 800, has_touch_screen: false)
+  tab.click("Orders")
+  tab.double_click("Tea party")
+  expect heading_in(tab) == "Tea party · 0:00 · 8 coins left" and notices_in(tab) == 0
+
+  tab.resize(1010, 644)
+  run_fast(tab)
+  expect result_in(tab)[1] == tea_party_effort
+  tab.double_click("Back to planning")
+  expect result_in(tab) == [] and notices_in(tab) == 0
+}
