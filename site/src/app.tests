@@ -2267,10 +2267,14 @@ test "the card's button is whole and in sight, and makes the card no larger" {
 
 // ## One tap does one thing
 
-// It's paused as it opens, and has no GPU, which would slow each step. Each size and device has a
-// browser, and so a kept layout, of its own.
-fn open_paused(width: Int, height: Int, has_touch_screen: Bool = true) -> BrowserTab {
-  tab = open_blank_tab(browser: "{width} by {height}, {has_touch_screen}")
+// It's paused as it opens, and has no GPU, which would slow each step.
+fn open_paused(
+  width: Int,
+  height: Int,
+  has_touch_screen: Bool = true,
+  browser: Str = "tab",
+) -> BrowserTab {
+  tab = open_blank_tab(browser: browser)
   if has_touch_screen { tab.add_touch_screen() }
   tab.resize(width, height)
   tab.set_frame_rate(4)
@@ -2519,4 +2523,140 @@ test "a double click on Tea party, or on Back to planning, gives no notice" {
   expect result_in(tab)[1] == tea_party_effort
   tab.double_click("Back to planning")
   expect result_in(tab) == [] and notices_in(tab) == 0
+}
+
+// It lands on whatever is at that pixel. An open dialog counts as covering the window.
+fn press_at(tab: BrowserTab, at: Pixel, is_finger: Bool) {
+  surface = css(if tab.count(css("dialog")) == 1 { "dialog" } else { "main" })
+  box = tab.bounding_box(surface)
+  if is_finger {
+    tab.finger_down(surface, at.0 - box.x, at.1 - box.y)
+    tab.finger_up()
+  } else {
+    tab.point_at(surface, at.0 - box.x, at.1 - box.y)
+    tab.pointer_down()
+    tab.pointer_up()
+  }
+}
+
+// All that the page says, apart from any tooltip, and which of its buttons are on.
+fn state_of(tab: BrowserTab) -> (List<Text>, List<Text>) {
+  (
+    tab.texts(css(".tag, .scoreboard, .trail, .result, .hint, .bar, dialog, .toast")),
+    tab.texts(css("button[aria-pressed=true], button:disabled")),
+  )
+}
+
+// One tab gets a single press and the other a double, and they have to end up alike.
+fn expect_double_is_single(tabs: [BrowserTab], at: Pixel, is_finger: Bool) {
+  before = state_of(tabs[0])
+  for tab in tabs { press_at(tab, at, is_finger) }
+  wait(250ms)
+  press_at(tabs[1], (at.0 + 2.0, at.1 - 2.0), is_finger)
+  wait(750ms)
+  expect state_of(tabs[1]) == state_of(tabs[0]) and state_of(tabs[0]) != before
+}
+
+test "wherever its first half changes what's under the pointer, a double does what a single does" {
+  set_time_limit(10m)
+  is_finger = each(false, true)
+  tabs = [
+    open_paused(1010, 644, has_touch_screen: is_finger),
+    open_paused(1010, 644, has_touch_screen: is_finger, browser: "other"),
+  ]
+
+  // With Scale picked, any tap on the courtyard builds or gives a notice.
+  for (keys, target) in [
+    ("s", "Orders"), ("", "Close"), ("o", "The festival"), ("", "How it works"),
+    ("", "Back to the bakery"), ("o", "Tea party"), ("", "Start"), ("", "Stop"),
+    ("t h", css(".toast:last-child button")), ("", "Dismiss"), ("r 3", "Back to planning"),
+    ("o", "The festival"), ("p", "Remove"),
+  ] {
+    for tab in tabs {
+      for key in keys.words() { tab.press(key) }
+    }
+
+    wait(500ms)
+    if target == "Back to planning" {
+      for tab in tabs {
+        wait_for_result(tab)
+        tab.press("s")
+      }
+    }
+
+    expect_double_is_single(tabs, middle_of(tabs[0].bounding_box(target)), is_finger)
+  }
+
+  // A removed machine uncovers a belt that was passing under it.
+  plan = layout.starter()
+  passing = plan.arc_of(plan.belts[1])
+  over_belt = passing.point_at(passing.length / 2)
+  for tab in tabs {
+    tab.press("s")
+    tap(tab, over_belt)
+    expect spares_in(tab) == ["2", "2", "2"]
+    tab.press("x")
+  }
+
+  wait(1s)
+  expect_double_is_single(tabs, pixel_in(tabs[0], over_belt), is_finger)
+  expect tabs[1].stored(:local, "bakery") == tabs[0].stored(:local, "bakery")
+}
+
+test "a double on a tray only opens its card, and one on Stop following only closes it" {
+  set_time_limit(10m)
+  is_finger = each(false, true)
+  tabs = [
+    open_paused(1280, 800, has_touch_screen: is_finger),
+    open_paused(1280, 800, has_touch_screen: is_finger, browser: "other"),
+  ]
+  for tab in tabs { swipe(tab, (700.0, 150.0), (400.0, 315.0)) }
+  expect_double_is_single(tabs, (156.0, 598.0), is_finger)
+  expect tabs[1].bounding_box("Hide a bean")
+    .overlaps(BoundingBox { x: 157.0, y: 595.0, width: 1.0, height: 1.0 })
+
+  for tab in tabs { tab.press("s") }
+  expect_double_is_single(tabs, middle_of(tabs[0].bounding_box("Stop following")), is_finger)
+}
+
+test "a press is a double's second half only within half a second and 20 pixels" {
+  set_time_limit(10m)
+  is_finger = each(false, true)
+  tab = open_paused(1920, 1080, has_touch_screen: false)
+  for (time, offset, spare) in [
+    (450ms, (0.0, 0.0), "3"),
+    (550ms, (0.0, 0.0), "2"),
+    (0s, (-12.0, -14.0), "3"),
+    (0s, (-14.0, -17.0), "2"),
+  ] {
+    for key in ["ctrl+z", "s", "o"] { tab.press(key) }
+    wait(1s)
+    (x, y) = middle_of(tab.bounding_box("The festival"))
+    press_at(tab, (x, y), is_finger)
+    wait(time)
+    press_at(tab, (x + offset.0, y + offset.1), is_finger)
+    expect spares_in(tab)[1] == spare
+  }
+}
+
+test "quick presses all count on one thing, and so does one that comes after a key" {
+  set_time_limit(10m)
+  is_finger = each(false, true)
+  tab = open_paused(1010, 644, has_touch_screen: is_finger)
+  tap(tab, lower_loader)
+  for (target, left) in [("Hide a bean", "98"), ("Toss in beans", "58")] {
+    spot = middle_of(tab.bounding_box(target))
+    for _ in 0..2 { press_at(tab, spot, is_finger) }
+    expect jar_in(tab) == left
+  }
+
+  for _ in 0..2 { press_at(tab, (155.0, 275.0), is_finger) }
+  expect jar_in(tab) == "18"
+
+  tab.press("x")
+  for _ in 0..2 {
+    press_at(tab, (760.0, 170.0), is_finger)
+    expect spares_in(tab)[2] == "3"
+    tab.press("ctrl+z")
+  }
 }
