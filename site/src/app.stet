@@ -3,6 +3,7 @@ import browser
 import widgets/shortcuts
 import widgets/toasts
 import widgets/tooltips
+import ./doubles
 import ./hud/board { Board }
 import ./hud/help { Help }
 import ./hud/panels { Crosshair, Finale, ResultCard, Scoreboard, Tags, TrailCard, TrayChart }
@@ -15,6 +16,7 @@ view Page() {
   <main
     class="dark"
     class.in-order={play.bakery.open is not none}
+    on.mount={doubles.watch()}
     on.keydown={
       request = @listener.press(event, commands_now()) else return
       if request.repeats() or not event.repeat { obey(request) }

@@ -8,6 +8,7 @@ import widgets/toasts
 import ./bakery { Bakery }
 import ./camera { Camera }
 import ./commission { Commission, Hitch }
+import ./doubles
 import ./floor/factory { ticks_per_second }
 import ./floor/layout { Refusal }
 import ./hand { Hand, Tool }
@@ -336,7 +337,9 @@ fn tap(at: Vec2) {
   }
 
   if @holder.tool == :move { @bakery.follow(@bakery.shown().cake_under(at)) }
+  before = copy @bakery.floor().factory.layout
   make(:tap(at))
+  if @holder.tool == :remove and not before.is_like(@plan) { doubles.note_that_it_has_gone() }
 }
 
 fn drag(to: Vec2) {
