@@ -2660,3 +2660,20 @@ test "quick presses all count on one thing, and so does one that comes after a k
     tab.press("ctrl+z")
   }
 }
+
+// ## What's in sight on a touch screen
+
+test "on a touch screen, the hint and the toolbar hide no crown, and every button is in the window" {
+  set_time_limit(10m)
+  tab = open_paused(667, 375)
+  for (width, height) in [(667, 375), (932, 430), (1010, 584), (1280, 800)] {
+    tab.resize(width, height)
+    for tool in ["Divider", "Belt", "Move"] {
+      wait(1s)
+      tab.tap(tool)
+      expect_in_sight(tab, crowns_in(tab))
+      expect_whole_and_apart(tab, ".bar button")
+      expect tab.count(css(".bar button")) == 17
+    }
+  }
+}
