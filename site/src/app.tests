@@ -22,8 +22,9 @@ with test_tabs
 const pixels_per_unit = 5.0
 
 // Drawing in software is slow, so it's off except during `draw`.
-fn open_bakery(browser: Str = "tab") -> BrowserTab {
+fn open_bakery(browser: Str = "tab", has_touch_screen: Bool = false) -> BrowserTab {
   tab = open_blank_tab(browser: browser)
+  if has_touch_screen { tab.add_touch_screen() }
   tab.add_gpu()
   tab.resize(1010, 644)
   tab.set_frame_rate(4)
@@ -984,7 +985,7 @@ test "the mouse and the keys never drag a machine at once" {
 
 test "the toolbar fits on a phone" {
   set_time_limit(10m)
-  tab = open_bakery()
+  tab = open_bakery(has_touch_screen: each(false, true))
   tab.resize(390, 780)
   wait(500ms)
   for box in tab.bounding_boxes(css("footer button, .hint, .scoreboard")) {
@@ -994,7 +995,7 @@ test "the toolbar fits on a phone" {
 
 test "the toolbar doesn't cover the weights behind a lantern on a phone that's held sideways" {
   set_time_limit(10m)
-  tab = open_bakery()
+  tab = open_bakery(has_touch_screen: each(false, true))
   tap(tab, twin_after(500ms).garland.lanterns[0].hook)
   tab.resize(740, 360)
   hint = tab.bounding_box(css(".hint"))
@@ -1003,7 +1004,7 @@ test "the toolbar doesn't cover the weights behind a lantern on a phone that's h
 
 test "in a window of any size, the trail, the hint and the toolbar are whole and clear of each other" {
   set_time_limit(10m)
-  tab = open_bakery()
+  tab = open_bakery(has_touch_screen: each(false, true))
   tab.press("p")
   tap(tab, twin_after(500ms).garland.lanterns[0].hook)
   for (width, height) in [
@@ -1079,7 +1080,7 @@ const large_windows: List<(Int, Int)> = [
 
 test "with the view reset, every crown is whole and in sight, unless the window is a narrow one" {
   set_time_limit(10m)
-  tab = open_bakery()
+  tab = open_bakery(has_touch_screen: each(false, true))
   tab.press("p")
   for (width, height) in large_windows + [(667, 375), (880, 400), (896, 414), (931, 430)] {
     tab.resize(width, height)
@@ -1115,7 +1116,7 @@ test "the card of a followed cake leaves the platter in sight at 1010 by 584" {
 
 test "in a large window, the longest trail is legible and hides no platter, floor or crown" {
   set_time_limit(10m)
-  tab = open_bakery()
+  tab = open_bakery(has_touch_screen: each(false, true))
   tab.press("p")
   twin = twin_after(500ms)
   longest = twin.garland.lanterns.filter(
@@ -1540,8 +1541,8 @@ fn choose(tab: BrowserTab, title: Str) {
   tab.click(title)
 }
 
-fn open_order(title: Str) -> BrowserTab {
-  tab = open_bakery()
+fn open_order(title: Str, has_touch_screen: Bool = false) -> BrowserTab {
+  tab = open_bakery(has_touch_screen: has_touch_screen)
   choose(tab, title)
   tab
 }
@@ -1653,7 +1654,7 @@ test "Start lets go of a machine in mid-drag, and unpauses" {
 
 test "the toolbar is one row from 661 pixels wide, in the festival and in an order" {
   set_time_limit(10m)
-  tab = open_bakery()
+  tab = open_bakery(has_touch_screen: each(false, true))
   tab.press("p")
   for title in ["The festival", "Tea party"] {
     choose(tab, title)
@@ -1848,7 +1849,7 @@ fn expect_whole_and_apart(tab: BrowserTab, selector: Str) {
 
 test "the result and the board fit wherever the toolbar does, and in a large window it hides no tag" {
   set_time_limit(10m)
-  tab = open_order("Tea party")
+  tab = open_order("Tea party", has_touch_screen: each(false, true))
   drag(tab, vec2(72, 41), vec2(60, 55))
   run_fast(tab)
   wait(1s)
@@ -1889,8 +1890,8 @@ test "the result and the board fit wherever the toolbar does, and in a large win
 }
 
 // Haystack has bronze, Spilled jar silver and Harvest fair gold, and Tea party was too slow.
-fn open_with_medals() -> BrowserTab {
-  tab = open_bakery()
+fn open_with_medals(has_touch_screen: Bool = false) -> BrowserTab {
+  tab = open_bakery(has_touch_screen: has_touch_screen)
   for order in ["tea_party", "haystack", "spilled_jar", "harvest_fair"] {
     seconds = if order == "spilled_jar" { 300 } else { 150 }
     tab.store(
@@ -1907,7 +1908,7 @@ fn open_with_medals() -> BrowserTab {
 
 test "the board shows each medal in its own metal beside its name, and still fits" {
   set_time_limit(10m)
-  tab = open_with_medals()
+  tab = open_with_medals(has_touch_screen: each(false, true))
   tab.click("Orders")
   expect medals_in(tab, ".board tbody tr") == ["", "bronze", "silver", "gold"]
   expect tab.texts(css(".board tbody td:last-child")) == ["–", "Bronze", "Silver", "Gold"]
@@ -1923,7 +1924,7 @@ test "the board shows each medal in its own metal beside its name, and still fit
 
 test "the board's last two buttons are in sight without scrolling, and hide no order for good" {
   set_time_limit(10m)
-  tab = pick_the_tray()
+  tab = pick_the_tray(has_touch_screen: each(false, true))
   for (width, height) in [(1010, 584), (667, 375), (390, 780), (320, 568), (568, 320)] {
     tab.resize(width, height)
     wait(250ms)
@@ -2086,8 +2087,8 @@ test "Harvest fair's gold is won on the page, with every coin spent" {
 
 const lower_loader = vec2(72, 68)
 
-fn pick_the_tray() -> BrowserTab {
-  tab = open_bakery()
+fn pick_the_tray(has_touch_screen: Bool = false) -> BrowserTab {
+  tab = open_bakery(has_touch_screen: has_touch_screen)
   tab.press("p")
   tap(tab, lower_loader)
   tab
@@ -2240,7 +2241,7 @@ fn is_within(box: BoundingBox, frame: BoundingBox) -> Bool {
 // Cake 38,096 is among two suspects after ten clues, which is the most that a tray can have.
 test "the card's button is whole and in sight, and makes the card no larger" {
   set_time_limit(10m)
-  tab = pick_the_tray()
+  tab = pick_the_tray(has_touch_screen: each(false, true))
   words = ".trail :is(h2, button, b, span)"
 
   // These are the heights that the card had in a small window before there was a button.
@@ -2674,6 +2675,34 @@ test "on a touch screen, the hint and the toolbar hide no crown, and every butto
       expect_in_sight(tab, crowns_in(tab))
       expect_whole_and_apart(tab, ".bar button")
       expect tab.count(css(".bar button")) == 17
+    }
+  }
+}
+
+test "no button is smaller on a touch screen than it is with a mouse" {
+  set_time_limit(10m)
+  tabs = [open_paused(1010, 644), open_paused(1010, 644, has_touch_screen: false, browser: "other")]
+  for tab in tabs { tap(tab, lower_loader) }
+  expect_no_smaller_buttons(tabs[0], tabs[1])
+  for tab in tabs {
+    choose(tab, "Tea party")
+    run_fast(tab)
+    tab.click("Orders")
+  }
+
+  expect_no_smaller_buttons(tabs[0], tabs[1])
+}
+
+fn expect_no_smaller_buttons(touched: BrowserTab, clicked: BrowserTab) {
+  for (width, height) in [
+    (320, 568), (390, 780), (667, 375), (932, 430), (1280, 800), (1440, 790),
+  ] {
+    for tab in [touched, clicked] { tab.resize(width, height) }
+    wait(500ms)
+    (seen, least) = (touched.bounding_boxes(css("button")), clicked.bounding_boxes(css("button")))
+    expect seen.size == least.size
+    for k, box in seen {
+      expect box.width >= least[k].width and box.height >= least[k].height
     }
   }
 }
