@@ -101,6 +101,8 @@ canvas:focus-visible { outline: 2px solid var(--edge); outline-offset: -2px; }
 .trail li { display: flex; justify-content: space-between; margin: 0; padding: 1px 0; }
 .trail li span { color: var(--faint); }
 .trail .subtracted span { color: var(--gold); }
+/* The look would enlarge it for a touch screen, and the card with it. */
+.trail .icon { width: 26px; min-width: 0; min-height: 26px; }
 .trail .hide-bean {
   flex: none;
   min-height: 26px;
@@ -244,7 +246,8 @@ main > footer {
   background: var(--panel);
   pointer-events: auto;
 }
-.bar button { min-height: 32px; padding: 0 8px; gap: 5px; color: var(--cream); }
+/* The look would enlarge them for a touch screen, and push them onto a second row, over the crowd. */
+.bar button { min-height: 32px; padding: 0 8px; gap: 5px; color: var(--cream); font-size: var(--font-size); }
 .bar button[aria-pressed="true"] { background: var(--gold); color: #24160a; }
 .bar .run { min-width: 46px; border: 1px solid; background: none; color: var(--gold); font-weight: 600; }
 .bar hr { height: auto; margin: 4px 3px; border: 0; border-left: 1px solid var(--edge); }
