@@ -2706,3 +2706,32 @@ fn expect_no_smaller_buttons(touched: BrowserTab, clicked: BrowserTab) {
     }
   }
 }
+
+// ## Notices
+
+fn expect_no_notice_over(tab: BrowserTab, target: Str) {
+  notices = tab.bounding_boxes(css(".toast"))
+  for button in tab.bounding_boxes(target) {
+    expect notices.filter(notice => notice.overlaps(button)) == []
+  }
+}
+
+test "on a phone, the notice that says to stop a run leaves Stop and the board's buttons in sight" {
+  set_time_limit(10m)
+  (width, height) = each((390, 780), (320, 568))
+  tab = open_paused(width, height)
+  for button in ["Orders", "Tea party", "Start", "First layout"] { tab.tap(button) }
+  expect tab.is_visible("The layout can't be changed during a run. Stop it first.")
+  if each(true, false) {
+    expect_no_notice_over(tab, "Stop")
+    press_at(tab, middle_of(tab.bounding_box("Stop")), true)
+    expect tab.is_visible("Start") and heading_in(tab) == "Tea party · 0:00 · 8 coins left"
+  } else {
+    tab.tap("Orders")
+    wait(500ms)
+    expect_board_buttons_in_sight(tab)
+    for button in ["The festival", "Close"] { expect_no_notice_over(tab, button) }
+    press_at(tab, middle_of(tab.bounding_box("Close")), true)
+    expect tab.count(css(".board")) == 0
+  }
+}
