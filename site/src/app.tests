@@ -2735,3 +2735,58 @@ test "on a phone, the notice that says to stop a run leaves Stop and the board's
     expect tab.count(css(".board")) == 0
   }
 }
+
+// No notice is longer.
+const longest_notice =
+  "The order can't start while a scale needs a belt from a loader or a divider."
+
+test "in any window, no number of notices covers the toolbar or a dialog's last buttons" {
+  set_time_limit(10m)
+  tab = open_paused(1010, 644, has_touch_screen: each(false, true))
+  choose(tab, "Tea party")
+  tab.press("s")
+  tap(tab, clear_floor)
+
+  // It has the widest button.
+  tab.press("d")
+  for (width, height) in [
+    (320, 320), (320, 568), (390, 780), (568, 320), (660, 320), (661, 320), (667, 375), (768, 1024),
+    (931, 320), (1010, 584), (1920, 1080),
+  ] {
+    tab.resize(width, height)
+    for (key, buttons) in [("0", ".bar"), ("o", ".board footer"), ("?", ".help footer")] {
+      while notices_in(tab) < 12 { tab.press("t") }
+      for one in ["r", key] { tab.press(one) }
+      wait(500ms)
+      expect_no_notice_over(tab, css("{buttons} button"))
+
+      // The newest is whole, and a press reaches its button.
+      newest = css(".toast", showing: longest_notice)
+      for frame in [".toasts", "canvas"] {
+        expect is_within(tab.bounding_box(newest), tab.bounding_box(css(frame)))
+      }
+
+      tab.click(css(".toast:first-child button"))
+      wait(750ms)
+      expect tab.count(newest) == 0
+      if key != "0" { tab.press("escape") }
+    }
+  }
+}
+
+test "the notice that says to go back to planning doesn't cover that button" {
+  set_time_limit(10m)
+  tab = open_paused(1010, 644, has_touch_screen: each(false, true))
+  choose(tab, "Tea party")
+  run_fast(tab)
+  for (width, height) in [
+    (320, 568), (390, 780), (568, 320), (667, 375), (768, 1024), (1010, 584),
+  ] {
+    tab.resize(width, height)
+    wait(6s)
+    tab.click("First layout")
+    wait(500ms)
+    expect tab.is_visible("Go back to planning to change the layout.")
+    expect_no_notice_over(tab, "Back to planning")
+  }
+}
