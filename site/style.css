@@ -312,7 +312,14 @@ main > footer {
 }
 .help b { color: var(--gold); white-space: nowrap; }
 .help b svg { display: inline; margin-right: 0.25em; }
-.toasts { --toasts-inset: auto 12px 64px auto; }
+/* The newest is the lowest, and pushes the others up, out of the window if need be. */
+.toasts { --toasts-inset: auto 12px 64px auto; display: flex; flex-direction: column-reverse; }
+/* They keep to the upper half where the lower has a second row of the toolbar, an order's result
+   or a dialog's last buttons. The list sets a height of its own, which only !important overrides. */
+@media (max-width: 660px), (max-width: 1009px) and (min-height: 584px) {
+  .toasts { --toasts-inset: 4px 12px auto auto; max-height: 50% !important; }
+}
+main:has(dialog) .toasts { --toasts-inset: 4px 12px auto auto; max-height: 50% !important; }
 .finale {
   position: fixed;
   top: 46%;
