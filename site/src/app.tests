@@ -2493,6 +2493,16 @@ test "a pinch doesn't replace the layout that another tab has kept" {
   expect machines_across(latest) == machines_across(stale) and machines_across(stale)[0] == 348
 }
 
+// A phone freezes a tab that's in the background, and that tab then misses what the others keep.
+test "a pinch doesn't replace a kept layout that this tab hasn't heard of" {
+  set_time_limit(10m)
+  tab = open_paused(1010, 644)
+  tab.store(:local, "bakery", old_keepsake, is_heard: false)
+  pinch_late(tab, (360.0, 205.0), (348.0, 205.0), (460.0, 205.0))
+  open_again(tab)
+  expect machines_across(tab) == first_across[..5] and heading_in(tab).ends_with("Best 5:48")
+}
+
 // ## A double click does one thing
 
 fn notices_in(tab: BrowserTab) -> Int { tab.count(css(".toast")) }

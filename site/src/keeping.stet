@@ -92,7 +92,7 @@ pub fn begin_drag() { @before_drag = none }
 pub fn take_back_drag(order: Order?, plan: Layout) {
   @latest[order].plan = plan
   kept = @before_drag.take() else return
-  _ = change(order, it => it = Keepsake { ..kept, best_ticks: it.best_ticks })
+  _ = change(order, it => it.put_back_layout(kept))
 }
 
 // Returns what was kept until now.
@@ -107,7 +107,9 @@ fn change(order: Order?, make_change: pure fn(edit Keepsake)) -> Keepsake {
 }
 
 fn change_in(slot: storage.slot<Keepsake>, make_change: pure fn(edit Keepsake)) -> Keepsake {
-  before = copy slot.value
-  slot.change(make_change)
-  before
+  slot.change(it => {
+    before = copy it
+    make_change(edit it)
+    before
+  })
 }

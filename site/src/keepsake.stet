@@ -56,6 +56,13 @@ pub fn Keepsake.set_layout(edit self, plan: Layout) {
   })
 }
 
+pub fn Keepsake.put_back_layout(edit self, earlier: Keepsake) {
+  claim identical(@machines, earlier.machines) and @belts == earlier.belts
+  claim @best_ticks == old @best_ticks
+
+  (@machines, @belts) = (earlier.machines, earlier.belts)
+}
+
 // Another tab may have kept a better one.
 pub fn Keepsake.offer_time(edit self, ticks: BatchTicks) {
   claim identical(@machines, old @machines) and @belts == old @belts
