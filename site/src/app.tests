@@ -1,25 +1,29 @@
-import shading { Vec2, direction, vec2 }
-import test_tabs { BoundingBox, BrowserTab, TestColor, css, open_blank_tab, wait }
+import shading { Vec2, vec2 }
+import test_tabs { BoundingBox, BrowserTab, css, open_blank_tab, wait }
 import ./camera { Camera }
 import ./floor/arc { Arc }
-import ./floor/layout { Kind }
+import ./floor/blueprint { Blueprint }
+import ./floor/layout
 import ./hud/figures
 import ./hud/toolbar
 import ./hud/trail
+import ./page_tests/helpers/colors {
+  color_at, count_around, crowned_in, dish_in, draw, is_dark, is_golden, is_green, kind_of, on_rail,
+  twin_after,
+}
+import ./page_tests/helpers/places {
+  clear_floor, lower_divider, lower_loader, pixels_per_unit, upper_divider, upper_scale,
+}
+import ./page_tests/helpers/player { drag, point_at, tap }
+import ./page_tests/helpers/readings { figures_in, heading_in, jar_in }
 import ./rules/orders { Medal }
-import ./scene/crowd { Guest }
-import ./scene/fireworks
-import ./scene/garland { Lantern }
-import ./scene/platter { Platter }
-import ./scene/rivers { Pour }
-import ./world { World }
 import ./run { Run }
-import ./floor/blueprint { Blueprint }
+import ./scene/crowd
+import ./scene/garland { Lantern }
+import ./scene/platter
+import ./world
 
 with test_tabs
-
-// The window is sized so that the courtyard starts at its corner, with five pixels to a unit.
-const pixels_per_unit = 5.0
 
 // Drawing in software is slow, so it's off except during `draw`.
 fn open_bakery(browser: Str = "tab", has_touch_screen: Bool = false) -> BrowserTab {
@@ -33,323 +37,6 @@ fn open_bakery(browser: Str = "tab", has_touch_screen: Bool = false) -> BrowserT
   wait(500ms)
   tab
 }
-
-fn draw(tab: BrowserTab) {
-  tab.set_gpu_drawing(true)
-  wait(500ms)
-  tab.set_gpu_drawing(false)
-
-  // A shader warns here if it meets a NaN.
-  expect tab.browser_messages() == []
-}
-
-// A world that has taken the same steps as the page's, and so says where things should be drawn.
-fn twin_after(time: Duration) -> World {
-  var twin = world.under_way()
-  for _ in 0..time.ms() * 60 / 1000 { twin.step() }
-  twin
-}
-
-fn dish_in(twin: World) -> Platter {
-  waiting = i32(twin.cakes_on_platter())
-  Platter { waiting, lens: platter.lens_for(waiting, none, twin.time()) }
-}
-
-fn color_at(tab: BrowserTab, at: Vec2) -> TestColor {
-  tab.color_at(css("canvas"), F64(at.x) * pixels_per_unit, F64(at.y) * pixels_per_unit)
-}
-
-fn is_dark(color: TestColor) -> Bool { max(color.r, color.g) < 80 and color.b < 110 }
-
-fn is_baked(color: TestColor) -> Bool { color.r > 130 and color.r > color.g > color.b }
-
-test "the cakes on the platter are used up from the rim inward" {
-  set_time_limit(10m)
-  tab = open_bakery()
-  (outer, inner) = (platter.center + vec2(0, -18.5), platter.center + vec2(0, -10))
-  draw(tab)
-  expect is_baked(color_at(tab, outer)) and is_baked(color_at(tab, inner))
-  expect is_dark(color_at(tab, vec2(188, 78)))
-
-  tab.click("Fast")
-  wait(25s)
-  draw(tab)
-  expect is_dark(color_at(tab, outer)) and is_baked(color_at(tab, inner))
-}
-
-// How many of 24 points on a circle have this kind of color.
-fn count_around(
-  tab: BrowserTab,
-  middle: Vec2,
-  radius: F32,
-  is_wanted: fn(TestColor) -> Bool,
-) -> Int {
-  List
-    .filled_by(24, k => middle + direction(F32(k) * 0.2618) * radius)
-    .count(at => is_wanted(color_at(tab, at)))
-}
-
-test "the lens follows the pointer, and shows the cakes under it nine times as large" {
-  set_time_limit(10m)
-  tab = open_bakery()
-  tab.press("p")
-  twin = twin_after(500ms)
-  loaded = twin.ledger().loaded
-
-  // It's held just inside the edge of the cakes, at the top of the platter.
-  edge = (platter.place_of(i32(loaded)) - platter.center).length()
-  pointer = vec2(31, (55.3 - edge).round_to(1))
-  point_at(tab, pointer)
-  draw(tab)
-  expect count_around(tab, pointer, 6.5, color => color.r > 100 and color.r > color.b + 40) == 24
-
-  // A cake that's waiting is seen by itself, and one that has been loaded has left a bare place.
-  var waiting = 0, gone = 0, gaps = 0
-  for cake in loaded - 5000..loaded + 5000 {
-    seen_at = pointer + (platter.place_of(i32(cake)) - pointer) * 9
-    if (seen_at - pointer).length() > 5.3 { continue }
-    if cake < loaded {
-      expect is_dark(color_at(tab, seen_at))
-      gone += 1
-    } else {
-      expect is_baked(color_at(tab, seen_at))
-      waiting += 1
-      if count_around(tab, seen_at, 0.75, color => color.r < 110) >= 4 { gaps += 1 }
-    }
-  }
-
-  expect gone > 5 and waiting > 25 and gaps == waiting
-
-  // Once the pointer has left the platter, the lens goes back to the edge at the lower left.
-  point_at(tab, vec2(126, 55))
-  draw(tab)
-  expect is_dark(color_at(tab, pointer + vec2(0, -2)))
-    and is_dark(color_at(tab, pointer + vec2(6.2, -2)))
-  resting = dish_in(twin).lens
-  expect resting.x < 20 and resting.y > 55
-  expect count_around(tab, resting, 6.5, color => color.r > 100 and color.r > color.b + 40) == 24
-}
-
-// Each kind of machine, and each belt that leaves one, has its own color.
-fn kind_of(color: TestColor) -> Kind? {
-  if color.g > color.r + 15 and color.g >= color.b { return :loader }
-  if color.r > color.b + 15 and color.g > color.b { return :scale }
-  if color.r > color.g + 15 and color.b > color.g { return :divider }
-  none
-}
-
-fn on_rail(arc: Arc, share: F32) -> Vec2 {
-  arc.point_at(arc.length * share) + arc.heading_at(arc.length * share).perpendicular() * 2
-}
-
-test "every machine and belt is drawn where it stands, in its own color" {
-  set_time_limit(10m)
-  tab = open_bakery()
-  draw(tab)
-  plan = layout.starter()
-  for _, machine in plan.machines {
-    on_case = match machine.kind {
-      :loader => vec2(-5.2, -2.8)
-      :scale => vec2(-2.4, -5.5)
-      :divider => vec2(-3, 4.6)
-    }
-
-    // A tray may be in the way on one side.
-    sides = [on_case, on_case * vec2(-1, 1)]
-    expect sides.any(side => kind_of(color_at(tab, machine.at + side)) == machine.kind)
-  }
-
-  for belt in plan.belts {
-    arc = plan.arc_of(belt)
-    seen = List.filled_by(9, k => kind_of(color_at(tab, on_rail(arc, F32(k + 3) / 14))))
-    expect seen.has(plan.machines[belt.from].kind)
-  }
-}
-
-test "trays are drawn where they are, and those that have made more trips are brighter" {
-  set_time_limit(10m)
-  tab = open_bakery()
-  draw(tab)
-  settled = twin_after(1s).plates.by_first.values().filter(plate => plate.age > 0.5)
-  var fresh = List<TestColor>(), early = List<TestColor>(), late = List<TestColor>()
-  for plate in settled {
-    color = color_at(tab, plate.cake(0).at)
-    if plate.trips < 0.1 and plate.age > 3 { fresh.push(color) }
-    if 0.9 < plate.trips < 3.1 { early.push(color) }
-    if plate.trips > 6.9 { late.push(color) }
-  }
-
-  expect not fresh.is_empty() and fresh.all(color => is_baked(color) and color.r < 215)
-  expect not early.is_empty() and early.all(color => color.r > color.g + 50 and color.g < 170)
-  expect not late.is_empty() and late.all(color => color.r > 245 and color.g > 200)
-}
-
-fn is_cream(color: TestColor) -> Bool {
-  color.r > 190 and color.g > 160 and color.r > color.g > color.b > 100
-}
-
-fn is_golden(color: TestColor) -> Bool {
-  color.r > 230 and color.g > 170 and color.b < color.g - 30
-}
-
-test "a stream of cream runs from each scale to the river, with the cleared cakes afloat in it" {
-  set_time_limit(10m)
-  tab = open_bakery()
-  draw(tab)
-  twin = twin_after(1s)
-  for id, machine in twin.factory.layout.machines {
-    if machine.kind != :scale { continue }
-    course = rivers.course_from(id, twin.factory.layout)
-    expect is_cream(color_at(tab, course.point_after(0.7)))
-    expect is_cream(color_at(tab, course.point_after(9)))
-  }
-
-  // Only a cake is paler than the cream itself.
-  afloat = twin.rivers.pours.map(pour => pour.afloat(0).at).filter(at => at.y > 88 and at.x > 1)
-  expect afloat.size > 10
-  expect afloat.count(at => color_at(tab, at).r > 228) * 4 > afloat.size * 3
-}
-
-// It's halfway off its plate, and no other plate is over the scale's pan.
-fn is_tipping_in_view(pour: Pour, twin: World) -> Bool {
-  pour.plate.count > 500
-    and 0.14 < pour.age < 0.21
-    and twin.plates.by_first.all(
-      (_, plate) => (plate.at - pour.course.source).length() > plate.radius + 4
-    )
-}
-
-test "cleared cakes turn cream, and slide off the plate toward the scale's drain" {
-  set_time_limit(10m)
-  tab = open_bakery()
-  var twin = twin_after(500ms)
-
-  // The moment lasts four ticks, and a slow frame takes 3.75.
-  tab.click("Slow")
-  var ticks_due = 0.5
-  while not twin.rivers.pours.any(pour => is_tipping_in_view(pour, twin)) {
-    wait(250ms)
-    ticks_due += 3.75
-    while ticks_due >= 1.0 {
-      twin.step()
-      ticks_due -= 1.0
-    }
-  }
-
-  tab.press("p")
-  draw(tab)
-  pour = twin.rivers.pours.first_where(one => is_tipping_in_view(one, twin))
-    else panic("it was just found")
-  pan = pour.course.source
-  expect is_cream(color_at(tab, pan + vec2(0, 3))) and is_dark(color_at(tab, pan + vec2(0, -2.5)))
-
-  // Each cake is smaller than a pixel, so one that's alone only lightens the dark pan.
-  sliding = List.filled_by(50, k => pour.tipping(i32(k * 10))).filter(cake => cake.radius > 0.07)
-  expect sliding.size > 10 and sliding.all(cake => not is_dark(color_at(tab, cake.at)))
-}
-
-// The seeds of the guests in the window who are seen to have crowns.
-fn crowned_in(tab: BrowserTab, guests: [Guest]) -> List<i32> {
-  guests
-    .filter(guest => 0 < guest.at.x < 202 and color_at(tab, guest.at + vec2(0, -0.9)).r > 200)
-    .map(guest => guest.seed)
-}
-
-test "each lucky cake hangs on the garland and crowns a guest, and there are no others" {
-  set_time_limit(10m)
-  tab = open_bakery()
-  draw(tab)
-  twin = twin_after(1s)
-  hung = twin.garland.lanterns.filter(lantern => lantern.age > 2)
-  expect hung.size > 5
-  for lantern in hung {
-    expect [vec2(0.6, 0), vec2(0, 0.6)].any(side => is_golden(color_at(tab, lantern.hook + side)))
-    if dish_in(twin).sight_of(lantern.cake) is some(at) { expect color_at(tab, at).r > 150 }
-  }
-
-  // The crowns that are seen are counted against the garland too, in case `guests` is wrong.
-  guests = crowd.guests(twin.garland.lanterns, false, twin.time())
-  expect crowned_in(tab, guests)
-    == guests.filter(guest => guest.crown == 1).map(guest => guest.seed)
-  expect crowned_in(tab, guests).size == hung.size
-
-  for later in twin_after(60s).garland.lanterns[hung.size + 3..] {
-    expect not is_golden(color_at(tab, later.hook + vec2(0.6, 0)))
-  }
-}
-
-test "beans from the jar fill two more strings of the garland, and crown the back rows" {
-  set_time_limit(10m)
-  tab = open_bakery()
-  var twin = twin_after(500ms)
-  for _ in 0..5 {
-    tab.press("t")
-    expect twin.toss_beans(0) == 20
-  }
-
-  tab.press("t")
-  expect tab.is_visible("The jar is empty until the next batch.")
-  tab.click("Fast")
-  while twin.garland.lanterns.size < 110 or twin.garland.lanterns.any(lantern => lantern.age < 2) {
-    wait(250ms)
-    for _ in 0..60 { twin.step() }
-  }
-
-  tab.press("p")
-  draw(tab)
-  hung = copy twin.garland.lanterns
-  expect tab.texts(css(".scoreboard dd"))[0] == "{hung.size}"
-
-  // Its bean and its crust are darker, and may be on any side.
-  for lantern in hung {
-    expect [vec2(0.6, 0), vec2(0, 0.6), vec2(-0.6, 0), vec2(0, -0.6)].any(
-      side => is_golden(color_at(tab, lantern.hook + side))
-    )
-  }
-
-  expect crowned_in(tab, crowd.guests(hung, false, twin.time())).size == hung.size
-
-  // The two lower strings are drawn too, above the places of the lanterns that are still to come.
-  while twin.garland.lanterns.size < 200 { twin.step() }
-  bare = twin.garland.lanterns[hung.size..].filter(later => {
-    later.hook.y > 14 and hung.all(lantern => (lantern.hook - later.hook).length() > 4)
-  })
-
-  expect bare.size > 3
-  expect bare.all(later => color_at(tab, later.hook - vec2(0, garland.lantern_radius)).r > 75)
-}
-
-test "pennants hang along the top, and sparks trail behind a lantern in flight" {
-  set_time_limit(10m)
-  tab = open_bakery()
-  var twin = twin_after(500ms)
-  while not twin.garland.lanterns.any(is_high_up) {
-    wait(250ms)
-    for _ in 0..15 { twin.step() }
-  }
-
-  tab.press("p")
-  draw(tab)
-  lantern = twin.garland.lanterns.first_where(is_high_up) else panic("it was just found")
-  sparks = List.filled_by(64, k => fireworks.trail_spark(lantern, i32(k)))
-  clear = sparks.filter(
-    spark => spark.radius > 0.45 and (spark.at - lantern.position(lantern.age)).length() > 6
-  )
-  expect clear.size > 5 and clear.all(spark => color_at(tab, spark.at).r > 200)
-
-  // It's flying to the right, and sheds none ahead of itself.
-  expect lantern.from.x < lantern.hook.x
-    and clear.all(spark => spark.at.x < lantern.position(lantern.age).x)
-
-  // Each of the three swags is level in its middle, where there's a pennant to either side.
-  for swag in 0..3 {
-    middle = vec2(85.33 + F32(swag) * 44.67, 6.1)
-    sides = [-1.4, 1.4].map(side => color_at(tab, middle + vec2(F32(side), 0)))
-    expect sides.all(color => max(color.r, max(color.g, color.b)) > 110) and sides[0] != sides[1]
-  }
-}
-
-fn is_high_up(lantern: Lantern) -> Bool { 1.1 < lantern.age < 1.4 }
 
 test "the page shows the ledger's figures, and what each machine has read" {
   set_time_limit(10m)
@@ -393,23 +80,6 @@ test "the end of a batch is announced, and then the next one starts" {
     and tab.has_text(css(".batch"), "Best 5:")
 }
 
-fn point_at(tab: BrowserTab, at: Vec2) {
-  tab.point_at(css("canvas"), F64(at.x) * pixels_per_unit, F64(at.y) * pixels_per_unit)
-}
-
-fn tap(tab: BrowserTab, at: Vec2) {
-  point_at(tab, at)
-  tab.pointer_down()
-  tab.pointer_up()
-}
-
-fn drag(tab: BrowserTab, from: Vec2, to: Vec2) {
-  point_at(tab, from)
-  tab.pointer_down()
-  point_at(tab, to)
-  tab.pointer_up()
-}
-
 test "a scale that the player builds and connects starts weighing" {
   set_time_limit(10m)
   tab = open_bakery()
@@ -451,8 +121,6 @@ test "a belt that's being laid is drawn, with rings around the machines that it 
   (on_ring, on_joined_scale) = (color_at(tab, vec2(186.5, 52)), color_at(tab, vec2(94, 29)))
   expect on_ring.g > 170 and on_ring.g > on_ring.r and is_dark(on_joined_scale)
 }
-
-fn is_green(color: TestColor) -> Bool { color.g > color.r + 40 and color.g > color.b + 40 }
 
 test "tossed beans are marked on the platter, and peeking marks the rest" {
   set_time_limit(10m)
@@ -507,82 +175,6 @@ test "a tray that's tapped is ringed, and followed until its lucky cake is found
   expect tab.is_visible("Cake {(Int(twin.garland.lanterns[0].cake) + 1).with_commas()} is lucky")
 }
 
-test "guests are crowned as beans are found, and a finished batch gets fireworks" {
-  set_time_limit(10m)
-  tab = open_bakery()
-  var twin = twin_after(500ms)
-  tab.click("Fast")
-  while twin.interval < 1.5 {
-    wait(250ms)
-    for _ in 0..60 { twin.step() }
-  }
-
-  tab.click("Pause")
-  draw(tab)
-  guests = crowd.guests(twin.garland.lanterns, true, twin.time())
-  front_row = guests.filter(guest => guest.seed < 100 and 2 < guest.at.x < 200)
-  expect front_row.count(guest => color_at(tab, guest.at + vec2(0, -0.9)).r > 200) > 40
-
-  rockets = fireworks.rockets_after(twin.interval).filter(rocket => rocket.age < 1.2)
-  expect not rockets.is_empty()
-  for rocket in rockets {
-    stars = List.filled_by(8, k => color_at(tab, rocket.spark(i32(k * 120)).at))
-    expect stars.count(color => max(color.r, max(color.g, color.b)) > 220) >= 6
-  }
-}
-
-// How many pixels a glow reaches from its middle, before its red falls below this level.
-fn reach_of(tab: BrowserTab, middle: Vec2, angle: F32, level: Int) -> Int {
-  var pixels = 0
-  for stride in [8, 1] {
-    while color_at(tab, middle + direction(angle) * (F32(pixels + stride) / 5)).r >= level {
-      pixels += stride
-    }
-  }
-
-  pixels
-}
-
-test "a firework begins as a round glow, both from afar and close up" {
-  set_time_limit(10m)
-  tab = open_bakery()
-  var twin = twin_after(500ms)
-  while not twin.factory.is_finished() { twin.step() }
-  tab.click("Fast")
-  wait(250ms * ((twin.batch_ticks - 6030) / 60))
-  tab.click("Slow")
-  tab.set_frame_rate(15)
-  while not tab.is_visible("All 100 beans are found") { wait(66ms) }
-  wait(66ms)
-  tab.press("p")
-  tab.set_frame_rate(4)
-
-  // The keys zoom in on the pointer, so the rocket stays at the same pixel.
-  middle = fireworks.rockets_after(0.01)[0].at
-  point_at(tab, middle)
-  for presses in [0, 12] {
-    for _ in 0..presses { tab.press("=") }
-    draw(tab)
-    for level in [90, 200] {
-      (straight, slanting) =
-        (reach_of(tab, middle, 1.571, level), reach_of(tab, middle, 0.785, level))
-      expect straight > 15 and (slanting - straight).abs() * 12 <= straight
-    }
-  }
-}
-
-test "the picture comes back after the GPU is lost, with the player's machines still there" {
-  set_time_limit(10m)
-  tab = open_bakery()
-  drag(tab, vec2(72, 41), vec2(72, 50))
-  tab.lose_gpu()
-  wait(10s)
-  draw(tab)
-  expect kind_of(color_at(tab, vec2(66.8, 52.8))) == :loader
-    and is_dark(color_at(tab, vec2(66.8, 38.2)))
-  expect tab.texts(css(".batch")) == ["Batch 1 · Well stirred · 1:51"]
-}
-
 test "a machine that's moved during a pause takes its tray along, and the floor can be cleared" {
   set_time_limit(10m)
   tab = open_bakery()
@@ -603,33 +195,6 @@ test "a machine that's moved during a pause takes its tray along, and the floor 
   draw(tab)
   expect tab.count(css(".tag")) == 0 and tab.texts(css(".spare")) == ["4", "6", "4", "100"]
   expect is_dark(color_at(tab, vec2(30, 95)))
-}
-
-test "cakes are seen flying from the platter to a loader, and a lucky one up to the garland" {
-  set_time_limit(10m)
-  tab = open_bakery()
-  var twin = twin_after(500ms)
-  while cakes_in_the_gap(twin).size < 20 or not twin.garland.lanterns.any(is_in_midair) {
-    wait(250ms)
-    for _ in 0..15 { twin.step() }
-  }
-
-  tab.press("p")
-  draw(tab)
-  flying = cakes_in_the_gap(twin)[..20]
-  expect flying.count(at => color_at(tab, at).r > 130) >= 16
-  for lantern in twin.garland.lanterns.filter(is_in_midair) {
-    expect color_at(tab, lantern.position(lantern.age) + vec2(1.3, 0)).g > 220
-  }
-}
-
-fn is_in_midair(lantern: Lantern) -> Bool { 0.6 < lantern.age < 1 }
-
-// Where there are cakes over the bare tiles between the platter and the loaders.
-fn cakes_in_the_gap(twin: World) -> List<Vec2> {
-  places = twin.plates.by_first.values()
-    .flat_map(plate => List.filled_by(plate.count, k => plate.cake(i32(k)).at))
-  places.filter(at => 60 < at.x < 65)
 }
 
 // Puts two fingers down on a level line, slides them to two other places on it, and lifts them.
@@ -1229,17 +794,7 @@ test "a button's key acts once, however long it's held" {
   }
 }
 
-test "a browser without WebGPU is told so" {
-  tab = test_tabs.open_tab("/")
-  wait(100ms)
-  expect tab.is_visible("This page needs a browser with WebGPU.")
-}
-
 // ## Undo
-
-const upper_divider = vec2(152, 34)
-const lower_divider = vec2(152, 73)
-const clear_floor = vec2(126, 55)
 
 fn spares_in(tab: BrowserTab) -> List<Text> { tab.texts(css(".spare:not(.beans)")) }
 
@@ -1534,8 +1089,6 @@ test "two tabs keep their own floors, and the last layout is kept with the bette
 
 // ## Orders
 
-const upper_scale = vec2(100, 35)
-
 fn choose(tab: BrowserTab, title: Str) {
   tab.click("Orders")
   tab.click(title)
@@ -1546,10 +1099,6 @@ fn open_order(title: Str, has_touch_screen: Bool = false) -> BrowserTab {
   choose(tab, title)
   tab
 }
-
-fn heading_in(tab: BrowserTab) -> Text { tab.texts(css(".batch"))[0] }
-
-fn figures_in(tab: BrowserTab) -> List<Text> { tab.texts(css(".scoreboard dd")) }
 
 fn coins_in(tab: BrowserTab) -> Text { tab.texts(css(".coins"))[0] }
 
@@ -2085,16 +1634,12 @@ test "Harvest fair's gold is won on the page, with every coin spent" {
 
 // ## Hiding a bean
 
-const lower_loader = vec2(72, 68)
-
 fn pick_the_tray(has_touch_screen: Bool = false) -> BrowserTab {
   tab = open_bakery(has_touch_screen: has_touch_screen)
   tab.press("p")
   tap(tab, lower_loader)
   tab
 }
-
-fn jar_in(tab: BrowserTab) -> Text { tab.texts(css(".beans"))[0] }
 
 fn wait_for_clues(tab: BrowserTab, count: Int) {
   expect test_tabs.becomes_true(2m, () => tab.count(css(".trail li")) == count)
@@ -2285,24 +1830,21 @@ fn open_paused(
   tab
 }
 
-// A place in the window, in pixels from its top left.
-type Pixel = (F64, F64)
-
-fn put_finger(tab: BrowserTab, at: Pixel, finger: Int = 1) {
+fn put_finger(tab: BrowserTab, at: (F64, F64), finger: Int = 1) {
   tab.finger_down(css("main"), at.0, at.1, finger: finger)
 }
 
-fn slide_finger(tab: BrowserTab, to: Pixel, finger: Int = 1) {
+fn slide_finger(tab: BrowserTab, to: (F64, F64), finger: Int = 1) {
   tab.finger_move(css("main"), to.0, to.1, finger: finger)
 }
 
-fn touch(tab: BrowserTab, at: Pixel, rest: Duration = 0s) {
+fn touch(tab: BrowserTab, at: (F64, F64), rest: Duration = 0s) {
   put_finger(tab, at)
   wait(rest)
   tab.finger_up()
 }
 
-fn swipe(tab: BrowserTab, from: Pixel, to: Pixel) {
+fn swipe(tab: BrowserTab, from: (F64, F64), to: (F64, F64)) {
   put_finger(tab, from)
   slide_finger(tab, to)
   tab.finger_up()
@@ -2338,20 +1880,20 @@ test "a tap on a lantern opens its card, though Stop following appears under the
   expect tab.texts(css(".trail h2")) == ["Cake 7,105 is lucky"]
 }
 
-fn middle_of(box: BoundingBox) -> Pixel { (box.x + box.width / 2.0, box.y + box.height / 2.0) }
+fn middle_of(box: BoundingBox) -> (F64, F64) { (box.x + box.width / 2.0, box.y + box.height / 2.0) }
 
-fn pixel_in(tab: BrowserTab, spot: Vec2) -> Pixel {
+fn pixel_in(tab: BrowserTab, spot: Vec2) -> (F64, F64) {
   middle_of(box_of(loader_tag_in(tab), spot, spot))
 }
 
-fn click_at(tab: BrowserTab, at: Pixel) {
+fn click_at(tab: BrowserTab, at: (F64, F64)) {
   tab.point_at(css("main"), at.0, at.1)
   tab.pointer_down()
   tab.pointer_up()
 }
 
 // Pans until a spot of the courtyard is at this pixel. The Remove tool takes hold of no machine.
-fn bring(tab: BrowserTab, spot: Vec2, to: Pixel) {
+fn bring(tab: BrowserTab, spot: Vec2, to: (F64, F64)) {
   tab.press("x")
   swipe(tab, pixel_in(tab, spot), to)
   tab.press("escape")
@@ -2398,7 +1940,7 @@ test "a finger that rests on the courtyard doesn't press a button that comes up 
 // ## A pinch changes only the view
 
 // The first finger lands and slides, and then the second lands, and is spread by 60 pixels.
-fn pinch_late(tab: BrowserTab, first: Pixel, slid_to: Pixel, second: Pixel) {
+fn pinch_late(tab: BrowserTab, first: (F64, F64), slid_to: (F64, F64), second: (F64, F64)) {
   put_finger(tab, first)
   if slid_to != first { slide_finger(tab, slid_to) }
   put_finger(tab, second, finger: 2)
@@ -2537,7 +2079,7 @@ test "a double click on Tea party, or on Back to planning, gives no notice" {
 }
 
 // It lands on whatever is at that pixel. An open dialog counts as covering the window.
-fn press_at(tab: BrowserTab, at: Pixel, is_finger: Bool) {
+fn press_at(tab: BrowserTab, at: (F64, F64), is_finger: Bool) {
   surface = css(if tab.count(css("dialog")) == 1 { "dialog" } else { "main" })
   box = tab.bounding_box(surface)
   if is_finger {
@@ -2559,7 +2101,7 @@ fn state_of(tab: BrowserTab) -> (List<Text>, List<Text>) {
 }
 
 // One tab gets a single press and the other a double, and they have to end up alike.
-fn expect_double_is_single(tabs: [BrowserTab], at: Pixel, is_finger: Bool) {
+fn expect_double_is_single(tabs: [BrowserTab], at: (F64, F64), is_finger: Bool) {
   before = state_of(tabs[0])
   for tab in tabs { press_at(tab, at, is_finger) }
   wait(250ms)
