@@ -1,21 +1,22 @@
 import shading { Vec2, vec2 }
 import test_tabs { BoundingBox, BrowserTab, css, open_blank_tab, wait }
 import ./camera { Camera }
-import ./floor/arc { Arc }
 import ./floor/blueprint { Blueprint }
 import ./floor/layout
 import ./hud/figures
 import ./hud/toolbar
 import ./hud/trail
 import ./page_tests/helpers/colors {
-  color_at, count_around, crowned_in, dish_in, draw, is_dark, is_golden, is_green, kind_of, on_rail,
+  color_at, count_around, crowned_in, dish_in, draw, is_dark, is_golden, is_green, kind_of,
   twin_after,
 }
 import ./page_tests/helpers/places {
   clear_floor, lower_divider, lower_loader, pixels_per_unit, upper_divider, upper_scale,
 }
 import ./page_tests/helpers/player { drag, point_at, tap }
-import ./page_tests/helpers/readings { figures_in, heading_in, jar_in }
+import ./page_tests/helpers/readings {
+  figures_in, first_across, heading_in, jar_in, machines_across, notices_in, spares_in, warnings_in,
+}
 import ./rules/orders { Medal }
 import ./run { Run }
 import ./scene/crowd
@@ -80,48 +81,6 @@ test "the end of a batch is announced, and then the next one starts" {
     and tab.has_text(css(".batch"), "Best 5:")
 }
 
-test "a scale that the player builds and connects starts weighing" {
-  set_time_limit(10m)
-  tab = open_bakery()
-  (spot, loader, divider) = (vec2(126, 55), vec2(72, 41), vec2(152, 34))
-  expect tab.texts(css(".spare")) == ["2", "3", "2", "100"]
-  tab.click("Scale")
-  tap(tab, loader + vec2(9, 0))
-  expect tab.is_visible("A machine needs some clear space, inside the brass line.")
-  tap(tab, spot)
-  expect tab.texts(css(".spare")) == ["2", "2", "2", "100"]
-  expect tab.texts(css(".lacking b")) == ["needs a belt from a loader or a divider"]
-
-  drag(tab, spot, loader)
-  expect tab.is_visible("A belt from a scale has to go to a divider.")
-  drag(tab, loader, spot)
-  expect tab.texts(css(".lacking b")) == ["needs a belt to a divider"]
-  drag(tab, spot, divider)
-  expect tab.count(css(".lacking")) == 0
-
-  wait(15s)
-  expect tab.texts(css(".tag b")).count(text => text.ends_with(" g")) == 4
-
-  tab.press("x")
-  tap(tab, spot)
-  expect tab.texts(css(".spare")) == ["2", "3", "2", "100"]
-}
-
-test "a belt that's being laid is drawn, with rings around the machines that it could go to" {
-  set_time_limit(10m)
-  tab = open_bakery()
-  (loader, end) = (vec2(72, 41), vec2(66, 58))
-  middle = on_rail(Arc.between(loader, end, layout.bend_from(:loader)), 0.8)
-  tab.press("p")
-  tab.press("b")
-  tap(tab, loader)
-  point_at(tab, end)
-  draw(tab)
-  expect kind_of(color_at(tab, middle)) == :loader
-  (on_ring, on_joined_scale) = (color_at(tab, vec2(186.5, 52)), color_at(tab, vec2(94, 29)))
-  expect on_ring.g > 170 and on_ring.g > on_ring.r and is_dark(on_joined_scale)
-}
-
 test "tossed beans are marked on the platter, and peeking marks the rest" {
   set_time_limit(10m)
   tab = open_bakery()
@@ -175,28 +134,6 @@ test "a tray that's tapped is ringed, and followed until its lucky cake is found
   expect tab.is_visible("Cake {(Int(twin.garland.lanterns[0].cake) + 1).with_commas()} is lucky")
 }
 
-test "a machine that's moved during a pause takes its tray along, and the floor can be cleared" {
-  set_time_limit(10m)
-  tab = open_bakery()
-  tab.press("p")
-  works = twin_after(500ms).factory
-  busy = works.layout.machines.keys()
-      .first_where(id => works.layout.machines[id].kind == :scale and works.tray_in(id) is not none)
-    else panic("no scale is busy")
-  drag(tab, works.layout.machines[busy].at, vec2(188, 78))
-  draw(tab)
-  expect [vec2(0.6, 0.3), vec2(-0.6, -0.3)].any(side => color_at(tab, vec2(188, 78) + side).r > 150)
-
-  tab.press("x")
-  tap(tab, vec2(188, 78))
-  for _, machine in works.layout.machines { tap(tab, machine.at) }
-  tab.click("Fast")
-  wait(8s)
-  draw(tab)
-  expect tab.count(css(".tag")) == 0 and tab.texts(css(".spare")) == ["4", "6", "4", "100"]
-  expect is_dark(color_at(tab, vec2(30, 95)))
-}
-
 // Puts two fingers down on a level line, slides them to two other places on it, and lifts them.
 fn pinch(tab: BrowserTab, y: F64, from: (F64, F64), to: (F64, F64)) {
   tab.finger_down(css("canvas"), from.0, y, finger: 1)
@@ -206,14 +143,6 @@ fn pinch(tab: BrowserTab, y: F64, from: (F64, F64), to: (F64, F64)) {
   tab.finger_up(finger: 1)
   tab.finger_up(finger: 2)
 }
-
-// The pixel across the window at which each machine stands, going by its tag.
-fn machines_across(tab: BrowserTab) -> List<Int> {
-  tab.bounding_boxes(css(".tag:not(.sum)"))
-    .map(box => (box.x + box.width / 2.0).round().to_int_clamped())
-}
-
-const first_across: List<Int> = [360, 360, 500, 890, 540, 760, 760]
 
 test "a pinch zooms in on what's between the fingers, and back out to the whole courtyard" {
   set_time_limit(10m)
@@ -792,136 +721,6 @@ test "a button's key acts once, however long it's held" {
     // The board would keep the other keys from the page.
     if command.id == :orders { tab.click("Close") }
   }
-}
-
-// ## Undo
-
-fn spares_in(tab: BrowserTab) -> List<Text> { tab.texts(css(".spare:not(.beans)")) }
-
-fn warnings_in(tab: BrowserTab) -> List<Text> { tab.texts(css(".lacking b")) }
-
-test "Undo brings back a divider with its belts, and leaves the clock and the figures alone" {
-  set_time_limit(10m)
-  tab = open_bakery()
-  tab.press("p")
-  tab.press("t")
-  figures_before = tab.texts(css(".batch, .scoreboard dd, .beans"))
-  expect tab.is_disabled("Undo")
-  tab.click("Remove")
-  tap(tab, lower_divider)
-  expect spares_in(tab) == ["2", "3", "3"]
-  expect warnings_in(tab) == ["needs a belt to a divider", "needs a belt to a divider"]
-
-  tab.click("Undo")
-  expect spares_in(tab) == ["2", "3", "2"] and warnings_in(tab) == []
-  expect machines_across(tab) == first_across and tab.is_disabled("Undo")
-  expect tab.texts(css(".batch, .scoreboard dd, .beans")) == figures_before
-
-  // The keys still work, though the button that has the focus is now disabled.
-  tab.press("t")
-  expect tab.texts(css(".beans")) == ["60"]
-
-  draw(tab)
-  plan = layout.starter()
-  for belt in plan.belts.filter(one => one.from == 6 or one.to == 6) {
-    seen =
-      List.filled_by(9, k => kind_of(color_at(tab, on_rail(plan.arc_of(belt), F32(k + 3) / 14))))
-    expect seen.has(plan.machines[belt.from].kind)
-  }
-}
-
-test "a machine, a belt and a whole drag are a step each, and what's refused is none" {
-  set_time_limit(10m)
-  tab = open_bakery()
-  tab.press("p")
-  tab.click("Scale")
-  tap(tab, vec2(72, 41))
-  expect tab.is_disabled("Undo")
-  tap(tab, clear_floor)
-  for _ in 0..2 { drag(tab, clear_floor, upper_divider) }
-  expect tab.is_visible("There's a belt there already.")
-  tab.click("Move")
-  point_at(tab, clear_floor)
-  tab.pointer_down()
-  for x in [128, 130, 132] { point_at(tab, vec2(F32(x), 55)) }
-  tab.pointer_up()
-  expect machines_across(tab) == first_across + [660]
-
-  // The belt's rail is far brighter than the glow that the trays cast on the floor there.
-  on_belt = on_rail(Arc.between(clear_floor, upper_divider, layout.bend_from(:scale)), 0.5)
-  for has_belt in [true, false] {
-    tab.press("meta+z")
-    expect machines_across(tab) == first_across + [630]
-    draw(tab)
-    expect (color_at(tab, on_belt).g > 120) == has_belt
-  }
-
-  tab.click("Undo")
-  expect machines_across(tab) == first_across and tab.is_disabled("Undo")
-}
-
-test "Undo lets go of a half-laid belt, and the world runs on" {
-  set_time_limit(10m)
-  tab = open_bakery()
-  tab.press("s")
-  for _ in 0..2 { tap(tab, clear_floor) }
-  tab.press("ctrl+z")
-  expect spares_in(tab) == ["2", "3", "2"]
-  tap(tab, upper_divider)
-  expect tab.is_disabled("Undo") and tab.count(css(".toast")) == 0
-  draw(tab)
-  wait(2s)
-  expect tab.texts(css(".batch")) == ["Batch 1 · Well stirred · 1:43"]
-}
-
-test "in the middle of a drag by the mouse or the keys, Undo takes back just that drag" {
-  set_time_limit(10m)
-  tab = open_bakery()
-  tab.press("p")
-  drag(tab, vec2(72, 41), vec2(74, 41))
-  moved = [370] + first_across[1..]
-  point_at(tab, vec2(72, 68))
-  tab.pointer_down()
-  point_at(tab, vec2(80, 68))
-  expect machines_across(tab)[1] == 400
-  tab.press("ctrl+z")
-  point_at(tab, vec2(84, 68))
-  tab.pointer_up()
-  expect machines_across(tab) == moved
-
-  point_at(tab, vec2(72, 68))
-  tab.key_down("shift")
-  for _ in 0..2 { tab.press("right") }
-  expect machines_across(tab)[1] == 380
-  tab.press("ctrl+z")
-  tab.key_up("shift")
-  expect machines_across(tab) == moved
-
-  tab.press("ctrl+shift+z")
-  expect machines_across(tab) == moved
-  tab.press("ctrl+z")
-  expect machines_across(tab) == first_across
-}
-
-test "First layout is one step, lets go of a half-laid belt, and does nothing to the first layout" {
-  set_time_limit(10m)
-  tab = open_bakery()
-  tab.press("p")
-  figures_before = tab.texts(css(".batch, .scoreboard dd"))
-  tab.click("First layout")
-  expect tab.is_disabled("Undo")
-
-  drag(tab, vec2(72, 41), vec2(74, 41))
-  tab.press("s")
-  for _ in 0..2 { tap(tab, clear_floor) }
-  tab.click("First layout")
-  expect machines_across(tab) == first_across and warnings_in(tab) == []
-  tap(tab, upper_divider)
-  expect tab.count(css(".toast")) == 0
-
-  tab.click("Undo")
-  expect machines_across(tab) == [370] + first_across[1..] + [630]
-  expect tab.texts(css(".batch, .scoreboard dd")) == figures_before
 }
 
 // ## What's kept
@@ -2046,8 +1845,6 @@ test "a pinch doesn't replace a kept layout that this tab hasn't heard of" {
 }
 
 // ## A double click does one thing
-
-fn notices_in(tab: BrowserTab) -> Int { tab.count(css(".toast")) }
 
 test "a double click on The festival builds nothing, and a later click there does" {
   set_time_limit(10m)
