@@ -7,17 +7,18 @@ import ./hud/figures
 import ./hud/toolbar
 import ./hud/trail
 import ./page_tests/helpers/colors {
-  color_at, count_around, crowned_in, dish_in, draw, is_dark, is_golden, is_green, kind_of,
-  twin_after,
+  color_at, count_around, crowned_in, draw, is_dark, is_golden, is_green, kind_of, twin_after,
 }
 import ./page_tests/helpers/places {
   clear_floor, lower_divider, lower_loader, pixels_per_unit, upper_divider, upper_scale,
 }
-import ./page_tests/helpers/player { drag, point_at, tap }
-import ./page_tests/helpers/readings {
-  figures_in, first_across, heading_in, jar_in, machines_across, notices_in, spares_in, warnings_in,
+import ./page_tests/helpers/player {
+  choose, drag, finish_batch, open_again, point_at, run_fast, tap, wait_for_clues, wait_for_result,
 }
-import ./rules/orders { Medal }
+import ./page_tests/helpers/readings {
+  figures_in, first_across, heading_in, jar_in, machines_across, medals_in, notices_in, result_in,
+  score_in, spares_in, tea_party_effort, warnings_in,
+}
 import ./run { Run }
 import ./scene/crowd
 import ./scene/garland { Lantern }
@@ -79,59 +80,6 @@ test "the end of a batch is announced, and then the next one starts" {
   expect not tab.is_visible("All 100 beans are found")
   expect tab.has_text(css(".batch"), "Batch 2 · Barely stirred · 0:0")
     and tab.has_text(css(".batch"), "Best 5:")
-}
-
-test "tossed beans are marked on the platter, and peeking marks the rest" {
-  set_time_limit(10m)
-  tab = open_bakery()
-  tab.press("p")
-  var twin = twin_after(500ms)
-  aim = platter.center + vec2(10, -6)
-  tap(tab, aim)
-  point_at(tab, vec2(195, 100))
-  expect twin.toss_beans(platter.cake_at(aim) else 0) == 20
-  expect tab.texts(css(".beans")) == ["80"]
-
-  dish = dish_in(twin)
-  tossed = twin.known_beans(false).filter_map(cake => dish.sight_of_waiting(i32(cake)))
-  every_one = twin.known_beans(true).filter_map(cake => dish.sight_of_waiting(i32(cake)))
-  draw(tab)
-  expect tossed.count(at => is_green(color_at(tab, at))) >= 14
-  expect every_one.count(at => is_green(color_at(tab, at))) <= 22
-
-  tab.click("Peek at the beans")
-  draw(tab)
-  expect every_one.size > 60 and every_one.count(at => not is_green(color_at(tab, at))) < 12
-}
-
-test "a tray that's tapped is ringed, and followed until its lucky cake is found" {
-  set_time_limit(10m)
-  tab = open_bakery()
-  tab.press("p")
-  twin = twin_after(500ms)
-  plate =
-    twin.plates.by_first.values().first_where(one => 1.9 < one.trips < 6) else panic("no suspects")
-  cake = twin.cake_under(plate.at) else panic("no cake")
-  tap(tab, plate.at)
-  draw(tab)
-  on_ring = color_at(tab, plate.at + vec2(0, -plate.radius - 1))
-  expect on_ring.b > 200 and on_ring.b > on_ring.r
-  so_far = trail.trail_of(twin.ledger(), cake)
-  expect tab.texts(css(".trail h2")) == [so_far.title]
-  expect tab.texts(css(".trail li b")) == so_far.clues.map(clue => clue.count)
-  expect tab.texts(css(".trail li span")) == so_far.clues.map(clue => clue.source)
-
-  tab.click("Fast")
-  expect test_tabs.becomes_true(
-    40s,
-    () => tab.is_visible("Cake {(cake + 1).with_commas()} is lucky"),
-  )
-  expect tab.texts(css(".trail li b")).last() == "1 bean in 1"
-  tab.click("Stop following")
-  expect tab.count(css(".trail")) == 0
-
-  tap(tab, twin.garland.lanterns[0].hook)
-  expect tab.is_visible("Cake {(Int(twin.garland.lanterns[0].cake) + 1).with_commas()} is lucky")
 }
 
 // Puts two fingers down on a level line, slides them to two other places on it, and lifts them.
@@ -725,17 +673,6 @@ test "a button's key acts once, however long it's held" {
 
 // ## What's kept
 
-fn open_again(tab: BrowserTab) {
-  tab.reload()
-  wait(500ms)
-}
-
-fn finish_batch(tab: BrowserTab) {
-  tab.click("Fast")
-  expect test_tabs.becomes_true(3m, () => tab.is_visible("All 100 beans are found"))
-  wait(250ms)
-}
-
 test "a layout that can't finish a batch is kept too, and First layout mends it" {
   set_time_limit(10m)
   tab = open_bakery()
@@ -888,11 +825,6 @@ test "two tabs keep their own floors, and the last layout is kept with the bette
 
 // ## Orders
 
-fn choose(tab: BrowserTab, title: Str) {
-  tab.click("Orders")
-  tab.click(title)
-}
-
 fn open_order(title: Str, has_touch_screen: Bool = false) -> BrowserTab {
   tab = open_bakery(has_touch_screen: has_touch_screen)
   choose(tab, title)
@@ -1014,33 +946,9 @@ test "the toolbar is one row from 661 pixels wide, in the festival and in an ord
   }
 }
 
-fn result_in(tab: BrowserTab) -> List<Text> { tab.texts(css(".result :is(h2, p)")) }
-
-// The medal that's shown in each of these elements, or "" where there's none.
-fn medals_in(tab: BrowserTab, selector: Str) -> List<Text> {
-  List.filled_by(tab.count(css(selector)), k => {
-    Medal.all
-      .filter(won => tab.count(css("{selector}:nth-child({k + 1}) svg.medal.{won.name}")) == 1)
-      .map(won => Text(won.name))
-      .join(" ")
-  })
-}
-
 fn shares_in(tab: BrowserTab) -> List<Text> {
   tab.texts(css(".tag b")).filter(text => text.ends_with("%"))
 }
-
-fn wait_for_result(tab: BrowserTab) {
-  expect test_tabs.becomes_true(3m, () => tab.count(css(".result")) == 1)
-}
-
-fn run_fast(tab: BrowserTab) {
-  tab.click("Start")
-  tab.click("Fast")
-  wait_for_result(tab)
-}
-
-const tea_party_effort = "5,000 cakes took 74 weighings, and 2:02 on the clock."
 
 test "Tea party ends with bronze and each machine's share, and does the same again at Fast" {
   set_time_limit(10m)
@@ -1431,148 +1339,11 @@ test "Harvest fair's gold is won on the page, with every coin spent" {
   expect board_in(tab)[3].ends_with("|4:09|Gold")
 }
 
-// ## Hiding a bean
-
 fn pick_the_tray(has_touch_screen: Bool = false) -> BrowserTab {
   tab = open_bakery(has_touch_screen: has_touch_screen)
   tab.press("p")
   tap(tab, lower_loader)
   tab
-}
-
-fn wait_for_clues(tab: BrowserTab, count: Int) {
-  expect test_tabs.becomes_true(2m, () => tab.count(css(".trail li")) == count)
-}
-
-// The time on the clock, and the lucky cakes, the cleared ones and the weighings.
-fn ending_in(tab: BrowserTab) -> List<Text> {
-  tab.click("Fast")
-  expect test_tabs.becomes_true(3m, () => tab.count(css("section.finale")) == 1)
-  [heading_in(tab).split_text(" · ").list()[2]] + figures_in(tab)[..3]
-}
-
-fn expect_h_is_refused(tab: BrowserTab, notice: Str) {
-  before = tab.texts(css(".scoreboard, .trail, .beans"))
-  expect not tab.is_visible(notice)
-  tab.press("h")
-  expect tab.is_visible(notice) and tab.texts(css(".scoreboard, .trail, .beans")) == before
-}
-
-test "the card's button hides a bean, which is marked, and followed until it's found" {
-  set_time_limit(10m)
-  tab = pick_the_tray()
-  before = tab.texts(css(".batch, .scoreboard dd"))
-  plate = twin_after(500ms).plates.by_first[38_080]
-  places = [0, 15, 38, 325, 669].map(number => plate.cake(i32(number)).at)
-  draw(tab)
-  expect not places.any(at => is_green(color_at(tab, at)))
-
-  tab.click("Hide a bean")
-  draw(tab)
-  expect places.map(at => is_green(color_at(tab, at))) == [true, false, false, false, false]
-  expect jar_in(tab) == "99" and tab.texts(css(".batch, .scoreboard dd")) == before
-  expect tab.count(css(".toast")) == 0
-
-  tab.press("p")
-  wait_for_clues(tab, 1)
-  expect tab.texts(css(".trail li > *")) == ["5 beans in 1,010", "weighed 60,605 g"]
-  expect ending_in(tab) == ["5:52", "101", "99,899", "1,052"]
-  expect tab.texts(css(".trail h2")) == ["Cake 38,081 is lucky"]
-  expect not tab.is_visible("Hide a bean")
-}
-
-test "H hides one bean however long it's held, and the card follows the latest" {
-  set_time_limit(10m)
-  tab = pick_the_tray()
-  tab.key_down("h")
-  for _ in 0..8 {
-    wait(250ms)
-    tab.key_repeat("h")
-  }
-
-  tab.key_up("h")
-  for _ in 0..2 { tab.press("h") }
-  expect jar_in(tab) == "97"
-
-  tab.press("p")
-  wait_for_clues(tab, 1)
-  expect tab.texts(css(".trail li b")) == ["7 beans in 1,010"]
-  expect ending_in(tab) == ["5:57", "103", "99,897", "1,051"]
-  expect tab.texts(css(".trail h2")) == ["Cake 38,083 is lucky"]
-}
-
-test "tosses share the jar with a hidden bean, so the last handful is a short one" {
-  set_time_limit(10m)
-  tab = pick_the_tray()
-  for (key, left) in [("h", 99), ("t", 79), ("t", 59), ("t", 39), ("t", 19), ("t", 0)] {
-    tab.press(key)
-    expect jar_in(tab) == "{left}"
-  }
-
-  expect_h_is_refused(tab, "The jar is empty until the next batch.")
-  expect ending_in(tab)[1..3] == ["200", "99,800"]
-  wait(3s)
-  expect heading_in(tab).starts_with("Batch 2") and jar_in(tab) == "100"
-}
-
-test "a hidden bean is no step for Undo, and a reload doesn't keep it" {
-  set_time_limit(10m)
-  tab = pick_the_tray()
-  tab.press("x")
-  tap(tab, upper_divider)
-  expect spares_in(tab) == ["2", "3", "3"]
-  tab.press("h")
-  tab.click("Undo")
-  expect machines_across(tab) == first_across and jar_in(tab) == "99" and tab.is_disabled("Undo")
-  open_again(tab)
-  expect jar_in(tab) == "100"
-}
-
-test "with nothing followed, or a lantern, H gives a notice and the batch ends as it always has" {
-  set_time_limit(10m)
-  tab = open_bakery()
-  expect_h_is_refused(tab, "No tray is being followed. Tap one, and then hide a bean on it.")
-  tap(tab, twin_after(500ms).garland.lanterns[0].hook)
-  expect tab.count(css(".trail")) == 1 and not tab.is_visible("Hide a bean")
-  expect_h_is_refused(tab, "That cake has left. Follow a tray to hide a bean on it.")
-  expect jar_in(tab) == "100" and ending_in(tab) == ["5:48", "100", "99,900", "1,049"]
-}
-
-test "a bean can be hidden at any pace, but not once the tray has been weighed" {
-  set_time_limit(10m)
-  tab = pick_the_tray()
-  for pace in ["Slow", "Fast", "Normal speed"] {
-    tab.click(pace)
-    wait(250ms)
-    tab.click("Hide a bean")
-  }
-
-  wait_for_clues(tab, 1)
-  tab.click("Hide a bean")
-  expect tab.is_visible("This tray has already been weighed. Hide the bean on one that hasn't.")
-  expect jar_in(tab) == "97" and tab.texts(css(".trail li b")) == ["7 beans in 1,010"]
-}
-
-test "a tray in an order has no button, and H gives a notice and changes nothing" {
-  set_time_limit(10m)
-  tab = pick_the_tray()
-  choose(tab, "Tea party")
-  tab.click("Start")
-  wait(1250ms)
-  tab.press("p")
-  tap(tab, vec2(72, 41))
-  expect heading_in(tab).starts_with("Tea party · 0:01")
-  expect tab.is_visible("This tray hasn't been weighed yet") and not tab.is_visible("Hide a bean")
-  expect_h_is_refused(tab, "No beans can be hidden in an order.")
-
-  tab.click("Fast")
-  wait_for_result(tab)
-  expect result_in(tab)[1] == tea_party_effort and figures_in(tab)[0] == "6"
-  expect medals_in(tab, ".result h2") == ["bronze"]
-  tab.click("Orders")
-  expect medals_in(tab, ".board tbody tr") == ["bronze", "", "", ""]
-  tab.click("The festival")
-  expect jar_in(tab) == "100" and tab.is_visible("Hide a bean")
 }
 
 fn is_within(box: BoundingBox, frame: BoundingBox) -> Bool {
@@ -1660,7 +1431,8 @@ test "a tap on a tray hides no bean, though the card's button appears under the 
   set_time_limit(10m)
   tab = open_card_by_finger(each(0s, 600ms))
   expect tab.is_visible("This tray hasn't been weighed yet") and jar_in(tab) == "100"
-  expect ending_in(tab) == ["5:48", "100", "99,900", "1,049"]
+  finish_batch(tab)
+  expect score_in(tab) == ["5:48", "100", "99,900", "1,049"]
 }
 
 test "a second after a tap has opened the card, a tap on its button hides a bean" {

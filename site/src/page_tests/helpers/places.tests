@@ -2,6 +2,7 @@
 import shading { Vec2, vec2 }
 import test_tabs { BrowserTab, css }
 import vectors
+import ./colors { twin_after }
 
 // The page opens with the courtyard at the window's corner, and this many pixels to a unit.
 pub const pixels_per_unit = 5.0
@@ -44,3 +45,6 @@ pub Pixel is Place {
     (css("dialog"), Pixel(@x - box.x, @y - box.y))
   }
 }
+
+// A lantern that's on the garland as the page opens.
+pub fn lantern_hook(number: Int) -> Vec2 { twin_after(500ms).garland.lanterns[number].hook }

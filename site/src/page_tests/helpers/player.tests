@@ -1,5 +1,5 @@
 // What a player does to the page.
-import test_tabs { BrowserTab, open_blank_tab, wait }
+import test_tabs { BrowserTab, becomes_true, css, open_blank_tab, wait }
 import ./places { Place }
 
 // It's half a second after the page has opened. `kept` has each key and text that the browser has
@@ -67,4 +67,35 @@ pub fn drag(tab: BrowserTab, from: any Place, to: any Place, by: Pointer = :mous
   put_down(tab, from, by: by)
   slide(tab, to, by: by)
   lift(tab, by: by)
+}
+
+pub fn open_again(tab: BrowserTab) {
+  tab.reload()
+  wait(500ms)
+}
+
+pub fn choose(tab: BrowserTab, title: Str) {
+  tab.click("Orders")
+  tab.click(title)
+}
+
+// Hurries the festival on to its finale.
+pub fn finish_batch(tab: BrowserTab, beans: Int = 100) {
+  tab.click("Fast")
+  expect becomes_true(3m, () => tab.is_visible("All {beans} beans are found"))
+  wait(250ms)
+}
+
+pub fn wait_for_clues(tab: BrowserTab, count: Int) {
+  expect becomes_true(2m, () => tab.count(css(".trail li")) == count)
+}
+
+pub fn wait_for_result(tab: BrowserTab) {
+  expect becomes_true(3m, () => tab.count(css(".result")) == 1)
+}
+
+pub fn run_fast(tab: BrowserTab) {
+  tab.click("Start")
+  tab.click("Fast")
+  wait_for_result(tab)
 }

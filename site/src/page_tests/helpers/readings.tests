@@ -1,5 +1,6 @@
 // What the page says, over the canvas.
 import test_tabs { BrowserTab, css }
+import ../../rules/orders { Medal }
 
 fn only_text_in(tab: BrowserTab, selector: Str) -> Text {
   texts = tab.texts(css(selector))
@@ -29,3 +30,23 @@ pub fn machines_across(tab: BrowserTab) -> List<Int> {
 
 // That's what it gives for the festival's first layout, as the page opens.
 pub const first_across: List<Int> = [360, 360, 500, 890, 540, 760, 760]
+
+// The time on the clock, and the lucky cakes, the cleared ones and the weighings.
+pub fn score_in(tab: BrowserTab) -> List<Text> {
+  [heading_in(tab).split_text(" · ").list()[2]] + figures_in(tab)[..3]
+}
+
+pub fn result_in(tab: BrowserTab) -> List<Text> { tab.texts(css(".result :is(h2, p)")) }
+
+// The second line of the result, for Tea party's first layout.
+pub const tea_party_effort = "5,000 cakes took 74 weighings, and 2:02 on the clock."
+
+// The medal that's shown in each of these elements, or "" where there's none.
+pub fn medals_in(tab: BrowserTab, selector: Str) -> List<Text> {
+  List.filled_by(tab.count(css(selector)), k => {
+    Medal.all
+      .filter(won => tab.count(css("{selector}:nth-child({k + 1}) svg.medal.{won.name}")) == 1)
+      .map(won => Text(won.name))
+      .join(" ")
+  })
+}
