@@ -6,18 +6,17 @@ import ./floor/layout
 import ./hud/figures
 import ./hud/toolbar
 import ./hud/trail
-import ./page_tests/helpers/colors {
-  color_at, count_around, crowned_in, draw, is_dark, is_golden, is_green, kind_of, twin_after,
-}
+import ./page_tests/helpers/colors { color_at, count_around, draw, is_dark, kind_of, twin_after }
+import ./page_tests/helpers/kept { kept_text }
 import ./page_tests/helpers/places {
-  clear_floor, lower_divider, lower_loader, pixels_per_unit, upper_divider, upper_scale,
+  clear_floor, lower_divider, lower_loader, pixels_per_unit, upper_divider,
 }
 import ./page_tests/helpers/player {
   choose, drag, finish_batch, open_again, point_at, run_fast, tap, wait_for_clues, wait_for_result,
 }
 import ./page_tests/helpers/readings {
-  figures_in, first_across, heading_in, jar_in, machines_across, medals_in, notices_in, result_in,
-  score_in, spares_in, tea_party_effort, warnings_in,
+  board_in, coins_in, first_across, heading_in, jar_in, machines_across, medals_in, notices_in,
+  result_in, score_in, shares_in, spares_in, tea_party_effort, warnings_in,
 }
 import ./run { Run }
 import ./scene/crowd
@@ -737,11 +736,6 @@ test "the best time outlasts a reload, and First layout" {
 
 const unusable_notice = "The layout that was kept couldn't be used, so this is the first one."
 
-fn kept_text(machines: [(Str, Int, Int)], belts: Str = "") -> Text {
-  listed = machines.map(((kind, x, y)) => "\{\"kind\":\"{kind}\",\"x\":{x},\"y\":{y}}")
-  "\{\"machines\":[{listed.join(",")}],\"belts\":[{belts}]}"
-}
-
 fn open_with(kept: Str) -> BrowserTab {
   tab = open_blank_tab()
   tab.store(:local, "bakery", kept)
@@ -754,7 +748,7 @@ test "what can't be read, or couldn't have been built, gives way to the first la
   tab = open_with(
     each(
       kept_text(List.filled_by(5, k => ("loader", 70 + 20 * k, 40))),
-      kept_text([("loader", 70, 40), ("divider", 100, 40)], `{"from":0,"to":1}`),
+      kept_text([("loader", 70, 40), ("divider", 100, 40)], belts: [(0, 1)]),
       kept_text([("loader", 70, 40), ("scale", 70, 40)]),
       kept_text([("loader", 30, 40)]),
       kept_text([("oven", 70, 40)]),
@@ -823,113 +817,10 @@ test "two tabs keep their own floors, and the last layout is kept with the bette
   expect spares_in(quick) == ["2", "3", "4"] and quick.has_text(css(".batch"), "Best 5:48")
 }
 
-// ## Orders
-
 fn open_order(title: Str, has_touch_screen: Bool = false) -> BrowserTab {
   tab = open_bakery(has_touch_screen: has_touch_screen)
   choose(tab, title)
   tab
-}
-
-fn coins_in(tab: BrowserTab) -> Text { tab.texts(css(".coins"))[0] }
-
-// Each order's row, with its cells joined by bars.
-fn board_in(tab: BrowserTab) -> List<Text> {
-  tab.click("Orders")
-  cells = tab.texts(css(".board tbody :is(th, td)"))
-  tab.click("Close")
-  cells.chunks(9).map(row => row.join("|"))
-}
-
-test "the board lists each order, and any of them or the festival can be chosen" {
-  set_time_limit(10m)
-  tab = open_bakery()
-  tab.press("p")
-  expect board_in(tab) == [
-    "Tea party|5,000|6|20 coins|2:02|1:20|1:05|–|–",
-    "Haystack|100,000|3|30 coins|3:00|2:00|1:35|–|–",
-    "Spilled jar|10,000|200|30 coins|6:30|5:15|4:40|–|–",
-    "Harvest fair|100,000|100|40 coins|6:00|4:50|4:20|–|–",
-  ]
-
-  for (title, coins) in [("Haystack", 18), ("Spilled jar", 18), ("Harvest fair", 28)] {
-    choose(tab, title)
-    expect heading_in(tab) == "{title} · 0:00 · {coins} coins left"
-    expect machines_across(tab) == [360, 500, 760] and warnings_in(tab) == []
-  }
-
-  choose(tab, "The festival")
-  expect heading_in(tab) == "Batch 1 · Well stirred · 1:40" and machines_across(tab) == first_across
-
-  // An order's keys do nothing here.
-  before = tab.screen()
-  for key in ["r", "q"] { tab.press(key) }
-  expect tab.screen() == before
-}
-
-test "an order opens with a full platter, and nothing works until it's started" {
-  set_time_limit(10m)
-  tab = open_order("Tea party")
-  wait(10s)
-  expect heading_in(tab) == "Tea party · 0:00 · 8 coins left" and spares_in(tab) == ["3", "5", "3"]
-  expect figures_in(tab) == ["0", "0", "0", "0"] and tab.count(css(".tag b")) == 0
-
-  // Peeking marks the six beans, and one of them may be under the lens.
-  tab.press("k")
-  draw(tab)
-  expect count_around(tab, platter.center, 25, color => not is_dark(color)) >= 20
-  places = [504, 1217, 1816, 2919, 3352, 4875].map(cake => platter.place_of(i32(cake), total: 5000))
-  expect places.count(at => is_green(color_at(tab, at))) >= 5
-}
-
-test "what would overspend is refused with its price, and Remove, Undo and First layout refund" {
-  set_time_limit(10m)
-  tab = open_order("Tea party")
-  for at in [clear_floor, vec2(100, 70)] {
-    tab.click("Scale")
-    tap(tab, at)
-  }
-
-  expect coins_in(tab) == "0 coins left"
-  drag(tab, vec2(72, 41), clear_floor)
-  expect tab.is_visible("That costs 1 coin, and you have 0 left.")
-  tab.click("Loader")
-  tap(tab, vec2(160, 70))
-  expect tab.is_visible("That costs 3 coins, and you have 0 left.")
-  tab.click("Start")
-  expect tab.is_visible(
-    "The order can't start while a scale needs a belt from a loader or a divider."
-  )
-  wait(2s)
-  expect heading_in(tab) == "Tea party · 0:00 · 0 coins left"
-
-  tab.press("ctrl+z")
-  expect coins_in(tab) == "4 coins left"
-  tab.press("x")
-  tap(tab, upper_divider)
-  expect coins_in(tab) == "8 coins left"
-  tab.press("r")
-  expect tab.is_visible("The order can't start without a divider.")
-  tab.press("ctrl+z")
-  expect coins_in(tab) == "4 coins left"
-  wait(10s)
-  tab.click("First layout")
-  expect coins_in(tab) == "8 coins left" and machines_across(tab) == [360, 500, 760]
-}
-
-test "Start lets go of a machine in mid-drag, and unpauses" {
-  set_time_limit(10m)
-  tab = open_order("Tea party")
-  tab.press("p")
-  point_at(tab, upper_divider)
-  tab.pointer_down()
-  point_at(tab, vec2(140, 34))
-  tab.press("r")
-  point_at(tab, vec2(130, 34))
-  tab.pointer_up()
-  wait(2s)
-  expect machines_across(tab) == [360, 500, 700] and tab.count(css(".toast")) == 0
-  expect heading_in(tab) == "Tea party · 0:02 · 8 coins left"
 }
 
 test "the toolbar is one row from 661 pixels wide, in the festival and in an order" {
@@ -944,134 +835,6 @@ test "the toolbar is one row from 661 pixels wide, in the festival and in an ord
       expect tab.bounding_box(css("main > footer")).height < 60.0
     }
   }
-}
-
-fn shares_in(tab: BrowserTab) -> List<Text> {
-  tab.texts(css(".tag b")).filter(text => text.ends_with("%"))
-}
-
-test "Tea party ends with bronze and each machine's share, and does the same again at Fast" {
-  set_time_limit(10m)
-  tab = test_tabs.open_tab("/")
-  tab.set_frame_rate(4)
-  choose(tab, "Tea party")
-  tab.click("Start")
-  wait(122s)
-  expect result_in(tab) == [] and shares_in(tab) == []
-  wait(1s)
-
-  // The result stays, where a festival's next batch would have begun.
-  for _ in 0..2 {
-    expect result_in(tab)
-      == ["Bronze medal", tea_party_effort, "A new best!", "Finish in 1:20 for silver."]
-    expect figures_in(tab)[..3] == ["6", "4,994", "74"] and shares_in(tab) == ["53%", "42%", "16%"]
-    expect heading_in(tab) == "Tea party · 2:02 · Best 2:02 · 8 coins left"
-    wait(15s)
-  }
-
-  tab.click("First layout")
-  expect tab.is_visible("Go back to planning to change the layout.")
-  tab.click("Start")
-  expect result_in(tab) == [] and shares_in(tab) == []
-  tab.click("Fast")
-  wait_for_result(tab)
-  expect result_in(tab)[..3] == ["Bronze medal", tea_party_effort, "No new best. Yours is 2:02."]
-  expect figures_in(tab)[..3] == ["6", "4,994", "74"] and shares_in(tab) == ["53%", "42%", "16%"]
-  expect board_in(tab)[0].ends_with("|2:02|Bronze") and board_in(tab)[1].ends_with("|–|–")
-}
-
-test "Spilled jar wins no medal as it opens, and its shares stay until the divider is moved" {
-  set_time_limit(10m)
-  tab = open_order("Spilled jar")
-  run_fast(tab)
-  expect result_in(tab) == [
-    "No medal",
-    "10,000 cakes took 792 weighings, and 10:33 on the clock.",
-    "A new best!",
-    "Finish in 6:30 for bronze.",
-  ]
-
-  expect medals_in(tab, ".result h2") == [""]
-  expect figures_in(tab)[..2] == ["200", "9,800"] and shares_in(tab) == ["15%", "87%", "47%"]
-  tab.click("Back to planning")
-  expect result_in(tab) == [] and shares_in(tab) == ["15%", "87%", "47%"]
-  expect heading_in(tab) == "Spilled jar · 0:00 · Best 10:33 · 18 coins left"
-  drag(tab, upper_divider, clear_floor)
-  expect shares_in(tab) == [] and board_in(tab)[2].ends_with("|10:33|–")
-}
-
-test "nothing can be changed during a run, and Stop leaves no trace of it" {
-  set_time_limit(10m)
-  tab = open_order("Tea party")
-  for key in ["s", "x"] {
-    tab.press(key)
-    tap(tab, clear_floor)
-  }
-
-  tab.click("Start")
-  tab.click("Fast")
-  wait(7500ms)
-  tab.press("x")
-  tap(tab, upper_divider)
-  expect tab.is_visible("The layout can't be changed during a run. Stop it first.")
-  tab.press("escape")
-  drag(tab, upper_scale, clear_floor)
-  tab.press("ctrl+z")
-  tab.click("First layout")
-  tab.press("t")
-  expect tab.is_visible("No beans can be tossed into an order.")
-  tap(tab, platter.center)
-  expect machines_across(tab) == [360, 500, 760]
-  expect heading_in(tab) == "Tea party · 0:30 · 8 coins left"
-  wait_for_result(tab)
-  expect result_in(tab)[1] == tea_party_effort and figures_in(tab)[0] == "6"
-
-  var twin = Run(:tea_party, Blueprint(layout.upper_loop(20)))
-  for _ in 0..110 * 60 { twin.step() }
-  (hook, plates) = (twin.shown.garland.lanterns[0].hook, twin.shown.plates.by_first.values())
-  guests = crowd.guests(twin.shown.garland.lanterns, false, 0)
-  tab.click("Start")
-  wait(27500ms)
-  tab.press("p")
-  tap(tab, hook)
-  draw(tab)
-  expect heading_in(tab).starts_with("Tea party · 1:50") and tab.is_visible("Cake 505 is lucky")
-  expect is_golden(color_at(tab, hook + vec2(0, 0.6))) and not crowned_in(tab, guests).is_empty()
-  expect plates.any(plate => color_at(tab, plate.cake(0).at).r > 150)
-
-  tab.click("Stop")
-  draw(tab)
-  expect heading_in(tab) == "Tea party · 0:00 · Best 2:02 · 8 coins left"
-  expect figures_in(tab) == ["0", "0", "0", "0"]
-    and tab.count(css(".trail, .tag b, .chart rect")) == 0
-  expect not is_golden(color_at(tab, hook + vec2(0, 0.6))) and crowned_in(tab, guests) == []
-  expect plates.all(plate => color_at(tab, plate.cake(0).at).r <= 150)
-
-  // The refusals took nothing from the history.
-  tab.click("Undo")
-  expect machines_across(tab) == [360, 500, 760, 630]
-}
-
-test "the festival waits while an order is run, and goes on from where it was left" {
-  set_time_limit(10m)
-  tab = open_bakery()
-  for key in ["p", "t", "x"] { tab.press(key) }
-  tap(tab, lower_divider)
-  point_at(tab, vec2(195, 100))
-  draw(tab)
-  trays = twin_after(500ms).plates.by_first.values().map(plate => plate.cake(0).at)
-  (before, colors) =
-    (tab.texts(css(".scoreboard, .tags, .chart")), trays.map(at => color_at(tab, at)))
-
-  choose(tab, "Tea party")
-  run_fast(tab)
-  tab.press("p")
-  choose(tab, "The festival")
-  draw(tab)
-  expect tab.texts(css(".scoreboard, .tags, .chart")) == before
-  expect trays.map(at => color_at(tab, at)) == colors and tab.texts(css(".beans")) == ["80"]
-  tab.click("Undo")
-  expect machines_across(tab) == first_across and warnings_in(tab) == []
 }
 
 test "an order can be chosen, built, run and put away by the keys alone" {
@@ -1233,7 +996,7 @@ test "a reload opens the festival, and the board still has an order's best time 
 const old_keepsake = `{"machines":[{"kind":"loader","x":72,"y":41},{"kind":"loader","x":72,"y":68},{"kind":"scale","x":100,"y":35},{"kind":"scale","x":178,"y":52},{"kind":"scale","x":108,"y":74}],"belts":[{"from":0,"to":2},{"from":1,"to":3},{"from":1,"to":4}],"best_ticks":20908}`
 
 // Three loaders, two scales and a divider cost 19 coins.
-fn kept_order_with(belts: Str) -> Text {
+fn kept_order_with(belts: [(Int, Int)]) -> Text {
   kept_text(
     [
       ("loader", 70, 40), ("loader", 70, 60), ("loader", 70, 80), ("scale", 100, 40),
@@ -1245,7 +1008,7 @@ fn kept_order_with(belts: Str) -> Text {
 
 test "what players have kept survives, and an order's bad layout harms no other floor" {
   set_time_limit(10m)
-  overspent = kept_order_with(`{"from":0,"to":3},{"from":1,"to":4}`)
+  overspent = kept_order_with([(0, 3), (1, 4)])
   tab = open_with(old_keepsake)
   tab.store(:local, "order/tea_party", each(overspent, "beans", kept_text([("loader", 30, 40)])))
   tab.store(:local, "order/haystack", overspent)
@@ -1270,7 +1033,7 @@ test "what players have kept survives, and an order's bad layout harms no other 
 test "a kept layout that spends the last coin is a fair one" {
   set_time_limit(10m)
   tab = open_blank_tab()
-  tab.store(:local, "order/tea_party", kept_order_with(`{"from":0,"to":3}`))
+  tab.store(:local, "order/tea_party", kept_order_with([(0, 3)]))
   tab.visit("/")
   choose(tab, "Tea party")
   expect coins_in(tab) == "0 coins left" and not tab.is_visible(unusable_notice)
@@ -1305,38 +1068,6 @@ test "an order plays on if the browser won't keep it, and says so" {
   choose(tab, "The festival")
   choose(tab, "Haystack")
   expect machines_across(tab) == [360, 500, 630] and tab.stored_keys(:local) == []
-}
-
-test "Harvest fair's gold is won on the page, with every coin spent" {
-  set_time_limit(10m)
-  machines = [
-    ("loader", 90, 33), ("loader", 131, 38), ("loader", 127, 66), ("scale", 109, 33),
-    ("scale", 108, 56), ("scale", 112, 77), ("scale", 74, 68), ("divider", 89, 56),
-    ("divider", 90, 77),
-  ]
-
-  belts = [(0, 3), (1, 4), (2, 5), (3, 7), (7, 3), (4, 7), (7, 4), (5, 8), (8, 5), (6, 8), (8, 6)]
-  listed = belts.map(((from, to)) => "\{\"from\":{from},\"to\":{to}}").join(",")
-  tab = open_blank_tab()
-  tab.set_frame_rate(4)
-  tab.store(:local, "order/harvest_fair", kept_text(machines, belts: listed))
-  tab.visit("/")
-  choose(tab, "Harvest fair")
-  run_fast(tab)
-  expect result_in(tab) == [
-    "Gold medal",
-    "100,000 cakes took 935 weighings, and 4:09 on the clock.",
-    "A new best!",
-    "There's no higher medal.",
-  ]
-
-  expect medals_in(tab, ".result h2") == ["gold"]
-
-  // A run lists its machines in a sequence of its own, but each share stays with its machine.
-  expect shares_in(tab) == ["51%", "76%", "48%", "47%", "77%", "74%", "62%", "72%", "51%"]
-  tab.click("Back to planning")
-  expect shares_in(tab) == ["51%", "48%", "76%", "74%", "77%", "62%", "47%", "72%", "51%"]
-  expect board_in(tab)[3].ends_with("|4:09|Gold")
 }
 
 fn pick_the_tray(has_touch_screen: Bool = false) -> BrowserTab {

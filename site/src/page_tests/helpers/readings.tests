@@ -28,8 +28,9 @@ pub fn machines_across(tab: BrowserTab) -> List<Int> {
     .map(box => (box.x + box.width / 2.0).round().to_int_clamped())
 }
 
-// That's what it gives for the festival's first layout, as the page opens.
+// That's what it gives for the first layouts of the festival and of an order, with the view reset.
 pub const first_across: List<Int> = [360, 360, 500, 890, 540, 760, 760]
+pub const order_across: List<Int> = [360, 500, 760]
 
 // The time on the clock, and the lucky cakes, the cleared ones and the weighings.
 pub fn score_in(tab: BrowserTab) -> List<Text> {
@@ -49,4 +50,22 @@ pub fn medals_in(tab: BrowserTab, selector: Str) -> List<Text> {
       .map(won => Text(won.name))
       .join(" ")
   })
+}
+
+pub fn coins_in(tab: BrowserTab) -> Text { only_text_in(tab, ".coins") }
+
+// Each order's row, with its cells joined by bars.
+pub fn board_in(tab: BrowserTab) -> List<Text> {
+  tab.click("Orders")
+  cells = tab.texts(css(".board tbody :is(th, td)"))
+  tab.click("Close")
+  cells.chunks(9).map(row => row.join("|"))
+}
+
+pub fn shares_in(tab: BrowserTab) -> List<Text> {
+  tab.texts(css(".tag b")).filter(text => text.ends_with("%"))
+}
+
+pub fn is_on(tab: BrowserTab, button: Str) -> Bool {
+  tab.attribute(button, "aria-pressed") == "true"
 }
