@@ -7,22 +7,19 @@ import ./hud/figures
 import ./hud/toolbar
 import ./hud/trail
 import ./page_tests/helpers/colors { color_at, count_around, draw, is_dark, kind_of, twin_after }
-import ./page_tests/helpers/kept { kept_text }
-import ./page_tests/helpers/places {
-  clear_floor, lower_divider, lower_loader, pixels_per_unit, upper_divider,
-}
+import ./page_tests/helpers/kept { old_keepsake }
+import ./page_tests/helpers/places { clear_floor, lower_loader, pixels_per_unit }
 import ./page_tests/helpers/player {
   choose, drag, finish_batch, open_again, point_at, run_fast, tap, wait_for_clues, wait_for_result,
 }
 import ./page_tests/helpers/readings {
-  board_in, coins_in, first_across, heading_in, jar_in, machines_across, medals_in, notices_in,
-  result_in, score_in, shares_in, spares_in, tea_party_effort, warnings_in,
+  first_across, heading_in, jar_in, machines_across, medals_in, notices_in, result_in, score_in,
+  shares_in, spares_in, tea_party_effort,
 }
 import ./run { Run }
 import ./scene/crowd
 import ./scene/garland { Lantern }
 import ./scene/platter
-import ./world
 
 with test_tabs
 
@@ -670,153 +667,6 @@ test "a button's key acts once, however long it's held" {
   }
 }
 
-// ## What's kept
-
-test "a layout that can't finish a batch is kept too, and First layout mends it" {
-  set_time_limit(10m)
-  tab = open_bakery()
-  tab.press("x")
-  for at in [upper_divider, lower_divider] { tap(tab, at) }
-  tab.press("t")
-  open_again(tab)
-  expect tab.texts(css(".batch")) == ["Batch 1 · Well stirred · 1:40"]
-  expect tab.texts(css(".lucky dd")) == ["0"] and tab.texts(css(".spare")) == ["2", "3", "4", "100"]
-  expect warnings_in(tab) == List.filled(3, "needs a belt to a divider")
-  expect tab.is_disabled("Undo") and tab.count(css(".toast")) == 0
-
-  for (button, spare) in [("First layout", "2"), ("Undo", "4"), ("First layout", "2")] {
-    tab.click(button)
-    expect spares_in(tab)[2] == spare
-  }
-
-  finish_batch(tab)
-  expect tab.texts(css(".scoreboard dd"))[..2] == ["100", "99,900"]
-}
-
-test "a reload gives back each change to the layout, even an undone one or half a drag" {
-  set_time_limit(10m)
-  tab = open_bakery()
-  tab.press("s")
-  tap(tab, clear_floor)
-  drag(tab, vec2(72, 41), clear_floor)
-  tab.press("x")
-  tap(tab, lower_divider)
-  tab.press("ctrl+z")
-  open_again(tab)
-  expect machines_across(tab) == first_across + [630]
-  expect warnings_in(tab) == ["needs a belt to a divider"]
-
-  point_at(tab, clear_floor)
-  tab.pointer_down()
-  point_at(tab, vec2(130, 55))
-  open_again(tab)
-  expect machines_across(tab) == first_across + [650]
-
-  // The figures are those of a world that has had this layout from the start.
-  var plan = layout.starter()
-  plan.connect(0, plan.place(:scale, vec2(130, 55)))
-  var twin = world.under_way(plan)
-  for _ in 0..30 { twin.step() }
-  expect tab.texts(css(".scoreboard dd"))[1] == figures.tally_of(twin.ledger()).plain.with_commas()
-}
-
-test "the best time outlasts a reload, and First layout" {
-  set_time_limit(10m)
-  tab = test_tabs.open_tab("/")
-  tab.set_frame_rate(4)
-  finish_batch(tab)
-  expect tab.has_text(css(".finale p"), "1,049 weighings, and 5:48 on the clock")
-  wait(750ms)
-  expect tab.count(css(".tag b")) == 0
-
-  tab.reload()
-  tab.click("First layout")
-  expect tab.texts(css(".batch")) == ["Batch 1 · Well stirred · 1:40 · Best 5:48"]
-}
-
-const unusable_notice = "The layout that was kept couldn't be used, so this is the first one."
-
-fn open_with(kept: Str) -> BrowserTab {
-  tab = open_blank_tab()
-  tab.store(:local, "bakery", kept)
-  tab.visit("/")
-  tab
-}
-
-test "what can't be read, or couldn't have been built, gives way to the first layout and a notice" {
-  set_time_limit(10m)
-  tab = open_with(
-    each(
-      kept_text(List.filled_by(5, k => ("loader", 70 + 20 * k, 40))),
-      kept_text([("loader", 70, 40), ("divider", 100, 40)], belts: [(0, 1)]),
-      kept_text([("loader", 70, 40), ("scale", 70, 40)]),
-      kept_text([("loader", 30, 40)]),
-      kept_text([("oven", 70, 40)]),
-      "beans",
-      "\{}",
-    )
-  )
-
-  expect tab.is_visible(unusable_notice)
-  expect spares_in(tab) == ["2", "3", "2"] and warnings_in(tab) == []
-}
-
-test "a layout that could have been built opens with no notice, even a bare floor" {
-  set_time_limit(10m)
-  count = each(0, 4)
-  tab = open_with(kept_text(List.filled_by(count, k => ("loader", 70 + 20 * k, 40))))
-  expect spares_in(tab) == ["{4 - count}", "6", "4"] and not tab.is_visible(unusable_notice)
-}
-
-test "the game plays on if the browser won't keep anything" {
-  set_time_limit(10m)
-  tab = open_bakery()
-  tab.set_storage_full(true)
-  tab.press("x")
-  for at in [upper_divider, lower_divider] { tap(tab, at) }
-  expect tab.count(css(".toast")) == 1
-  expect tab.is_visible("This browser won't keep your layout or your best time.")
-  tab.click("Undo")
-  wait(2s)
-  expect spares_in(tab) == ["2", "3", "3"] and tab.has_text(css(".batch"), "1:42")
-  expect tab.stored_keys(:local) == []
-
-  tab.set_storage_full(false)
-  tap(tab, vec2(72, 41))
-  open_again(tab)
-  expect spares_in(tab) == ["3", "3", "3"]
-}
-
-test "two tabs keep their own floors, and the last layout is kept with the better time" {
-  set_time_limit(10m)
-  (quick, slow) = (open_bakery(), open_bakery())
-  for tab in [quick, slow] { tab.press("p") }
-
-  // The slow tab starts with a pause in its work, and changes its layout first.
-  for tab in [slow, quick] { tab.press("x") }
-  for at in [upper_divider, lower_divider] { tap(slow, at) }
-  slow.click("Fast")
-  wait(10s)
-  slow.click("First layout")
-  slow.press("p")
-  expect spares_in(quick) == ["2", "3", "2"] and quick.is_disabled("Undo")
-
-  finish_batch(quick)
-  tap(quick, vec2(72, 41))
-  quick.press("p")
-  expect spares_in(slow) == ["2", "3", "2"]
-  finish_batch(slow)
-  expect slow.has_text(css(".batch"), "Best 6:")
-
-  open_again(quick)
-  expect spares_in(quick) == ["3", "3", "2"] and quick.has_text(css(".batch"), "Best 5:48")
-
-  // Its Undo still goes back through its own steps, and leaves the other's time alone.
-  slow.click("Undo")
-  open_again(quick)
-  expect spares_in(quick) == ["2", "3", "4"] and quick.has_text(css(".batch"), "Best 5:48")
-}
-
 fn open_order(title: Str, has_touch_screen: Bool = false) -> BrowserTab {
   tab = open_bakery(has_touch_screen: has_touch_screen)
   choose(tab, title)
@@ -972,102 +822,6 @@ fn expect_board_buttons_in_sight(tab: BrowserTab) {
 fn expect_above_board_buttons(tab: BrowserTab, box: BoundingBox) {
   expect is_within(box, tab.bounding_box(css(".board")))
   expect box.y + box.height <= tab.bounding_box(css(".board footer")).y
-}
-
-// ## What's kept of the orders
-
-test "a reload opens the festival, and the board still has an order's best time and medal" {
-  set_time_limit(10m)
-  tab = test_tabs.open_tab("/")
-  tab.set_frame_rate(4)
-  choose(tab, "Tea party")
-  run_fast(tab)
-  tab.reload()
-  expect heading_in(tab) == "Batch 1 · Well stirred · 1:40" and tab.count(css(".toast")) == 0
-  expect board_in(tab).map(row => row.ends_with("|2:02|Bronze")) == [true, false, false, false]
-
-  choose(tab, "Tea party")
-  expect heading_in(tab) == "Tea party · 0:00 · Best 2:02 · 8 coins left"
-  run_fast(tab)
-  expect result_in(tab)[2] == "No new best. Yours is 2:02."
-}
-
-// This is what the page kept before there were orders, after batch 1 and with no dividers.
-const old_keepsake = `{"machines":[{"kind":"loader","x":72,"y":41},{"kind":"loader","x":72,"y":68},{"kind":"scale","x":100,"y":35},{"kind":"scale","x":178,"y":52},{"kind":"scale","x":108,"y":74}],"belts":[{"from":0,"to":2},{"from":1,"to":3},{"from":1,"to":4}],"best_ticks":20908}`
-
-// Three loaders, two scales and a divider cost 19 coins.
-fn kept_order_with(belts: [(Int, Int)]) -> Text {
-  kept_text(
-    [
-      ("loader", 70, 40), ("loader", 70, 60), ("loader", 70, 80), ("scale", 100, 40),
-      ("scale", 100, 60), ("divider", 130, 40),
-    ],
-    belts: belts,
-  )
-}
-
-test "what players have kept survives, and an order's bad layout harms no other floor" {
-  set_time_limit(10m)
-  overspent = kept_order_with([(0, 3), (1, 4)])
-  tab = open_with(old_keepsake)
-  tab.store(:local, "order/tea_party", each(overspent, "beans", kept_text([("loader", 30, 40)])))
-  tab.store(:local, "order/haystack", overspent)
-  tab.reload()
-  tab.press("p")
-  for (title, heading, spares, has_notice) in [
-    ("The festival", "Batch 1 · Well stirred · 1:40 · Best 5:48", "2 3 4", false),
-    ("Haystack", "Haystack · 0:00 · 9 coins left", "1 4 3", false),
-    ("Tea party", "Tea party · 0:00 · 8 coins left", "3 5 3", true),
-    ("Spilled jar", "Spilled jar · 0:00 · 18 coins left", "3 5 3", false),
-    ("Tea party", "Tea party · 0:00 · 8 coins left", "3 5 3", false),
-  ] {
-    choose(tab, title)
-    expect heading_in(tab) == heading and spares_in(tab).join(" ") == spares
-    expect tab.is_visible(unusable_notice) == has_notice
-    if has_notice { wait(11s) }
-  }
-
-  expect tab.stored(:local, "bakery") == old_keepsake
-}
-
-test "a kept layout that spends the last coin is a fair one" {
-  set_time_limit(10m)
-  tab = open_blank_tab()
-  tab.store(:local, "order/tea_party", kept_order_with([(0, 3)]))
-  tab.visit("/")
-  choose(tab, "Tea party")
-  expect coins_in(tab) == "0 coins left" and not tab.is_visible(unusable_notice)
-}
-
-test "two tabs that each change different orders lose none of the changes" {
-  set_time_limit(10m)
-  tabs = [open_bakery(), open_bakery()]
-  titles = ["Tea party", "Haystack", "Spilled jar", "Harvest fair"]
-  for k, title in titles {
-    choose(tabs[k % 2], title)
-    drag(tabs[k % 2], upper_divider, vec2(130 + F32(k), 34))
-  }
-
-  // Only looking at an order doesn't put back what this tab had for it.
-  choose(tabs[1], "Tea party")
-  expect machines_across(tabs[1]) == [360, 500, 760]
-  open_again(tabs[0])
-  expect machines_across(tabs[0]) == first_across
-  for k, title in titles {
-    choose(tabs[0], title)
-    expect machines_across(tabs[0]) == [360, 500, 650 + 5 * k]
-  }
-}
-
-test "an order plays on if the browser won't keep it, and says so" {
-  set_time_limit(10m)
-  tab = open_order("Haystack")
-  tab.set_storage_full(true)
-  drag(tab, upper_divider, clear_floor)
-  expect tab.is_visible("This browser won't keep your layout or your best time.")
-  choose(tab, "The festival")
-  choose(tab, "Haystack")
-  expect machines_across(tab) == [360, 500, 630] and tab.stored_keys(:local) == []
 }
 
 fn pick_the_tray(has_touch_screen: Bool = false) -> BrowserTab {
