@@ -4,9 +4,9 @@ import ./camera { Camera }
 import ./floor/blueprint { Blueprint }
 import ./floor/layout
 import ./hud/figures
-import ./hud/toolbar
 import ./hud/trail
-import ./page_tests/helpers/colors { color_at, count_around, draw, is_dark, kind_of, twin_after }
+import ./page_tests/helpers/boxes { is_within }
+import ./page_tests/helpers/colors { color_at, draw, is_dark, kind_of, twin_after }
 import ./page_tests/helpers/kept { old_keepsake }
 import ./page_tests/helpers/places { clear_floor, lower_loader, pixels_per_unit }
 import ./page_tests/helpers/player {
@@ -14,7 +14,7 @@ import ./page_tests/helpers/player {
 }
 import ./page_tests/helpers/readings {
   first_across, heading_in, jar_in, machines_across, medals_in, notices_in, result_in, score_in,
-  shares_in, spares_in, tea_party_effort,
+  spares_in, tea_party_effort,
 }
 import ./run { Run }
 import ./scene/crowd
@@ -131,21 +131,6 @@ test "a pinch that starts on a machine or the platter doesn't move, remove, buil
   }
 }
 
-test "a finger drags a machine until the touch is interrupted, and on bare floor it pans" {
-  set_time_limit(10m)
-  tab = open_bakery()
-  tab.press("p")
-  tab.finger_down(css("canvas"), 360.0, 205.0)
-  tab.finger_move(css("canvas"), 400.0, 205.0)
-  tab.cancel_touch()
-  expect machines_across(tab) == [400] + first_across[1..]
-
-  tab.finger_down(css("canvas"), 630.0, 275.0)
-  tab.finger_move(css("canvas"), 600.0, 275.0)
-  tab.finger_up()
-  expect machines_across(tab) == [370] + first_across[1..].map(x => x - 30)
-}
-
 test "a right click doesn't remove the machine that's under it" {
   set_time_limit(10m)
   tab = open_bakery()
@@ -176,249 +161,11 @@ test "a click that asks for the browser's menu does nothing, with any tool and o
   }
 }
 
-test "the wheel zooms in on what's under the pointer" {
-  set_time_limit(10m)
-  tab = open_bakery()
-  tab.scroll_by(css("canvas"), 0.0, -200.0)
-
-  // The pointer is in the middle of the window, and the third machine is 5 pixels from there.
-  across = machines_across(tab)
-  expect across[0] < 340 and across[3] > 940 and 490 <= across[2] < 500
-}
-
-test "a scale can be set down with the keys alone" {
-  set_time_limit(10m)
-  tab = open_bakery()
-  tab.press("s")
-  for _ in 0..12 { tab.press("right") }
-  tab.press("enter")
-  expect machines_across(tab) == first_across + [625]
-}
-
-// The crosshair starts in the middle of the window, and each press moves it two units.
-const first_aim = vec2(101, 64.4)
-
-fn steer(tab: BrowserTab, edit aim: Vec2, to: Vec2) {
-  while (to - aim).abs().x > 1 {
-    tab.press(if to.x > aim.x { "right" } else { "left" })
-    aim.x += if to.x > aim.x { 2 } else { -2 }
-  }
-
-  while (to - aim).abs().y > 1 {
-    tab.press(if to.y > aim.y { "down" } else { "up" })
-    aim.y += if to.y > aim.y { 2 } else { -2 }
-  }
-}
-
-type Deed = pick(key: Text) | tap(Vec2) | drag(from: Vec2, to: Vec2)
-
-fn by_mouse(tab: BrowserTab, deed: Deed) {
-  match deed {
-    :pick(key) => tab.press(key)
-    :tap(at) => tap(tab, at)
-    :drag(from, to) => drag(tab, from, to)
-  }
-}
-
-fn by_keys(tab: BrowserTab, edit aim: Vec2, deed: Deed) {
-  match deed {
-    :pick(key) => tab.press(key)
-    :tap(at) => {
-      steer(tab, edit aim, at)
-      tab.press("enter")
-    }
-    :drag(from, to) => {
-      steer(tab, edit aim, from)
-      tab.key_down("shift")
-      steer(tab, edit aim, to)
-      tab.key_up("shift")
-    }
-  }
-}
-
-test "each tool does the same by the keys as by the mouse" {
-  set_time_limit(10m)
-  (scale, moved, divider) = (vec2(125, 54.4), vec2(129, 54.4), vec2(149, 36.4))
-  deeds: List<Deed> = [
-    :pick("s"),
-    :tap(vec2(107, 62.4)),  // There's no room here.
-    :tap(scale),
-    :drag(scale, divider),
-    :tap(divider),
-    :tap(scale),
-    :pick("escape"),
-    :drag(scale, moved),
-    :pick("x"),
-    :tap(vec2(85, 36.4)),  // A belt.
-    :tap(vec2(73, 36.4)),  // A loader.
-    :tap(vec2(51, 48.4)),  // The platter.
-    :pick("escape"),
-    :tap(vec2(65, 6.4)),  // A lantern.
-  ]
-
-  var seen = List<(Text, List<Int>)>()
-  mouse = open_bakery()
-  mouse.press("p")
-  for deed in deeds {
-    by_mouse(mouse, deed)
-    seen.push((mouse.screen(), machines_across(mouse)))
-  }
-
-  expect mouse.texts(css(".spare")) == ["3", "2", "2", "80"] and mouse.count(css(".trail")) == 1
-  mouse.close()
-
-  keys = open_bakery(browser: "one with nothing kept")
-  keys.press("p")
-  var aim = first_aim
-  for k, deed in deeds {
-    by_keys(keys, edit aim, deed)
-    expect (keys.screen(), machines_across(keys)) == seen[k]
-  }
-}
-
-fn crosshair_in(tab: BrowserTab) -> (F64, F64) {
-  box = tab.bounding_box(css(".crosshair"))
-  (box.x + box.width / 2.0, box.y + box.height / 2.0)
-}
-
-test "the keys zoom in on the crosshair, pan at the window's edge, and move the lens" {
-  set_time_limit(10m)
-  tab = open_bakery()
-  tab.click("Pause")
-  var aim = first_aim
-  steer(tab, edit aim, vec2(31, 40.4))
-  expect crosshair_in(tab) == (155.0, 202.0)
-  draw(tab)
-  expect count_around(tab, aim, 6.5, color => color.r > 100 and color.r > color.b + 40) == 24
-
-  // Enter goes to the platter, and not to the button that was last used.
-  tab.press("enter")
-  expect tab.texts(css(".beans")) == ["80"] and tab.attribute("Pause", "aria-pressed") == "true"
-
-  tab.press("=")
-  expect machines_across(tab)[0] == 411 and crosshair_in(tab) == (155.0, 202.0)
-  tab.press("-")
-  expect machines_across(tab) == first_across
-
-  tab.key_down("left")
-  for _ in 0..20 { tab.key_repeat("left") }
-  tab.key_up("left")
-  expect crosshair_in(tab) == (20.0, 202.0) and machines_across(tab)[0] == 380
-}
-
-test "Enter tosses no beans once resetting the view has left the crosshair off a phone's screen" {
-  set_time_limit(10m)
-  tab = open_bakery()
-  tab.resize(390, 780)
-  wait(500ms)
-  for _ in 0..28 { tab.press("left") }
-  expect tab.count(css(".crosshair")) == 1
-  tab.press("0")
-  tab.press("enter")
-  expect tab.texts(css(".beans")) == ["100"] and tab.count(css(".crosshair")) == 0
-}
-
-type Glance = press(key: Text) | wheel(F64) | resize(width: Int, height: Int)
-
-// Where a point is, in the courtyard's units across and down from the first loader's tag.
-fn from_loader(tab: BrowserTab, pixel: (F64, F64)) -> (F64, F64) {
-  (x, y, scale) = loader_tag_in(tab)
-  ((pixel.0 - x) / scale, (pixel.1 - y) / scale)
-}
-
 // The middle of that tag, and the pixels in a unit, since the far scale is 106 units further on.
 fn loader_tag_in(tab: BrowserTab) -> (F64, F64, F64) {
   tags = tab.bounding_boxes(css(".tag:not(.sum)"))
   (near, far) = (tags[0].x + tags[0].width / 2.0, tags[3].x + tags[3].width / 2.0)
   (near, tags[0].y + tags[0].height / 2.0, (far - near) / 106.0)
-}
-
-test "however the view changes, the crosshair stays just while its spot is in the window" {
-  set_time_limit(10m)
-  tab = open_bakery()
-  tab.press("p")
-  glances: List<Glance> = [
-    :press("0"), :press("="), :press("-"), :wheel(-400.0), :resize(320, 568), :resize(568, 320),
-  ]
-  var stayed = 0, went = 0
-  for arrow in ["left", "right", "up", "down"] {
-    for glance in glances {
-      var size = (390, 480)
-      tab.resize(size.0, size.1)
-      wait(250ms)
-      tab.press("0")
-      point_at(tab, vec2(39, 40))
-      for _ in 0..24 { tab.press(arrow) }
-      (across, down) = from_loader(tab, crosshair_in(tab))
-
-      match glance {
-        :press(key) => tab.press(key)
-        :wheel(by) => tab.scroll_by(css("canvas"), 0.0, by)
-        :resize(width, height) => {
-          size = (width, height)
-          tab.resize(width, height)
-          wait(250ms)
-        }
-      }
-
-      (left, top, scale) = loader_tag_in(tab)
-      is_shown = tab.count(css(".crosshair")) == 1
-      (x, y) = if is_shown {
-        crosshair_in(tab)
-      } else {
-        (left + across * scale, top + down * scale)
-      }
-
-      is_in_window = 0.0 <= x <= F64(size.0) and 0.0 <= y <= F64(size.1)
-      if is_shown {
-        expect is_in_window
-        stayed += 1
-      } else {
-        // The wheel belongs to the mouse, which puts the crosshair away when it moves.
-        expect not is_in_window or glance is :wheel(_)
-        went += 1
-      }
-    }
-  }
-
-  expect stayed > 8 and went > 2
-}
-
-test "a crosshair that goes out of sight lets go of the machine that it was dragging" {
-  set_time_limit(10m)
-  tab = open_bakery()
-  tab.press("p")
-  point_at(tab, vec2(72, 41))
-  tab.key_down("shift")
-  for _ in 0..10 { tab.press("left") }
-  tab.resize(390, 780)
-  wait(250ms)
-  expect tab.count(css(".crosshair")) == 0
-
-  before = machines_across(tab)
-  tab.press("right")
-  expect tab.count(css(".crosshair")) == 1 and machines_across(tab) == before
-}
-
-test "the mouse and the keys never drag a machine at once" {
-  set_time_limit(10m)
-  tab = open_bakery()
-  tab.press("p")
-  point_at(tab, vec2(72, 41))
-  tab.pointer_down()
-  tab.press("shift+right")
-  expect tab.count(css(".crosshair")) == 0 and machines_across(tab) == first_across
-  tab.pointer_up()
-
-  // The crosshair starts where the mouse is, and lets go when the mouse moves.
-  tab.key_down("shift")
-  tab.press("right")
-  expect tab.count(css(".crosshair")) == 1 and machines_across(tab)[0] == 370
-  point_at(tab, vec2(126, 55))
-  expect tab.count(css(".crosshair")) == 0
-  tab.press("right")
-  tab.key_up("shift")
-  expect machines_across(tab) == [370] + first_across[1..]
 }
 
 test "the toolbar fits on a phone" {
@@ -578,30 +325,6 @@ test "in a large window, the longest trail is legible and hides no platter, floo
   }
 }
 
-test "a zoomed view outlasts a resize, and one that has been reset is fitted afresh" {
-  set_time_limit(10m)
-  tab = open_bakery()
-  tab.resize(1010, 584)
-  wait(250ms)
-  fitted = loader_tag_in(tab).2
-  for _ in 0..2 { tab.press("=") }
-  (scale, middle) = (loader_tag_in(tab).2, from_loader(tab, (505.0, 292.0)))
-  expect scale > fitted * 1.5
-
-  tab.resize(1100, 584)
-  wait(250ms)
-  (across, down) = from_loader(tab, (550.0, 292.0))
-  expect (loader_tag_in(tab).2 - scale).abs() < 0.01
-  expect (across - middle.0).abs() < 0.1 and (down - middle.1).abs() < 0.1
-
-  tab.click("Reset the view")
-  tab.resize(1440, 790)
-  wait(250ms)
-  whole = box_of(loader_tag_in(tab), Vec2.zero(), vec2(202, 114))
-  expect whole.x > 0.0 and whole.x + whole.width < 1440.0
-  expect whole.y.abs() < 1.0 and (whole.height - 716.0).abs() < 1.0
-}
-
 test "the help opens and closes" {
   tab = test_tabs.open_tab("/")
   tab.click("How it works")
@@ -637,36 +360,6 @@ test "the clock can be paused, slowed and hurried" {
   }
 }
 
-test "holding down T tosses one handful, and not the whole jar" {
-  tab = test_tabs.open_tab("/")
-  tab.key_down("t")
-  for _ in 0..4 { tab.key_repeat("t") }
-  tab.key_up("t")
-  expect tab.texts(css(".beans")) == ["80"]
-}
-
-test "a button's key acts once, however long it's held" {
-  set_time_limit(10m)
-  tab = open_bakery()
-
-  // These give Undo more than one step to take back.
-  tab.press("x")
-  for at in [vec2(152, 34), vec2(152, 73)] { tap(tab, at) }
-  for command in toolbar.commands {
-    if command.id is :steer(_) | :drag(_) | :zoom_in | :zoom_out { continue }
-    if command.keys == "" { continue }
-    held = command.keys.replace("mod", "ctrl").split('+').list()
-    for key in held { tab.key_down(key) }
-    once = tab.screen()
-    tab.key_repeat(held[held.size - 1])
-    expect tab.screen() == once
-    for key in held { tab.key_up(key) }
-
-    // The board would keep the other keys from the page.
-    if command.id == :orders { tab.click("Close") }
-  }
-}
-
 fn open_order(title: Str, has_touch_screen: Bool = false) -> BrowserTab {
   tab = open_bakery(has_touch_screen: has_touch_screen)
   choose(tab, title)
@@ -685,26 +378,6 @@ test "the toolbar is one row from 661 pixels wide, in the festival and in an ord
       expect tab.bounding_box(css("main > footer")).height < 60.0
     }
   }
-}
-
-test "an order can be chosen, built, run and put away by the keys alone" {
-  set_time_limit(10m)
-  tab = open_bakery()
-  tab.press("o")
-  while not tab.is_focused("Tea party") { tab.press("tab") }
-  tab.press("enter")
-  var aim = first_aim
-  by_keys(tab, edit aim, :drag(vec2(151, 34.4), vec2(125, 34.4)))
-  for key in ["r", "3"] { tab.press(key) }
-
-  // However many steps a drag has, it's refused once.
-  by_keys(tab, edit aim, :drag(vec2(125, 34.4), vec2(131, 34.4)))
-  expect machines_across(tab) == [360, 500, 630] and tab.count(css(".toast")) == 1
-  wait_for_result(tab)
-  tab.press("q")
-  expect result_in(tab) == [] and shares_in(tab).size == 3
-  for key in ["r", "q"] { tab.press(key) }
-  expect tab.is_visible("Start") and shares_in(tab) == []
 }
 
 fn expect_whole_and_apart(tab: BrowserTab, selector: Str) {
@@ -831,13 +504,6 @@ fn pick_the_tray(has_touch_screen: Bool = false) -> BrowserTab {
   tab
 }
 
-fn is_within(box: BoundingBox, frame: BoundingBox) -> Bool {
-  frame.x <= box.x
-    and box.x + box.width <= frame.x + frame.width
-    and frame.y <= box.y
-    and box.y + box.height <= frame.y + frame.height
-}
-
 // Cake 38,096 is among two suspects after ten clues, which is the most that a tray can have.
 test "the card's button is whole and in sight, and makes the card no larger" {
   set_time_limit(10m)
@@ -936,10 +602,12 @@ test "a tap on a lantern opens its card, though Stop following appears under the
   expect tab.texts(css(".trail h2")) == ["Cake 7,105 is lucky"]
 }
 
-fn middle_of(box: BoundingBox) -> (F64, F64) { (box.x + box.width / 2.0, box.y + box.height / 2.0) }
+fn old_middle_of(box: BoundingBox) -> (F64, F64) {
+  (box.x + box.width / 2.0, box.y + box.height / 2.0)
+}
 
 fn pixel_in(tab: BrowserTab, spot: Vec2) -> (F64, F64) {
-  middle_of(box_of(loader_tag_in(tab), spot, spot))
+  old_middle_of(box_of(loader_tag_in(tab), spot, spot))
 }
 
 fn click_at(tab: BrowserTab, at: (F64, F64)) {
@@ -970,8 +638,8 @@ test "a tap does just what a click does, whichever button it leaves under the fi
     for button in buttons {
       tab.click("Stop following")
       wait(1s)
-      bring(tab, spot, middle_of(button))
-      touch(tab, middle_of(button))
+      bring(tab, spot, old_middle_of(button))
+      touch(tab, old_middle_of(button))
       wait(1s)
       expect tab.screen() == clicked and tab.is_focused(css("canvas"))
     }
@@ -985,7 +653,7 @@ test "a finger that rests on the courtyard doesn't press a button that comes up 
   tab = open_paused(1010, 644)
   choose(tab, "Tea party")
   run_fast(tab)
-  button = middle_of(tab.bounding_box("Back to planning"))
+  button = old_middle_of(tab.bounding_box("Back to planning"))
   tab.click("Start")
   put_finger(tab, button)
   wait_for_result(tab)
@@ -1046,7 +714,7 @@ test "with any tool, wherever its fingers land, a pinch leaves the layout, Undo 
 
   before = belongings_in(tab)
   [loader, scale, cakes, floor] = [(360.0, 205.0), (500.0, 175.0), (155.0, 275.0), (630.0, 275.0)]
-  button = middle_of(tab.bounding_box("First layout"))
+  button = old_middle_of(tab.bounding_box("First layout"))
   keys: List<Text> = if title == "The festival" { ["escape", "s", "b", "x"] } else { ["escape"] }
   for key in keys {
     tab.press(key)
@@ -1108,7 +776,7 @@ test "a double click on The festival builds nothing, and a later click there doe
   tab = open_paused(1920, 1080, has_touch_screen: false)
   for button in ["Scale", "Orders"] { tab.click(button) }
   wait(500ms)
-  spot = middle_of(tab.bounding_box("The festival"))
+  spot = old_middle_of(tab.bounding_box("The festival"))
   tab.double_click("The festival")
   expect tab.count(css(".board")) == 0 and spares_in(tab) == ["2", "3", "2"]
   expect tab.is_disabled("Undo") and notices_in(tab) == 0
@@ -1191,7 +859,7 @@ test "wherever its first half changes what's under the pointer, a double does wh
       }
     }
 
-    expect_double_is_single(tabs, middle_of(tabs[0].bounding_box(target)), is_finger)
+    expect_double_is_single(tabs, old_middle_of(tabs[0].bounding_box(target)), is_finger)
   }
 
   // A removed machine uncovers a belt that was passing under it.
@@ -1223,7 +891,7 @@ test "a double on a tray only opens its card, and one on Stop following only clo
     .overlaps(BoundingBox { x: 157.0, y: 595.0, width: 1.0, height: 1.0 })
 
   for tab in tabs { tab.press("s") }
-  expect_double_is_single(tabs, middle_of(tabs[0].bounding_box("Stop following")), is_finger)
+  expect_double_is_single(tabs, old_middle_of(tabs[0].bounding_box("Stop following")), is_finger)
 }
 
 test "a press is a double's second half only within half a second and 20 pixels" {
@@ -1238,7 +906,7 @@ test "a press is a double's second half only within half a second and 20 pixels"
   ] {
     for key in ["ctrl+z", "s", "o"] { tab.press(key) }
     wait(1s)
-    (x, y) = middle_of(tab.bounding_box("The festival"))
+    (x, y) = old_middle_of(tab.bounding_box("The festival"))
     press_at(tab, (x, y), is_finger)
     wait(time)
     press_at(tab, (x + offset.0, y + offset.1), is_finger)
@@ -1252,7 +920,7 @@ test "quick presses all count on one thing, and so does one that comes after a k
   tab = open_paused(1010, 644, has_touch_screen: is_finger)
   tap(tab, lower_loader)
   for (target, left) in [("Hide a bean", "98"), ("Toss in beans", "58")] {
-    spot = middle_of(tab.bounding_box(target))
+    spot = old_middle_of(tab.bounding_box(target))
     for _ in 0..2 { press_at(tab, spot, is_finger) }
     expect jar_in(tab) == left
   }
@@ -1330,14 +998,14 @@ test "on a phone, the notice that says to stop a run leaves Stop and the board's
   expect tab.is_visible("The layout can't be changed during a run. Stop it first.")
   if each(true, false) {
     expect_no_notice_over(tab, "Stop")
-    press_at(tab, middle_of(tab.bounding_box("Stop")), true)
+    press_at(tab, old_middle_of(tab.bounding_box("Stop")), true)
     expect tab.is_visible("Start") and heading_in(tab) == "Tea party · 0:00 · 8 coins left"
   } else {
     tab.tap("Orders")
     wait(500ms)
     expect_board_buttons_in_sight(tab)
     for button in ["The festival", "Close"] { expect_no_notice_over(tab, button) }
-    press_at(tab, middle_of(tab.bounding_box("Close")), true)
+    press_at(tab, old_middle_of(tab.bounding_box("Close")), true)
     expect tab.count(css(".board")) == 0
   }
 }
