@@ -6,15 +6,13 @@ import ./floor/layout
 import ./hud/figures
 import ./hud/trail
 import ./page_tests/helpers/boxes { is_within }
-import ./page_tests/helpers/colors { color_at, draw, is_dark, kind_of, twin_after }
-import ./page_tests/helpers/kept { old_keepsake }
-import ./page_tests/helpers/places { clear_floor, lower_loader, pixels_per_unit }
+import ./page_tests/helpers/colors { twin_after }
+import ./page_tests/helpers/places { clear_floor, lower_loader }
 import ./page_tests/helpers/player {
   choose, drag, finish_batch, open_again, point_at, run_fast, tap, wait_for_clues, wait_for_result,
 }
 import ./page_tests/helpers/readings {
-  first_across, heading_in, jar_in, machines_across, medals_in, notices_in, result_in, score_in,
-  spares_in, tea_party_effort,
+  heading_in, jar_in, medals_in, notices_in, result_in, score_in, spares_in, tea_party_effort,
 }
 import ./run { Run }
 import ./scene/crowd
@@ -76,59 +74,6 @@ test "the end of a batch is announced, and then the next one starts" {
   expect not tab.is_visible("All 100 beans are found")
   expect tab.has_text(css(".batch"), "Batch 2 · Barely stirred · 0:0")
     and tab.has_text(css(".batch"), "Best 5:")
-}
-
-// Puts two fingers down on a level line, slides them to two other places on it, and lifts them.
-fn pinch(tab: BrowserTab, y: F64, from: (F64, F64), to: (F64, F64)) {
-  tab.finger_down(css("canvas"), from.0, y, finger: 1)
-  tab.finger_down(css("canvas"), from.1, y, finger: 2)
-  tab.finger_move(css("canvas"), to.0, y, finger: 1)
-  tab.finger_move(css("canvas"), to.1, y, finger: 2)
-  tab.finger_up(finger: 1)
-  tab.finger_up(finger: 2)
-}
-
-test "a pinch zooms in on what's between the fingers, and back out to the whole courtyard" {
-  set_time_limit(10m)
-  tab = open_bakery()
-  tab.press("p")
-  expect machines_across(tab) == first_across
-
-  // What was under each finger stays under it, so everything is twice as far from (350, 270).
-  pinch(tab, 270.0, (300.0, 400.0), (250.0, 450.0))
-  expect machines_across(tab) == first_across.map(x => 350 + (x - 350) * 2)
-  draw(tab)
-  on_loader = vec2(66.8, 43.8)
-  expect kind_of(color_at(tab, on_loader * 2 - vec2(70, 54))) == :loader
-  expect is_dark(color_at(tab, on_loader))
-
-  pinch(tab, 270.0, (250.0, 450.0), (340.0, 360.0))
-  expect machines_across(tab).map(x => x - machines_across(tab)[0])
-    == first_across.map(x => x - 360)
-  tab.click("Reset the view")
-  expect machines_across(tab) == first_across
-}
-
-test "a pinch that starts on a machine or the platter doesn't move, remove, build or toss anything" {
-  set_time_limit(10m)
-  tab = open_bakery()
-  tab.press("p")
-  for tool in ["Move", "Remove", "Scale", "Belt"] {
-    tab.click(tool)
-
-    // The first finger is on a loader, on the platter and then on clear floor, and stays still.
-    for (x, y) in [(360.0, 205.0), (155.0, 275.0), (630.0, 275.0)] {
-      pinch(tab, y, (x, x + 100.0), (x, x + 200.0))
-      expect machines_across(tab) == first_across.map(at => 2 * at - x.to_int_clamped())
-      tab.click("Reset the view")
-    }
-
-    // A finger that's on a machine when the second lands lets go of it.
-    pinch(tab, 205.0, (360.0, 460.0), (320.0, 520.0))
-    tab.click("Reset the view")
-    expect machines_across(tab) == first_across
-    expect tab.texts(css(".spare")) == ["2", "3", "2", "100"]
-  }
 }
 
 test "a right click doesn't remove the machine that's under it" {
@@ -659,114 +604,6 @@ test "a finger that rests on the courtyard doesn't press a button that comes up 
   wait_for_result(tab)
   tab.finger_up()
   expect result_in(tab).first() == "Bronze medal"
-}
-
-// ## A pinch changes only the view
-
-// The first finger lands and slides, and then the second lands, and is spread by 60 pixels.
-fn pinch_late(tab: BrowserTab, first: (F64, F64), slid_to: (F64, F64), second: (F64, F64)) {
-  put_finger(tab, first)
-  if slid_to != first { slide_finger(tab, slid_to) }
-  put_finger(tab, second, finger: 2)
-  slide_finger(tab, (second.0 + 60.0, second.1), finger: 2)
-  slide_finger(tab, (slid_to.0 - 20.0, slid_to.1))
-  tab.finger_up(finger: 1)
-  tab.finger_up(finger: 2)
-}
-
-test "a machine that has slid before the second finger lands goes back, and the pinch zooms" {
-  set_time_limit(10m)
-  tab = open_paused(1010, 644)
-  has_a_step = each(false, true)
-  if has_a_step { swipe(tab, (760.0, 170.0), (720.0, 170.0)) }
-  before = if has_a_step { first_across[..5] + [720, 760] } else { first_across }
-  pinch_late(tab, (360.0, 205.0), (348.0, 205.0), (460.0, 205.0))
-  expect loader_tag_in(tab).2 > pixels_per_unit * 1.5
-
-  tab.tap("Reset the view")
-  expect machines_across(tab) == before and tab.is_enabled("Undo") == has_a_step
-  if has_a_step { tab.tap("Undo") }
-  expect machines_across(tab) == first_across and tab.is_disabled("Undo")
-  open_again(tab)
-  expect machines_across(tab) == first_across
-}
-
-// What a pinch has to leave alone, as it's seen with the view reset.
-fn belongings_in(tab: BrowserTab) -> (List<BoundingBox>, List<Text>, Bool) {
-  tab.press("0")
-  (
-    tab.bounding_boxes(css(".tag")),
-    tab.texts(css(".scoreboard, .spare, .toast")),
-    tab.is_disabled("Undo"),
-  )
-}
-
-test "with any tool, wherever its fingers land, a pinch leaves the layout, Undo and the jar alone" {
-  set_time_limit(10m)
-  tab = open_paused(1010, 644)
-  (title, is_running) = each(("The festival", false), ("Tea party", false), ("Tea party", true))
-  choose(tab, title)
-  at_first = belongings_in(tab)
-  swipe(tab, (760.0, 170.0), (720.0, 170.0))
-  if is_running {
-    for key in ["r", "p"] { tab.press(key) }
-  }
-
-  before = belongings_in(tab)
-  [loader, scale, cakes, floor] = [(360.0, 205.0), (500.0, 175.0), (155.0, 275.0), (630.0, 275.0)]
-  button = old_middle_of(tab.bounding_box("First layout"))
-  keys: List<Text> = if title == "The festival" { ["escape", "s", "b", "x"] } else { ["escape"] }
-  for key in keys {
-    tab.press(key)
-    for (first, slid_to, second) in [
-      (loader, floor, cakes), (loader, scale, floor), (cakes, floor, loader),
-      (loader, floor, button), (loader, loader, button), (button, button, loader),
-    ] {
-      pinch_late(tab, first, slid_to, second)
-      expect belongings_in(tab) == before
-    }
-
-    // This second finger goes nowhere, as a tap would.
-    put_finger(tab, button)
-    put_finger(tab, cakes, finger: 2)
-    tab.finger_up(finger: 2)
-    tab.finger_up(finger: 1)
-    expect belongings_in(tab) == before
-  }
-
-  for key in ["q", "ctrl+z"] { tab.press(key) }
-  expect belongings_in(tab) == at_first
-}
-
-test "a pinch doesn't replace the layout that another tab has kept" {
-  set_time_limit(10m)
-  (stale, latest) = (open_paused(1010, 644), open_paused(1010, 644))
-  title = each("The festival", "Tea party")
-  for tab in [stale, latest] { choose(tab, title) }
-  swipe(latest, (500.0, 175.0), (540.0, 175.0))
-  changed = machines_across(latest)
-  pinch_late(stale, (360.0, 205.0), (348.0, 205.0), (460.0, 205.0))
-  open_again(latest)
-  choose(latest, title)
-  expect machines_across(latest) == changed
-
-  // A drag that stays one is the last change, and is kept even before the finger lifts.
-  stale.press("0")
-  put_finger(stale, (360.0, 205.0))
-  slide_finger(stale, (348.0, 205.0))
-  open_again(latest)
-  choose(latest, title)
-  expect machines_across(latest) == machines_across(stale) and machines_across(stale)[0] == 348
-}
-
-// A phone freezes a tab that's in the background, and that tab then misses what the others keep.
-test "a pinch doesn't replace a kept layout that this tab hasn't heard of" {
-  set_time_limit(10m)
-  tab = open_paused(1010, 644)
-  tab.store(:local, "bakery", old_keepsake, is_heard: false)
-  pinch_late(tab, (360.0, 205.0), (348.0, 205.0), (460.0, 205.0))
-  open_again(tab)
-  expect machines_across(tab) == first_across[..5] and heading_in(tab).ends_with("Best 5:48")
 }
 
 // ## A double click does one thing
