@@ -5,15 +5,11 @@ import ./floor/blueprint { Blueprint }
 import ./floor/layout
 import ./hud/figures
 import ./hud/trail
-import ./page_tests/helpers/boxes { is_within }
+import ./page_tests/helpers/boxes { is_within, middle_of }
 import ./page_tests/helpers/colors { twin_after }
 import ./page_tests/helpers/places { clear_floor, lower_loader }
-import ./page_tests/helpers/player {
-  choose, drag, finish_batch, open_again, point_at, run_fast, tap, wait_for_clues, wait_for_result,
-}
-import ./page_tests/helpers/readings {
-  heading_in, jar_in, medals_in, notices_in, result_in, score_in, spares_in, tea_party_effort,
-}
+import ./page_tests/helpers/player { choose, drag, open_again, run_fast, tap, wait_for_clues }
+import ./page_tests/helpers/readings { heading_in, medals_in, notices_in }
 import ./run { Run }
 import ./scene/crowd
 import ./scene/garland { Lantern }
@@ -74,36 +70,6 @@ test "the end of a batch is announced, and then the next one starts" {
   expect not tab.is_visible("All 100 beans are found")
   expect tab.has_text(css(".batch"), "Batch 2 · Barely stirred · 0:0")
     and tab.has_text(css(".batch"), "Best 5:")
-}
-
-test "a right click doesn't remove the machine that's under it" {
-  set_time_limit(10m)
-  tab = open_bakery()
-  tab.press("x")
-  point_at(tab, vec2(72, 41))
-  tab.right_click(css("canvas"))
-  expect tab.texts(css(".spare")) == ["2", "3", "2", "100"]
-}
-
-// On a Mac, a click with Ctrl held opens the menu too.
-test "a click that asks for the browser's menu does nothing, with any tool and on anything" {
-  set_time_limit(10m)
-  tab = open_bakery()
-  tab.press("p")
-  (scale, loader, floor) = (vec2(100, 35), vec2(72, 41), vec2(126, 55))
-  (belt, lantern) = (vec2(86, 36), twin_after(500ms).garland.lanterns[0].hook)
-  for key in ["escape", "s", "b", "x"] {
-    tab.press(key)
-    before = tab.screen()
-    for at in [belt, scale, loader, floor, platter.center, lantern] {
-      point_at(tab, at)
-      tab.right_click(css("canvas"))
-      tab.key_down("ctrl")
-      tap(tab, at)
-      tab.key_up("ctrl")
-      expect tab.screen() == before
-    }
-  }
 }
 
 // The middle of that tag, and the pixels in a unit, since the far scale is 106 units further on.
@@ -477,8 +443,6 @@ test "the card's button is whole and in sight, and makes the card no larger" {
   }
 }
 
-// ## One tap does one thing
-
 // It's paused as it opens, and has no GPU, which would slow each step.
 fn open_paused(
   width: Int,
@@ -494,283 +458,6 @@ fn open_paused(
   wait(500ms)
   tab.press("p")
   tab
-}
-
-fn put_finger(tab: BrowserTab, at: (F64, F64), finger: Int = 1) {
-  tab.finger_down(css("main"), at.0, at.1, finger: finger)
-}
-
-fn slide_finger(tab: BrowserTab, to: (F64, F64), finger: Int = 1) {
-  tab.finger_move(css("main"), to.0, to.1, finger: finger)
-}
-
-fn touch(tab: BrowserTab, at: (F64, F64), rest: Duration = 0s) {
-  put_finger(tab, at)
-  wait(rest)
-  tab.finger_up()
-}
-
-fn swipe(tab: BrowserTab, from: (F64, F64), to: (F64, F64)) {
-  put_finger(tab, from)
-  slide_finger(tab, to)
-  tab.finger_up()
-}
-
-fn open_card_by_finger(rest: Duration) -> BrowserTab {
-  tab = open_paused(1280, 800)
-  swipe(tab, (700.0, 150.0), (400.0, 315.0))
-  touch(tab, (156.0, 598.0), rest: rest)
-  tab
-}
-
-test "a tap on a tray hides no bean, though the card's button appears under the finger" {
-  set_time_limit(10m)
-  tab = open_card_by_finger(each(0s, 600ms))
-  expect tab.is_visible("This tray hasn't been weighed yet") and jar_in(tab) == "100"
-  finish_batch(tab)
-  expect score_in(tab) == ["5:48", "100", "99,900", "1,049"]
-}
-
-test "a second after a tap has opened the card, a tap on its button hides a bean" {
-  set_time_limit(10m)
-  tab = open_card_by_finger(0s)
-  wait(1s)
-  tab.tap("Hide a bean")
-  expect jar_in(tab) == "99"
-}
-
-test "a tap on a lantern opens its card, though Stop following appears under the finger" {
-  set_time_limit(10m)
-  tab = open_paused(667, 375)
-  touch(tab, (286.0, 26.0))
-  wait(1s)
-  expect tab.texts(css(".trail h2")) == ["Cake 7,105 is lucky"]
-}
-
-fn old_middle_of(box: BoundingBox) -> (F64, F64) {
-  (box.x + box.width / 2.0, box.y + box.height / 2.0)
-}
-
-fn pixel_in(tab: BrowserTab, spot: Vec2) -> (F64, F64) {
-  old_middle_of(box_of(loader_tag_in(tab), spot, spot))
-}
-
-fn click_at(tab: BrowserTab, at: (F64, F64)) {
-  tab.point_at(css("main"), at.0, at.1)
-  tab.pointer_down()
-  tab.pointer_up()
-}
-
-// Pans until a spot of the courtyard is at this pixel. The Remove tool takes hold of no machine.
-fn bring(tab: BrowserTab, spot: Vec2, to: (F64, F64)) {
-  tab.press("x")
-  swipe(tab, pixel_in(tab, spot), to)
-  tab.press("escape")
-}
-
-test "a tap does just what a click does, whichever button it leaves under the finger" {
-  set_time_limit(10m)
-  (width, height) = each((390, 780), (667, 375), (1280, 800))
-  tab = open_paused(width, height)
-  for spot in [lower_loader, twin_after(500ms).garland.lanterns[1].hook] {
-    // Unless it's zoomed in, the view can't be panned far enough.
-    tab.press("0")
-    (x, y) = pixel_in(tab, spot)
-    tab.point_at(css("main"), x, y)
-    for _ in 0..9 { tab.press("=") }
-    click_at(tab, (x, y))
-    (clicked, buttons) = (tab.screen(), tab.bounding_boxes(css(".trail button")))
-    for button in buttons {
-      tab.click("Stop following")
-      wait(1s)
-      bring(tab, spot, old_middle_of(button))
-      touch(tab, old_middle_of(button))
-      wait(1s)
-      expect tab.screen() == clicked and tab.is_focused(css("canvas"))
-    }
-
-    tab.click("Stop following")
-  }
-}
-
-test "a finger that rests on the courtyard doesn't press a button that comes up meanwhile" {
-  set_time_limit(10m)
-  tab = open_paused(1010, 644)
-  choose(tab, "Tea party")
-  run_fast(tab)
-  button = old_middle_of(tab.bounding_box("Back to planning"))
-  tab.click("Start")
-  put_finger(tab, button)
-  wait_for_result(tab)
-  tab.finger_up()
-  expect result_in(tab).first() == "Bronze medal"
-}
-
-// ## A double click does one thing
-
-test "a double click on The festival builds nothing, and a later click there does" {
-  set_time_limit(10m)
-  tab = open_paused(1920, 1080, has_touch_screen: false)
-  for button in ["Scale", "Orders"] { tab.click(button) }
-  wait(500ms)
-  spot = old_middle_of(tab.bounding_box("The festival"))
-  tab.double_click("The festival")
-  expect tab.count(css(".board")) == 0 and spares_in(tab) == ["2", "3", "2"]
-  expect tab.is_disabled("Undo") and notices_in(tab) == 0
-
-  wait(2s)
-  click_at(tab, spot)
-  expect spares_in(tab) == ["2", "2", "2"]
-}
-
-test "a double click on Tea party, or on Back to planning, gives no notice" {
-  set_time_limit(10m)
-  tab = open_paused(1280, 800, has_touch_screen: false)
-  tab.click("Orders")
-  tab.double_click("Tea party")
-  expect heading_in(tab) == "Tea party · 0:00 · 8 coins left" and notices_in(tab) == 0
-
-  tab.resize(1010, 644)
-  run_fast(tab)
-  expect result_in(tab)[1] == tea_party_effort
-  tab.double_click("Back to planning")
-  expect result_in(tab) == [] and notices_in(tab) == 0
-}
-
-// It lands on whatever is at that pixel. An open dialog counts as covering the window.
-fn press_at(tab: BrowserTab, at: (F64, F64), is_finger: Bool) {
-  surface = css(if tab.count(css("dialog")) == 1 { "dialog" } else { "main" })
-  box = tab.bounding_box(surface)
-  if is_finger {
-    tab.finger_down(surface, at.0 - box.x, at.1 - box.y)
-    tab.finger_up()
-  } else {
-    tab.point_at(surface, at.0 - box.x, at.1 - box.y)
-    tab.pointer_down()
-    tab.pointer_up()
-  }
-}
-
-// All that the page says, apart from any tooltip, and which of its buttons are on.
-fn state_of(tab: BrowserTab) -> (List<Text>, List<Text>) {
-  (
-    tab.texts(css(".tag, .scoreboard, .trail, .result, .hint, .bar, dialog, .toast")),
-    tab.texts(css("button[aria-pressed=true], button:disabled")),
-  )
-}
-
-// One tab gets a single press and the other a double, and they have to end up alike.
-fn expect_double_is_single(tabs: [BrowserTab], at: (F64, F64), is_finger: Bool) {
-  before = state_of(tabs[0])
-  for tab in tabs { press_at(tab, at, is_finger) }
-  wait(250ms)
-  press_at(tabs[1], (at.0 + 2.0, at.1 - 2.0), is_finger)
-  wait(750ms)
-  expect state_of(tabs[1]) == state_of(tabs[0]) and state_of(tabs[0]) != before
-}
-
-test "wherever its first half changes what's under the pointer, a double does what a single does" {
-  set_time_limit(10m)
-  is_finger = each(false, true)
-  tabs = [
-    open_paused(1010, 644, has_touch_screen: is_finger),
-    open_paused(1010, 644, has_touch_screen: is_finger, browser: "other"),
-  ]
-
-  // With Scale picked, any tap on the courtyard builds or gives a notice.
-  for (keys, target) in [
-    ("s", "Orders"), ("", "Close"), ("o", "The festival"), ("", "How it works"),
-    ("", "Back to the bakery"), ("o", "Tea party"), ("", "Start"), ("", "Stop"),
-    ("t h", css(".toast:last-child button")), ("", "Dismiss"), ("r 3", "Back to planning"),
-    ("o", "The festival"), ("p", "Remove"),
-  ] {
-    for tab in tabs {
-      for key in keys.words() { tab.press(key) }
-    }
-
-    wait(500ms)
-    if target == "Back to planning" {
-      for tab in tabs {
-        wait_for_result(tab)
-        tab.press("s")
-      }
-    }
-
-    expect_double_is_single(tabs, old_middle_of(tabs[0].bounding_box(target)), is_finger)
-  }
-
-  // A removed machine uncovers a belt that was passing under it.
-  plan = layout.starter()
-  passing = plan.arc_of(plan.belts[1])
-  over_belt = passing.point_at(passing.length / 2)
-  for tab in tabs {
-    tab.press("s")
-    tap(tab, over_belt)
-    expect spares_in(tab) == ["2", "2", "2"]
-    tab.press("x")
-  }
-
-  wait(1s)
-  expect_double_is_single(tabs, pixel_in(tabs[0], over_belt), is_finger)
-  expect tabs[1].stored(:local, "bakery") == tabs[0].stored(:local, "bakery")
-}
-
-test "a double on a tray only opens its card, and one on Stop following only closes it" {
-  set_time_limit(10m)
-  is_finger = each(false, true)
-  tabs = [
-    open_paused(1280, 800, has_touch_screen: is_finger),
-    open_paused(1280, 800, has_touch_screen: is_finger, browser: "other"),
-  ]
-  for tab in tabs { swipe(tab, (700.0, 150.0), (400.0, 315.0)) }
-  expect_double_is_single(tabs, (156.0, 598.0), is_finger)
-  expect tabs[1].bounding_box("Hide a bean")
-    .overlaps(BoundingBox { x: 157.0, y: 595.0, width: 1.0, height: 1.0 })
-
-  for tab in tabs { tab.press("s") }
-  expect_double_is_single(tabs, old_middle_of(tabs[0].bounding_box("Stop following")), is_finger)
-}
-
-test "a press is a double's second half only within half a second and 20 pixels" {
-  set_time_limit(10m)
-  is_finger = each(false, true)
-  tab = open_paused(1920, 1080, has_touch_screen: false)
-  for (time, offset, spare) in [
-    (450ms, (0.0, 0.0), "3"),
-    (550ms, (0.0, 0.0), "2"),
-    (0s, (-12.0, -14.0), "3"),
-    (0s, (-14.0, -17.0), "2"),
-  ] {
-    for key in ["ctrl+z", "s", "o"] { tab.press(key) }
-    wait(1s)
-    (x, y) = old_middle_of(tab.bounding_box("The festival"))
-    press_at(tab, (x, y), is_finger)
-    wait(time)
-    press_at(tab, (x + offset.0, y + offset.1), is_finger)
-    expect spares_in(tab)[1] == spare
-  }
-}
-
-test "quick presses all count on one thing, and so does one that comes after a key" {
-  set_time_limit(10m)
-  is_finger = each(false, true)
-  tab = open_paused(1010, 644, has_touch_screen: is_finger)
-  tap(tab, lower_loader)
-  for (target, left) in [("Hide a bean", "98"), ("Toss in beans", "58")] {
-    spot = old_middle_of(tab.bounding_box(target))
-    for _ in 0..2 { press_at(tab, spot, is_finger) }
-    expect jar_in(tab) == left
-  }
-
-  for _ in 0..2 { press_at(tab, (155.0, 275.0), is_finger) }
-  expect jar_in(tab) == "18"
-
-  tab.press("x")
-  for _ in 0..2 {
-    press_at(tab, (760.0, 170.0), is_finger)
-    expect spares_in(tab)[2] == "3"
-    tab.press("ctrl+z")
-  }
 }
 
 // ## What's in sight on a touch screen
@@ -835,14 +522,14 @@ test "on a phone, the notice that says to stop a run leaves Stop and the board's
   expect tab.is_visible("The layout can't be changed during a run. Stop it first.")
   if each(true, false) {
     expect_no_notice_over(tab, "Stop")
-    press_at(tab, old_middle_of(tab.bounding_box("Stop")), true)
+    tap(tab, middle_of(tab.bounding_box("Stop")), by: :finger)
     expect tab.is_visible("Start") and heading_in(tab) == "Tea party · 0:00 · 8 coins left"
   } else {
     tab.tap("Orders")
     wait(500ms)
     expect_board_buttons_in_sight(tab)
     for button in ["The festival", "Close"] { expect_no_notice_over(tab, button) }
-    press_at(tab, old_middle_of(tab.bounding_box("Close")), true)
+    tap(tab, middle_of(tab.bounding_box("Close")), by: :finger)
     expect tab.count(css(".board")) == 0
   }
 }
