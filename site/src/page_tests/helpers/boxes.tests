@@ -37,3 +37,20 @@ pub fn View.box_of(self, top_left: Vec2, bottom_right: Vec2) -> BoundingBox {
   (from, to) = (@pixel_of(top_left), @pixel_of(bottom_right))
   BoundingBox { x: from.x, y: from.y, width: to.x - from.x, height: to.y - from.y }
 }
+
+pub fn window_of(tab: BrowserTab) -> BoundingBox { tab.bounding_box(css("canvas")) }
+
+pub fn expect_whole_and_apart(tab: BrowserTab, selector: Str) {
+  (window, boxes) = (window_of(tab), tab.bounding_boxes(css(selector)))
+  for k, box in boxes {
+    expect is_within(box, window)
+    expect boxes[..k].filter(other => other.overlaps(box)) == []
+  }
+}
+
+pub fn expect_board_buttons_in_sight(tab: BrowserTab) {
+  expect_whole_and_apart(tab, ".board")
+  for label in ["The festival", "Close"] {
+    expect is_within(tab.bounding_box(label), tab.bounding_box(css(".board")))
+  }
+}
