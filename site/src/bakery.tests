@@ -3,16 +3,13 @@ import ./hand { Tool }
 import ./hud/figures { clock, tally_of }
 import ./floor/layout
 
-fn opened() -> Bakery {
-  Bakery(
-    world.under_way(),
-    Order.all.map(order => Commission(order, layout.upper_loop(order.purse))),
-  )
+fn opened(festival: World) -> Bakery {
+  Bakery(festival, Order.all.map(order => Commission(order, layout.upper_loop(order.purse))))
 }
 
-test "a festival that's left alone, apart from a visit to an order, ends batch 1 as it always has" {
+test "a festival that's left alone, apart from a visit to an order, ends batch 1 in 5:48" {
   set_time_limit(120s)
-  var place = opened(), holder = Hand()
+  var place = opened(world.under_way()), holder = Hand()
   place.choose(edit holder, :tea_party)
   expect place.toss_beans(0) == 0
   place.start(edit holder)
@@ -27,7 +24,7 @@ test "a festival that's left alone, apart from a visit to an order, ends batch 1
 }
 
 test "choosing anything cuts a run short, even the same order" {
-  var place = opened(), holder = Hand()
+  var place = opened(world.under_way()), holder = Hand()
   place.choose(edit holder, :tea_party)
   place.start(edit holder)
   for _ in 0..600 { place.step() }
@@ -38,7 +35,7 @@ test "choosing anything cuts a run short, even the same order" {
 }
 
 test "each floor has its own Undo history, which outlasts a run" {
-  var place = opened(), holder = Hand()
+  var place = opened(world.under_way()), holder = Hand()
   place.choose(edit holder, :tea_party)
   holder.press(place.shown().factory, vec2(152, 34))
   place.apply(edit holder, :drag(vec2(140, 34)))
@@ -61,9 +58,7 @@ type Deed = open(Order?) | start | stop | pick(Tool) | press(Spot) | drag(Spot) 
 // The guides are drawn from `belt_start`, and would stop the picture if that machine weren't there.
 test "the hand holds nothing from one floor or run to the next" (deeds: [Deed; 30]) {
   set_time_limit(120s)
-  var holder = Hand()
-  var place =
-    Bakery(World(), Order.all.map(order => Commission(order, layout.upper_loop(order.purse))))
+  var place = opened(World()), holder = Hand()
   for deed in deeds {
     before = (place.open, place.commission()?.phase())
     {
@@ -88,7 +83,7 @@ test "the hand holds nothing from one floor or run to the next" (deeds: [Deed; 3
 }
 
 test "while an order is open, no bean is hidden in it, or on the tray that the festival follows" {
-  var place = opened(), holder = Hand()
+  var place = opened(world.under_way()), holder = Hand()
   place.follow(38_080)
   place.choose(edit holder, :tea_party)
   place.start(edit holder)

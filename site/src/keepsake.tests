@@ -1,6 +1,4 @@
-import ./floor/factory { Factory }
-import ./floor/helpers { Meddling, meddle }
-import ./rules/batch { Batch }
+import ./floor/helpers { Meddling, floor_after }
 
 fn ends_of(plan: Layout) -> List<(Machine, Machine)> {
   plan.belts.map(belt => (plan.machines[belt.from], plan.machines[belt.to]))
@@ -10,17 +8,7 @@ test "whatever a player has built is read back exactly, and in the same order" (
   meddlings: List<Meddling>,
   drags: List<(u16, u16)>,
 ) {
-  var works = Factory(layout.starter(), Batch(10))
-  for meddling in meddlings {
-    meddle(edit works, meddling) catch _ { continue }
-  }
-
-  // These leave machines at the floor's edges, and at places that aren't round numbers.
-  ids = works.layout.machines.keys()
-  for k, (x, y) in drags {
-    works.move(ids.get(k % 14) else continue, vec2(60 + F32(x) / 471, 25 + F32(y) / 1013))
-  }
-
+  works = floor_after(meddlings, drags)
   plan = json.decode<Keepsake>(json.encode(Keepsake(works.layout))).rebuild()
   expect plan.machines.values() == works.layout.machines.values()
   expect ends_of(plan) == ends_of(works.layout)

@@ -1,5 +1,6 @@
 import shading { vec2 }
 import ./floor/factory { ticks_per_second }
+import ./floor/helpers { expect_each_cake_left_once_and_rightly }
 import ./floor/layout { Kind, Layout }
 import ./hud/figures { Tally, clock, tally_of }
 import ./rules/orders { Medal }
@@ -11,17 +12,9 @@ fn finished(order: Order, plan: Layout) -> Run {
     run.step()
   }
 
-  // Every cake has left once, and rightly.
-  hiding = order.bake().hiding
-  var times_left = List.filled(order.cakes, 0)
-  for gone in run.shown.ledger().departures {
-    for cake in gone.cakes.from..gone.cakes.to {
-      times_left[cake] += 1
-      expect hiding[cake] == (gone.verdict == :lucky)
-    }
-  }
-
-  expect times_left.all(times => times == 1) and run.shown.garland.lanterns.size == order.beans
+  expect_each_cake_left_once_and_rightly(run.shown.factory)
+  expect run.shown.factory.traffic.batch.hiding == order.bake().hiding
+  expect run.shown.garland.lanterns.size == order.beans
   run
 }
 
@@ -30,7 +23,7 @@ fn summary_of(run: Run) -> (Text, Int, Int, Int, List<Int>) {
   (clock(run.ticks()), lucky, plain, weighings, run.shares().map(share => share.percent))
 }
 
-test "Tea party and Spilled jar end as the ticket says, with their first layouts" {
+test "with their first layouts, Tea party takes 2:02 and Spilled jar 10:33" {
   set_time_limit(120s)
   expect summary_of(finished(:tea_party, layout.upper_loop(20)))
     == ("2:02", 6, 4994, 74, [53, 42, 16])

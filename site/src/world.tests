@@ -5,6 +5,11 @@ import ./hand { Tool }
 import ./rules/cakes { Group }
 import ./scene/crowd
 
+// A batch that's smaller than the festival's lets many more runs be tried.
+fn world_of(batch: Batch) -> World {
+  World { baked_beans: beans_in(batch), factory: Factory(layout.starter(), batch) }
+}
+
 // Takes a step, and counts the cakes that it has poured. Every cake has to be seen somewhere.
 fn watch_step(edit shown: World, edit poured: List<Int>) {
   expect shown.batch_ticks < 1800 * ticks_per_second
@@ -60,11 +65,7 @@ test "each cake is shown leaving once, whatever is built, torn down or tossed in
   turns: [Turn; 12],
 ) {
   set_time_limit(120s)
-
-  // The page never has a batch this small, but it lets many more runs be tried.
-  batch = Recipe.lump.bake(4000, 1)
-  var shown = World { baked_beans: beans_in(batch), factory: Factory(layout.starter(), batch) }
-  var poured = List<Int>()
+  var shown = world_of(Recipe.lump.bake(4000, 1)), poured = List<Int>()
   for turn in turns {
     watch_for(edit shown, edit poured, Int(turn.seconds) % 8)
     if turn.toss_at is some(aim) { _ = shown.toss_beans(aim) }
@@ -97,9 +98,7 @@ test "a later batch is shown in full, though its jar is emptied and each busy ma
 
 test "with the jar emptied, each of 200 lanterns has a hook of its own and crowns a guest" {
   set_time_limit(120s)
-  batch = bake(each(1..=4))
-  var shown = World { baked_beans: beans_in(batch), factory: Factory(layout.starter(), batch) }
-  var poured = List<Int>()
+  var shown = world_of(bake(each(1..=4))), poured = List<Int>()
 
   // They go in one heap, or else all through the batch.
   gap = each(0, 24_999)
@@ -145,8 +144,7 @@ test "a lantern can be tapped while it's in the air" {
 
 test "a lantern is picked and ringed just where it's drawn, from when it's found until it floats off" {
   set_time_limit(120s)
-  batch = Recipe.lump.bake(4000, 1)
-  var shown = World { baked_beans: beans_in(batch), factory: Factory(layout.starter(), batch) }
+  var shown = world_of(Recipe.lump.bake(4000, 1))
   while shown.batch_number == 1 {
     for lantern in copy shown.garland.lanterns {
       drawn_at = lantern.released(shown.refilling()).position(lantern.age)
@@ -254,8 +252,7 @@ test "Undo takes back each step exactly, and each cake is still shown leaving on
   deeds: [Deed; 24],
 ) {
   set_time_limit(120s)
-  batch = Recipe.lump.bake(2000, 1)
-  var shown = World { baked_beans: beans_in(batch), factory: Factory(layout.starter(), batch) }
+  var shown = world_of(Recipe.lump.bake(2000, 1))
   var holder = Hand(), stack = List<Layout>(), poured = List<Int>()
   for deed in deeds {
     watch_for(edit shown, edit poured, 1)
@@ -383,9 +380,7 @@ test "every bean that's hidden on any tray is found, whatever is built, torn dow
   tricks: [Trick; 12],
 ) {
   set_time_limit(120s)
-  batch = Recipe.lump.bake(4000, 1)
-  var shown = World { baked_beans: beans_in(batch), factory: Factory(layout.starter(), batch) }
-  var poured = List<Int>()
+  var shown = world_of(Recipe.lump.bake(4000, 1)), poured = List<Int>()
   for trick in tricks {
     watch_for(edit shown, edit poured, 1 + Int(trick.turn.seconds) % 6)
     if trick.turn.toss_at is some(aim) { _ = shown.toss_beans(aim) }

@@ -1,7 +1,5 @@
 import random
-import ../rules/batch { Batch }
-import ./factory { Factory }
-import ./helpers { Meddling, meddle, repair }
+import ./helpers { Meddling, floor_after, repair }
 
 fn shuffled(plan: Layout, seed: Int) -> Layout {
   var rng = random.new(seed), ids = plan.machines.keys(), belts = plan.belts
@@ -21,17 +19,7 @@ test "a blueprint builds the same machines, places and belts, in one sequence wh
   drags: List<(u16, u16)>,
   seed: u16,
 ) {
-  var works = Factory(layout.starter(), Batch(10))
-  for meddling in meddlings {
-    meddle(edit works, meddling) catch _ { continue }
-  }
-
-  // These leave machines at the floor's edges, where many have the same x or the same y.
-  ids = works.layout.machines.keys()
-  for k, (x, y) in drags {
-    works.move(ids.get(k % 14) else continue, vec2(60 + F32(x) / 471, 25 + F32(y) / 1013))
-  }
-
+  var works = floor_after(meddlings, drags)
   if each(true, false) { repair(edit works) }
   (plan, built) = (works.layout, Blueprint(works.layout).build(200))
   expect built.machines.size == plan.machines.size and built.belts.size == plan.belts.size

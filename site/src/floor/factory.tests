@@ -1,7 +1,7 @@
 import shading { vec2 }
 import ../rules/forecast { Sample }
 import ../rules/recipes { Recipe }
-import ./helpers { Meddling, meddle, repair, spot_at }
+import ./helpers { Meddling, expect_each_cake_left_once_and_rightly, meddle, repair, spot_at }
 
 fn run_for(edit factory: Factory, seconds: Int) {
   for _ in 0..seconds * ticks_per_second { _ = factory.step() }
@@ -15,19 +15,6 @@ fn run_to_end(edit factory: Factory) -> Int {
   }
 
   factory.now / ticks_per_second
-}
-
-fn expect_each_cake_left_once_and_rightly(factory: Factory) {
-  batch = factory.traffic.batch
-  var times_left = List.filled(batch.hiding.size, 0)
-  for gone in batch.ledger.departures {
-    for cake in gone.cakes.from..gone.cakes.to {
-      times_left[cake] += 1
-      expect batch.hiding[cake] == (gone.verdict == :lucky)
-    }
-  }
-
-  expect times_left.all(times => times == 1)
 }
 
 test "the starter finds every bean among 100,000 cakes, with under 1,400 weighings" {

@@ -1,5 +1,5 @@
 import ../floor/factory { Factory }
-import ../floor/helpers { Meddling, meddle, spot_at }
+import ../floor/helpers { Meddling, add_missing_kinds, meddle }
 import ../floor/layout
 import ../rules/batch { Batch }
 
@@ -112,12 +112,7 @@ test "a batch finishes on any floor that has each kind of machine, and no tag as
     meddle(edit works, meddling) catch _ { continue }
   }
 
-  for kind in Kind.all {
-    for spot in 0..32 {
-      if works.layout.spare(kind) < kind.supply { break }
-      _ = works.place(kind, spot_at(spot)) catch _ { continue }
-    }
-  }
+  add_missing_kinds(edit works)
 
   // A belt is laid only while a machine at one of its ends is asking for one.
   ids = works.layout.machines.keys()

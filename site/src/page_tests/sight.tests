@@ -284,7 +284,7 @@ test "the result and the board fit wherever the toolbar does, and in a large win
   }
 }
 
-test "the board shows each medal in its own metal beside its name, and still fits" {
+test "the board shows each medal in its own metal beside its name, and fits the window" {
   set_time_limit(10m)
   tab = open_page(has_touch_screen: each(false, true), is_paused: true, kept: [
     ("order/tea_party", kept_text([], best_ticks: 150 * 60)),

@@ -7,7 +7,7 @@ fn lucky_cakes_of(order: Order) -> List<Int> {
   numbers
 }
 
-test "each order has the beans that the board says, in the cakes that were asked for" {
+test "each order has the beans that the board says, in its own fixed cakes" {
   expect Order.all.map(order => order.bake().hiding.size) == [5000, 100_000, 10_000, 100_000]
   for order in Order.all { expect lucky_cakes_of(order).size == order.beans }
   expect lucky_cakes_of(:tea_party) == [505, 1218, 1817, 2920, 3353, 4876]
