@@ -98,11 +98,11 @@ pub fn Bakery.offers_bean(self) -> Bool {
     and @festival.ledger().tray_with(cake) is not none
 }
 
-pub fn Bakery.hide_bean(edit self) fails Snag {
+pub fn Bakery.hide_on_tray(edit self) fails Snag {
   claim if fails { identical(self, old self) }
 
   if @open is not none { fail Snag.in_an_order }
-  @festival.hide_bean()
+  @festival.hide_on_tray()
 }
 
 // Only in the festival can a machine be moved while it has trays.

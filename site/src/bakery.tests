@@ -89,10 +89,10 @@ test "while an order is open, no bean is hidden in it, or on the tray that the f
   place.start(edit holder)
   place.step()
   place.follow(0)
-  expect place.hide_bean() fails Snag.in_an_order
+  expect place.hide_on_tray() fails Snag.in_an_order
   expect place.festival.spare_beans.beans_left() == 100
 
   place.choose(edit holder, none)
-  place.hide_bean()
-  expect place.festival.spare_beans.tossed == [38_080]
+  place.hide_on_tray()
+  expect place.festival.spare_beans.placed_in == [38_080]
 }

@@ -12,13 +12,13 @@ const beans_in_handful = 20
 // Why a bean can't be hidden on a tray.
 pub type Snag = in_an_order | nothing_followed | cake_has_left | empty_jar | weighed | full_tray
 
-// `tossed` has the cakes that its beans have gone into, whether by a toss or on a tray.
-pub type Jar { pub readonly tossed: List<Int> = [] }
-  claim @tossed.size <= beans_in_jar
+// `placed_in` has the cakes that its beans have gone into, whether by a toss or on a tray.
+pub type Jar { pub readonly placed_in: List<Int> = [] }
+  claim @placed_in.size <= beans_in_jar
 
 pub fn Jar.new() -> Jar { Jar {} }
 
-pub fn Jar.beans_left(self) -> Int { beans_in_jar - @tossed.size }
+pub fn Jar.beans_left(self) -> Int { beans_in_jar - @placed_in.size }
 
 pub spec fn times_listed(cakes: [Int], cake: Int) -> Int { cakes.count(listed => listed == cake) }
 
@@ -28,12 +28,12 @@ pub fn Jar.toss(edit self, edit works: Factory, aim: Int) -> Int {
   spec beans_before = old works.traffic.batch.bean_count()
 
   // Each bean that's added to the batch has come out of the jar.
-  claim @tossed.size == old @tossed.size + result
+  claim @placed_in.size == old @placed_in.size + result
   claim works.traffic.batch.bean_count() == beans_before + result
   claim identical(works.ledger(), old works.ledger())
   claim every cake: Int {
-    works.traffic.batch.beans_in_cake(cake) - times_listed(@tossed, cake)
-      == old works.traffic.batch.beans_in_cake(cake) - times_listed(old @tossed, cake)
+    works.traffic.batch.beans_in_cake(cake) - times_listed(@placed_in, cake)
+      == old works.traffic.batch.beans_in_cake(cake) - times_listed(old @placed_in, cake)
   }
 
   // None lands on a tray, even one that could take it.
@@ -52,7 +52,7 @@ pub fn Jar.toss(edit self, edit works: Factory, aim: Int) -> Int {
   (loaded, total) = (works.traffic.batch.ledger.loaded, works.traffic.batch.ledger.total)
   target = platter.place_of(i32(min(max(aim, loaded + 1500), total - 1))) - platter.center
   handful = min(beans_in_handful, @beans_left())
-  var rng = random.new(works.now + @tossed.size), landed = 0
+  var rng = random.new(works.now + @placed_in.size), landed = 0
   for _ in 0..10 * beans_in_handful {
     invariant works.traffic.batch.bean_count() == beans_before + landed
 
@@ -61,8 +61,8 @@ pub fn Jar.toss(edit self, edit works: Factory, aim: Int) -> Int {
     outward = target.normalize_or_zero().rotate(direction(along * 3 / max(target.length(), 1)))
     cake =
       platter.cake_at(platter.center + outward * (target.length() + across * 0.2)) else continue
-    if works.hide_bean(cake) {
-      @tossed.push(cake)
+    if works.hide_on_platter(cake) {
+      @placed_in.push(cake)
       landed += 1
     }
   }
@@ -73,8 +73,8 @@ pub fn Jar.toss(edit self, edit works: Factory, aim: Int) -> Int {
     invariant works.traffic.batch.bean_count() == beans_before + landed
 
     if landed == handful { break }
-    if works.hide_bean(cake) {
-      @tossed.push(cake)
+    if works.hide_on_platter(cake) {
+      @placed_in.push(cake)
       landed += 1
     }
   }
@@ -83,12 +83,12 @@ pub fn Jar.toss(edit self, edit works: Factory, aim: Int) -> Int {
 }
 
 // Returns the cake that the bean has gone into.
-pub fn Jar.hide_on(edit self, edit works: Factory, tray: Tray) -> Int fails Snag {
+pub fn Jar.hide_on_tray(edit self, edit works: Factory, tray: Tray) -> Int fails Snag {
   proved require works.ledger().trays.get(tray.cakes.from) == tray
 
   if @beans_left() == 0 { fail Snag.empty_jar }
   if tray.stage is not :unweighed { fail Snag.weighed }
   cake = works.hide_on_tray(tray) else fail Snag.full_tray
-  @tossed.push(cake)
+  @placed_in.push(cake)
   cake
 }

@@ -5,7 +5,7 @@ test "a handful lands near where it's aimed, until the jar is empty" {
   var works = Factory(layout.starter(), Batch(100_000)), spare = Jar()
   for _ in 0..5 { expect spare.toss(edit works, 60_000) == 20 }
   expect spare.toss(edit works, 60_000) == 0 and spare.beans_left() == 0
-  expect spare.tossed.all(
+  expect spare.placed_in.all(
     cake => (platter.place_of(i32(cake)) - platter.place_of(60_000)).length() < 12
   )
   expect works.traffic.batch.hiding[55_000..65_000].count(has_bean => has_bean) == 100
@@ -16,7 +16,7 @@ test "beans that are aimed at cakes that have gone land among the next, and are 
   var works = Factory(layout.starter(), Batch(100_000)), spare = Jar()
   while works.traffic.batch.ledger.loaded < 20_000 { _ = works.step() }
   expect spare.toss(edit works, 0) == 20
-  expect spare.tossed.all(cake => 20_000 <= cake < 28_000)
+  expect spare.placed_in.all(cake => 20_000 <= cake < 28_000)
 
   while not works.is_finished() { _ = works.step() }
   lucky = works.traffic.batch.ledger.departures.filter(gone => gone.verdict == :lucky)

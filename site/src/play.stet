@@ -173,8 +173,8 @@ pub fn toss_beans(aim: Int) {
   warn_of("{lack} until the next batch.")
 }
 
-pub fn hide_bean() {
-  @bakery.hide_bean() catch snag { warn_of(figures.explain_snag(snag)) }
+pub fn hide_on_tray() {
+  @bakery.hide_on_tray() catch snag { warn_of(figures.explain_snag(snag)) }
 }
 
 // ## Orders

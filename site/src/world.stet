@@ -51,11 +51,11 @@ pub type World {
     @factory.traffic.batch.bean_count() <= fixed.beans
   } else {
     @factory.traffic.batch.bean_count()
-      == cakes_in_batch / cakes_per_bean + @spare_beans.tossed.size
+      == cakes_in_batch / cakes_per_bean + @spare_beans.placed_in.size
   }
   // They're in just the cakes that they were put in, and no cake has been given two.
   claim every cake: Int {
-    times_listed(@baked_beans, cake) + times_listed(@spare_beans.tossed, cake)
+    times_listed(@baked_beans, cake) + times_listed(@spare_beans.placed_in, cake)
       == @factory.traffic.batch.beans_in_cake(cake)
   }
   // No bean is ever added to an order, and no other batch takes its place.
@@ -152,7 +152,7 @@ pub fn World.cakes_on_platter(self) -> Int {
 // The player always knows where the jar's beans have gone, and can peek at the rest.
 pub fn World.known_beans(self, is_peeking: Bool) -> List<Int> {
   if @factory.is_finished() { return [] }
-  if is_peeking { @baked_beans + @spare_beans.tossed } else { @spare_beans.tossed }
+  if is_peeking { @baked_beans + @spare_beans.placed_in } else { @spare_beans.placed_in }
 }
 
 // The cake to follow after a tap on a lantern or a tray. On a tray it's one with a bean, if any has
@@ -247,7 +247,7 @@ spec fn is_only_rebuilt(before: World, after: World) -> Bool {
     and identical(after.interval, before.interval)
     and identical(after.ledger(), before.ledger())
     and after.factory.traffic.batch.hiding == before.factory.traffic.batch.hiding
-    and after.spare_beans.tossed == before.spare_beans.tossed
+    and after.spare_beans.placed_in == before.spare_beans.placed_in
 }
 
 pub fn World.toss_beans(edit self, aim: Int) -> Int {
@@ -255,7 +255,7 @@ pub fn World.toss_beans(edit self, aim: Int) -> Int {
 }
 
 // Hides a bean on the tray that's being followed, and follows the cake that it has gone into.
-pub fn World.hide_bean(edit self) fails Snag {
+pub fn World.hide_on_tray(edit self) fails Snag {
   spec before = old @factory.traffic.batch
 
   claim succeeds == can_take_a_bean(old self)
@@ -269,7 +269,7 @@ pub fn World.hide_bean(edit self) fails Snag {
         tray.cakes.has(picked) and is_first_without_bean(before.hiding, tray.cakes, cake)
       })
       and @factory.traffic.batch.hiding == before.hiding.with_item_at(cake, true)
-      and @spare_beans.tossed == old @spare_beans.tossed + [cake]
+      and @spare_beans.placed_in == old @spare_beans.placed_in + [cake]
   }
 
   // It's no step for Undo, and changes no clock, weight, verdict or layout, and moves no tray.
@@ -287,14 +287,14 @@ pub fn World.hide_bean(edit self) fails Snag {
   if @order is not none { fail Snag.in_an_order }
   followed = @followed_cake else fail Snag.nothing_followed
   tray = @ledger().tray_with(followed) else fail Snag.cake_has_left
-  @followed_cake = @spare_beans.hide_on(edit @factory, tray)
+  @followed_cake = @spare_beans.hide_on_tray(edit @factory, tray)
 }
 
 // It's the festival, the jar has a bean, and the followed cake is on a tray that has room for one
 // and hasn't been weighed.
 spec fn can_take_a_bean(shown: World) -> Bool {
   shown.order is none
-    and shown.spare_beans.tossed.size < jar.beans_in_jar
+    and shown.spare_beans.placed_in.size < jar.beans_in_jar
     and shown.followed_cake is some(picked)
     and any _, tray in shown.ledger().trays {
       tray.cakes.has(picked)

@@ -302,7 +302,7 @@ fn with_tray_picked() -> World {
 fn expect_refusal(edit shown: World, reason: Snag) {
   before = copy shown
   var given: Snag? = none
-  shown.hide_bean() catch snag { given = snag }
+  shown.hide_on_tray() catch snag { given = snag }
   expect given == reason
   expect shown.factory.traffic.batch.hiding == before.factory.traffic.batch.hiding
   expect shown.spare_beans == before.spare_beans
@@ -315,7 +315,7 @@ test "each bean goes into the next cake of the tray that has none, until the jar
   expect shown.followed_cake == 38_095
   free = List.filled_by(102, k => 38_080 + k).filter(cake => cake != 38_095 and cake != 38_118)
   for cake in free {
-    shown.hide_bean()
+    shown.hide_on_tray()
     expect shown.followed_cake == cake
   }
 
@@ -336,7 +336,7 @@ test "a tray takes a bean until the very tick of its first weighing, and never a
     shown.step()
   }
 
-  just_before.hide_bean()
+  just_before.hide_on_tray()
   just_before.step()
   expect just_before.ledger().trays[38_080].stage == :heavy(5)
 
@@ -353,7 +353,7 @@ test "a tray can be filled with beans, and then takes no more, and all of its ca
   expect_refusal(edit shown, :nothing_followed)
   shown.step()
   shown.followed_cake = 3
-  for _ in 0..8 { shown.hide_bean() }
+  for _ in 0..8 { shown.hide_on_tray() }
   expect_refusal(edit shown, :full_tray)
 
   while shown.ledger().trays.has(0) { shown.step() }
@@ -369,7 +369,7 @@ test "an order's tray takes no bean" {
 
 // The slow model reads the recorded weights, where the code goes by a tray's stage.
 fn cake_to_hide_in(shown: World, tray: Group, hiding: [Bool]) -> Int? {
-  if shown.spare_beans.tossed.size == 100 { return none }
+  if shown.spare_beans.placed_in.size == 100 { return none }
   if shown.ledger().findings.any(found => not found.cakes.is_apart_from(tray)) { return none }
   List.filled_by(tray.size(), k => tray.from + k).first_where(cake => not hiding[cake])
 }
@@ -396,7 +396,7 @@ test "every bean that's hidden on any tray is found, whatever is built, torn dow
       (left, followed) = (shown.spare_beans.beans_left(), shown.followed_cake)
       expected = cake_to_hide_in(shown, tray, hiding)
       if expected is some(cake) { hiding[cake] = true }
-      shown.hide_bean() catch _ {}
+      shown.hide_on_tray() catch _ {}
       expect shown.factory.traffic.batch.hiding == hiding
       expect shown.spare_beans.beans_left() == left - Int(expected is not none)
       expect shown.followed_cake == (expected else followed)

@@ -51,7 +51,7 @@ pub type Factory {
     identical(@layout, old @layout)
   }
   // The machines never add a bean or take one out.
-  claim every method except [hide_bean, hide_on_tray, start_batch] {
+  claim every method except [hide_on_platter, hide_on_tray, start_batch] {
     @traffic.batch.hiding == old @traffic.batch.hiding
   }
   // Only `finish_work` adds to the figures, and only `load_tray` takes cakes from the platter. The
@@ -334,7 +334,7 @@ fn Factory.finish_work(edit self, machine: MachineId) -> Reading? {
 
 // ## What the player may do between any two ticks
 
-pub fn Factory.hide_bean(edit self, cake: Int) -> Bool { @traffic.hide_bean(cake) }
+pub fn Factory.hide_on_platter(edit self, cake: Int) -> Bool { @traffic.hide_on_platter(cake) }
 
 pub fn Factory.hide_on_tray(edit self, tray: Tray) -> Int? {
   proved require @ledger().trays.get(tray.cakes.from) == tray and tray.stage is :unweighed

@@ -28,7 +28,7 @@ test "the starter finds every bean among 100,000 cakes, with under 1,400 weighin
 
 test "loaders use small trays while beans are common, and large ones while they're rare" {
   var batch = Batch(12_000)
-  for cake in 0..1000 by 25 { expect batch.hide_bean(cake) }
+  for cake in 0..1000 by 25 { expect batch.hide_on_platter(cake) }
   var factory = Factory(layout.starter(), batch), loaded = List<(Int, Int)>()
   while not factory.is_finished() {
     for reading in factory.step() {
@@ -105,7 +105,7 @@ test "with no scale, trays wait on the floor until there's one again" {
 test "whatever the player does, the batch can still be finished" (meddlings: [Meddling; 12]) {
   set_time_limit(120s)
   var batch = Batch(200)
-  for cake in [3, 4, 20, 41, 90, 199] { expect batch.hide_bean(cake) }
+  for cake in [3, 4, 20, 41, 90, 199] { expect batch.hide_on_platter(cake) }
   var factory = Factory(layout.starter(), batch)
   for meddling in meddlings {
     run_for(edit factory, 1)
@@ -125,7 +125,7 @@ test "belts that are full in a loop don't lock up" {
   plan.connect(loader, scale)
   plan.connect(scale, divider)
   plan.connect(divider, scale)
-  for cake in 0..120 by 2 { expect batch.hide_bean(cake) }
+  for cake in 0..120 by 2 { expect batch.hide_on_platter(cake) }
 
   var factory = Factory(plan, batch)
   _ = run_to_end(edit factory)

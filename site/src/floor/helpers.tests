@@ -48,14 +48,15 @@ pub type Meddling =
   | remove_machine(u8)
   | remove_belt(u8)
   | restore(first_kind: u8, count: u8)
-  | hide_bean(u8)
+  | hide_on_platter(u8)
 
 pub fn meddle(edit factory: Factory, meddling: Meddling) {
   (ids, belts) = (factory.layout.machines.keys(), copy factory.layout.belts)
   match meddling {
     :place(kind, spot) => _ = factory.place(kind, spot_at(spot))
     :restore(first_kind, count) => factory.restore(row_of(first_kind, Int(count) % 9))
-    :hide_bean(ahead) => _ = factory.hide_bean(factory.traffic.batch.ledger.loaded + Int(ahead))
+    :hide_on_platter(ahead) =>
+      _ = factory.hide_on_platter(factory.traffic.batch.ledger.loaded + Int(ahead))
     :remove_belt(k) => if not belts.is_empty() { factory.remove_belt(belts[Int(k) % belts.size]) }
     _ if ids.is_empty() => {}
     :move(k, spot) => factory.move(ids[Int(k) % ids.size], spot_at(spot))

@@ -42,7 +42,7 @@ pub fn Traffic.tray(self, id: Int) -> Tray {
   @batch.ledger.trays[id]
 }
 
-pub fn Traffic.hide_bean(edit self, cake: Int) -> Bool { @batch.hide_bean(cake) }
+pub fn Traffic.hide_on_platter(edit self, cake: Int) -> Bool { @batch.hide_on_platter(cake) }
 
 pub fn Traffic.hide_on_tray(edit self, tray: Tray) -> Int? {
   proved require @batch.ledger.trays.get(tray.cakes.from) == tray and tray.stage is :unweighed

@@ -111,16 +111,16 @@ fn suppliers_of(kind: Kind) -> Text {
 }
 
 // What's said at the end of an order's run.
-pub data Outcome { won: Medal?, medal: Text, effort: Text, best: Text, next_medal: Text }
+pub data Outcome { medal: Medal?, heading: Text, effort: Text, best: Text, next_medal: Text }
 
 pub fn outcome_of(job: Commission) -> Outcome? {
   whole = try job.run
   if not whole.is_finished() { return none }
   (order, seconds) = (job.order, whole.ticks() / ticks_per_second)
-  won = order.medal_at(seconds)
+  medal = order.medal_at(seconds)
   Outcome {
-    won,
-    medal: won.map(medal => "{medal.title} medal") else "No medal",
+    medal,
+    heading: medal.map(won => "{won.title} medal") else "No medal",
     effort: effort_of(whole.shown),
     best: if job.is_new_best {
       "A new best!"

@@ -9,7 +9,7 @@ expect outlook(Sample { cakes: 6000, beans: 0 }) == "No beans lately, so trays o
 
 test "the tally counts cakes, and not trays" {
   var batch = Batch(8)
-  expect batch.hide_bean(6) and batch.hide_bean(7)
+  expect batch.hide_on_platter(6) and batch.hide_on_platter(7)
   _ = batch.load(8)
   batch.weigh(0)
   for id in [0, 4] {
@@ -94,7 +94,7 @@ test "a scale that a heap of beans has swamped says so, until it has caught up" 
   for _ in 0..5 { _ = shown.toss_beans(0) }
   for _ in 0..70 * ticks_per_second { shown.step() }
   expect tags_in(shown).any(tag => tag.title == "Scale" and tag.text.ends_with("trays backed up"))
-  expect shown.garland.lanterns.count(lantern => shown.spare_beans.tossed.has(lantern.cake)) > 15
+  expect shown.garland.lanterns.count(lantern => shown.spare_beans.placed_in.has(lantern.cake)) > 15
 
   for _ in 0..50 * ticks_per_second { shown.step() }
   expect not tags_in(shown).any(tag => tag.is_warning)
@@ -105,7 +105,7 @@ test "a batch finishes on any floor that has each kind of machine, and no tag as
 ) {
   set_time_limit(120s)
   var batch = Batch(300)
-  for cake in 0..300 by 7 { expect batch.hide_bean(cake) }
+  for cake in 0..300 by 7 { expect batch.hide_on_platter(cake) }
   var works = Factory(layout.starter(), batch)
   for meddling in meddlings {
     for _ in 0..2 * ticks_per_second { _ = works.step() }

@@ -91,7 +91,7 @@ pub view TrailCard(cake: Int) {
   <aside class="trail" aria-label="The weights behind this cake">
     <header>
       <h2>{@followed.title}</h2>
-      if play.offers_bean { <TextButton class="hide-bean" request={:hide_bean}/> }
+      if play.offers_bean { <TextButton class="hide-bean" request={:hide_on_tray}/> }
       <button class="ghost icon small" aria-label="Stop following" on.click={play.stop_following()}>
         <Icon name={icons.x}/>
       </button>
@@ -121,8 +121,8 @@ pub view ResultCard() {
   if @outcome is some(outcome) {
     <section class="result" role="status">
       <h2>
-        if outcome.won is some(won) { <MedalIcon won={won}/> }
-        {outcome.medal}
+        if outcome.medal is some(won) { <MedalIcon won={won}/> }
+        {outcome.heading}
       </h2>
       <p>{outcome.effort}</p>
       <p><b>{outcome.best}</b></p>

@@ -17,7 +17,7 @@ pub type Request =
   | pause
   | reset_view
   | toss_beans
-  | hide_bean
+  | hide_on_tray
   | peek
   | help
   | steer(Arrow)
@@ -41,7 +41,7 @@ pub const commands: List<Command<Request>> = [
   Command { id: :start, label: "Start", keys: "r" },
   Command { id: :stop, label: "Stop", keys: "q" },
   Command { id: :toss_beans, label: "Toss in beans", keys: "t" },
-  Command { id: :hide_bean, label: "Hide a bean", keys: "h" },
+  Command { id: :hide_on_tray, label: "Hide a bean", keys: "h" },
   Command { id: :peek, label: "Peek at the beans", keys: "k" },
   Command { id: :pause, label: "Pause", keys: "p" },
   Command { id: :set_pace(:slow), label: "Slow", keys: "1" },
@@ -77,7 +77,7 @@ pub fn obey(request: Request) {
     :stop => play.return_to_planning()
     :set_pace(pace) => play.set_pace(pace)
     :toss_beans => play.toss_beans(0)
-    :hide_bean => play.hide_bean()
+    :hide_on_tray => play.hide_on_tray()
     :peek => play.toggle_peeking()
     :pause => play.toggle_pause()
     :reset_view => play.reset_view()

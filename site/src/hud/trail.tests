@@ -2,7 +2,7 @@ import ../rules/batch { Batch }
 
 test "a trail has each group that the cake was in, and says which were weighed" {
   var batch = Batch(8)
-  expect batch.hide_bean(0) and batch.hide_bean(1) and batch.hide_bean(5)
+  expect batch.hide_on_platter(0) and batch.hide_on_platter(1) and batch.hide_on_platter(5)
   _ = batch.load(8)
   expect trail_of(batch.ledger, 5)
     == Trail { title: "This tray hasn't been weighed yet", clues: [] }

@@ -14,7 +14,7 @@ pub type Batch { pub readonly hiding: List<Bool>, pub readonly ledger: Ledger }
   claim every gone in @ledger.departures { is_right(gone, @hiding) }
   // What has left stays gone, and no bean is ever taken out or moved.
   claim every method { (old @ledger.departures).is_prefix_of(@ledger.departures) }
-  claim every method except [hide_bean, hide_on_tray] { @hiding == old @hiding }
+  claim every method except [hide_on_platter, hide_on_tray] { @hiding == old @hiding }
 
 pub spec fn Batch.bean_count(self) -> Int { @hiding.count(has_bean => has_bean) }
 
@@ -27,7 +27,7 @@ pub fn Batch.new(total: Number) -> Batch {
 }
 
 // Puts a bean in a cake, if it's still waiting and hasn't got one. Says whether it did.
-pub fn Batch.hide_bean(edit self, cake: Int) -> Bool {
+pub fn Batch.hide_on_platter(edit self, cake: Int) -> Bool {
   claim result == (@ledger.loaded <= cake < @ledger.total and not (old @hiding)[cake])
   claim every other in 0..@hiding.size {
     @hiding[other] == ((old @hiding)[other] or (result and other == cake))

@@ -3,7 +3,7 @@ import ./ledger { Verdict }
 fn batch_with(hiding: [Bool]) -> Batch {
   var batch = Batch(Number(hiding.size))
   for cake, has_bean in hiding {
-    if has_bean { expect batch.hide_bean(cake) }
+    if has_bean { expect batch.hide_on_platter(cake) }
   }
 
   batch
@@ -44,7 +44,7 @@ test "in any order of work, each cake leaves once and is called what it is" (
 test "one bean among 1,024 cakes takes eleven weighings, wherever it is" {
   cake = each(0, 1, 511, 512, 700, 1023)
   var batch = Batch(1024)
-  expect batch.hide_bean(cake)
+  expect batch.hide_on_platter(cake)
   _ = batch.load(1024)
   while not batch.ledger.is_finished() { advance(edit batch, 0) }
 
@@ -55,8 +55,8 @@ test "one bean among 1,024 cakes takes eleven weighings, wherever it is" {
 test "a bean that's meant for the platter can't be slipped into a cake that has been loaded" {
   var batch = Batch(10)
   _ = batch.load(4)
-  expect not batch.hide_bean(3) and not batch.hide_bean(10)
-  expect batch.hide_bean(4) and not batch.hide_bean(4)
+  expect not batch.hide_on_platter(3) and not batch.hide_on_platter(10)
+  expect batch.hide_on_platter(4) and not batch.hide_on_platter(4)
 }
 
 test "beans go into a new tray's cakes from the first up, until each has one" {

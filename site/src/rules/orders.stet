@@ -35,7 +35,7 @@ pub fn Order.bake(self) -> Batch {
 // The cakes are numbered from 1 here, as they are for the player.
 fn with_beans_in(total: Number, lucky: [Size]) -> Batch {
   var batch = Batch(total)
-  for cake in lucky { _ = batch.hide_bean(cake - 1) }
+  for cake in lucky { _ = batch.hide_on_platter(cake - 1) }
   batch
 }
 

@@ -23,7 +23,7 @@ pub fn Recipe.bake(self, total: Number, seed: Int) -> Batch {
   var batch = Batch(total), rng = random.new(seed), hidden = 0
   while hidden < total / cakes_per_bean {
     cake = (@place_for_bean(edit rng) * F64(total)).to_int_clamped()
-    if batch.hide_bean(cake) { hidden += 1 }
+    if batch.hide_on_platter(cake) { hidden += 1 }
   }
 
   batch

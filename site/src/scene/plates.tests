@@ -48,7 +48,7 @@ test "the plates hold just the cakes that are on the floor, and keep up with the
 // The second scale has no belt out, so each of 200 beans ends up on its rack in a tray of its own.
 fn swamped() -> Factory {
   var batch = Batch(800)
-  for cake in 0..800 by 4 { expect batch.hide_bean(cake) }
+  for cake in 0..800 by 4 { expect batch.hide_on_platter(cake) }
   var works = Factory(Layout(), batch)
   for k, kind in [layout.Kind.loader, :scale, :divider, :scale] {
     id = works.place(kind, vec2(70 + 25 * F32(k), 50))
