@@ -1,7 +1,7 @@
 // What the pointer does to the factory, with each tool. Its places are in the courtyard's units.
 import shading { Vec2 }
 import ./floor/factory { Factory }
-import ./floor/layout { Kind, MachineId, Refusal, feeds }
+import ./floor/layout { Kind, MachineId, Refusal }
 
 pub type Tool = move | build(Kind) | belt | remove
 
@@ -81,17 +81,5 @@ fn remove_at(edit works: Factory, at: Vec2) {
     works.remove_machine(machine)
   } else if works.layout.belt_at(at) is some(belt) {
     works.remove_belt(belt)
-  }
-}
-
-pub fn explain(refusal: Refusal) -> Text {
-  match refusal {
-    :none_left => "The bakery has no more of those. Move or remove one that's in use."
-    :no_room => "A machine needs some clear space, inside the brass line."
-    :no_such_machine => "That machine has gone."
-    :wrong_way(kind) => "A belt from a {kind.noun} has to go to a {feeds(kind).noun}."
-    :already_joined => "There's a belt there already."
-    :too_dear(price, coins_left) =>
-      "That costs {price.with_noun("coin", "coins")}, and you have {coins_left} left."
   }
 }

@@ -12,7 +12,7 @@ import ./doubles
 import ./floor/factory { ticks_per_second }
 import ./floor/layout { Refusal }
 import ./hand { Hand, Tool }
-import ./hud/figures
+import ./hud/refusals
 import ./keeping
 import ./picture { Onlooker }
 import ./rules/orders { Order }
@@ -158,23 +158,11 @@ fn end_gesture() {
 }
 
 pub fn toss_beans(aim: Int) {
-  if @bakery.toss_beans(aim) > 0 { return }
-  if @bakery.open is not none {
-    warn_of("No beans can be tossed into an order.")
-    return
-  }
-
-  lack = if @bakery.festival.spare_beans.beans_left() == 0 {
-    "The jar is empty"
-  } else {
-    "There's no cake to hide them in"
-  }
-
-  warn_of("{lack} until the next batch.")
+  if @bakery.toss_beans(aim) == 0 { warn_of(refusals.for_tossing(@bakery)) }
 }
 
 pub fn hide_on_tray() {
-  @bakery.hide_on_tray() catch snag { warn_of(figures.explain_snag(snag)) }
+  @bakery.hide_on_tray() catch snag { warn_of(refusals.for_hiding(snag)) }
 }
 
 // ## Orders
@@ -192,7 +180,7 @@ pub fn start() {
   if @bakery.open is none { return }
   was_holding = @holder.is_holding()
   @bakery.start(edit @holder) catch hitch {
-    warn_of(figures.explain(hitch))
+    warn_of(refusals.for_order(hitch))
     return
   }
 
@@ -352,8 +340,8 @@ fn drop(at: Vec2) { make(:drop(at)) }
 fn make(change: Change) {
   @bakery.apply(edit @holder, change) catch problem {
     warn_of(match problem {
-      Refusal(refusal) => hand.explain(refusal)
-      Hitch(hitch) => figures.explain(hitch)
+      Refusal(refusal) => refusals.for_building(refusal)
+      Hitch(hitch) => refusals.for_order(hitch)
     })
   }
 }

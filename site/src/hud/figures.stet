@@ -1,10 +1,9 @@
 // The numbers and words that the page shows about the world.
 import shading { Vec2, vec2 }
-import ../commission { Commission, Hitch }
+import ../commission { Commission }
 import ../floor/factory { ticks_per_second }
 import ../floor/layout { Kind, Layout, MachineId, Way, feeds, ledge }
 import ../floor/traffic { Reading }
-import ../jar { Snag }
 import ../rules/cakes { bean_grams }
 import ../rules/forecast { Sample, tray_size }
 import ../rules/ledger { Ledger, Verdict }
@@ -99,7 +98,7 @@ fn missing_belt(plan: Layout, id: MachineId) -> Text? {
   need_of(plan.machines[id].kind, try plan.belt_wanted_by(id))
 }
 
-fn need_of(kind: Kind, way: Way) -> Text {
+pub fn need_of(kind: Kind, way: Way) -> Text {
   match way {
     :inward => "needs a belt from {suppliers_of(kind)}"
     :outward => "needs a belt to a {feeds(kind).noun}"
@@ -137,23 +136,4 @@ pub fn outcome_of(job: Commission) -> Outcome? {
 pub fn effort_of(shown: World) -> Text {
   tally = tally_of(shown.ledger())
   "{(tally.lucky + tally.plain).with_commas()} cakes took {tally.weighings.with_commas()} weighings, and {clock(shown.batch_ticks)} on the clock."
-}
-
-pub fn explain(hitch: Hitch) -> Text {
-  match hitch {
-    :no_machine(kind) => "The order can't start without a {kind.noun}."
-    :no_belt(kind, way) => "The order can't start while a {kind.noun} {need_of(kind, way)}."
-    :already_started => "The order is already running."
-    :under_way => "The layout can't be changed during a run. Stop it first."
-    :result_is_shown => "Go back to planning to change the layout."
-  }
-}
-
-pub table explain_snag(snag: Snag) -> Str {
-  :in_an_order      => "No beans can be hidden in an order."
-  :nothing_followed => "No tray is being followed. Tap one, and then hide a bean on it."
-  :cake_has_left    => "That cake has left. Follow a tray to hide a bean on it."
-  :empty_jar        => "The jar is empty until the next batch."
-  :weighed          => "This tray has already been weighed. Hide the bean on one that hasn't."
-  :full_tray        => "Every cake on this tray has a bean already."
 }
