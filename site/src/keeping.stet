@@ -32,16 +32,12 @@ pub var latest = Map.of(
 // A drag is kept as it goes. This is what the latest one has replaced, if it has moved anything.
 var before_drag: Keepsake? = none
 
-fn first_layout_of(order: Order?) -> Layout {
-  order.map(one => layout.upper_loop(one.purse)) else layout.starter()
-}
-
-fn fresh(order: Order?) -> Keepsake { Keepsake(first_layout_of(order)) }
+fn fresh(order: Order?) -> Keepsake { Keepsake(layout.first(order?.purse)) }
 
 fn read_from(slot: storage.slot<Keepsake>, order: Order?) -> (Order?, Kept) {
   plan = layout_in(slot, order)
   kept = Kept {
-    plan: plan else first_layout_of(order),
+    plan: plan else layout.first(order?.purse),
     best_ticks: slot.value.best_ticks,
     owes_a_notice: plan is none,
   }

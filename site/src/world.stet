@@ -217,10 +217,7 @@ pub fn World.put_back_first_layout(edit self, edit holder: Hand) {
 
   @steps.begin_step(@factory.layout)
   holder.let_go()
-  @factory.restore(match @factory.layout.purse {
-    some(purse) => layout.upper_loop(purse, current: @factory.layout)
-    none => layout.starter(current: @factory.layout)
-  })
+  @factory.restore(layout.first(@factory.layout.purse, current: @factory.layout))
 }
 
 pub fn World.can_undo(self) -> Bool { @steps.can_undo(@factory.layout) }

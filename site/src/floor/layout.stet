@@ -95,27 +95,46 @@ spec fn is_useful(belt: Belt, machines: Map<MachineId, Machine>) -> Bool {
 
 pub fn Layout.new(purse: Size? = none) -> Layout { Layout { purse } }
 
-// A bakery that works, and that leaves room and spare machines to make it quicker. If it's to
-// replace another, any machine that already stands in its place keeps its id, and so its trays.
+// ## The first layouts
+
+// These three make the upper loop, which every first layout has.
+const upper_loop_loader = Machine { kind: :loader, at: vec2(72, 41) }
+const upper_loop_scale = Machine { kind: :scale, at: vec2(100, 35) }
+const upper_loop_divider = Machine { kind: :divider, at: vec2(152, 34) }
+
+// What a floor with this purse begins with. If it's to replace another layout, any machine that
+// already stands in its place keeps its id, and so its trays.
+pub fn first(purse: Size?, current: Layout = Layout()) -> Layout {
+  claim result.purse == purse
+
+  match purse {
+    some(coins) => upper_loop(coins, current: current)
+    none => starter(current: current)
+  }
+}
+
+// The festival's first layout works, and leaves room and spare machines to make it quicker.
 pub fn starter(current: Layout = Layout()) -> Layout {
+  claim result.purse is none
+
   var layout = Layout { next_id: current.next_id }
   {
-    upper_loader = layout.place_as_in(current, :loader, vec2(72, 41))
-    lower_loader = layout.place_as_in(current, :loader, vec2(72, 68))
-    top_scale = layout.place_as_in(current, :scale, vec2(100, 35))
-    far_scale = layout.place_as_in(current, :scale, vec2(178, 52))
-    bottom_scale = layout.place_as_in(current, :scale, vec2(108, 74))
-    upper_divider = layout.place_as_in(current, :divider, vec2(152, 34))
-    lower_divider = layout.place_as_in(current, :divider, vec2(152, 73))
-    layout.connect(upper_loader, top_scale)
+    upper_loader = layout.place_as_in(current, upper_loop_loader)
+    lower_loader = layout.place_as_in(current, Machine { kind: :loader, at: vec2(72, 68) })
+    upper_scale = layout.place_as_in(current, upper_loop_scale)
+    far_scale = layout.place_as_in(current, Machine { kind: :scale, at: vec2(178, 52) })
+    lower_scale = layout.place_as_in(current, Machine { kind: :scale, at: vec2(108, 74) })
+    upper_divider = layout.place_as_in(current, upper_loop_divider)
+    lower_divider = layout.place_as_in(current, Machine { kind: :divider, at: vec2(152, 73) })
+    layout.connect(upper_loader, upper_scale)
     layout.connect(lower_loader, far_scale)
-    layout.connect(lower_loader, bottom_scale)
-    layout.connect(top_scale, upper_divider)
+    layout.connect(lower_loader, lower_scale)
+    layout.connect(upper_scale, upper_divider)
     layout.connect(far_scale, lower_divider)
-    layout.connect(bottom_scale, lower_divider)
-    layout.connect(upper_divider, top_scale)
+    layout.connect(lower_scale, lower_divider)
+    layout.connect(upper_divider, upper_scale)
     layout.connect(lower_divider, far_scale)
-    layout.connect(lower_divider, bottom_scale)
+    layout.connect(lower_divider, lower_scale)
   } catch _ {
     panic("the starter's layout was refused")
   }
@@ -123,16 +142,15 @@ pub fn starter(current: Layout = Layout()) -> Layout {
   layout
 }
 
-// An order begins with just the upper loop of the festival's layout. Ids are kept as they are
-// there.
+// An order's first layout is just the upper loop.
 pub fn upper_loop(purse: Size, current: Layout = Layout()) -> Layout {
   claim result.purse == purse
 
   var layout = Layout { purse, next_id: current.next_id }
   {
-    loader = layout.place_as_in(current, :loader, vec2(72, 41))
-    scale = layout.place_as_in(current, :scale, vec2(100, 35))
-    divider = layout.place_as_in(current, :divider, vec2(152, 34))
+    loader = layout.place_as_in(current, upper_loop_loader)
+    scale = layout.place_as_in(current, upper_loop_scale)
+    divider = layout.place_as_in(current, upper_loop_divider)
     layout.connect(loader, scale)
     layout.connect(scale, divider)
     layout.connect(divider, scale)
@@ -153,11 +171,10 @@ pub fn Layout.place(edit self, kind: Kind, at: Vec2) -> MachineId {
   @add(@next_id, Machine { kind, at })
 }
 
-fn Layout.place_as_in(edit self, other: Layout, kind: Kind, at: Vec2) -> MachineId {
+fn Layout.place_as_in(edit self, other: Layout, machine: Machine) -> MachineId {
   proved require other.next_id <= @next_id
   claim @next_id >= old @next_id
 
-  machine = Machine { kind, at }
   @add(
     other.machines.keys().first_where(id => other.machines[id] == machine) else @next_id,
     machine,
