@@ -92,9 +92,9 @@ task warn_of_unusable_layout {
 }
 
 task keep_open_floor {
-  restart on @plan, @bakery.best_ticks()
+  restart on @plan, @bakery.best_ticks(), @holder.is_moving_machine()
 
-  keeping.keep(@bakery.open, @plan, @bakery.best_ticks())
+  keeping.keep(@bakery.open, @plan, @bakery.best_ticks(), @holder.is_moving_machine())
 }
 
 pub fn run(canvas: HTMLCanvasElement) {
@@ -221,7 +221,6 @@ pub fn press(event: PointerEvent) {
   }
 
   @holder.press(@bakery.shown().factory, @eye.point_under(event.x, event.y))
-  keeping.begin_drag()
 }
 
 // It hears the cards and the buttons too. A second finger on one of those ends the first's gesture.

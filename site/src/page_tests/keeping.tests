@@ -3,6 +3,7 @@ import shading { vec2 }
 import test_tabs { css, wait }
 import ../floor/layout
 import ../hud/figures
+import ../rules/orders { Order }
 import ../world
 import ./helpers/kept { kept_text, old_keepsake }
 import ./helpers/places { clear_floor, lower_divider, upper_divider, upper_loader }
@@ -189,15 +190,16 @@ test "the game plays on if the browser won't keep anything" {
   expect spares_in(tab) == ["3", "3", "3"]
 }
 
-test "an order plays on if the browser won't keep it, and says so" {
+test "each order plays on if the browser won't keep it, and says so" {
   set_time_limit(10m)
   tab = open_page()
-  choose(tab, "Haystack")
+  title = Order.all[each(0..Order.all.size)].title
+  choose(tab, title)
   tab.set_storage_full(true)
   drag(tab, upper_divider, clear_floor)
   expect tab.is_visible("This browser won't keep your layout or your best time.")
   choose(tab, "The festival")
-  choose(tab, "Haystack")
+  choose(tab, title)
   expect machines_across(tab) == [360, 500, 630] and tab.stored_keys(:local) == []
 }
 

@@ -8,7 +8,9 @@ import ./helpers/kept { old_keepsake }
 import ./helpers/places {
   Pixel, clear_floor, pixel_of, pixels_per_unit, upper_divider, upper_loader, upper_scale,
 }
-import ./helpers/player { choose, drag, lift, open_again, open_page, put_down, run_fast, slide }
+import ./helpers/player {
+  choose, drag, lift, open_again, open_page, put_down, run_fast, slide, tap,
+}
 import ./helpers/readings {
   first_across, heading_in, jar_in, machines_across, order_across, shares_in, spares_in,
 }
@@ -168,6 +170,22 @@ test "a pinch leaves an order's shares, unless its first finger has moved a mach
 }
 
 // ## What's kept
+
+test "a pinch takes only its own drag out of what's kept, and not the change before it" {
+  set_time_limit(10m)
+  tab = open_page(has_touch_screen: true, has_gpu: false, is_paused: true)
+  drag(tab, upper_scale, upper_scale + vec2(8, 0), by: :finger)
+  if each(false, true) {
+    tab.press("x")
+    tap(tab, upper_divider, by: :finger)
+    tab.press("escape")
+  }
+
+  before = machines_across(tab)
+  pinch(tab, on_loader, beside_loader, slid_to: nudged)
+  open_again(tab)
+  expect machines_across(tab) == before and before[2] == 540
+}
 
 test "a pinch doesn't replace the layout that another tab has kept" {
   set_time_limit(10m)
