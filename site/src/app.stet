@@ -4,7 +4,9 @@ import widgets/shortcuts
 import widgets/toasts
 import widgets/tooltips
 import ./doubles
+import ./frames
 import ./hud/board { Board }
+import ./hud/dialogs
 import ./hud/help { Help }
 import ./hud/panels { Crosshair, Finale, ResultCard, Scoreboard, Tags, TrailCard, TrayChart }
 import ./hud/toolbar { Controls, Hint, Tools, commands_now, obey }
@@ -31,7 +33,7 @@ view Page() {
       aria-label="A bakery's courtyard at night, where trays of cakes ride belts between scales and dividers."
       on.mount={
         play.keep_taps_on(element)
-        await play.run(element)
+        await frames.run(element)
       }
       on.pointerdown={play.press(event)}
       on.pointermove={play.move(event)}
@@ -49,11 +51,11 @@ view Page() {
     <Hint/>
     <footer><TrayChart/><Tools/><Controls/></footer>
     <Crosshair/>
-    if play.has_gpu == false {
+    if frames.has_gpu == false {
       <p class="finale" role="alert">"This page needs a browser with WebGPU."</p>
     }
-    if play.shows_board { <Board/> }
-    if play.shows_help { <Help on.close={play.show_help(false)}/> }
+    if dialogs.shows_board { <Board/> }
+    if dialogs.shows_help { <Help on.close={dialogs.show_help(false)}/> }
     <toasts.ToastList/>
     <tooltips.Tooltips/>
   </main>

@@ -1,32 +1,20 @@
-// The page's state, the loop that steps the world and draws it, and what the player's input does.
+// The bakery, and what the player's input does.
 import browser
-import gpu
-import graphics
 import shading { Vec2 }
 import extra/gestures
 import widgets/toasts
 import ./bakery { Bakery }
-import ./camera { Camera }
 import ./commission { Commission, Hitch }
 import ./doubles
-import ./floor/factory { ticks_per_second }
 import ./floor/layout { Refusal }
 import ./hand { Hand, Tool }
+import ./hud/dialogs
 import ./hud/refusals
 import ./keeping
-import ./picture { Onlooker }
 import ./rules/orders { Order }
 import ./scene/platter
+import ./viewing
 import ./world { Change }
-
-// A hidden tab gets no frames, and the bakery shouldn't race to catch up afterward.
-const longest_frame_ms = 250.0
-
-pub table Pace | speed: F64 {
-  slow         | 0.25
-  normal       | 1.0
-  fast         | 4.0
-}
 
 // How many pixels one press of an arrow key moves the crosshair.
 pub table Arrow | dx: F64 | dy: F64 {
@@ -39,15 +27,8 @@ pub table Arrow | dx: F64 | dy: F64 {
 const zoom_step = 1.25
 
 pub var bakery = open_as_kept()
-pub var eye = Camera(1.0, 1.0)
 pub var holder = Hand()
 pub var crosshair: Vec2? = none
-pub var has_gpu: Bool? = none
-pub var is_paused = false
-pub var is_peeking = false
-pub var shows_help = false
-pub var shows_board = false
-var pace = Pace.normal
 var pointers = gestures.Pointers.new()
 
 // The bakery changes at every tick, but these seldom do, so what's drawn from them is left alone.
@@ -58,21 +39,7 @@ pub live offers_bean = @bakery.offers_bean()
 
 // It's none in the festival.
 pub live phase = @bakery.commission()?.phase()
-live can_build = @phase is none | some(:planning)
-
-// A browser may take its GPU away, as after a long sleep, and then have none for a while. The world
-// keeps nothing on the GPU, so it loses nothing.
-task find_gpu {
-  loop {
-    @has_gpu = await gpu.start()
-    if @has_gpu == true {
-      await gpu.lost()
-      @has_gpu = none
-    }
-
-    await sleep(2s)
-  }
-}
+pub live can_build = @phase is none | some(:planning)
 
 fn open_as_kept() -> Bakery {
   festival = keeping.latest[none]
@@ -97,54 +64,18 @@ task keep_open_floor {
   keeping.keep(@bakery.open, @plan, @bakery.best_ticks(), @holder.is_moving_machine())
 }
 
-pub fn run(canvas: HTMLCanvasElement) {
-  var last_frame = await Window.next_frame(), ticks_due = 0.5
-  loop {
-    now = await Window.next_frame()
-    seconds = min(now - last_frame, longest_frame_ms) / 1000.0
-    if not @is_paused { ticks_due += seconds * @pace.speed * F64(ticks_per_second) }
-    last_frame = now
-    while ticks_due >= 1.0 {
-      @bakery.step()
-      ticks_due -= 1.0
-    }
-
-    (width, height) = (F64(canvas.client_width), F64(canvas.client_height))
-    if not @eye.has_size(width, height) { @eye.resize(width, height) }
-    if @has_gpu == true {
-      graphics.resize_to_display(canvas)
-      picture.draw(canvas, @bakery.shown(), Onlooker {
-        view: @eye.view(),
-        holder: @holder,
-        can_build: @can_build,
-        is_peeking: @is_peeking,
-      })
-    }
-  }
-}
+pub fn step() { @bakery.step() }
 
 // ## The toolbar
 
 pub fn choose(tool: Tool) { @holder.choose(tool) }
-
-pub fn set_pace(chosen: Pace) { (@pace, @is_paused) = (chosen, false) }
-
-pub fn runs_at(asked: Pace) -> Bool { @pace == asked and not @is_paused }
-
-pub fn toggle_pause() { @is_paused = not @is_paused }
-
-pub fn reset_view() { @eye.reset() }
-
-pub fn toggle_peeking() { @is_peeking = not @is_peeking }
-
-pub fn show_help(is_shown: Bool) { @shows_help = is_shown }
 
 pub fn stop_following() { @bakery.follow(none) }
 
 pub fn undo() {
   end_gesture()
   make(:undo)
-  if @is_paused { @bakery.catch_up() }
+  if viewing.is_paused { @bakery.catch_up() }
 }
 
 pub fn put_back_first_layout() {
@@ -167,13 +98,11 @@ pub fn hide_on_tray() {
 
 // ## Orders
 
-pub fn show_board(is_shown: Bool) { @shows_board = is_shown }
-
 // It's none for the festival.
 pub fn open(order: Order?) {
   end_gesture()
   @bakery.choose(edit @holder, order)
-  @shows_board = false
+  dialogs.show_board(false)
 }
 
 pub fn start() {
@@ -185,7 +114,7 @@ pub fn start() {
   }
 
   if was_holding { @pointers = gestures.Pointers.new() }
-  @is_paused = false
+  viewing.unpause()
 }
 
 pub fn return_to_planning() {
@@ -220,7 +149,7 @@ pub fn press(event: PointerEvent) {
     return
   }
 
-  @holder.press(@bakery.shown().factory, @eye.point_under(event.x, event.y))
+  @holder.press(@bakery.shown().factory, viewing.eye.point_under(event.x, event.y))
 }
 
 // It hears the cards and the buttons too. A second finger on one of those ends the first's gesture.
@@ -237,7 +166,7 @@ fn is_second_finger(event: PointerEvent) -> Bool {
 fn take_back_drag() {
   if @holder.is_moving_machine() {
     make(:undo)
-    if @is_paused { @bakery.catch_up() }
+    if viewing.is_paused { @bakery.catch_up() }
     keeping.take_back_drag(@bakery.open, @bakery.floor().factory.layout)
   }
 
@@ -247,14 +176,14 @@ fn take_back_drag() {
 // A drag that isn't holding a machine moves the view.
 pub fn move(event: PointerEvent) {
   put_crosshair_away()
-  at = @eye.point_under(event.x, event.y)
+  at = viewing.eye.point_under(event.x, event.y)
   @holder.hover(at)
   motion = @pointers.move(event) else return
-  if @holder.is_holding() { drag(at) } else { @eye.follow(motion) }
+  if @holder.is_holding() { drag(at) } else { viewing.follow(motion) }
 }
 
 pub fn lift(event: PointerEvent) {
-  at = @eye.point_under(event.x, event.y)
+  at = viewing.eye.point_under(event.x, event.y)
   if @pointers.lift(event) { tap(at) } else { drop(at) }
 }
 
@@ -265,7 +194,7 @@ pub fn cancel(event: PointerEvent) {
 
 pub fn leave() { @holder.hover(none) }
 
-pub fn zoom(event: PointerEvent) { @eye.follow(gestures.wheel(event, always_zooms: true)) }
+pub fn zoom(event: PointerEvent) { viewing.follow(gestures.wheel(event, always_zooms: true)) }
 
 // ## The keys
 
@@ -279,7 +208,7 @@ pub fn steer(arrow: Arrow, is_dragging: Bool) {
     @holder.press(@bakery.shown().factory, from)
   }
 
-  to = @eye.lead(from, arrow.dx, arrow.dy)
+  to = viewing.lead(from, arrow.dx, arrow.dy)
   @crosshair = to
   drag(to)
 
@@ -289,7 +218,7 @@ pub fn steer(arrow: Arrow, is_dragging: Bool) {
 
 // Whatever has moved the view, the keys don't go on acting where the player can't see.
 task put_hidden_crosshair_away {
-  run while @crosshair is some(at) and not @eye.shows(at)
+  run while @crosshair is some(at) and not viewing.eye.shows(at)
 
   if @holder.is_holding() { @holder.let_go() }
   @holder.hover(none)
@@ -304,11 +233,11 @@ pub fn drop_at_crosshair() {
   if @crosshair is some(at) { drop(at) }
 }
 
-pub fn zoom_in() { @eye.zoom_about(aim(), zoom_step) }
+pub fn zoom_in() { viewing.zoom_about(aim(), zoom_step) }
 
-pub fn zoom_out() { @eye.zoom_about(aim(), 1.0 / zoom_step) }
+pub fn zoom_out() { viewing.zoom_about(aim(), 1.0 / zoom_step) }
 
-fn aim() -> Vec2 { @crosshair else @holder.at else @eye.middle() }
+fn aim() -> Vec2 { @crosshair else @holder.at else viewing.eye.middle() }
 
 fn put_crosshair_away() {
   drop_at_crosshair()
@@ -331,7 +260,7 @@ fn tap(at: Vec2) {
 
 fn drag(to: Vec2) {
   make(:drag(to))
-  if @is_paused and @holder.is_holding() { @bakery.catch_up() }
+  if viewing.is_paused and @holder.is_holding() { @bakery.catch_up() }
 }
 
 fn drop(at: Vec2) { make(:drop(at)) }

@@ -6,6 +6,8 @@ import ../commission { Commission }
 import ../floor/factory { ticks_per_second }
 import ../play
 import ../rules/orders { Medal, Order }
+import ../viewing
+import ./dialogs
 import ./figures { clock }
 import ./medals { MedalIcon }
 
@@ -61,10 +63,14 @@ pub view Board() {
   ]
   live table = data_table.table(@rows, row => row.order.name, @columns)
 
-  <dialog.Dialog class="board" aria-label="The board of orders" on.close={play.show_board(false)}>
+  <dialog.Dialog
+    class="board"
+    aria-label="The board of orders"
+    on.close={dialogs.show_board(false)}
+  >
     <h2>"Orders"</h2>
     <p>"Each is always the same batch. Build within its purse, and beat the clock for a medal."</p>
-    <data_table.Table table={@table} label="Orders" cards={play.eye.width < table_width}>
+    <data_table.Table table={@table} label="Orders" cards={viewing.eye.width < table_width}>
       view cell(row, field) {
         match field {
           "order" => <Choice order={row.order}/>
@@ -75,7 +81,7 @@ pub view Board() {
     </data_table.Table>
     <footer>
       <Choice order={none}/>
-      <button class="ghost" on.click={play.show_board(false)}>"Close"</button>
+      <button class="ghost" on.click={dialogs.show_board(false)}>"Close"</button>
     </footer>
   </dialog.Dialog>
 }

@@ -2,6 +2,7 @@
 import icons { Icon }
 import ../play
 import ../rules/forecast { largest_tray, trays_remembered }
+import ../viewing
 import ../world { trays_charted }
 import ./figures { clock, outlook }
 import ./medals { MedalIcon }
@@ -61,7 +62,7 @@ pub view Tags() {
 
   <div class="tags">
     for tag in @tags {
-      (x, y) = play.eye.pixel_of(tag.at)
+      (x, y) = viewing.eye.pixel_of(tag.at)
       <p
         class="tag"
         class.lacking={tag.is_warning}
@@ -78,7 +79,7 @@ pub view Tags() {
 
 pub view Crosshair() {
   if play.crosshair is some(at) {
-    (x, y) = play.eye.pixel_of(at)
+    (x, y) = viewing.eye.pixel_of(at)
     <div class="crosshair" style.left="{x.round_to(1)}px" style.top="{y.round_to(1)}px">
       <Icon name={icons.crosshair}/>
     </div>

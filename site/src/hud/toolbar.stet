@@ -4,7 +4,9 @@ import widgets/shortcuts { Command }
 import ../commission { Phase }
 import ../floor/layout { Kind, belt_price }
 import ../hand { Tool }
-import ../play { Arrow, Pace }
+import ../play { Arrow }
+import ../viewing { Pace }
+import ./dialogs
 
 pub type Request =
   | choose(Tool)
@@ -72,16 +74,16 @@ pub fn obey(request: Request) {
     :choose(tool) => play.choose(tool)
     :undo => play.undo()
     :first_layout => play.put_back_first_layout()
-    :orders => play.show_board(true)
+    :orders => dialogs.show_board(true)
     :start => play.start()
     :stop => play.return_to_planning()
-    :set_pace(pace) => play.set_pace(pace)
+    :set_pace(pace) => viewing.set_pace(pace)
     :toss_beans => play.toss_beans(0)
     :hide_on_tray => play.hide_on_tray()
-    :peek => play.toggle_peeking()
-    :pause => play.toggle_pause()
-    :reset_view => play.reset_view()
-    :help => play.show_help(true)
+    :peek => viewing.toggle_peeking()
+    :pause => viewing.toggle_pause()
+    :reset_view => viewing.reset_view()
+    :help => dialogs.show_help(true)
     :steer(arrow) => play.steer(arrow, false)
     :drag(arrow) => play.steer(arrow, true)
     :zoom_in => play.zoom_in()
@@ -149,7 +151,7 @@ pub view Tools() {
         <small class="beans spare">"{play.bakery.festival.spare_beans.beans_left()}"</small>
       </IconButton>
     }
-    <IconButton request={:peek} icon={icons.eye} is_on={play.is_peeking}/>
+    <IconButton request={:peek} icon={icons.eye} is_on={viewing.is_peeking}/>
   </div>
 }
 
@@ -160,10 +162,10 @@ pub view Controls() {
     </IconButton>
     <IconButton request={:undo} icon={icons.undo_2} is_disabled={not play.can_undo}/>
     <IconButton request={:first_layout} icon={icons.house}/>
-    <IconButton request={:pause} icon={icons.pause} is_on={play.is_paused}/>
-    <IconButton request={:set_pace(:slow)} icon={icons.turtle} is_on={play.runs_at(:slow)}/>
-    <IconButton request={:set_pace(:normal)} icon={icons.play} is_on={play.runs_at(:normal)}/>
-    <IconButton request={:set_pace(:fast)} icon={icons.rabbit} is_on={play.runs_at(:fast)}/>
+    <IconButton request={:pause} icon={icons.pause} is_on={viewing.is_paused}/>
+    <IconButton request={:set_pace(:slow)} icon={icons.turtle} is_on={viewing.runs_at(:slow)}/>
+    <IconButton request={:set_pace(:normal)} icon={icons.play} is_on={viewing.runs_at(:normal)}/>
+    <IconButton request={:set_pace(:fast)} icon={icons.rabbit} is_on={viewing.runs_at(:fast)}/>
     <IconButton request={:reset_view} icon={icons.maximize}/>
     <IconButton request={:help} icon={icons.circle_question_mark}/>
   </div>
