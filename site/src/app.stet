@@ -3,13 +3,16 @@ import browser
 import widgets/shortcuts
 import widgets/toasts
 import widgets/tooltips
-import ./doubles
 import ./frames
 import ./hud/board { Board }
 import ./hud/dialogs
 import ./hud/help { Help }
 import ./hud/panels { Crosshair, Finale, ResultCard, Scoreboard, Tags, TrailCard, TrayChart }
-import ./hud/toolbar { Controls, Hint, Tools, commands_now, obey }
+import ./hud/toolbar { Controls, Hint, Tools }
+import ./input/crosshair
+import ./input/doubles
+import ./input/pointer
+import ./input/requests { commands_now, obey }
 import ./play
 
 var listener = shortcuts.Listener()
@@ -23,8 +26,8 @@ view Page() {
       request = @listener.press(event, commands_now()) else return
       if request.repeats() or not event.repeat { obey(request) }
     }
-    on.keyup={if event.key == "Shift" { play.drop_at_crosshair() }}
-    on.pointerdown={play.press_anywhere(event)}
+    on.keyup={if event.key == "Shift" { crosshair.drop() }}
+    on.pointerdown={pointer.press_anywhere(event)}
   >
     <canvas
       id="courtyard"
@@ -32,16 +35,16 @@ view Page() {
       tabindex="0"
       aria-label="A bakery's courtyard at night, where trays of cakes ride belts between scales and dividers."
       on.mount={
-        play.keep_taps_on(element)
+        pointer.keep_taps_on(element)
         await frames.run(element)
       }
-      on.pointerdown={play.press(event)}
-      on.pointermove={play.move(event)}
-      on.pointerup={play.lift(event)}
-      on.pointercancel={play.cancel(event)}
-      on.pointerleave={play.leave()}
-      on.wheel.prevent={play.zoom(event)}
-      on.keydown.enter={if not event.repeat { play.tap_at_crosshair() }}
+      on.pointerdown={pointer.press(event)}
+      on.pointermove={pointer.move(event)}
+      on.pointerup={pointer.lift(event)}
+      on.pointercancel={pointer.cancel(event)}
+      on.pointerleave={pointer.leave()}
+      on.wheel.prevent={pointer.zoom(event)}
+      on.keydown.enter={if not event.repeat { crosshair.tap() }}
     ></canvas>
     <Tags/>
     <Scoreboard/>

@@ -4,6 +4,7 @@ import extra/data_table
 import widgets/dialog
 import ../commission { Commission }
 import ../floor/factory { ticks_per_second }
+import ../input/requests { obey }
 import ../play
 import ../rules/orders { Medal, Order }
 import ../viewing
@@ -95,7 +96,7 @@ view Award(medal: Medal?) {
 }
 
 view Choice(order: Order?) {
-  <button aria-current={play.bakery.open == order} on.click={play.open(order)}>
+  <button aria-current={play.bakery.open == order} on.click={obey(:open(order))}>
     {order?.title else "The festival"}
   </button>
 }

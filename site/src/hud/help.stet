@@ -3,8 +3,8 @@ import icons { Icon }
 import widgets/dialog
 import widgets/shortcuts
 import ../floor/layout { Kind, belt_price }
+import ../input/requests
 import ../rules/cakes { bean_grams, cake_grams }
-import ./toolbar
 
 pub view Help(on.close) {
   <dialog.Dialog class="help" aria-label="How it works" on.close={on.close()}>
@@ -54,7 +54,7 @@ pub view Help(on.close) {
       <p>
         "The arrow keys move a crosshair. Enter taps there, and holding Shift drags. Stop's key also goes back to planning from a result."
       </p>
-      <shortcuts.Sheet commands={toolbar.commands}/>
+      <shortcuts.Sheet commands={requests.commands}/>
     </details>
     <footer>
       <button class="primary" autofocus on.click={on.close()}>"Back to the bakery"</button>

@@ -1,5 +1,7 @@
 // The text and the chart that lie over the picture.
 import icons { Icon }
+import ../input/crosshair
+import ../input/requests { obey }
 import ../play
 import ../rules/forecast { largest_tray, trays_remembered }
 import ../viewing
@@ -78,7 +80,7 @@ pub view Tags() {
 }
 
 pub view Crosshair() {
-  if play.crosshair is some(at) {
+  if crosshair.spot is some(at) {
     (x, y) = viewing.eye.pixel_of(at)
     <div class="crosshair" style.left="{x.round_to(1)}px" style.top="{y.round_to(1)}px">
       <Icon name={icons.crosshair}/>
@@ -128,7 +130,7 @@ pub view ResultCard() {
       <p>{outcome.effort}</p>
       <p><b>{outcome.best}</b></p>
       <p>{outcome.next_medal}</p>
-      <button class="primary" on.click={play.return_to_planning()}>"Back to planning"</button>
+      <button class="primary" on.click={obey(:stop)}>"Back to planning"</button>
     </section>
   }
 }

@@ -1,7 +1,7 @@
 // Playing by the keys.
 import shading { Vec2, vec2 }
 import test_tabs { BrowserTab, css, wait }
-import ../hud/toolbar
+import ../input/requests
 import ./helpers/boxes { middle_of, view_in }
 import ./helpers/colors { draw, has_lens_at }
 import ./helpers/places { Pixel, clear_floor, lower_divider, upper_divider, upper_loader }
@@ -30,7 +30,7 @@ test "a button's key acts once, however long it's held" {
   // These give Undo more than one step to take back.
   tab.press("x")
   for at in [upper_divider, lower_divider] { tap(tab, at) }
-  for command in toolbar.commands {
+  for command in requests.commands {
     if command.id is :steer(_) | :drag(_) | :zoom_in | :zoom_out { continue }
     if command.keys == "" { continue }
     held = command.keys.replace("mod", "ctrl").split('+').list()

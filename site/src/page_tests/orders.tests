@@ -190,6 +190,31 @@ test "Start lets go of a machine in mid-drag, and unpauses" {
   expect heading_in(tab) == "Tea party · 0:02 · 8 coins left"
 }
 
+test "Stop or a choice on the board ends a drag, but a Start that's refused lets it go on" {
+  set_time_limit(10m)
+  tab = open_page(has_gpu: false, is_paused: true)
+  choose(tab, "Tea party")
+  tab.press("r")
+  put_down(tab, upper_divider)
+  tab.press("r")
+  slide(tab, clear_floor)
+  lift(tab)
+  expect tab.is_visible("The layout can't be changed during a run. Stop it first.")
+
+  put_down(tab, upper_divider)
+  if each(true, false) {
+    tab.press("q")
+  } else {
+    tab.press("o")
+    tab.press_in("Haystack", "enter")
+  }
+
+  // It neither moves the machine nor pans.
+  slide(tab, clear_floor)
+  lift(tab)
+  expect tab.is_visible("Start") and machines_across(tab) == order_across
+}
+
 test "nothing can be changed during a run, and Stop leaves no trace of it" {
   set_time_limit(10m)
   tab = open_page()
