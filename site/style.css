@@ -10,17 +10,25 @@
   --gold: #ffc94d;
   --ember: #f0603f;
   --faint: #b9b0d0;
+  --crust: #24160a;
+  --plum: #1a1533;
   --panel: rgb(17 13 34 / 0.88);
+  --thick-panel: rgb(17 13 34 / 0.94);
   --edge: rgb(240 190 100 / 0.28);
-
-  /* This is one unit of the courtyard when it fits the window, as in camera.stet. */
-  --fitted-unit: min(100vw / 202, (100vh - 74px) / 114);
-  --unit: clamp(4.6px, var(--fitted-unit), 10px);
 }
 
+/* The page */
+
 html, body { margin: 0; height: 100%; overflow: hidden; background: #15112a; }
-/* The trail, the hint and the footer share one column, so that none can cover another. */
+
+/* The cards, the hint and the footer share one column, so that none can cover another. */
 main {
+  /* app.stet gives it the sizes that camera.stet fits the courtyard by. With the view reset, that's
+     centered in the room above the toolbar, and one of its units is --fitted-unit long. */
+  --room-above-toolbar: calc(100vh - var(--toolbar-height));
+  --fitted-unit: min(100vw / var(--courtyard-width), var(--room-above-toolbar) / var(--courtyard-height));
+  --unit: clamp(4.6px, var(--fitted-unit), 10px);
+
   position: fixed;
   inset: 0;
   display: flex;
@@ -92,7 +100,7 @@ canvas:focus-visible { outline: 2px solid var(--edge); outline-offset: -2px; }
   padding: 6px 8px 10px 14px;
   border: 1px solid rgb(120 210 255 / 0.6);
   border-radius: 14px;
-  background: rgb(17 13 34 / 0.94);
+  background: var(--thick-panel);
   font-size: 12.5px;
 }
 .trail header { display: flex; align-items: center; justify-content: space-between; }
@@ -116,12 +124,17 @@ canvas:focus-visible { outline: 2px solid var(--edge); outline-offset: -2px; }
 /* The title makes room for the button, so that the card needn't grow. */
 .trail h2:has(+ .hide-bean) { font-size: 13.5px; line-height: 1.15; }
 
-/* Where there's room, it's a strip along the river, between the machines' floor and the crowd. The
-   river is 37 units below the middle of the courtyard. */
+/* A window this short has no room for it below the scoreboard, so it lies over that. */
+@media (max-height: 480px) {
+  .trail { margin-top: 8px; }
+}
+
+/* From 1010 by 584 up, the courtyard is large enough for the card to be a strip along the river,
+   between the machines' floor and the crowd. The river is 37 units below the courtyard's middle. */
 @media (min-width: 1010px) and (min-height: 584px) {
   .trail {
     position: fixed;
-    top: calc((100vh - 74px) / 2 + var(--fitted-unit) * 37);
+    top: calc(var(--room-above-toolbar) / 2 + var(--fitted-unit) * 37);
     left: 50%;
     width: 82em;
     margin: 0;
@@ -160,7 +173,7 @@ main.in-order { padding-top: calc(var(--unit) * 17 + 25px); }
   padding: 10px 14px 12px;
   border: 1px solid var(--gold);
   border-radius: 14px;
-  background: rgb(17 13 34 / 0.94);
+  background: var(--thick-panel);
   font-size: 12.5px;
   text-align: center;
 }
@@ -169,18 +182,19 @@ main.in-order { padding-top: calc(var(--unit) * 17 + 25px); }
 .result button { margin-top: 0.6em; }
 .result + .hint { margin-top: 0; }
 
-/* On a phone that's held sideways, it's beside the scoreboard and the trail. */
+/* A phone that's held sideways is too short for the column, but from 560 pixels wide there's room
+   for the result beside the scoreboard and the trail. */
 @media (max-height: 583px) and (min-width: 560px) {
   .result { position: fixed; top: 8px; right: 8px; max-height: calc(100vh - 148px); margin: 0; }
   .result + .hint { margin-top: auto; }
 }
 
-/* Where there's room, it lies on the empty platter, where there are never any tags. The platter is
-   70 units left of the middle of the courtyard, and 2 above it. */
+/* From 1010 by 584 up, it fits on the empty platter, where there are never any tags. The platter is
+   70 units left of the courtyard's middle, and 2 above it. */
 @media (min-width: 1010px) and (min-height: 584px) {
   .result {
     position: fixed;
-    top: calc((100vh - 74px) / 2 - var(--fitted-unit) * 2);
+    top: calc(var(--room-above-toolbar) / 2 - var(--fitted-unit) * 2);
     left: calc(50vw - var(--fitted-unit) * 70);
     width: calc(var(--fitted-unit) * 46);
     margin: 0;
@@ -207,7 +221,41 @@ main.in-order { padding-top: calc(var(--unit) * 17 + 25px); }
 .medal.gold { --metal: var(--gold); }
 .award { white-space: nowrap; }
 
-/* The bar along the bottom */
+/* The finale, whose look also serves to say that there's no WebGPU */
+
+.finale {
+  position: fixed;
+  top: 46%;
+  left: 50%;
+  width: max-content;
+  max-width: 90vw;
+  margin: 0;
+  padding: 18px 32px;
+  border: 1px solid var(--edge);
+  border-radius: 18px;
+  background: var(--panel);
+  text-align: center;
+  translate: -50% -50%;
+  pointer-events: none;
+}
+.finale h2 { margin: 0 0 4px; color: var(--gold); font-size: 30px; }
+.finale p { margin: 0; }
+
+/* The hint */
+
+.hint {
+  position: relative;
+  max-width: 94vw;
+  margin: auto auto 0;
+  padding: 1px 12px;
+  border-radius: 12px;
+  background: var(--panel);
+  font-size: 12.5px;
+  text-align: center;
+  pointer-events: none;
+}
+
+/* The toolbar, and the chart of trays */
 
 main > footer {
   position: relative;
@@ -226,17 +274,6 @@ main > footer {
 .chart .forgotten { opacity: 0.4; }
 .chart figcaption { margin: 0; color: var(--faint); font-size: 12px; white-space: nowrap; }
 
-.hint {
-  position: relative;
-  max-width: 94vw;
-  margin: auto auto 0;
-  padding: 1px 12px;
-  border-radius: 12px;
-  background: var(--panel);
-  font-size: 12.5px;
-  text-align: center;
-  pointer-events: none;
-}
 .bar {
   display: flex;
   gap: 2px;
@@ -248,10 +285,13 @@ main > footer {
 }
 /* The look would enlarge them for a touch screen, and push them onto a second row, over the crowd. */
 .bar button { min-height: 32px; padding: 0 8px; gap: 5px; color: var(--cream); font-size: var(--font-size); }
-.bar button[aria-pressed="true"] { background: var(--gold); color: #24160a; }
+.bar button[aria-pressed="true"] { background: var(--gold); color: var(--crust); }
 .bar .run { min-width: 46px; border: 1px solid; background: none; color: var(--gold); font-weight: 600; }
 .bar hr { height: auto; margin: 4px 3px; border: 0; border-left: 1px solid var(--edge); }
 .spare { padding: 0 5px; border: 1px solid; border-radius: 1em; color: inherit; font-size: 11px; opacity: 0.75; }
+
+/* A second row would lie over the crowd, so the toolbar gives up one thing after another to stay in
+   one. Each of these widths is a little more than the row would need without that change. */
 
 @media (max-width: 1290px) {
   .bar button { padding: 0 6px; }
@@ -265,16 +305,18 @@ main > footer {
   .bar .orders { display: none; }
 }
 
-/* At these widths the buttons only just fit in one row, with the chart or without it. */
+/* The buttons close up just before the chart has to go, and again before they have to wrap. */
 @media (931px <= width <= 970px), (655px <= width <= 700px) {
   .bar button { padding: 0 5px; }
 }
 
-/* The chart goes before it would push the buttons onto a second row, over the crowd. */
 @media (max-width: 930px) {
   main > footer { justify-content: center; }
   .chart { display: none; }
 }
+
+/* Under 655 pixels each bar has a row of its own. On an upright phone the tools' bar is too wide
+   for that with even one name, and on the narrowest it's too wide without. */
 
 @media (max-width: 480px) {
   .bar button .name { display: none; }
@@ -285,55 +327,46 @@ main > footer {
   .bar button { padding: 0 4px; }
 }
 
-@media (max-height: 480px) {
-  .trail { margin-top: 8px; }
-}
+/* The dialogs, which are the help and the board of orders */
 
-/* Notices */
+.help, .board { border-color: var(--edge); background: var(--plum); color: var(--cream); }
+.help h2, .board h2 { color: var(--gold); font: 600 24px var(--font-heading); }
+/* Their buttons stay in sight. The help's has the focus, and would otherwise scroll it to the end. */
+.help footer, .board footer { position: sticky; bottom: 0; z-index: 2; background: var(--plum); box-shadow: 0 12px 0 22px var(--plum); }
 
-.help, .board { border-color: var(--edge); background: #1a1533; color: var(--cream); }
 .help { width: 34rem; }
+.help b { color: var(--gold); white-space: nowrap; }
+.help b svg { display: inline; margin-right: 0.25em; }
+
 .board { width: 48rem; }
-.board tr { --row-background: #1a1533; }
-.board thead th { background: #1a1533; }
+.board tr { --row-background: var(--plum); }
+.board thead th { background: var(--plum); }
 .board button:not(.ghost) { border: 1px solid rgb(240 190 100 / 0.5); background: none; color: var(--cream); }
-.board button[aria-current="true"] { background: var(--gold); color: #24160a; }
+.board button[aria-current="true"] { background: var(--gold); color: var(--crust); }
+/* An order that gets the focus isn't left under the last buttons. */
+.board td button { scroll-margin-bottom: 72px; }
+
+/* Under 560 pixels, board.stet shows a card for each order. From there up it's a table, whose nine
+   columns have to close up until the board has nearly its full width. */
 @media (560px <= width <= 760px) {
   .board :is(th, td, td button) { padding-inline: 4px; font-size: 12.5px; }
 }
-.help h2, .board h2 { color: var(--gold); font: 600 24px var(--font-heading); }
-/* Their buttons stay in sight. The help's has the focus, and would otherwise scroll it to the end. */
-.help footer, .board footer { position: sticky; bottom: 0; z-index: 2; background: #1a1533; box-shadow: 0 12px 0 22px #1a1533; }
-/* An order that gets the focus isn't left under them. */
-.board td button { scroll-margin-bottom: 72px; }
+
+/* With its usual spacing, the board would hardly fit in a window this short. */
 @media (max-height: 420px) {
   .board { padding-block: 10px; }
   .board footer { margin-top: 10px; }
 }
-.help b { color: var(--gold); white-space: nowrap; }
-.help b svg { display: inline; margin-right: 0.25em; }
-/* The newest is the lowest, and pushes the others up, out of the window if need be. */
-.toasts { --toasts-inset: auto 12px 64px auto; display: flex; flex-direction: column-reverse; }
-/* They keep to the upper half where the lower has a second row of the toolbar, an order's result
-   or a dialog's last buttons. The list sets a height of its own, which only !important overrides. */
-@media (max-width: 660px), (max-width: 1009px) and (min-height: 584px) {
-  .toasts { --toasts-inset: 4px 12px auto auto; max-height: 50% !important; }
+
+/* The notices */
+
+/* They keep to the upper half of the window. The newest is the lowest, and pushes the others up,
+   out of the window if need be. The list sets its own height, which only !important overrides. */
+.toasts { --toasts-inset: 4px 12px auto auto; display: flex; flex-direction: column-reverse; max-height: 50% !important; }
+
+/* They stand just above the toolbar where there's nothing to cover there. That rules out a dialog's
+   last buttons, the toolbar's second row up to 660 pixels wide, and an order's result, which is in
+   the column unless the window is large or is a sideways phone's. */
+@media (width > 1009px), (width > 660px) and (height < 584px) {
+  main:not(:has(dialog)) .toasts { --toasts-inset: auto 12px 64px auto; max-height: 80dvh !important; }
 }
-main:has(dialog) .toasts { --toasts-inset: 4px 12px auto auto; max-height: 50% !important; }
-.finale {
-  position: fixed;
-  top: 46%;
-  left: 50%;
-  width: max-content;
-  max-width: 90vw;
-  margin: 0;
-  padding: 18px 32px;
-  border: 1px solid var(--edge);
-  border-radius: 18px;
-  background: var(--panel);
-  text-align: center;
-  translate: -50% -50%;
-  pointer-events: none;
-}
-.finale h2 { margin: 0 0 4px; color: var(--gold); font-size: 30px; }
-.finale p { margin: 0; }

@@ -3,6 +3,7 @@ import browser
 import widgets/shortcuts
 import widgets/toasts
 import widgets/tooltips
+import ./camera
 import ./frames
 import ./hud/board { Board }
 import ./hud/dialogs
@@ -21,6 +22,9 @@ view Page() {
   <main
     class="dark"
     class.in-order={play.bakery.open is not none}
+    style.--courtyard-width="{camera.courtyard_width}"
+    style.--courtyard-height="{camera.courtyard_height}"
+    style.--toolbar-height="{camera.toolbar_height}px"
     on.mount={doubles.watch()}
     on.keydown={
       request = @listener.press(event, commands_now()) else return

@@ -4,11 +4,11 @@ import shading { Camera2d, Vec2, vec2 }
 import extra/gestures { Motion, Placement }
 
 // It reaches down to the crowns of the crowd's last row.
-const courtyard_width = 202.0
-const courtyard_height = 114.0
+pub const courtyard_width = 202.0
+pub const courtyard_height = 114.0
 
 // The toolbar and its hint cover this many pixels at the bottom of the window.
-const toolbar_height = 74.0
+pub const toolbar_height = 74.0
 
 // A window this wide has room for the whole courtyard, whatever its shape.
 const ample_width = 1010.0

@@ -12,7 +12,8 @@ import ./dialogs
 import ./figures { clock }
 import ./medals { MedalIcon }
 
-// A window that's narrower than this many pixels has a card for each order.
+// A window that's narrower than this many pixels has a card for each order. style.css has this
+// width too.
 const table_width = 560.0
 
 data Row {
