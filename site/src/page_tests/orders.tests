@@ -347,3 +347,26 @@ test "Harvest fair's gold is won on the page, with every coin spent" {
   expect shares_in(tab) == ["51%", "48%", "76%", "74%", "77%", "62%", "47%", "72%", "51%"]
   expect board_in(tab)[3].ends_with("|4:09|Gold")
 }
+
+test "README.md's first order goes as it says, from bronze to silver" {
+  set_time_limit(10m)
+  tab = open_page(has_gpu: false)
+  choose(tab, "Tea party")
+  expect coins_in(tab) == "8 coins left"
+  run_fast(tab)
+  expect result_in(tab)[..2] == ["Bronze medal", tea_party_effort]
+  tab.click("Back to planning")
+  expect shares_in(tab) == ["53%", "42%", "16%"]
+
+  // A player won't hit just one spot.
+  spot = upper_loader + vec2(0, each(F32(18), 27))
+  tab.press("l")
+  tap(tab, spot)
+  drag(tab, spot, upper_scale)
+  tab.press("escape")
+  drag(tab, upper_divider, (upper_divider + upper_scale) / 2)
+  tab.click("Start")
+  wait_for_result(tab)
+  expect result_in(tab)[0] == "Silver medal" and result_in(tab)[3] == "Finish in 1:05 for gold."
+  expect heading_in(tab).starts_with("Tea party · 1:1")
+}
